@@ -1,0 +1,23 @@
+// One relay's setting: the current at which it picks up, and how long it then waits.
+import json { Json }
+
+pub const max_delay_rows = 32
+
+pub type Amps = Int where it >= 0
+pub type Millis = Int where it >= 0
+
+// A row's delay applies from its current up to, but not including, the next row's.
+pub data DelayRow { from_amps: Amps, delay_ms: Millis }
+
+// A table starts at 0 A so that it suits any threshold. One engineer can then lower a threshold
+// while another edits the table, without leaving a current that has no delay.
+pub type DelayTable = List<DelayRow>
+  where is_delay_table(it), "must have 1 to 32 rows, whose from_amps start at 0 and rise"
+
+fn is_delay_table(rows: [DelayRow]) -> Bool {
+  1 <= rows.size <= max_delay_rows
+    and rows[0].from_amps == 0
+    and every i in 1..rows.size { rows[i - 1].from_amps < rows[i].from_amps }
+}
+
+pub data Setting is Json { pickup_amps: Amps, delays: DelayTable }

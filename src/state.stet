@@ -1,0 +1,35 @@
+// The stored data, and the rules that every change to it has to keep.
+import server/saved_state { Tx }
+import server/store
+import ./study { Settings, Study }
+
+pub data Book { study: Study, settings: Settings }
+
+// Who did something, by their account's id, and when.
+pub data Stamp { by: Text, at: Moment }
+
+pub fn stamp(tx: Tx) -> Stamp { Stamp { by: tx.user_id, at: tx.now } }
+
+pub data Revision { book: Book, accepted: Stamp }
+
+// Every key starts with a substation's name.
+pub type State {
+  // Each substation's revisions are numbered from 1, and its last has the intended settings.
+  pub revisions: store.Table<(Text, Int), Revision> = store.Table(),
+}
+
+pub State is store.Tables
+
+pub const database = saved_state.Database<State>.new()
+
+pub State is saved_state.Stored {
+  keeps_members = true
+
+  fn rules(before: State, after: State, edit tx: Tx) {
+    State { revisions } = after  // A new table won't compile until it's listed here.
+
+    revisions_are_fixed = revisions.all_old_rows(before.revisions, _ => false)
+    kept_revisions = tx.keeps_rule("a revision is never edited or removed", revisions_are_fixed)
+    proved require kept_revisions
+  }
+}

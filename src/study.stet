@@ -1,0 +1,31 @@
+// A substation's protection study: its relays, which one backs up which, the fault currents to
+// compare them at, and the margin that they have to keep.
+import json { Json }
+import ./setting { Setting }
+
+pub const max_relays = 200
+pub const max_faults = 32
+
+// The name of a substation or a relay.
+pub type Name = Text where is_name(it), "must be 1 to 64 letters, digits, hyphens or underscores"
+
+fn is_name(text: Str) -> Bool {
+  1 <= text.size <= 64 and text.bytes.all(c => c.is_letter() or c.is_digit() or c is '-' | '_')
+}
+
+// A margin of 0 would let a relay and its backup trip together.
+pub type Margin = Int where it >= 1
+
+pub type FaultAmps = Int where it >= 1
+
+// A relay with no fault currents would pass the check whatever its setting was.
+pub type Faults = List<FaultAmps> where 1 <= it.size <= max_faults
+
+// `fault_amps` are the faults that this relay is the nearest to.
+pub data Relay { backup: Name? = none, fault_amps: Faults }
+
+pub type Relays = Map<Name, Relay> where 1 <= it.size <= max_relays
+pub data Study is Json { margin_ms: Margin, relays: Relays }
+
+// Settings by the name of their relay.
+pub type Settings = Map<Name, Setting>

@@ -32,3 +32,21 @@ test "a malformed substation is refused" with scenarios {
     }
   })
 }
+
+test "a substation whose settings don't suit its study is refused with a report" with scenarios {
+  with_server(() => {
+    sam = sign_up("sam")
+    slow = sam.post("/substations", north.replace(`"delay_ms":200`, `"delay_ms":301`))
+    expect slow.status() == 422 and slow.text_at("error") == "inadequate_margins"
+    expect slow.int_at("findings.size") == 2 and slow.int_at("findings.0.margin_ms") == 299
+
+    misspelled = sam.post("/substations", north.replace(`"backup":"incomer"`, `"backup":"Incomer"`))
+    expect misspelled.text_at("error") == "unknown_relays"
+    expect misspelled.json_at("relays") == `["Incomer"]`
+
+    with_spare = north.replace(`"relays":{`, `"relays":{"spare":{"fault_amps":[1]},`)
+    expect sam.post("/substations", with_spare).text_at("error") == "missing_settings"
+
+    expect sam.post("/substations", north).status() == 201  // None of those took the name.
+  })
+}

@@ -21,3 +21,21 @@ fn is_delay_table(rows: [DelayRow]) -> Bool {
 }
 
 pub data Setting is Json { pickup_amps: Amps, delays: DelayTable }
+
+// Returns how long the relay waits before it trips, or none if the current is under its threshold.
+pub fn Setting.trip_ms(self, amps: Amps) -> Millis? {
+  claim (result is none) == (amps < @pickup_amps)
+  claim every i in 0..@delays.size {
+    if amps >= @pickup_amps and row_covers(@delays, i, amps) { result == @delays[i].delay_ms }
+  }
+
+  if amps < @pickup_amps { return none }
+  row = @delays.find_last_where(each => each.from_amps <= amps) else panic("a table starts at 0 A")
+  @delays[row].delay_ms
+}
+
+spec fn row_covers(rows: [DelayRow], i: Int, amps: Int) -> Bool {
+  0 <= i < rows.size
+    and rows[i].from_amps <= amps
+    and (i == rows.size - 1 or amps < rows[i + 1].from_amps)
+}

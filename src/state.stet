@@ -1,9 +1,7 @@
 // The stored data, and the rules that every change to it has to keep.
 import server/saved_state { Tx }
 import server/store
-import ./study { Settings, Study }
-
-pub data Book { study: Study, settings: Settings }
+import ./book { Book }
 
 // Who did something, by their account's id, and when.
 pub data Stamp { by: Text, at: Moment }

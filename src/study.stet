@@ -29,3 +29,8 @@ pub data Study is Json { margin_ms: Margin, relays: Relays }
 
 // Settings by the name of their relay.
 pub type Settings = Map<Name, Setting>
+
+// Returns those of `names` that aren't relays of this study.
+pub fn Study.unknown_among(self, names: [Name]) -> List<Name> {
+  names.filter(name => not @relays.has(name))
+}

@@ -3,7 +3,8 @@ import error
 import json { Json }
 import server/http { Request, Response, SignedIn }
 import server/verbs { Verbs }
-import ./state { Book, Revision, Stamp, database, stamp }
+import ./book { Book }
+import ./state { Revision, Stamp, database, stamp }
 import ./study { Name, Settings, Study }
 
 pub fn add_routes(edit router: http.Router<Text>) { router.write("POST /substations", create) }
@@ -34,7 +35,7 @@ fn create(caller: SignedIn<Text>, request: Request, new: NewSubstation) -> Respo
       fail error.conflict("A substation already has that name.", code: "taken")
     }
 
-    book = Book { study: new.study, settings: new.settings }
+    book = Book(new.study, new.settings) catch refusal { return refusal.response() }
     revision = Revision { book, accepted: stamp(tx) }
     state.revisions.insert((new.name, 1), revision)
     http.json_of(201, reply_for(new.name, 1, revision))

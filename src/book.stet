@@ -1,0 +1,47 @@
+// A study together with settings that pass its margin check. Only this module can make one, so
+// nothing else can be stored as a substation's intended settings.
+import server/store
+import ./margins { keeps_margins }
+import ./refusal { Refusal }
+import ./study { Name, Settings, Study }
+
+pub type Book { pub readonly study: Study, pub readonly settings: Settings }
+  claim keeps_margins(@study, @settings)
+
+pub Book is store.Row
+
+pub fn Book.new(take study: Study, take settings: Settings) -> Book {
+  claim if succeeds {
+    identical(result.study, old study) and identical(result.settings, old settings)
+  }
+
+  unknown = unknown_relays(study, settings)
+  if not unknown.is_empty() { fail Refusal.unknown_relays(unknown) }
+
+  unset = study.relays.keys().filter(name => not settings.has(name))
+  if not unset.is_empty() { fail Refusal.missing_settings(unset) }
+
+  findings = margins.findings(study, settings)
+  if not findings.is_empty() { fail Refusal.inadequate_margins(findings) }
+
+  Book { study, settings }
+}
+
+// Returns the names that have a setting or are given as a backup, but aren't relays of the study.
+fn unknown_relays(study: Study, settings: Settings) -> List<Name> {
+  backups = study.relays.filter_map((_, relay) => relay.backup)
+  study.unknown_among(Set.of(settings.keys() + backups).keys())
+}
+
+// The harm that the margin is there to prevent: a backup never cuts off its whole area by tripping
+// before the nearest relay, or with it.
+pub proof fn backup_never_trips_first(book: Book) {
+  claim every name, relay in book.study.relays {
+    every amps in relay.fault_amps {
+      if relay.backup is some(backup)
+          and book.settings.get(backup)?.trip_ms(amps) is some(backup_ms) {
+        book.settings.get(name)?.trip_ms(amps) is some(nearest_ms) and nearest_ms < backup_ms
+      }
+    }
+  }
+}

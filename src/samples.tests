@@ -1,0 +1,34 @@
+// Small studies and settings for tests.
+import ./setting { Amps, DelayRow, Millis, Setting }
+import ./study { Name, Relay, Settings, Study }
+
+// A setting with the same delay at every current.
+pub fn flat(delay_ms: Millis, pickup_amps: Amps = 400) -> Setting {
+  Setting { pickup_amps, delays: [DelayRow { from_amps: 0, delay_ms }] }
+}
+
+// A setting that speeds up, or slows down, at `from_amps`.
+pub fn stepped(low_ms: Millis, from_amps: Amps, high_ms: Millis) -> Setting {
+  Setting {
+    pickup_amps: 400,
+    delays: [
+      DelayRow { from_amps: 0, delay_ms: low_ms },
+      DelayRow { from_amps, delay_ms: high_ms },
+    ],
+  }
+}
+
+// A feeder and the incomer that backs it up.
+pub fn pair_study() -> Study {
+  var relays = Map<Name, Relay>()
+  relays["feeder"] = Relay { backup: "incomer", fault_amps: [1000, 5000] }
+  relays["incomer"] = Relay { fault_amps: [8000] }
+  Study { margin_ms: 300, relays }
+}
+
+pub fn pair(feeder: Setting, incomer: Setting) -> Settings {
+  var settings = Settings()
+  settings["feeder"] = feeder
+  settings["incomer"] = incomer
+  settings
+}

@@ -1,8 +1,29 @@
 // What the scenes share. They run the real server on a simulated network, disk and clock.
-import server/scenarios { TestClient, anonymous, as_user }
+import json
+import server/scenarios { Reply, TestClient, anonymous, as_user }
+import ./access { Role }
+import ./main
 
-pub fn sign_up(name: Str) -> TestClient {
-  as_user(name).with_login(anonymous().post("/join", "name={name}&password={name}+password", :form))
+pub fn with_server(scene: fn()) {
+  scenarios.run(main.main, settings: ["ADMIN_NAME=ada", "ADMIN_PASSWORD=ada password"], scene)
+}
+
+pub fn try_login(name: Str, password: Str) -> Reply {
+  anonymous().post("/login", json.object().put("name", name).put("password", password).finish())
+}
+
+pub fn logged_in(name: Str) -> TestClient {
+  as_user(name).with_login(try_login(name, "{name} password"))
+}
+
+pub fn new_account(name: Str, role: Role) -> Text {
+  json.object().put("name", name).put("password", "{name} password").put("role", role).finish()
+}
+
+// Has the admin make an account, and logs in to it.
+pub fn hire(name: Str, role: Role) -> TestClient {
+  expect logged_in("ada").post("/accounts", new_account(name, role)).status() == 201
+  logged_in(name)
 }
 
 // A feeder that trips after 200 ms, and its backup, which trips after 600 ms.

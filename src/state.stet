@@ -1,6 +1,7 @@
 // The stored data, and the rules that every change to it has to keep.
 import server/saved_state { Tx }
 import server/store
+import ./access { Role }
 import ./book { Book }
 
 // Who did something, by their account's id, and when.
@@ -29,5 +30,9 @@ pub State is saved_state.Stored {
     revisions_are_fixed = revisions.all_old_rows(before.revisions, _ => false)
     kept_revisions = tx.keeps_rule("a revision is never edited or removed", revisions_are_fixed)
     proved require kept_revisions
+
+    by_senior = revisions.all_changes(before.revisions, (_, _, _) => tx.role == Role.senior.number)
+    kept_by_senior = tx.keeps_rule("only a senior engineer adds a revision", by_senior)
+    proved require kept_by_senior
   }
 }

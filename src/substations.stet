@@ -3,6 +3,7 @@ import error
 import json { Json }
 import server/http { Request, Response, SignedIn }
 import server/verbs { Verbs }
+import ./access
 import ./book { Book }
 import ./state { Revision, Stamp, database, stamp }
 import ./study { Name, Settings, Study }
@@ -31,6 +32,7 @@ data NewSubstation is Json { name: Name, study: Study, settings: Settings }
 
 fn create(caller: SignedIn<Text>, request: Request, new: NewSubstation) -> Response {
   database.write(request, caller, (state, tx) => {
+    access.permit(tx.role, :accept)
     if state.revisions.has((new.name, 1)) {
       fail error.conflict("A substation already has that name.", code: "taken")
     }

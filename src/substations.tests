@@ -1,11 +1,9 @@
 import server/scenarios { kill, start }
-import ./scene { north, sign_up }
-
-fn with_server(scene: fn()) { scenarios.run(main, scene) }
+import ./scene { hire, north, with_server }
 
 test "a substation is entered once, and survives a crash" with scenarios {
   with_server(() => {
-    sam = sign_up("sam")
+    sam = hire("sam", :senior)
     expect sam.post("/substations", north).int_at("revision") == 1
     kill()
     start([])
@@ -15,7 +13,7 @@ test "a substation is entered once, and survives a crash" with scenarios {
 
 test "a malformed substation is refused" with scenarios {
   with_server(() => {
-    sam = sign_up("sam")
+    sam = hire("sam", :senior)
     for (good, bad) in [
       (`"north"`, `"no/rth"`),
       (`"feeder"`, `""`),
@@ -35,7 +33,7 @@ test "a malformed substation is refused" with scenarios {
 
 test "a substation whose settings don't suit its study is refused with a report" with scenarios {
   with_server(() => {
-    sam = sign_up("sam")
+    sam = hire("sam", :senior)
     slow = sam.post("/substations", north.replace(`"delay_ms":200`, `"delay_ms":301`))
     expect slow.status() == 422 and slow.text_at("error") == "inadequate_margins"
     expect slow.int_at("findings.size") == 2 and slow.int_at("findings.0.margin_ms") == 299

@@ -1,0 +1,44 @@
+import server/scenarios { anonymous }
+import ./scene { hire, logged_in, new_account, north, try_login, with_server }
+
+test "only an admin makes accounts, and only a senior enters a substation" with scenarios {
+  with_server(() => {
+    (tom, eve, sam) = (hire("tom", :technician), hire("eve", :engineer), hire("sam", :senior))
+    tom_id = tom.get("/accounts").text_at("items.1.id")
+    for person in [tom, eve, sam] {
+      expect person.post("/accounts", new_account("mal", :technician)).status() == 403
+      expect person.patch("/accounts/{tom_id}", `{"role":"engineer"}`).status() == 403
+    }
+
+    for person in [tom, eve, logged_in("ada")] {
+      expect person.post("/substations", north).status() == 403
+    }
+
+    expect anonymous().post("/substations", north).status() == 401
+  })
+}
+
+test "a new role, or a disabled account, applies at once" with scenarios {
+  with_server(() => {
+    (ada, eve) = (logged_in("ada"), hire("eve", :engineer))
+    path = "/accounts/{try_login("eve", "eve password").text_at("id")}"
+    expect ada.patch(path, `{"role":"senior"}`).text_at("role") == "senior"
+    expect eve.post("/substations", north).status() == 201
+
+    expect ada.patch(path, `{"disabled":true}`).status() == 200
+    expect eve.get("/accounts").status() == 401
+    expect try_login("eve", "eve password").status() == 403
+
+    expect ada.patch(path, `{"disabled":false}`).status() == 200
+    expect try_login("eve", "eve password").status() == 200
+  })
+}
+
+test "someone can replace the password that the admin gave them" with scenarios {
+  with_server(() => {
+    change = `{"old_password":"eve password","password":"only mine now"}`
+    expect hire("eve", :engineer).post("/password", change).status() == 200
+    expect try_login("eve", "eve password").status() == 401
+    expect try_login("eve", "only mine now").status() == 200
+  })
+}

@@ -27,6 +27,26 @@ pub fn Book.new(take study: Study, take settings: Settings) -> Book {
   Book { study, settings }
 }
 
+// Returns the book under a new study. `added` has the settings of the relays that are new in it.
+pub fn Book.with_study(self, study: Study, added: Settings) -> Book {
+  // A setting that changed here would skip the search for a safe order of installing it.
+  claim if succeeds {
+    every name, setting in @settings {
+      if study.relays.has(name) { result.settings.get(name) == setting }
+    }
+  }
+
+  already_set = added.keys().filter(name => @settings.has(name))
+  if not already_set.is_empty() { fail Refusal.already_set(already_set) }
+
+  var settings = added
+  for name, setting in @settings {
+    if study.relays.has(name) { settings[name] = setting }
+  }
+
+  Book(study, settings)
+}
+
 // Returns the names that have a setting or are given as a backup, but aren't relays of the study.
 fn unknown_relays(study: Study, settings: Settings) -> List<Name> {
   backups = study.relays.filter_map((_, relay) => relay.backup)

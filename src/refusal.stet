@@ -7,6 +7,7 @@ import ./study { Name }
 pub type Refusal =
   | unknown_relays(List<Name>)
   | missing_settings(List<Name>)
+  | already_set(List<Name>)
   | inadequate_margins(List<Comparison>)
 
 // The server's usual error, with the list that explains it.
@@ -27,6 +28,11 @@ fn Refusal.report(self) -> Report {
     :missing_settings(relays) => Report {
       error: "missing_settings",
       message: "These relays need a setting.",
+      relays,
+    }
+    :already_set(relays) => Report {
+      error: "already_set",
+      message: "These relays have a setting already. Propose a change to alter it.",
       relays,
     }
     :inadequate_margins(findings) => Report {

@@ -3,6 +3,8 @@ import json
 import server/scenarios { Reply, TestClient, anonymous, as_user }
 import ./access { Role }
 import ./main
+import ./samples { pair_study }
+import ./study { Margin, Study }
 
 pub fn with_server(scene: fn()) {
   scenarios.run(main.main, settings: ["ADMIN_NAME=ada", "ADMIN_PASSWORD=ada password"], scene)
@@ -36,3 +38,18 @@ pub const north = """
      "feeder":\{"pickup_amps":400,"delays":[\{"from_amps":0,"delay_ms":200}]},
      "incomer":\{"pickup_amps":400,"delays":[\{"from_amps":0,"delay_ms":600}]}}}
   """
+
+pub data Crew { technician: TestClient, engineer: TestClient, senior: TestClient }
+
+// Hires one person in each role, and enters the substation "north".
+pub fn open_north() -> Crew {
+  senior = hire("sam", :senior)
+  expect senior.post("/substations", north).status() == 201
+  Crew { technician: hire("tom", :technician), engineer: hire("eve", :engineer), senior }
+}
+
+// The body of a request that keeps north's relays, and requires this margin.
+pub fn study_with_margin(base_revision: Int, margin_ms: Margin) -> Text {
+  study = Study { ..pair_study(), margin_ms }
+  json.object().put("base_revision", base_revision).put("study", study).finish()
+}

@@ -1,4 +1,5 @@
 // The stored data, and the rules that every change to it has to keep.
+import error
 import server/saved_state { Tx }
 import server/store
 import ./access { Role }
@@ -20,6 +21,19 @@ pub type State {
 pub State is store.Tables
 
 pub const database = saved_state.Database<State>.new()
+
+// Returns the number of the substation's latest revision, or fails with 404.
+pub fn State.latest(self, substation: Str) -> Int {
+  number = @revisions.count_under(substation)
+  if number == 0 { fail error.not_found("There's no such substation.") }
+  number
+}
+
+// Returns the substation's study and intended settings, or fails with 404.
+pub fn State.book(self, substation: Str) -> Book {
+  revision = @revisions.get((substation, @latest(substation))) else panic("no number is skipped")
+  revision.book
+}
 
 pub State is saved_state.Stored {
   keeps_members = true

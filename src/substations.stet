@@ -7,8 +7,17 @@ import ./access
 import ./book { Book }
 import ./state { Revision, Stamp, database, stamp }
 import ./study { Name, Settings, Study }
+import ./paging
+import ./margins
 
-pub fn add_routes(edit router: http.Router<Text>) { router.write("POST /substations", create) }
+pub fn add_routes(edit router: http.Router<Text>) {
+  router.write("POST /substations", create)
+  router.read("GET /substations", list)
+  router.read("GET /substations/:substation", show)
+  router.read("GET /substations/:substation/margins", show_margins)
+  router.write("PUT /substations/:substation/study", revise_study)
+  router.read("GET /substations/:substation/revisions/:number", show_revision)
+}
 
 data RevisionReply is Json {
   name: Text,
@@ -41,5 +50,60 @@ fn create(caller: SignedIn<Text>, request: Request, new: NewSubstation) -> Respo
     revision = Revision { book, accepted: stamp(tx) }
     state.revisions.insert((new.name, 1), revision)
     http.json_of(201, reply_for(new.name, 1, revision))
+  })
+}
+
+data Summary is Json { name: Text, revision: Int }
+
+fn list(_: SignedIn<Text>, request: Request, wanted: paging.Wanted) -> paging.Page<Summary> {
+  database.read(request, state => {
+    paging.reply(state.revisions.all().page(wanted.from, wanted.limit, ((name, number), _) => {
+      if number == 1 { Summary { name, revision: state.latest(name) } } else { none }
+    }))
+  })
+}
+
+fn show(caller: SignedIn<Text>, substation: Name) -> RevisionReply {
+  show_revision(caller, substation, database.state().latest(substation))
+}
+
+fn show_revision(_: SignedIn<Text>, substation: Name, number: Int) -> RevisionReply {
+  reply_for(substation, number, error.found(database.state().revisions.get((substation, number))))
+}
+
+data MarginsReply is Json { revision: Int, required_ms: Int, margins: List<margins.Comparison> }
+
+fn show_margins(_: SignedIn<Text>, request: Request, substation: Name) -> MarginsReply {
+  database.read(request, state => {
+    book = state.book(substation)
+    MarginsReply {
+      revision: state.latest(substation),
+      required_ms: book.study.margin_ms,
+      margins: margins.comparisons(book.study, book.settings),
+    }
+  })
+}
+
+// `settings` are for the relays that the study adds.
+data NewStudy is Json { base_revision: Int, study: Study, settings: Settings = Map() }
+
+fn revise_study(
+  caller: SignedIn<Text>,
+  request: Request,
+  substation: Name,
+  new: NewStudy,
+) -> Response {
+  database.write(request, caller, (state, tx) => {
+    access.permit(tx.role, :accept)
+    latest = state.latest(substation)
+    if new.base_revision != latest {
+      fail error.conflict("The book is now at revision {latest}.", code: "out_of_date")
+    }
+
+    current = state.book(substation)
+    book = current.with_study(new.study, new.settings) catch refusal { return refusal.response() }
+    revision = Revision { book, accepted: stamp(tx) }
+    state.revisions.insert((substation, latest + 1), revision)
+    http.json_of(200, reply_for(substation, latest + 1, revision))
   })
 }

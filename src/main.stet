@@ -10,12 +10,14 @@ import server/members
 import server/saved_state
 import ./access { Role }
 import ./accounts
+import ./readings
 import ./state { database }
 import ./substations
 
 fn add_routes(edit router: http.Router<Text>) {
   accounts.add_routes(edit router)
   substations.add_routes(edit router)
+  readings.add_routes(edit router)
   router.health("/healthz", () => true)
 }
 

@@ -32,3 +32,9 @@ pub fn pair(feeder: Setting, incomer: Setting) -> Settings {
   settings["incomer"] = incomer
   settings
 }
+
+pub fn just(name: Name, setting: Setting) -> Settings {
+  var settings = Settings()
+  settings[name] = setting
+  settings
+}

@@ -4,7 +4,7 @@ import server/scenarios { Reply, TestClient, anonymous, as_user }
 import ./access { Role }
 import ./main
 import ./samples { pair_study }
-import ./study { Margin, Study }
+import ./study { Margin, Settings, Study }
 
 pub fn with_server(scene: fn()) {
   scenarios.run(main.main, settings: ["ADMIN_NAME=ada", "ADMIN_PASSWORD=ada password"], scene)
@@ -52,4 +52,9 @@ pub fn open_north() -> Crew {
 pub fn study_with_margin(base_revision: Int, margin_ms: Margin) -> Text {
   study = Study { ..pair_study(), margin_ms }
   json.object().put("base_revision", base_revision).put("study", study).finish()
+}
+
+pub fn send_reading(client: TestClient, settings: Settings, read_at: Moment? = none) -> Reply {
+  body = json.object().put("settings", settings).put("read_at", read_at).finish()
+  client.post("/substations/north/readings", body)
 }

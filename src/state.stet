@@ -4,6 +4,8 @@ import server/saved_state { Tx }
 import server/store
 import ./access { Role }
 import ./book { Book }
+import ./field { FieldRecord }
+import ./study { Name, Settings }
 
 // Who did something, by their account's id, and when.
 pub data Stamp { by: Text, at: Moment }
@@ -11,22 +13,28 @@ pub data Stamp { by: Text, at: Moment }
 pub fn stamp(tx: Tx) -> Stamp { Stamp { by: tx.user_id, at: tx.now } }
 
 pub data Revision { book: Book, accepted: Stamp }
+pub data Reading { settings: Settings, read_at: Moment, uploaded: Stamp }
 
 // Every key starts with a substation's name.
 pub type State {
   // Each substation's revisions are numbered from 1, and its last has the intended settings.
   pub revisions: store.Table<(Text, Int), Revision> = store.Table(),
+  pub readings: store.Table<(Text, Text), Reading> = store.Table(),   // by id
+  pub field: store.Table<(Text, Text), FieldRecord> = store.Table(),  // by relay
 }
 
 pub State is store.Tables
 
 pub const database = saved_state.Database<State>.new()
 
+pub fn State.check_exists(self, substation: Str) {
+  if not @revisions.has((substation, 1)) { fail error.not_found("There's no such substation.") }
+}
+
 // Returns the number of the substation's latest revision, or fails with 404.
 pub fn State.latest(self, substation: Str) -> Int {
-  number = @revisions.count_under(substation)
-  if number == 0 { fail error.not_found("There's no such substation.") }
-  number
+  @check_exists(substation)
+  @revisions.count_under(substation)
 }
 
 // Returns the substation's study and intended settings, or fails with 404.
@@ -35,11 +43,29 @@ pub fn State.book(self, substation: Str) -> Book {
   revision.book
 }
 
+// Returns the installed settings of the substation's relays, apart from those that are unread.
+pub fn State.installed(self, substation: Str) -> Settings {
+  var installed = Settings()
+  for name in @book(substation).settings.keys() {
+    if @field.get((substation, name))?.installed is some(setting) { installed[name] = setting }
+  }
+
+  installed
+}
+
+// Marks relays as unread, because they're about to be set and earlier readings can't be trusted.
+pub fn State.await_readings(edit self, substation: Str, relays: [Name], now: Moment) {
+  for name in relays {
+    @field.put((substation, name), FieldRecord { installed: none, as_of: now })
+  }
+}
+
 pub State is saved_state.Stored {
   keeps_members = true
 
   fn rules(before: State, after: State, edit tx: Tx) {
-    State { revisions } = after  // A new table won't compile until it's listed here.
+    // A new table won't compile until it's listed here.
+    State { revisions, readings, field: _ } = after
 
     revisions_are_fixed = revisions.all_old_rows(before.revisions, _ => false)
     kept_revisions = tx.keeps_rule("a revision is never edited or removed", revisions_are_fixed)
@@ -48,5 +74,14 @@ pub State is saved_state.Stored {
     by_senior = revisions.all_changes(before.revisions, (_, _, _) => tx.role == Role.senior.number)
     kept_by_senior = tx.keeps_rule("only a senior engineer adds a revision", by_senior)
     proved require kept_by_senior
+
+    readings_are_fixed = readings.all_old_rows(before.readings, _ => false)
+    kept_readings = tx.keeps_rule("a reading is never edited or removed", readings_are_fixed)
+    proved require kept_readings
+
+    are_apart = readings.all_changes(before.readings, (_, _, _) => false)
+      or revisions.all_changes(before.revisions, (_, _, _) => false)
+    kept_apart = tx.keeps_rule("a reading never changes the intended settings", are_apart)
+    proved require kept_apart
   }
 }

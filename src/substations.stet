@@ -104,6 +104,7 @@ fn revise_study(
     book = current.with_study(new.study, new.settings) catch refusal { return refusal.response() }
     revision = Revision { book, accepted: stamp(tx) }
     state.revisions.insert((substation, latest + 1), revision)
+    state.await_readings(substation, new.settings.keys(), tx.now)
     http.json_of(200, reply_for(substation, latest + 1, revision))
   })
 }

@@ -1,0 +1,67 @@
+import server/scenarios { TestClient, wait }
+import ./samples { flat, just, pair }
+import ./scene { Crew, logged_in, open_north, send_reading, with_server }
+
+fn installed_delay(client: TestClient, relay: Str) -> Int {
+  client.get("/substations/north/field").int_at("relays.{relay}.installed.delays.0.delay_ms")
+}
+
+test "a reading that differs is shown, and leaves the book alone" with scenarios {
+  with_server(() => {
+    Crew { technician, senior, .. } = open_north()
+    book = senior.get("/substations/north").body
+    for person in [technician, senior] {
+      expect send_reading(person, pair(flat(500), flat(600))).status() == 201
+    }
+
+    expect senior.get("/substations/north").body == book
+    expect senior.get("/substations/north/readings").int_at("items.size") == 2
+
+    report = senior.get("/substations/north/field")
+    expect report.text_at("relays.feeder.status") == "differs"
+    expect report.int_at("relays.feeder.intended.delays.0.delay_ms") == 200
+    expect installed_delay(senior, "feeder") == 500
+    expect report.text_at("relays.incomer.status") == "as_intended"
+    expect report.int_at("findings.size") == 2 and report.int_at("findings.0.margin_ms") == 100
+  })
+}
+
+test "an unread relay is shown as unread, and doesn't hide what's wrong with another"
+    with scenarios {
+  with_server(() => {
+    tom = open_north().technician
+    expect send_reading(tom, just("feeder", flat(200, 2000))).status() == 201
+    report = tom.get("/substations/north/field")
+    expect report.text_at("relays.incomer.status") == "unread"
+    expect report.int_at("findings.size") == 1
+    expect report.text_at("findings.0.verdict") == "relay_does_not_trip"
+  })
+}
+
+test "a late upload can't replace a newer reading, and nor can one from the future" with scenarios {
+  with_server(() => {
+    tom = open_north().technician
+    morning = Clock.now()
+    wait(2h)
+    expect send_reading(tom, just("incomer", flat(700)), morning + 1h).status() == 201
+
+    both = pair(flat(200), flat(800))
+    expect send_reading(tom, both, morning).text_at("error") == "out_of_date"
+    expect send_reading(tom, both, morning + 3h).status() == 400
+    expect installed_delay(tom, "incomer") == 700
+    expect tom.get("/substations/north/field").text_at("relays.feeder.status") == "unread"
+
+    expect send_reading(tom, both, morning + 1h).status() == 201  // A tie goes to the later upload.
+    expect installed_delay(tom, "incomer") == 800
+  })
+}
+
+test "a reading is refused if it's empty, of an unknown relay or from an admin" with scenarios {
+  with_server(() => {
+    tom = open_north().technician
+    expect send_reading(tom, Settings()).status() == 400
+    expect send_reading(tom, just("cable", flat(200))).text_at("error") == "unknown_relays"
+    expect send_reading(logged_in("ada"), just("feeder", flat(200))).status() == 403
+    expect tom.get("/substations/north/readings").int_at("items.size") == 0
+  })
+}

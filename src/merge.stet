@@ -1,0 +1,135 @@
+// Merges edits that were made separately. A threshold and a delay table merge independently, but a
+// table merges only as a whole, since mixing two tables' rows would give a curve that nobody chose.
+import json { Json }
+import ./setting { Amps, DelayTable, Setting }
+import ./study { Name, Settings }
+
+pub type Part = pickup_amps | delays
+
+// The value of one part of a setting.
+pub type Value = pickup_amps(Amps) | delays(DelayTable)
+
+pub fn Value.part(self) -> Part {
+  match self {
+    :pickup_amps(_) => :pickup_amps
+    :delays(_) => :delays
+  }
+}
+
+pub fn Value.is_in(self, setting: Setting) -> Bool {
+  match self {
+    :pickup_amps(amps) => setting.pickup_amps == amps
+    :delays(rows) => setting.delays == rows
+  }
+}
+
+fn Value.write_to(self, edit setting: Setting) {
+  match self {
+    :pickup_amps(amps) => setting.pickup_amps = amps
+    :delays(rows) => setting.delays = rows
+  }
+}
+
+pub fn Part.of(self, setting: Setting) -> Value {
+  match self {
+    :pickup_amps => :pickup_amps(setting.pickup_amps)
+    :delays => :delays(setting.delays)
+  }
+}
+
+// `from` is the value that the edit's author saw.
+pub data Edit is Json { relay: Name, from: Value, to: Value } where from.part() == to.part()
+
+pub fn Edit.touches(self, relay: Str, part: Part) -> Bool { @relay == relay and @to.part() == part }
+
+pub type Cause = relay_removed | changed_in_book | edits_disagree
+pub data Conflict is Json { relay: Name, part: Part, cause: Cause }
+pub data Conflicts { found: List<Conflict> }
+
+// Returns `current` with all of the edits made, or fails with their conflicts.
+pub fn merge(current: Settings, edits: [Edit]) -> Settings {
+  claim succeeds == (are_informed(current, edits) and agree(edits))
+
+  // No edit is lost.
+  claim if succeeds {
+    every one in edits { is_made(result, one) }
+  }
+
+  // Nothing changes that nobody edited.
+  claim if succeeds { differs_only_by(result, current, edits) }
+
+  merged = overwritten(current, edits)
+  found = edits.filter_map(one => conflict(current, merged, one))
+  if not found.is_empty() { fail Conflicts { found } }
+  merged
+}
+
+// Makes each edit in turn, so that the last of any that disagree wins.
+fn overwritten(current: Settings, edits: [Edit]) -> Settings {
+  claim differs_only_by(result, current, edits)
+  claim if agree(edits) {
+    every one in edits {
+      if current.has(one.relay) { is_made(result, one) }
+    }
+  }
+
+  var merged = current
+  for at, next in edits {
+    invariant differs_only_by(merged, current, edits)
+    invariant if agree(edits) {
+      every i in 0..at {
+        if current.has(edits[i].relay) { is_made(merged, edits[i]) }
+      }
+    }
+
+    if edit merged.get(next.relay) is some(setting) { next.to.write_to(edit setting) }
+  }
+
+  merged
+}
+
+fn conflict(current: Settings, merged: Settings, one: Edit) -> Conflict? {
+  cause: Cause = match current.get(one.relay) {
+    none => :relay_removed
+    some(setting) if not one.from.is_in(setting) and not one.to.is_in(setting) => :changed_in_book
+    some(_) if not one.to.is_in(merged[one.relay]) => :edits_disagree
+    some(_) => return none
+  }
+
+  Conflict { relay: one.relay, part: one.to.part(), cause }
+}
+
+// Each edit replaces the value that its author saw, unless the book already has their new one.
+spec fn are_informed(current: Settings, edits: [Edit]) -> Bool {
+  every one in edits {
+    current.get(one.relay) is some(setting) and (one.from.is_in(setting) or one.to.is_in(setting))
+  }
+}
+
+spec fn agree(edits: [Edit]) -> Bool {
+  every a in edits {
+    every b in edits {
+      if a.relay == b.relay and a.to.part() == b.to.part() { a.to == b.to }
+    }
+  }
+}
+
+spec fn is_made(settings: Settings, one: Edit) -> Bool {
+  settings.get(one.relay) is some(setting) and match one.to {
+    :pickup_amps(amps) => setting.pickup_amps == amps
+    :delays(rows) => setting.delays == rows
+  }
+}
+
+spec fn differs_only_by(merged: Settings, current: Settings, edits: [Edit]) -> Bool {
+  every name: Name {
+    match (current.get(name), merged.get(name)) {
+      (some(before), some(after)) => (before.pickup_amps == after.pickup_amps
+          or any one in edits { one.relay == name and one.to is :pickup_amps(_) })
+        and (before.delays == after.delays
+          or any one in edits { one.relay == name and one.to is :delays(_) })
+      (none, none) => true
+      else => false
+    }
+  }
+}

@@ -16,7 +16,7 @@ pub fn Role.from_number(number: Int) -> Role? {
   Role.all.first_where(role => role.number == number)
 }
 
-pub type Action = upload_readings | propose | accept
+pub type Action = upload_readings | propose | accept | reject
 
 // An admin looks after accounts, and has no say in settings.
 table allows(role: Role, action: Action) -> Bool {

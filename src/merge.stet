@@ -40,8 +40,6 @@ pub fn Part.of(self, setting: Setting) -> Value {
 // `from` is the value that the edit's author saw.
 pub data Edit is Json { relay: Name, from: Value, to: Value } where from.part() == to.part()
 
-pub fn Edit.touches(self, relay: Str, part: Part) -> Bool { @relay == relay and @to.part() == part }
-
 pub type Cause = relay_removed | changed_in_book | edits_disagree
 pub data Conflict is Json { relay: Name, part: Part, cause: Cause }
 pub data Conflicts { found: List<Conflict> }

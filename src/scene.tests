@@ -58,3 +58,8 @@ pub fn send_reading(client: TestClient, settings: Settings, read_at: Moment? = n
   body = json.object().put("settings", settings).put("read_at", read_at).finish()
   client.post("/substations/north/readings", body)
 }
+
+pub fn send_change(client: TestClient, base_revision: Int, settings: Settings) -> Reply {
+  body = json.object().put("base_revision", base_revision).put("reason", "A new motor")
+  client.post("/substations/north/changes", body.put("settings", settings).finish())
+}

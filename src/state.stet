@@ -5,6 +5,7 @@ import server/store
 import ./access { Role }
 import ./book { Book }
 import ./field { FieldRecord }
+import ./merge { Edit }
 import ./study { Name, Settings }
 
 // Who did something, by their account's id, and when.
@@ -15,12 +16,29 @@ pub fn stamp(tx: Tx) -> Stamp { Stamp { by: tx.user_id, at: tx.now } }
 pub data Revision { book: Book, accepted: Stamp }
 pub data Reading { settings: Settings, read_at: Moment, uploaded: Stamp }
 
+pub type ChangeStatus = open | accepted | withdrawn
+
+pub data Change {
+  reason: Text,
+  base_revision: Int,
+  edits: List<Edit>,
+  proposed: Stamp,
+  status: ChangeStatus = :open,
+  closed: Stamp? = none,
+}
+
+pub fn Change.close(edit self, status: ChangeStatus, take closed: Stamp) {
+  @status = status
+  @closed = closed
+}
+
 // Every key starts with a substation's name.
 pub type State {
   // Each substation's revisions are numbered from 1, and its last has the intended settings.
   pub revisions: store.Table<(Text, Int), Revision> = store.Table(),
   pub readings: store.Table<(Text, Text), Reading> = store.Table(),   // by id
   pub field: store.Table<(Text, Text), FieldRecord> = store.Table(),  // by relay
+  pub changes: store.Table<(Text, Text), Change> = store.Table(),     // by id
 }
 
 pub State is store.Tables
@@ -65,7 +83,7 @@ pub State is saved_state.Stored {
 
   fn rules(before: State, after: State, edit tx: Tx) {
     // A new table won't compile until it's listed here.
-    State { revisions, readings, field: _ } = after
+    State { revisions, readings, field: _, changes } = after
 
     revisions_are_fixed = revisions.all_old_rows(before.revisions, _ => false)
     kept_revisions = tx.keeps_rule("a revision is never edited or removed", revisions_are_fixed)
@@ -83,5 +101,14 @@ pub State is saved_state.Stored {
       or revisions.all_changes(before.revisions, (_, _, _) => false)
     kept_apart = tx.keeps_rule("a reading never changes the intended settings", are_apart)
     proved require kept_apart
+
+    only_closes = changes.all_changes(before.changes, (_, was, now) => match (was, now) {
+      (none, _) => true
+      (some(earlier), some(later)) => earlier.status is :open and later.edits == earlier.edits
+      (some(_), none) => false
+    })
+
+    kept_changes = tx.keeps_rule("a change keeps its edits, and is closed only once", only_closes)
+    proved require kept_changes
   }
 }

@@ -1,0 +1,129 @@
+// The routes for engineers' changes. A change isn't checked for margins by itself, since it may
+// only pass together with someone else's. That happens when a plan merges them.
+import error
+import json { Json }
+import server/http { Request, Response, SignedIn }
+import server/verbs { Verbs }
+import ./access
+import ./merge { Edit, Part }
+import ./paging
+import ./refusal { Refusal }
+import ./setting { Amps, DelayTable, Setting }
+import ./state { Change, ChangeStatus, Stamp, database, stamp }
+import ./study { Name, Settings }
+
+pub fn add_routes(edit router: http.Router<Text>) {
+  router.write("POST /substations/:substation/changes", propose)
+  router.read("GET /substations/:substation/changes", list)
+  router.read("GET /substations/:substation/changes/:id", show)
+  router.write("POST /substations/:substation/changes/:id/withdraw", withdraw)
+}
+
+data ChangeReply is Json {
+  id: Text,
+  status: ChangeStatus,
+  reason: Text,
+  base_revision: Int,
+  proposed: Stamp,
+  closed: Stamp?,
+  edits: List<Edit>,
+}
+
+fn reply_for(id: Str, change: Change) -> ChangeReply {
+  Change { status, reason, base_revision, proposed, closed, edits } = change
+  ChangeReply { id, status, reason, base_revision, proposed, closed, edits }
+}
+
+// A part that's left out stays as it is.
+data NewParts { pickup_amps: Amps? = none, delays: DelayTable? = none }
+
+type Reason = Text where 1 <= it.size <= 4_000
+data NewChange is Json { base_revision: Int, reason: Reason, settings: Map<Name, NewParts> }
+
+// Returns an edit for each part that differs from `base`. So an engineer who sends back a whole
+// setting doesn't undo what others have since done to the part that they left alone.
+fn edits_from(base: Settings, wanted: Map<Name, NewParts>) -> List<Edit> {
+  var edits = List<Edit>()
+  for relay, parts in wanted {
+    before = base[relay]
+    after = Setting {
+      pickup_amps: parts.pickup_amps else before.pickup_amps,
+      delays: parts.delays else before.delays,
+    }
+
+    for part in Part.all {
+      (from, to) = (part.of(before), part.of(after))
+      if from != to { edits.push(Edit { relay, from, to }) }
+    }
+  }
+
+  edits
+}
+
+fn propose(caller: SignedIn<Text>, request: Request, substation: Name, new: NewChange) -> Response {
+  database.write(request, caller, (state, tx) => {
+    access.permit(tx.role, :propose)
+    state.check_exists(substation)
+    revision = state.revisions.get((substation, new.base_revision))
+    base = error.check_field("base_revision", revision, "isn't a revision of this book").book
+    unknown = base.study.unknown_among(new.settings.keys())
+    if not unknown.is_empty() { return Refusal.unknown_relays(unknown).response() }
+
+    edits = edits_from(base.settings, new.settings)
+    error.check(not edits.is_empty(), "That revision has these settings already.", code: "no_edits")
+
+    id = tx.new_id()
+    change = Change {
+      reason: new.reason,
+      base_revision: new.base_revision,
+      edits,
+      proposed: stamp(tx),
+    }
+
+    state.changes.insert((substation, id), change)
+    http.json_of(201, reply_for(id, change))
+  })
+}
+
+data Search is http.Query {
+  status: ChangeStatus? = none,
+  from: Text = "",
+  limit: paging.PageSize = 50,
+}
+
+fn list(
+  _: SignedIn<Text>,
+  request: Request,
+  substation: Name,
+  search: Search,
+) -> paging.Page<ChangeReply> {
+  database.read(request, state => {
+    state.check_exists(substation)
+    rows = state.changes.all().under(substation).reversed()
+    paging.reply(rows.page(search.from, search.limit, ((_, id), change) => {
+      if search.status is none or search.status == change.status {
+        reply_for(id, change)
+      } else {
+        none
+      }
+    }))
+  })
+}
+
+fn show(_: SignedIn<Text>, substation: Name, id: Str) -> ChangeReply {
+  reply_for(id, error.found(database.state().changes.get((substation, id))))
+}
+
+fn withdraw(caller: SignedIn<Text>, request: Request, substation: Name, id: Str) -> Response {
+  database.write(request, caller, (state, tx) => {
+    var change = error.found(state.changes.get((substation, id)))
+    access.permit(tx.role, if change.proposed.by == tx.user_id { :propose } else { :reject })
+    if change.status is not :open {
+      fail error.conflict("It's already {change.status}.", code: "closed")
+    }
+
+    change.close(:withdrawn, stamp(tx))
+    state.changes.put((substation, id), change)
+    http.json_of(200, reply_for(id, change))
+  })
+}

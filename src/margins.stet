@@ -1,6 +1,6 @@
 // The margin check, which compares each relay with its backup at each of its fault currents.
 import json { Json }
-import ./setting { Amps, Millis }
+import ./setting { Amps, Millis, Setting }
 import ./study { FaultAmps, Name, Relay, Settings, Study }
 
 // The rule that the whole service is about: at every listed fault current the nearest relay trips,
@@ -11,17 +11,25 @@ pub spec fn keeps_margins(study: Study, settings: Settings) -> Bool {
   }
 }
 
-pub spec fn clears_first(
+spec fn clears_first(
   study: Study,
   settings: Settings,
   name: Name,
   relay: Relay,
   amps: Amps,
 ) -> Bool {
-  nearest_ms = settings.get(name)?.trip_ms(amps) else return false
-  backup = relay.backup else return true
-  backup_ms = settings.get(backup)?.trip_ms(amps) else return false
-  nearest_ms + study.margin_ms <= backup_ms
+  match relay.backup {
+    none => trips(settings.get(name), amps)
+    some(backup) => trips_ahead(settings.get(name), settings.get(backup), amps, study.margin_ms)
+  }
+}
+
+pub spec fn trips(nearest: Setting?, amps: Amps) -> Bool { nearest?.trip_ms(amps) is not none }
+
+pub spec fn trips_ahead(nearest: Setting?, backup: Setting?, amps: Amps, margin_ms: Int) -> Bool {
+  nearest_ms = nearest?.trip_ms(amps) else return false
+  backup_ms = backup?.trip_ms(amps) else return false
+  nearest_ms + margin_ms <= backup_ms
 }
 
 pub type Verdict = ok | relay_does_not_trip | backup_does_not_trip | short_margin
@@ -93,4 +101,26 @@ pub fn findings(study: Study, settings: Settings) -> List<Comparison> {
   claim result.is_empty() == keeps_margins(study, settings)
 
   comparisons(study, settings).filter(each => each.verdict is not :ok)
+}
+
+// Returns whether this one relay passes the check at all of its fault currents.
+fn relay_passes(study: Study, settings: Settings, name: Name, relay: Relay) -> Bool {
+  relay.fault_amps.all(amps => verdict(study, settings, name, relay, amps) is :ok)
+}
+
+pub fn passes(study: Study, settings: Settings) -> Bool {
+  claim result == keeps_margins(study, settings)
+
+  study.relays.all((name, relay) => relay_passes(study, settings, name, relay))
+}
+
+// Makes just the comparisons that one relay takes part in, which is a quick way to rule out a
+// change to it.
+pub fn passes_around(study: Study, settings: Settings, changed: Name) -> Bool {
+  claim if keeps_margins(study, settings) { result }
+
+  study.relays.all((name, relay) => {
+    is_involved = name == changed or relay.backup == changed
+    not is_involved or relay_passes(study, settings, name, relay)
+  })
 }

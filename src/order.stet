@@ -1,0 +1,86 @@
+// Looks for an order of installing settings, one relay at a time, that passes the margin check
+// after every step.
+import ./margins { keeps_margins, trips, trips_ahead }
+import ./setting { Setting }
+import ./study { Name, Settings, Study }
+
+// What a relay has installed once those in `done` have been given their target settings.
+spec fn setting_after(start: Settings, target: Settings, done: [Name], name: Name) -> Setting? {
+  if done.has(name) { target.get(name) } else { start.get(name) }
+}
+
+// This is `keeps_margins`, for the settings partway through an installation.
+spec fn is_safe_after(study: Study, start: Settings, target: Settings, done: [Name]) -> Bool {
+  every name, relay in study.relays {
+    every amps in relay.fault_amps {
+      match relay.backup {
+        none => trips(setting_after(start, target, done, name), amps)
+        some(backup) => trips_ahead(
+          setting_after(start, target, done, name),
+          setting_after(start, target, done, backup),
+          amps,
+          study.margin_ms,
+        )
+      }
+    }
+  }
+}
+
+// The check passes after each step, and every relay that isn't at its target has a step. The start
+// itself needn't pass, since it's whatever was found in the field.
+pub spec fn is_safe_order(study: Study, start: Settings, target: Settings, order: [Name]) -> Bool {
+  (every count in 1..=order.size { is_safe_after(study, start, target, order[..count]) })
+    and (every name, setting in target { order.has(name) or start.get(name) == setting })
+}
+
+// None of these relays can be installed next.
+pub data Stuck { waiting: List<Name> }
+
+// A safe step never has to be taken back, so this takes any that it finds.
+pub fn find_order(study: Study, start: Settings, target: Settings) -> List<Name> {
+  require every name, _ in target { start.has(name) }
+  claim if succeeds { is_safe_order(study, start, target, result) }
+
+  var installed = start, order = List<Name>()
+  var waiting = target.keys().filter(name => start[name] != target[name])
+  while not waiting.is_empty() {
+    invariant every name: Name {
+      installed.get(name) == setting_after(start, target, order, name)
+    }
+
+    invariant every name in waiting { target.has(name) }
+    invariant every name, setting in target {
+      order.has(name) or waiting.has(name) or start.get(name) == setting
+    }
+
+    invariant every count in 1..=order.size { is_safe_after(study, start, target, order[..count]) }
+
+    at = install_one(study, edit installed, target, waiting) else fail Stuck { waiting }
+    order.push(waiting.remove(at))
+  }
+
+  order
+}
+
+// Installs the first waiting relay after which the check passes, and returns its position.
+fn install_one(study: Study, edit installed: Settings, target: Settings, waiting: [Name]) -> Size? {
+  require every name in waiting { target.has(name) and installed.has(name) }
+  claim if result is some(at) {
+    at < waiting.size and keeps_margins(study, installed) and every name: Name {
+      installed.get(name) == setting_after(old installed, target, [waiting[at]], name)
+    }
+  }
+
+  for at, name in waiting {
+    invariant installed == old installed
+
+    previous = replace(edit installed[name], target[name])
+    if margins.passes_around(study, installed, name) and margins.passes(study, installed) {
+      return at
+    }
+
+    installed[name] = previous
+  }
+
+  none
+}

@@ -11,6 +11,7 @@ import server/saved_state
 import ./access { Role }
 import ./accounts
 import ./changes
+import ./plans
 import ./readings
 import ./state { database }
 import ./substations
@@ -20,6 +21,7 @@ fn add_routes(edit router: http.Router<Text>) {
   substations.add_routes(edit router)
   readings.add_routes(edit router)
   changes.add_routes(edit router)
+  plans.add_routes(edit router)
   router.health("/healthz", () => true)
 }
 

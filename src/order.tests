@@ -1,6 +1,5 @@
 import random
 import ./samples { flat, pair, pair_study, stepped }
-import ./setting { Setting }
 import ./study { Relay }
 
 test "a backup is slowed before its feeder, and sped up after it" {

@@ -2,6 +2,7 @@
 import json { Json }
 import server/http { Response }
 import ./margins { Comparison }
+import ./merge { Cause, Part }
 import ./study { Name }
 
 pub type Refusal =
@@ -9,6 +10,12 @@ pub type Refusal =
   | missing_settings(List<Name>)
   | already_set(List<Name>)
   | inadequate_margins(List<Comparison>)
+  | conflicts(List<ConflictReport>)
+  | unread_relays(List<Name>)
+  | no_safe_order(List<Name>)
+
+// `changes` are the ids of those in the batch that edit this part.
+pub data ConflictReport is Json { relay: Name, part: Part, cause: Cause, changes: List<Text> }
 
 // The server's usual error, with the list that explains it.
 data Report is Json {
@@ -16,6 +23,7 @@ data Report is Json {
   message: Text,
   relays: List<Name>? = none,
   findings: List<Comparison>? = none,
+  conflicts: List<ConflictReport>? = none,
 }
 
 fn Refusal.report(self) -> Report {
@@ -39,6 +47,21 @@ fn Refusal.report(self) -> Report {
       error: "inadequate_margins",
       message: "The settings fail the margin check.",
       findings,
+    }
+    :conflicts(conflicts) => Report {
+      error: "conflicts",
+      message: "The changes conflict with each other or with the book.",
+      conflicts,
+    }
+    :unread_relays(relays) => Report {
+      error: "unread_relays",
+      message: "The merged settings pass, but an order needs a field reading of these relays.",
+      relays,
+    }
+    :no_safe_order(relays) => Report {
+      error: "no_safe_order",
+      message: "The merged settings pass, but these relays can't be installed one at a time.",
+      relays,
     }
   }
 }

@@ -3,8 +3,9 @@ import json
 import server/scenarios { Reply, TestClient, anonymous, as_user }
 import ./access { Role }
 import ./main
-import ./samples { pair_study }
-import ./study { Margin, Settings, Study }
+import ./samples { flat, just, pair, pair_study }
+import ./setting { Setting }
+import ./study { Margin, Name, Settings, Study }
 
 pub fn with_server(scene: fn()) {
   scenarios.run(main.main, settings: ["ADMIN_NAME=ada", "ADMIN_PASSWORD=ada password"], scene)
@@ -62,4 +63,25 @@ pub fn send_reading(client: TestClient, settings: Settings, read_at: Moment? = n
 pub fn send_change(client: TestClient, base_revision: Int, settings: Settings) -> Reply {
   body = json.object().put("base_revision", base_revision).put("reason", "A new motor")
   client.post("/substations/north/changes", body.put("settings", settings).finish())
+}
+
+// Like `open_north`, and both relays have been read and found as intended.
+pub fn commission_north() -> Crew {
+  crew = open_north()
+  expect send_reading(crew.technician, pair(flat(200), flat(600))).status() == 201
+  crew
+}
+
+// Proposes a change to one relay, and returns its id.
+pub fn new_change(
+  client: TestClient,
+  relay: Name,
+  setting: Setting,
+  base_revision: Int = 1,
+) -> Text {
+  send_change(client, base_revision, just(relay, setting)).text_at("id")
+}
+
+pub fn send_plan(client: TestClient, changes: List<Text>) -> Reply {
+  client.post("/substations/north/plans", json.object().put("changes", changes).finish())
 }

@@ -6,6 +6,7 @@ import ./access { Role }
 import ./book { Book }
 import ./field { FieldRecord }
 import ./merge { Edit }
+import ./plan { Plan }
 import ./study { Name, Settings }
 
 // Who did something, by their account's id, and when.
@@ -32,13 +33,17 @@ pub fn Change.close(edit self, status: ChangeStatus, take closed: Stamp) {
   @closed = closed
 }
 
+// A plan that's put to the senior engineer. `changes` are the ids of those that it merged.
+pub data Proposal { plan: Plan, base_revision: Int, changes: List<Text>, proposed: Stamp }
+
 // Every key starts with a substation's name.
 pub type State {
   // Each substation's revisions are numbered from 1, and its last has the intended settings.
   pub revisions: store.Table<(Text, Int), Revision> = store.Table(),
-  pub readings: store.Table<(Text, Text), Reading> = store.Table(),   // by id
-  pub field: store.Table<(Text, Text), FieldRecord> = store.Table(),  // by relay
-  pub changes: store.Table<(Text, Text), Change> = store.Table(),     // by id
+  pub readings: store.Table<(Text, Text), Reading> = store.Table(),    // by id
+  pub field: store.Table<(Text, Text), FieldRecord> = store.Table(),   // by relay
+  pub changes: store.Table<(Text, Text), Change> = store.Table(),      // by id
+  pub proposals: store.Table<(Text, Text), Proposal> = store.Table(),  // by id
 }
 
 pub State is store.Tables
@@ -83,7 +88,7 @@ pub State is saved_state.Stored {
 
   fn rules(before: State, after: State, edit tx: Tx) {
     // A new table won't compile until it's listed here.
-    State { revisions, readings, field: _, changes } = after
+    State { revisions, readings, field: _, changes, proposals } = after
 
     revisions_are_fixed = revisions.all_old_rows(before.revisions, _ => false)
     kept_revisions = tx.keeps_rule("a revision is never edited or removed", revisions_are_fixed)
@@ -110,5 +115,9 @@ pub State is saved_state.Stored {
 
     kept_changes = tx.keeps_rule("a change keeps its edits, and is closed only once", only_closes)
     proved require kept_changes
+
+    plans_are_fixed = proposals.all_old_rows(before.proposals, _ => false)
+    kept_plans = tx.keeps_rule("a proposed plan is never edited or removed", plans_are_fixed)
+    proved require kept_plans
   }
 }

@@ -1,0 +1,129 @@
+// The routes for plans. A plan merges a batch of changes, checks the result and orders its steps.
+import error
+import format
+import json { Json }
+import server/http { Request, Response, SignedIn }
+import server/verbs { Verbs }
+import ./access
+import ./book { Book }
+import ./margins { Comparison }
+import ./merge { Conflict }
+import ./paging
+import ./plan { Plan, Step }
+import ./refusal { ConflictReport, Refusal }
+import ./state { Change, Proposal, Stamp, State, database, stamp }
+import ./study { Name, Settings }
+
+pub fn add_routes(edit router: http.Router<Text>) {
+  router.write("POST /substations/:substation/plans", propose)
+  router.read("GET /substations/:substation/plans", list)
+  router.read("GET /substations/:substation/plans/:id", show)
+}
+
+data Summary is Json { id: Text, base_revision: Int, changes: List<Text>, proposed: Stamp }
+
+fn summary_for(id: Str, proposal: Proposal) -> Summary {
+  Proposal { base_revision, changes, proposed, .. } = proposal
+  Summary { id, base_revision, changes, proposed }
+}
+
+// `margins` are those after the last step.
+data PlanReply is Json {
+  summary: format.Flat<Summary>,
+  steps: List<Step>,
+  margins: List<Comparison>,
+}
+
+fn reply_for(id: Str, proposal: Proposal) -> PlanReply {
+  target = proposal.plan.target
+  PlanReply {
+    summary: format.Flat(summary_for(id, proposal)),
+    steps: proposal.plan.steps(),
+    margins: margins.comparisons(target.study, target.settings),
+  }
+}
+
+// Changes by their ids.
+type Batch = Map<Text, Change>
+
+fn open_changes(state: State, substation: Str, ids: [Text]) -> Batch {
+  var batch = Batch()
+  for at, id in ids {
+    change = error.check_field(
+      "changes[{at}]",
+      state.changes.get((substation, id)),
+      "isn't a change to this substation",
+    )
+    if change.status is not :open {
+      fail error.conflict("changes[{at}] is already {change.status}.", code: "closed")
+    }
+
+    batch[id] = change
+  }
+
+  batch
+}
+
+fn plan_for(current: Book, batch: Batch, take installed: Settings) -> Plan {
+  edits = batch.values().flat_map(change => change.edits)
+  merged = merge.merge(current.settings, edits) catch conflicts {
+    fail Refusal.conflicts(Set.of(conflicts.found).map(conflict => report_for(conflict, batch)))
+  }
+
+  Plan(installed, Book(current.study, merged))
+}
+
+fn report_for(conflict: Conflict, batch: Batch) -> ConflictReport {
+  Conflict { relay, part, cause } = conflict
+  changes = batch.filter_map((id, change) => {
+    if change.edits.any(one => one.relay == relay and one.to.part() == part) {
+      copy id
+    } else {
+      none
+    }
+  })
+
+  ConflictReport { relay, part, cause, changes }
+}
+
+const max_batch = 20
+
+// With no changes, the plan just brings the field back to the book.
+type ChangeIds = List<Text> where it.size <= max_batch
+data NewPlan is Json { changes: ChangeIds }
+
+fn propose(caller: SignedIn<Text>, request: Request, substation: Name, new: NewPlan) -> Response {
+  database.write(request, caller, (state, tx) => {
+    access.permit(tx.role, :propose)
+    current = state.book(substation)
+    batch = open_changes(state, substation, new.changes)
+    plan = plan_for(current, batch, state.installed(substation)) catch Refusal(refusal) {
+      return refusal.response()
+    }
+
+    id = tx.new_id()
+    base_revision = state.latest(substation)
+    proposal = Proposal { plan, base_revision, changes: batch.keys(), proposed: stamp(tx) }
+    state.proposals.insert((substation, id), proposal)
+    http.json_of(201, reply_for(id, proposal))
+  })
+}
+
+fn list(
+  _: SignedIn<Text>,
+  request: Request,
+  substation: Name,
+  wanted: paging.Wanted,
+) -> paging.Page<Summary> {
+  database.read(request, state => {
+    state.check_exists(substation)
+    rows = state.proposals.all().under(substation).reversed()
+    paging.reply(
+      rows.page(wanted.from, wanted.limit, ((_, id), proposal) => summary_for(id, proposal))
+    )
+  })
+}
+
+fn show(_: SignedIn<Text>, request: Request, substation: Name, id: Str) -> PlanReply {
+  database.read(request, state => reply_for(id, error.found(state.proposals.get((substation, id)))))
+}

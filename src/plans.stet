@@ -11,20 +11,33 @@ import ./merge { Conflict }
 import ./paging
 import ./plan { Plan, Step }
 import ./refusal { ConflictReport, Refusal }
-import ./state { Change, Proposal, Stamp, State, database, stamp }
+import ./state { Change, PlanStatus, Proposal, Revision, Stamp, State, database, stamp }
 import ./study { Name, Settings }
 
 pub fn add_routes(edit router: http.Router<Text>) {
   router.write("POST /substations/:substation/plans", propose)
   router.read("GET /substations/:substation/plans", list)
   router.read("GET /substations/:substation/plans/:id", show)
+  router.write("POST /substations/:substation/plans/:id/accept", accept)
 }
 
-data Summary is Json { id: Text, base_revision: Int, changes: List<Text>, proposed: Stamp }
+data Summary is Json {
+  id: Text,
+  status: PlanStatus,
+  base_revision: Int,
+  changes: List<Text>,
+  proposed: Stamp,
+}
 
-fn summary_for(id: Str, proposal: Proposal) -> Summary {
+fn summary_for(state: State, substation: Str, id: Str, proposal: Proposal) -> Summary {
   Proposal { base_revision, changes, proposed, .. } = proposal
-  Summary { id, base_revision, changes, proposed }
+  Summary {
+    id,
+    status: state.plan_status(substation, id, proposal),
+    base_revision,
+    changes,
+    proposed,
+  }
 }
 
 // `margins` are those after the last step.
@@ -34,10 +47,10 @@ data PlanReply is Json {
   margins: List<Comparison>,
 }
 
-fn reply_for(id: Str, proposal: Proposal) -> PlanReply {
+fn reply_for(state: State, substation: Str, id: Str, proposal: Proposal) -> PlanReply {
   target = proposal.plan.target
   PlanReply {
-    summary: format.Flat(summary_for(id, proposal)),
+    summary: format.Flat(summary_for(state, substation, id, proposal)),
     steps: proposal.plan.steps(),
     margins: margins.comparisons(target.study, target.settings),
   }
@@ -105,7 +118,7 @@ fn propose(caller: SignedIn<Text>, request: Request, substation: Name, new: NewP
     base_revision = state.latest(substation)
     proposal = Proposal { plan, base_revision, changes: batch.keys(), proposed: stamp(tx) }
     state.proposals.insert((substation, id), proposal)
-    http.json_of(201, reply_for(id, proposal))
+    http.json_of(201, reply_for(state, substation, id, proposal))
   })
 }
 
@@ -119,11 +132,40 @@ fn list(
     state.check_exists(substation)
     rows = state.proposals.all().under(substation).reversed()
     paging.reply(
-      rows.page(wanted.from, wanted.limit, ((_, id), proposal) => summary_for(id, proposal))
+      rows.page(
+        wanted.from,
+        wanted.limit,
+        ((_, id), proposal) => summary_for(state, substation, id, proposal),
+      )
     )
   })
 }
 
 fn show(_: SignedIn<Text>, request: Request, substation: Name, id: Str) -> PlanReply {
-  database.read(request, state => reply_for(id, error.found(state.proposals.get((substation, id)))))
+  database.read(
+    request,
+    state => reply_for(state, substation, id, error.found(state.proposals.get((substation, id)))),
+  )
+}
+
+fn accept(caller: SignedIn<Text>, request: Request, substation: Name, id: Str) -> Response {
+  database.write(request, caller, (state, tx) => {
+    access.permit(tx.role, :accept)
+    proposal = error.found(state.proposals.get((substation, id)))
+    status = state.plan_status(substation, id, proposal)
+    if status is not :ready {
+      fail error.conflict("The plan's status is {status}.", code: "not_ready")
+    }
+
+    revision = Revision { book: proposal.plan.target, accepted: stamp(tx), plan: id }
+    state.revisions.insert((substation, proposal.base_revision + 1), revision)
+    for change_id in proposal.changes {
+      key = (substation, change_id)
+      is_found = state.changes.update(key, change => change.close(:accepted, revision.accepted))
+      if not is_found { panic("a ready plan's changes are open") }
+    }
+
+    state.await_readings(substation, proposal.plan.order, tx.now)
+    http.json_of(200, reply_for(state, substation, id, proposal))
+  })
 }

@@ -1,7 +1,9 @@
-import server/scenarios { Reply }
+import tasks
+import server/scenarios { Reply, wait }
 import ./samples { flat, just, pair }
 import ./scene {
-  Crew, commission_north, hire, new_change, north, open_north, send_plan, send_reading, with_server,
+  Crew, accept_plan, commission_north, hire, new_change, north, open_north, send_plan, send_reading,
+  study_with_margin, with_server,
 }
 
 fn order_of(plan: Reply) -> List<Text> {
@@ -86,5 +88,119 @@ test "a plan needs an engineer, and open changes to its own substation" with sce
 
     _ = engineer.post("/substations/north/changes/{change}/withdraw", "")
     expect send_plan(engineer, [change]).text_at("error") == "closed"
+  })
+}
+
+fn status_of(plan: Reply, crew: Crew) -> Text {
+  crew.technician.get("/substations/north/plans/{plan.text_at("id")}").text_at("status")
+}
+
+test "only a senior accepts a plan, which then becomes the book" with scenarios {
+  with_server(() => {
+    Crew { technician, engineer, senior } = commission_north()
+    change = new_change(engineer, "feeder", flat(300))
+    plan = send_plan(engineer, [change])
+    for person in [technician, engineer] { expect accept_plan(person, plan).status() == 403 }
+    expect accept_plan(senior, plan).text_at("status") == "accepted"
+    expect accept_plan(senior, plan).status() == 409
+
+    book = senior.get("/substations/north")
+    expect book.int_at("revision") == 2 and book.text_at("plan") == plan.text_at("id")
+    expect book.json_at("settings") == json.encode(pair(flat(300), flat(600)))
+    expect senior.get("/substations/north/changes/{change}").text_at("status") == "accepted"
+  })
+}
+
+test "a plan can't be accepted once the field, a change or the book has moved" with scenarios {
+  with_server(() => {
+    crew = commission_north()
+    change = new_change(crew.engineer, "feeder", flat(300))
+    plan = send_plan(crew.engineer, [change])
+
+    _ = send_reading(crew.technician, just("incomer", flat(500)))
+    expect status_of(plan, crew) == "field_changed"
+      and accept_plan(crew.senior, plan).status() == 409
+    _ = send_reading(crew.technician, just("incomer", flat(600)))
+    expect status_of(plan, crew) == "ready"
+
+    expected = each("change_withdrawn", "book_changed")
+    if expected == "change_withdrawn" {
+      _ = crew.engineer.post("/substations/north/changes/{change}/withdraw", "")
+    } else {
+      _ = crew.senior.put("/substations/north/study", study_with_margin(1, 400))
+    }
+
+    expect status_of(plan, crew) == expected and accept_plan(crew.senior, plan).status() == 409
+  })
+}
+
+test "after a plan is accepted, the next waits for a new reading of its relays" with scenarios {
+  with_server(() => {
+    crew = commission_north()
+    first = send_plan(crew.engineer, [new_change(crew.engineer, "incomer", flat(900))])
+    earlier = Clock.now()
+    wait(1h)
+    _ = accept_plan(crew.senior, first)
+
+    change = new_change(crew.engineer, "feeder", flat(600), 2)
+    expect send_reading(crew.technician, just("incomer", flat(600)), earlier).status() == 409
+    expect send_plan(crew.engineer, [change]).json_at("relays") == `["incomer"]`
+
+    // Nobody has installed the first plan, so the feeder has to wait for the incomer.
+    _ = send_reading(crew.technician, just("incomer", flat(600)))
+    second = send_plan(crew.engineer, [change])
+    expect order_of(second) == ["incomer", "feeder"]
+    expect accept_plan(crew.senior, second).status() == 200
+    expect status_of(first, crew) == "superseded"
+  })
+}
+
+test "a change to an old revision merges, unless it would overwrite an edit" with scenarios {
+  with_server(() => {
+    Crew { technician, engineer, senior } = commission_north()
+    _ = accept_plan(senior, send_plan(engineer, [new_change(engineer, "feeder", flat(250))]))
+    _ = send_reading(technician, just("feeder", flat(250)))
+
+    threshold = send_plan(engineer, [new_change(engineer, "feeder", flat(200, 500))])
+    expect threshold.json_at("steps.0.to") == json.encode(flat(250, 500))
+    delay = send_plan(engineer, [new_change(engineer, "feeder", flat(150))])
+    expect delay.text_at("conflicts.0.cause") == "changed_in_book"
+  })
+}
+
+test "of two plans that are unsafe together and accepted at once, only one is" with scenarios {
+  with_server(() => {
+    Crew { engineer, senior, .. } = commission_north()
+    seniors = [senior, hire("sue", :senior)]
+    changes = [
+      new_change(engineer, "feeder", flat(300)),
+      new_change(engineer, "incomer", flat(500)),
+    ]
+    plans = changes.map(change => send_plan(engineer, [change]))
+    statuses =
+      simulate(only: [], () => tasks.map_index(2, i => accept_plan(seniors[i], plans[i]).status()))
+    expect statuses.sorted() == [200, 409]
+    expect engineer.get("/substations/north/margins").int_at("margins.0.margin_ms") == 300
+  })
+}
+
+test "whatever fails, a plan is accepted wholly or not at all, and only once" with scenarios {
+  with_server(() => {
+    Crew { engineer, senior, .. } = commission_north()
+    change = new_change(engineer, "feeder", flat(300))
+    plan = send_plan(engineer, [change])
+    keyed = senior.with_header("idempotency-key", "k")
+    reply = simulate(() => accept_plan(keyed, plan))
+
+    saved = (
+      engineer.get("/substations/north").int_at("revision"),
+      engineer.get("/substations/north/changes/{change}").text_at("status"),
+      engineer.get("/substations/north/field").text_at("relays.feeder.status"),
+    )
+
+    expect saved == (2, "accepted", "unread")
+      or (saved == (1, "open", "as_intended") and reply.end is not :status(200))
+    expect accept_plan(keyed, plan).status() == 200
+    expect engineer.get("/substations/north").int_at("revision") == 2
   })
 }

@@ -85,3 +85,7 @@ pub fn new_change(
 pub fn send_plan(client: TestClient, changes: List<Text>) -> Reply {
   client.post("/substations/north/plans", json.object().put("changes", changes).finish())
 }
+
+pub fn accept_plan(client: TestClient, plan: Reply) -> Reply {
+  client.post("/substations/north/plans/{plan.text_at("id")}/accept", "")
+}

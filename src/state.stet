@@ -14,7 +14,8 @@ pub data Stamp { by: Text, at: Moment }
 
 pub fn stamp(tx: Tx) -> Stamp { Stamp { by: tx.user_id, at: tx.now } }
 
-pub data Revision { book: Book, accepted: Stamp }
+// `plan` is the id of the plan that was accepted, or none for a new substation or study.
+pub data Revision { book: Book, accepted: Stamp, plan: Text? = none }
 pub data Reading { settings: Settings, read_at: Moment, uploaded: Stamp }
 
 pub type ChangeStatus = open | accepted | withdrawn
@@ -83,6 +84,54 @@ pub fn State.await_readings(edit self, substation: Str, relays: [Name], now: Mom
   }
 }
 
+pub type PlanStatus =
+  | ready
+  | accepted
+  | superseded  // It was accepted, but the book has moved on, so its order mustn't be followed.
+  | book_changed
+  | change_withdrawn
+  | field_changed
+
+// A plan is ready to be accepted only while all that it was worked out from still stands.
+pub fn State.plan_status(self, substation: Str, id: Str, proposal: Proposal) -> PlanStatus {
+  if not @revisions.has((substation, proposal.base_revision)) { panic("no revision is removed") }
+
+  next = proposal.base_revision + 1
+  if @revisions.get((substation, next)) is some(revision) {
+    if revision.plan != id { return :book_changed }
+    return if @revisions.has((substation, next + 1)) { :superseded } else { :accepted }
+  }
+
+  if not @are_open(substation, proposal.changes) { return :change_withdrawn }
+  if not @is_installed(substation, proposal.plan.start) { return :field_changed }
+  :ready
+}
+
+fn State.are_open(self, substation: Str, changes: [Text]) -> Bool {
+  changes.all(id => @changes.get((substation, id))?.status is some(:open))
+}
+
+fn State.is_installed(self, substation: Str, settings: Settings) -> Bool {
+  settings.all((name, setting) => @field.get((substation, name))?.installed == setting)
+}
+
+// Whether `revision` may be saved under this number. With a plan, it has to be just what the senior
+// engineer was shown. Without one, it can't alter any relay's setting.
+fn State.may_add(self, substation: Str, number: Int, revision: Revision) -> Bool {
+  if number == 1 { return true }
+  previous = @revisions.get((substation, number - 1)) else return false
+  settings = revision.book.settings
+  id = revision.plan else return previous.book.settings.all(
+    (name, setting) => not settings.has(name) or settings.get(name) == setting
+  )
+
+  proposal = @proposals.get((substation, id)) else return false
+  proposal.base_revision == number - 1
+    and settings == proposal.plan.target.settings
+    and @are_open(substation, proposal.changes)
+    and @is_installed(substation, proposal.plan.start)
+}
+
 pub State is saved_state.Stored {
   keeps_members = true
 
@@ -97,6 +146,13 @@ pub State is saved_state.Stored {
     by_senior = revisions.all_changes(before.revisions, (_, _, _) => tx.role == Role.senior.number)
     kept_by_senior = tx.keeps_rule("only a senior engineer adds a revision", by_senior)
     proved require kept_by_senior
+
+    by_plan = revisions.all_changes(before.revisions, ((substation, number), _, added) => {
+      added is some(revision) and before.may_add(substation, number, revision)
+    })
+
+    kept_by_plan = tx.keeps_rule("a setting changes only by a plan that's up to date", by_plan)
+    proved require kept_by_plan
 
     readings_are_fixed = readings.all_old_rows(before.readings, _ => false)
     kept_readings = tx.keeps_rule("a reading is never edited or removed", readings_are_fixed)

@@ -23,6 +23,7 @@ data RevisionReply is Json {
   name: Text,
   revision: Int,
   accepted: Stamp,
+  plan: Text?,
   study: Study,
   settings: Settings,
 }
@@ -32,6 +33,7 @@ fn reply_for(name: Str, number: Int, revision: Revision) -> RevisionReply {
     name,
     revision: number,
     accepted: revision.accepted,
+    plan: revision.plan,
     study: revision.book.study,
     settings: revision.book.settings,
   }

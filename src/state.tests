@@ -1,0 +1,90 @@
+// These break each rule in `State.rules` on purpose. The routes never do, so nothing else would
+// notice if a rule were weakened.
+import ./samples { flat, pair, pair_study }
+import ./setting { Millis }
+
+fn signed() -> Stamp { Stamp { by: "sam", at: Moment.epoch() } }
+fn book_with(feeder_ms: Millis) -> Book { Book(pair_study(), pair(flat(feeder_ms), flat(600))) }
+
+// A substation with a reading, and a plan that's ready to slow its feeder from 200 ms to 300 ms.
+fn planned() -> State {
+  var state = State {}
+  settings = book_with(200).settings
+  state.revisions.put(("north", 1), Revision { book: book_with(200), accepted: signed() })
+  state.readings.put(("north", "r"), Reading {
+    settings,
+    read_at: Moment.epoch(),
+    uploaded: signed(),
+  })
+
+  for name, setting in settings {
+    state.field.put(("north", name), FieldRecord { installed: setting, as_of: Moment.epoch() })
+  }
+
+  slower = Edit { relay: "feeder", from: :delays(flat(200).delays), to: :delays(flat(300).delays) }
+  change = Change { reason: "r", base_revision: 1, edits: [slower], proposed: signed() }
+  state.changes.put(("north", "c"), change)
+
+  plan = Plan(settings, book_with(300))
+  proposal = Proposal { plan, base_revision: 1, changes: ["c"], proposed: signed() }
+  state.proposals.put(("north", "p"), proposal)
+  state
+}
+
+fn is_allowed(before: State, role: Role, make_edit: fn(edit State)) -> Bool {
+  var after = copy before, tx = saved_state.fake_tx("sam", Moment.epoch(), role.number)
+  make_edit(edit after)
+  saved_state.run_rules(before, after, edit tx)
+  tx.broken_rule is none
+}
+
+fn revise(edit state: State, feeder_ms: Millis, plan: Text?, number: Int = 2) {
+  state.revisions.put(("north", number), Revision {
+    book: book_with(feeder_ms),
+    accepted: signed(),
+    plan,
+  })
+}
+
+test "only a senior adds a revision" {
+  role = each(Role.all)
+  expect is_allowed(planned(), role, state => revise(edit state, 300, "p")) == (role is :senior)
+}
+
+test "a setting changes only as a plan says" {
+  expect is_allowed(planned(), :senior, state => revise(edit state, 200, none))
+  expect not is_allowed(planned(), :senior, state => revise(edit state, 300, none))
+  expect not is_allowed(planned(), :senior, state => revise(edit state, 250, "p"))
+  expect not is_allowed(planned(), :senior, state => revise(edit state, 300, none, 3))
+}
+
+test "a plan that's out of date can't be the reason for a revision" {
+  var moved = planned(), withdrawn = planned(), unread = planned()
+  revise(edit moved, 200, none)
+  expect not is_allowed(moved, :senior, state => revise(edit state, 300, "p", 3))
+
+  expect withdrawn.changes.update(("north", "c"), change => change.close(:withdrawn, signed()))
+  expect not is_allowed(withdrawn, :senior, state => revise(edit state, 300, "p"))
+
+  unread.await_readings("north", ["incomer"], Moment.epoch())
+  expect not is_allowed(unread, :senior, state => revise(edit state, 300, "p"))
+}
+
+test "a reading and a revision are never saved together" {
+  reading = planned().readings.get(("north", "r")) else panic("it was just added")
+  expect is_allowed(planned(), :senior, state => state.readings.put(("north", "s"), reading))
+  expect not is_allowed(planned(), :senior, state => {
+    state.readings.put(("north", "s"), reading)
+    revise(edit state, 300, "p")
+  })
+}
+
+test "the record can't be rewritten" {
+  expect not is_allowed(planned(), :senior, state => revise(edit state, 300, none, 1))
+  expect not is_allowed(planned(), :senior, state => state.readings.remove(("north", "r")))
+  expect not is_allowed(planned(), :senior, state => state.proposals.remove(("north", "p")))
+  expect not is_allowed(planned(), :senior, state => state.changes.remove(("north", "c")))
+  expect not is_allowed(planned(), :senior, state => {
+    _ = state.changes.update(("north", "c"), change => change.edits.clear())
+  })
+}

@@ -1,0 +1,134 @@
+// Takes the largest substation and batch through the built server, in the shape that's slowest to
+// order, and checks that the result is still there after a kill.
+import exec
+import json
+import settings
+import web
+
+const relay_count = 200
+const fault_count = 32
+const row_count = 32
+const batch_size = 20
+
+fn relay_name(number: Int) -> Text { number.zero_pad(64) }
+
+// A single chain, in which each relay is backed up by the next.
+fn study() -> json.Writer {
+  var relays = json.object()
+  for number in 0..relay_count {
+    backup: Text? = if number + 1 < relay_count { relay_name(number + 1) } else { none }
+    faults = List.filled_by(fault_count, i => 1000 + i)
+    relays = relays.object(
+      relay_name(number),
+      json.object().put("backup", backup).put("fault_amps", faults),
+    )
+  }
+
+  json.object().put("margin_ms", 300).object("relays", relays)
+}
+
+data Row is json.Json { from_amps: Int, delay_ms: Int }
+
+// The margins are exact, and `extra_ms` slows every relay at just the last fault current. So a step
+// that's out of order fails only at the last comparison that's made.
+fn relay_settings(pickup_amps: Int, extra_ms: Int) -> json.Writer {
+  var all = json.object()
+  for number in 0..relay_count {
+    var delays: List<Row> = [Row { from_amps: 0, delay_ms: 300 * number }]
+    for row in 0..row_count - 1 {
+      delays.push(Row {
+        from_amps: 1000 + fault_count - 1 + row,
+        delay_ms: 300 * number + extra_ms,
+      })
+    }
+
+    all = all.object(
+      relay_name(number),
+      json.object().put("pickup_amps", pickup_amps).put("delays", delays),
+    )
+  }
+
+  all
+}
+
+fn start_server() -> exec.Child {
+  began = Clock.monotonic()
+  program = settings.program("PROGRAM") else panic("PROGRAM isn't set")
+  options = exec.Start {
+    output: :pipe,
+    error: :inherit,
+    overrides: exec.any_environment(),
+    settings: [
+      exec.EnvVar { name: "ADMIN_NAME", value: "ada" },
+      exec.EnvVar { name: "ADMIN_PASSWORD", value: "ada password" },
+    ],
+  }
+
+  :started(server) = exec.start(program, options) else panic("the server didn't start")
+  if Exec.stream(server, :output)?.next() is none { panic("the server never became ready") }
+  Console.print("start: {Clock.monotonic() - began}")
+  server
+}
+
+fn log_in(name: Str) -> web.Client {
+  url = settings.url("URL") else panic("URL isn't set")
+  var api = web.Client { site: web.site(url) }
+  login = post(api, "/login", json.object().put("name", name).put("password", "{name} password"))
+  api.auth = web.bearer_from_secret(copy login.at("token").text(), url)
+  api
+}
+
+fn post(api: web.Client, path: Url, take body: json.Writer) -> json.Tree {
+  began = Clock.monotonic()
+  reply = api.post_json<json.Tree>(path, body.finish())
+  Console.print("POST {Str(path)}: {Clock.monotonic() - began}")
+  reply
+}
+
+fn main() {
+  var server = start_server()
+  account = json.object().put("name", "sam").put("password", "sam password").put("role", "senior")
+  _ = post(log_in("ada"), "/accounts", account)
+  api = log_in("sam")
+
+  substation = json.object().put("name", "big").object("study", study())
+  _ = post(api, "/substations", substation.object("settings", relay_settings(400, 0)))
+  revised = json.object().put("base_revision", 1).object("study", study())
+  _ = api.request("/substations/big/study", web.Request {
+    method: "PUT",
+    body: :json(revised.finish()),
+  })
+
+  _ = post(
+    api,
+    "/substations/big/readings",
+    json.object().object("settings", relay_settings(400, 0)),
+  )
+
+  changes = List.filled_by(batch_size, _ => {
+    body = json.object().put("base_revision", 1).put("reason", "r".repeat(4000))
+    change = post(api, "/substations/big/changes", body.object("settings", relay_settings(500, 1)))
+    copy change.at("id").text()
+  })
+
+  plan = post(api, "/substations/big/plans", json.object().put("changes", changes))
+  order = plan.at("steps").items().map(step => copy step.at("relay").text())
+  if order != List.filled_by(relay_count, relay_name).reversed() { panic("the order is wrong") }
+
+  id = plan.at("id").text()
+  _ = post(api, "/substations/big/plans/{id}/accept", json.object())
+
+  _ = exec.stop(server, :kill, 0s)
+  server = start_server()
+  book = api.get_json<json.Tree>("/substations/big")
+  if book.at("settings").json() != relay_settings(500, 1).finish() {
+    panic("the settings are lost")
+  }
+
+  _ = api.get_json<json.Tree>("/substations/big/plans/{id}")
+  for list in ["margins", "field", "readings", "changes", "plans"] {
+    _ = api.get_json<json.Tree>("/substations/big/{list}")
+  }
+
+  if exec.stop(server, :term, 10s) is not :exited(0) { panic("the server didn't stop cleanly") }
+}

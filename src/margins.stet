@@ -3,33 +3,31 @@ import json { Json }
 import ./setting { Amps, Millis, Setting }
 import ./study { FaultAmps, Name, Relay, Settings, Study }
 
-// The rule that the whole service is about: at every listed fault current the nearest relay trips,
-// and its backup trips too, but at least the margin later.
+// The rule that the whole service is about.
 pub spec fn keeps_margins(study: Study, settings: Settings) -> Bool {
   every name, relay in study.relays {
-    every amps in relay.fault_amps { clears_first(study, settings, name, relay, amps) }
+    clears_first(
+      relay,
+      study.margin_ms,
+      settings.get(name),
+      if relay.backup is some(backup) { settings.get(backup) } else { none },
+    )
   }
 }
 
-spec fn clears_first(
-  study: Study,
-  settings: Settings,
-  name: Name,
+// At every listed fault current the nearest relay trips, and any backup that it has trips too, but
+// at least the margin later.
+pub spec fn clears_first(
   relay: Relay,
-  amps: Amps,
+  margin_ms: Int,
+  nearest: Setting?,
+  backup: Setting?,
 ) -> Bool {
-  match relay.backup {
-    none => trips(settings.get(name), amps)
-    some(backup) => trips_ahead(settings.get(name), settings.get(backup), amps, study.margin_ms)
+  every amps in relay.fault_amps {
+    nearest?.trip_ms(amps) is some(nearest_ms)
+      and (relay.backup is none
+        or (backup?.trip_ms(amps) is some(backup_ms) and nearest_ms + margin_ms <= backup_ms))
   }
-}
-
-pub spec fn trips(nearest: Setting?, amps: Amps) -> Bool { nearest?.trip_ms(amps) is not none }
-
-pub spec fn trips_ahead(nearest: Setting?, backup: Setting?, amps: Amps, margin_ms: Int) -> Bool {
-  nearest_ms = nearest?.trip_ms(amps) else return false
-  backup_ms = backup?.trip_ms(amps) else return false
-  nearest_ms + margin_ms <= backup_ms
 }
 
 pub type Verdict = ok | relay_does_not_trip | backup_does_not_trip | short_margin
@@ -47,42 +45,45 @@ pub data Comparison {
 
 pub Comparison is Json { writes_null = true }
 
-fn trip_ms(settings: Settings, name: Name, amps: Amps) -> Millis? {
-  settings.get(name)?.trip_ms(amps)
+// A relay with its own setting and its backup's, which are looked up once for all of its faults.
+type Pair { relay: read Relay, margin_ms: Int, nearest: read Setting?, backup: read Setting? }
+
+fn pair_for(study: Study, settings: Settings, name: Name, relay: Relay) -> Pair {
+  Pair {
+    relay,
+    margin_ms: study.margin_ms,
+    nearest: settings.get(name),
+    backup: if relay.backup is some(backup) { settings.get(backup) } else { none },
+  }
 }
 
-fn verdict(study: Study, settings: Settings, name: Name, relay: Relay, amps: Amps) -> Verdict {
-  claim (result is :ok) == clears_first(study, settings, name, relay, amps)
-
-  relay_ms = trip_ms(settings, name, amps) else return :relay_does_not_trip
-  backup = relay.backup else return :ok
-  backup_ms = trip_ms(settings, backup, amps) else return :backup_does_not_trip
-  if backup_ms - relay_ms < study.margin_ms { :short_margin } else { :ok }
+fn Pair.verdict(self, amps: Amps) -> Verdict {
+  relay_ms = @nearest?.trip_ms(amps) else return :relay_does_not_trip
+  if @relay.backup is none { return :ok }
+  backup_ms = @backup?.trip_ms(amps) else return :backup_does_not_trip
+  if backup_ms - relay_ms < @margin_ms { :short_margin } else { :ok }
 }
 
-fn compare(
-  study: Study,
-  settings: Settings,
-  name: Name,
-  relay: Relay,
-  amps: FaultAmps,
-) -> Comparison {
-  relay_ms = trip_ms(settings, name, amps)
-  backup_ms = if relay.backup is some(backup) { trip_ms(settings, backup, amps) } else { none }
+fn Pair.passes(self) -> Bool {
+  claim result == clears_first(@relay, @margin_ms, @nearest, @backup)
+
+  @relay.fault_amps.all(amps => @verdict(amps) is :ok)
+}
+
+fn Pair.compare(self, name: Name, amps: FaultAmps) -> Comparison {
+  (relay_ms, backup_ms) = (@nearest?.trip_ms(amps), @backup?.trip_ms(amps))
   Comparison {
     relay: name,
-    backup: relay.backup,
+    backup: @relay.backup,
     fault_amps: amps,
     relay_ms,
     backup_ms,
-    margin_ms: if (relay_ms, backup_ms) is (some(first), some(second)) {
-      second - first
-    } else {
-      none
-    },
-    verdict: verdict(study, settings, name, relay, amps),
+    margin_ms: time_between(relay_ms, backup_ms),
+    verdict: @verdict(amps),
   }
 }
+
+fn time_between(first: Millis?, second: Millis?) -> Int? { (try second) - (try first) }
 
 // Returns every comparison, in the study's order.
 pub fn comparisons(study: Study, settings: Settings) -> List<Comparison> {
@@ -90,7 +91,8 @@ pub fn comparisons(study: Study, settings: Settings) -> List<Comparison> {
 
   var found = List<Comparison>()
   for name, relay in study.relays {
-    for amps in relay.fault_amps { found.push(compare(study, settings, name, relay, amps)) }
+    both = pair_for(study, settings, name, relay)
+    for amps in relay.fault_amps { found.push(both.compare(name, amps)) }
   }
 
   found
@@ -103,15 +105,10 @@ pub fn findings(study: Study, settings: Settings) -> List<Comparison> {
   comparisons(study, settings).filter(each => each.verdict is not :ok)
 }
 
-// Returns whether this one relay passes the check at all of its fault currents.
-fn relay_passes(study: Study, settings: Settings, name: Name, relay: Relay) -> Bool {
-  relay.fault_amps.all(amps => verdict(study, settings, name, relay, amps) is :ok)
-}
-
 pub fn passes(study: Study, settings: Settings) -> Bool {
   claim result == keeps_margins(study, settings)
 
-  study.relays.all((name, relay) => relay_passes(study, settings, name, relay))
+  study.relays.all((name, relay) => pair_for(study, settings, name, relay).passes())
 }
 
 // Makes just the comparisons that one relay takes part in, which is a quick way to rule out a
@@ -121,6 +118,6 @@ pub fn passes_around(study: Study, settings: Settings, changed: Name) -> Bool {
 
   study.relays.all((name, relay) => {
     is_involved = name == changed or relay.backup == changed
-    not is_involved or relay_passes(study, settings, name, relay)
+    not is_involved or pair_for(study, settings, name, relay).passes()
   })
 }

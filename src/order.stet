@@ -1,6 +1,6 @@
 // Looks for an order of installing settings, one relay at a time, that passes the margin check
 // after every step.
-import ./margins { keeps_margins, trips, trips_ahead }
+import ./margins { clears_first, keeps_margins }
 import ./setting { Setting }
 import ./study { Name, Settings, Study }
 
@@ -12,17 +12,12 @@ spec fn setting_after(start: Settings, target: Settings, done: [Name], name: Nam
 // This is `keeps_margins`, for the settings partway through an installation.
 spec fn is_safe_after(study: Study, start: Settings, target: Settings, done: [Name]) -> Bool {
   every name, relay in study.relays {
-    every amps in relay.fault_amps {
-      match relay.backup {
-        none => trips(setting_after(start, target, done, name), amps)
-        some(backup) => trips_ahead(
-          setting_after(start, target, done, name),
-          setting_after(start, target, done, backup),
-          amps,
-          study.margin_ms,
-        )
-      }
-    }
+    clears_first(
+      relay,
+      study.margin_ms,
+      setting_after(start, target, done, name),
+      if relay.backup is some(backup) { setting_after(start, target, done, backup) } else { none },
+    )
   }
 }
 
@@ -66,6 +61,8 @@ pub fn find_order(study: Study, start: Settings, target: Settings) -> List<Name>
 
     at = install_one(study, edit installed, target, waiting) else {
       prove every name in waiting { not is_safe_after(study, start, target, order + [name]) }
+      prove order.is_empty() or is_safe_after(study, start, target, order[..order.size])
+      prove order.is_empty() or is_safe_after(study, start, target, order)
       prove every other: List<Name> {
         if keeps_margins(study, target) { not is_safe_order(study, start, target, other) }
       } by {

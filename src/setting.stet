@@ -30,8 +30,8 @@ pub fn Setting.trip_ms(self, amps: Amps) -> Millis? {
   }
 
   if amps < @pickup_amps { return none }
-  row = @delays.find_last_where(each => each.from_amps <= amps) else panic("a table starts at 0 A")
-  @delays[row].delay_ms
+  rows_reached = @delays.partition_point(row => row.from_amps <= amps)
+  @delays[rows_reached - 1].delay_ms
 }
 
 spec fn row_covers(rows: [DelayRow], i: Int, amps: Int) -> Bool {

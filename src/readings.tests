@@ -1,6 +1,6 @@
 import server/scenarios { TestClient, wait }
-import ./samples { flat, just, pair }
-import ./scene { Crew, logged_in, open_north, send_reading, with_server }
+import ./samples { flat, just, pair, pair_study }
+import ./scene { Crew, commission_north, logged_in, open_north, send_reading, with_server }
 
 fn installed_delay(client: TestClient, relay: Str) -> Int {
   client.get("/substations/north/field").int_at("relays.{relay}.installed.delays.0.delay_ms")
@@ -63,5 +63,22 @@ test "a reading is refused if it's empty, of an unknown relay or from an admin" 
     expect send_reading(tom, just("cable", flat(200))).text_at("error") == "unknown_relays"
     expect send_reading(logged_in("ada"), just("feeder", flat(200))).status() == 403
     expect tom.get("/substations/north/readings").int_at("items.size") == 0
+  })
+}
+
+test "a relay that's removed and added again needs a new reading" with scenarios {
+  with_server(() => {
+    sam = commission_north().senior
+    removed =
+      `{"base_revision":1,"study":{"margin_ms":300,"relays":{"incomer":{"fault_amps":[8000]}}}}`
+    expect sam.put("/substations/north/study", removed).status() == 200
+
+    body = json.object().put("base_revision", 2).put("study", pair_study())
+    added = body.put("settings", just("feeder", flat(200))).finish()
+    expect sam.put("/substations/north/study", added).status() == 200
+
+    report = sam.get("/substations/north/field")
+    expect report.text_at("relays.feeder.status") == "unread"
+    expect report.text_at("relays.incomer.status") == "as_intended"
   })
 }

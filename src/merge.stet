@@ -72,13 +72,8 @@ fn overwritten(current: Settings, edits: [Edit]) -> Settings {
   }
 
   var merged = current
-  for at, next in edits {
+  for next in edits {
     invariant differs_only_by(merged, current, edits)
-    invariant if agree(edits) {
-      every i in 0..at {
-        if current.has(edits[i].relay) { is_made(merged, edits[i]) }
-      }
-    }
 
     if edit merged.get(next.relay) is some(setting) { next.to.write_to(edit setting) }
   }

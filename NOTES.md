@@ -23,3 +23,28 @@ The spec leaves these open. Each has the answer that the service gives today.
 4. A merge never loses an engineer's edit, or overwrites one that they hadn't seen.
 5. Only a senior engineer changes the intended settings, and never by a plan that's out of date.
 6. Nothing that was accepted or read in the field is lost or rewritten.
+
+## Other rules
+- A delay table starts at 0 A and rises, so that it suits any threshold. A relay trips at its
+  threshold or above.
+- A substation has one margin, of at least 1 ms, and exactly that margin passes. Include the
+  breaker's opening time in it.
+- Every relay lists at least one fault current and has to trip at each, even if it has no backup.
+- Backups may form a ring, if the margins hold.
+- A new substation or study is refused if the settings fail it. Mend the settings by a plan first.
+- Names are 1 to 64 ASCII letters, digits, hyphens or underscores, and case matters.
+- A threshold and a delay table merge separately, and a table only as a whole. A part that's sent
+  with its base revision's value isn't an edit.
+- A change can't be edited. Withdraw it and propose another.
+- A step installs one relay's whole setting. No temporary settings are tried, so if a batch has no
+  safe order, go by way of an in-between change.
+- An order also restores any relay that differs from the book, and a plan with no changes does only
+  that. To keep what was found in the field, propose it as a change.
+- If the installed settings already fail the check, an order's first step has to mend them all.
+  Otherwise none is proposed until the field is put right and read again.
+- A relay's latest reading is trusted however old it is, so upload one after installing. An accepted
+  order isn't checked against later readings. If they show a surprise, ask for a new plan.
+- A reading is refused if its `read_at` is in the future, or is before the latest reading of one of
+  its relays, or before an order or a study that set one was accepted.
+- Nobody can reset a forgotten password. The admin disables the account and makes another.
+- All staff share all substations, and have no quota.

@@ -1,4 +1,110 @@
 # Substation Relay Settings Book
 
-An HTTP service where engineers edit shared relay settings, and which checks that the nearest
-breaker still trips before its backup. SPEC.md describes it, and NOTES.md lists its rules.
+An HTTP service where engineers edit shared relay settings. It merges changes that were made
+separately, checks that the nearest breaker still trips before its backup, and finds an order of
+installing them that's safe at every step, for a senior engineer to accept. Technicians upload what's
+actually installed, which is kept beside the intended settings. NOTES.md has the rules and the open
+questions.
+
+## Running it
+
+    stet build
+    ADMIN_NAME=ada ADMIN_PASSWORD='a long password' tmp/main
+
+It listens on 127.0.0.1:8080 (`HOST`, `PORT`) and keeps its data in data/ (`DATA`).
+
+## An example
+
+This needs curl and jq. One senior engineer plays every part, to keep it short.
+
+```sh
+post() { curl -s "127.0.0.1:8080$1" ${token:+-H "Authorization: Bearer $token"} --json "$2"; }
+
+token=$(post /login '{"name": "ada", "password": "a long password"}' | jq -r .token)
+post /accounts '{"name": "sam", "password": "another password", "role": "senior"}'
+token=$(post /login '{"name": "sam", "password": "another password"}' | jq -r .token)
+
+# Enter a substation, and a reading of what's installed in it.
+settings='{
+  "feeder": {"pickup_amps": 400, "delays": [{"from_amps": 0, "delay_ms": 200}]},
+  "incomer": {"pickup_amps": 800, "delays": [{"from_amps": 0, "delay_ms": 900},
+                                             {"from_amps": 4000, "delay_ms": 600}]}}'
+post /substations '{"name": "north", "settings": '"$settings"', "study": {"margin_ms": 300, "relays": {
+  "feeder": {"backup": "incomer", "fault_amps": [1000, 5000]}, "incomer": {"fault_amps": [8000]}}}}'
+post /substations/north/readings '{"settings": '"$settings"'}'
+
+# Two separate changes.
+a=$(post /substations/north/changes '{"base_revision": 1, "reason": "Ride through motor starts",
+  "settings": {"feeder": {"delays": [{"from_amps": 0, "delay_ms": 500}]}}}' | jq .id)
+b=$(post /substations/north/changes '{"base_revision": 1, "reason": "Make room for the feeder",
+  "settings": {"incomer": {"delays": [{"from_amps": 0, "delay_ms": 900}]}}}' | jq .id)
+
+# Alone, the first is refused, since it leaves 100 ms at 5,000 A.
+post /substations/north/plans "{\"changes\": [$a]}" | jq .findings
+
+# Together they pass, if the incomer is installed first.
+plan=$(post /substations/north/plans "{\"changes\": [$a, $b]}")
+echo "$plan" | jq '.steps[].relay'
+post "/substations/north/plans/$(echo "$plan" | jq -r .id)/accept" '{}' | jq .status
+```
+
+## Routes
+
+Anyone who's signed in may read. An `engineer` may also do what a `technician` may, and a `senior`
+what an engineer may. An `admin` only looks after accounts. Here `…` is `/substations/NAME`.
+
+| Route | Who | What it does |
+|-|-|-|
+| `POST /login`, `/logout`, `/password` | all | The last takes `old_password` and `password` |
+| `POST /accounts`, `PATCH /accounts/ID` | admin | Makes an account, or sets its `role` or `disabled` |
+| `POST /substations` | senior | Enters a study and its first settings |
+| `PUT …/study` | senior | Takes `base_revision`, a whole `study`, and `settings` for any new relays |
+| `POST …/readings` | technician | Takes some relays' `settings`, and `read_at` (RFC 3339) if they were read earlier |
+| `POST …/changes` | engineer | Proposes `pickup_amps`, `delays` or both, for some relays |
+| `POST …/changes/ID/withdraw` | its author, or a senior | Closes an open change |
+| `POST …/plans` | engineer | Merges `changes`, checks them and orders the steps |
+| `POST …/plans/ID/accept` | senior | Makes a `ready` plan's settings the next revision |
+| `GET …`, `…/revisions/N` | all | The study and the intended settings, now or earlier |
+| `GET …/margins` | all | Each relay against its backup, at each fault current |
+| `GET …/field` | all | Whether each relay is `as_intended`, `differs` or is `unread`, and the margins that fail as installed |
+| `GET …/changes/ID`, `…/plans/ID`, `/accounts` | all | One change or plan, or the people behind the ids |
+| `GET /substations`, `…/readings`, `…/changes`, `…/plans` | all | A page of `items`. Pass `limit`, its `next` as `from`, and for changes a `status` |
+
+An error has `error` and `message`. These get 422, with a list that says what to mend:
+
+| `error` | List |
+|-|-|
+| `inadequate_margins` | `findings`, each a `short_margin`, `relay_does_not_trip` or `backup_does_not_trip` |
+| `conflicts` | `conflicts`, each an `edits_disagree`, `changed_in_book` or `relay_removed` |
+| `no_safe_order`, `unread_relays`, `unknown_relays`, `missing_settings`, `already_set` | `relays` |
+
+A plan is `ready`, then `accepted`, and `superseded` once the book moves on again. One that's out of
+date is `book_changed`, `change_withdrawn` or `field_changed`, and accepting it gets 409.
+
+A substation may have 200 relays, each with 32 fault currents and 32 delay rows. A plan may merge 20
+changes, and a request's body may be 1 MiB.
+
+## What's proved, and what's tested
+
+Proved, taking the storage library at its word:
+- A relay's trip time is that of the table's row for the current, and it doesn't trip under its
+  threshold.
+- Every revision's settings keep the margin at every listed fault current, so no backup trips before
+  its relay there, or with it. The check has findings exactly when settings fail.
+- In every proposed plan, the check passes after each step, starting from the settings that the plan
+  took as installed, and the steps end at the planned settings. The search gives up only if no order
+  of those steps is safe.
+- A merge makes every edit and changes nothing else. It's refused exactly when two edits disagree,
+  or one is for a removed relay or would replace a value that its author hadn't seen.
+- Saving a reading never changes the intended settings. Only a senior adds a revision, and a relay's
+  setting differs from one revision to the next only as a plan for that revision says.
+- Revisions, readings and plans are never edited or removed.
+
+Only tested:
+- Turning a request into edits, gathering a batch's edits and the latest readings for a plan, and
+  refusing a late reading.
+- Noticing that a plan's readings have changed or that a change was withdrawn. It's proved that
+  accepting asks this, but the question itself is only tested.
+- The numbers in a report, the JSON, signing in, and the other roles' rights.
+- Crashes, disk faults, and seniors who act at the same time.
+- The largest substation and batch, which test/largest.stet sends to the built server.

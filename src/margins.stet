@@ -45,6 +45,47 @@ pub data Comparison {
 
 pub Comparison is Json { writes_null = true }
 
+// The comparison is one that the study asks for, and its times are those of these settings.
+pub spec fn has_true_times(shown: Comparison, study: Study, settings: Settings) -> Bool {
+  study.relays.get(shown.relay) is some(relay)
+    and relay.fault_amps.has(shown.fault_amps)
+    and shown.backup == relay.backup
+    and shown.relay_ms == settings.get(shown.relay)?.trip_ms(shown.fault_amps)
+    and match relay.backup {
+      some(backup) => shown.backup_ms == settings.get(backup)?.trip_ms(shown.fault_amps)
+      none => shown.backup_ms is none
+    }
+    and match (shown.relay_ms, shown.backup_ms) {
+      (some(relay_ms), some(backup_ms)) =>
+        shown.margin_ms is some(ms) and relay_ms + ms == backup_ms
+      else => shown.margin_ms is none
+    }
+}
+
+spec fn has_true_verdict(shown: Comparison, required_ms: Int) -> Bool {
+  match shown.verdict {
+    :ok => shown.relay_ms is not none
+      and (shown.backup is none or (shown.margin_ms is some(ms) and ms >= required_ms))
+    :relay_does_not_trip => shown.relay_ms is none
+    :backup_does_not_trip => shown.backup is not none and shown.backup_ms is none
+    :short_margin => shown.margin_ms is some(ms) and ms < required_ms
+  }
+}
+
+pub spec fn mentions(report: [Comparison], relay: Name, amps: Int) -> Bool {
+  any shown in report { shown.relay == relay and shown.fault_amps == amps }
+}
+
+// All that the report shows is true, and it leaves out no relay or fault current.
+pub spec fn is_full_report(report: [Comparison], study: Study, settings: Settings) -> Bool {
+  (every shown in report {
+    has_true_times(shown, study, settings) and has_true_verdict(shown, study.margin_ms)
+  })
+    and (every name, relay in study.relays {
+      every amps in relay.fault_amps { mentions(report, name, amps) }
+    })
+}
+
 // A relay with its own setting and its backup's, which are looked up once for all of its faults.
 type Pair { relay: read Relay, margin_ms: Int, nearest: read Setting?, backup: read Setting? }
 
@@ -87,6 +128,7 @@ fn time_between(first: Millis?, second: Millis?) -> Int? { (try second) - (try f
 
 // Returns every comparison, in the study's order.
 pub fn comparisons(study: Study, settings: Settings) -> List<Comparison> {
+  claim is_full_report(result, study, settings)
   claim result.all(each => each.verdict is :ok) == keeps_margins(study, settings)
 
   var found = List<Comparison>()
@@ -101,6 +143,9 @@ pub fn comparisons(study: Study, settings: Settings) -> List<Comparison> {
 // Returns the comparisons that fail.
 pub fn findings(study: Study, settings: Settings) -> List<Comparison> {
   claim result.is_empty() == keeps_margins(study, settings)
+  claim every shown: Comparison {
+    result.has(shown) == (comparisons(study, settings).has(shown) and shown.verdict is not :ok)
+  }
 
   comparisons(study, settings).filter(each => each.verdict is not :ok)
 }

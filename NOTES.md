@@ -44,6 +44,9 @@ The spec leaves these open. Each has the answer that the service gives today.
   Otherwise none is proposed until the field is put right and read again.
 - A relay's latest reading is trusted however old it is, so upload one after installing. An accepted
   order isn't checked against later readings. If they show a surprise, ask for a new plan.
+- The field's `findings` are the comparisons that fail whatever the unread relays are set to, and an
+  unread relay's time in one is null. Each is judged alone, so two that an unread relay could pass
+  separately, but not together, aren't reported until it's read.
 - A reading is refused if its `read_at` is in the future, or is before the latest reading of one of
   its relays, or before an order or a study that set one was accepted.
 - Nobody can reset a forgotten password. The admin disables the account and makes another.

@@ -1,8 +1,8 @@
 // What's known about the setting that's actually installed in a relay.
 import json { Json }
-import ./margins { Comparison }
-import ./setting { Setting }
-import ./study { Settings, Study }
+import ./margins { Comparison, Verdict, has_true_times, mentions }
+import ./setting { DelayRow, Millis, Setting }
+import ./study { FaultAmps, Name, Relay, Settings, Study }
 
 // The latest news of one relay. `installed` is none if its setting may have changed at any time
 // from `as_of` on, and nobody has read it since.
@@ -13,17 +13,102 @@ pub FieldStatus is Json
 
 pub fn status(intended: Setting, installed: Setting?) -> FieldStatus {
   claim (result is :as_intended) == (installed == intended)
+  claim (result is :unread) == (installed is none)
 
   setting = installed else return :unread
   if setting == intended { :as_intended } else { :differs }
 }
 
-// Returns the margins that the installed settings are known to fail. An unread relay isn't
-// reported as one that doesn't trip.
+// Returns the comparisons that fail whatever the unread relays are set to. An unread relay has no
+// time in one, but is never reported as one that doesn't trip.
 pub fn known_findings(study: Study, installed: Settings) -> List<Comparison> {
-  margins.findings(study, installed).filter(finding => match finding.verdict {
-    :relay_does_not_trip => installed.has(finding.relay)
-    :backup_does_not_trip => finding.backup is some(backup) and installed.has(backup)
-    :short_margin | :ok => true
-  })
+  claim every name, relay in study.relays {
+    every amps in relay.fault_amps {
+      mentions(result, name, amps) == not may_pass(study, installed, name, relay, amps)
+    }
+  }
+
+  claim every shown in result {
+    has_true_times(shown, study, installed) and match shown.verdict {
+      :ok => false
+      :relay_does_not_trip => installed.has(shown.relay) and shown.relay_ms is none
+      :backup_does_not_trip =>
+        shown.backup is some(backup) and installed.has(backup) and shown.backup_ms is none
+      :short_margin => shown.backup is not none
+    }
+  }
+
+  // If any settings would pass, these two would.
+  prove every name, relay in study.relays {
+    every amps in relay.fault_amps {
+      may_pass(study, installed, name, relay, amps) == would_pass(
+        study,
+        installed,
+        name,
+        relay,
+        amps,
+        tripping_after(0),
+        tripping_after(Int.max_value()),
+      )
+    }
+  }
+
+  margins.comparisons(study, installed)
+    .map(each => Comparison { ..each, verdict: best_verdict(each, study.margin_ms, installed) })
+    .filter(each => each.verdict is not :ok)
+}
+
+// Gives an unread relay the benefit of the doubt: it trips at once if it's the nearest, and as late
+// as can be if it's the backup.
+fn best_verdict(comparison: Comparison, required_ms: Int, installed: Settings) -> Verdict {
+  relay_ms = if installed.has(comparison.relay) {
+    comparison.relay_ms else return :relay_does_not_trip
+  } else {
+    0
+  }
+
+  backup = comparison.backup else return :ok
+  backup_ms = if installed.has(backup) {
+    comparison.backup_ms else return :backup_does_not_trip
+  } else {
+    Int.max_value()
+  }
+
+  if backup_ms - relay_ms < required_ms { :short_margin } else { :ok }
+}
+
+// The relay and its backup could have settings that agree with their readings, if they have any,
+// and that pass at this current.
+spec fn may_pass(
+  study: Study,
+  installed: Settings,
+  name: Name,
+  relay: Relay,
+  amps: FaultAmps,
+) -> Bool {
+  any nearest: Setting {
+    any backup: Setting {
+      would_pass(study, installed, name, relay, amps, nearest, backup)
+    }
+  }
+}
+
+spec fn would_pass(
+  study: Study,
+  installed: Settings,
+  name: Name,
+  relay: Relay,
+  amps: FaultAmps,
+  nearest: Setting,
+  backup: Setting,
+) -> Bool {
+  (installed.get(name) else nearest).trip_ms(amps) is some(nearest_ms) and match relay.backup {
+    some(upstream) => (installed.get(upstream) else backup).trip_ms(amps) is some(backup_ms)
+      and nearest_ms + study.margin_ms <= backup_ms
+    none => true
+  }
+}
+
+spec fn tripping_after(delay_ms: Millis) -> Setting {
+  Setting { pickup_amps: 0, delays: [DelayRow { from_amps: 0, delay_ms }] }
 }

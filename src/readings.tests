@@ -38,6 +38,16 @@ test "an unread relay is shown as unread, and doesn't hide what's wrong with ano
   })
 }
 
+test "an unread feeder doesn't hide a backup that can't trip" with scenarios {
+  with_server(() => {
+    tom = open_north().technician
+    expect send_reading(tom, just("incomer", flat(600, 2000))).status() == 201
+    expect tom.get("/substations/north/field").json_at("findings")
+      == `[{"relay":"feeder","backup":"incomer","fault_amps":1000,"relay_ms":null,`
+        + `"backup_ms":null,"margin_ms":null,"verdict":"backup_does_not_trip"}]`
+  })
+}
+
 test "a late upload can't replace a newer reading, and nor can one from the future" with scenarios {
   with_server(() => {
     tom = open_north().technician

@@ -1,0 +1,25 @@
+import ./margins { Verdict }
+import ./samples { flat, just, pair_study }
+import ./setting { Setting }
+
+// What's reported of the feeder, whose faults are 1,000 A and 5,000 A, if just one relay is read.
+fn feeder_findings(read_relay: Name, setting: Setting) -> List<(Int, Verdict)> {
+  known_findings(pair_study(), just(read_relay, setting))
+    .filter(finding => finding.relay == "feeder")
+    .map(finding => (Int(finding.fault_amps), finding.verdict))
+}
+
+test "a backup that can't trip is reported though its feeder is unread" {
+  expect feeder_findings("incomer", flat(600, 2000)) == [(1000, :backup_does_not_trip)]
+  expect feeder_findings("incomer", flat(600, 1000)) == []
+}
+
+test "a backup that's quicker than the margin is reported though its feeder is unread" {
+  expect feeder_findings("incomer", flat(299)) == [(1000, :short_margin), (5000, :short_margin)]
+  expect feeder_findings("incomer", flat(300)) == []
+}
+
+test "a feeder that no backup could wait for is reported though its backup is unread" {
+  expect feeder_findings("feeder", flat(Int.max_value() - 299)).size == 2
+  expect feeder_findings("feeder", flat(Int.max_value() - 300)) == []
+}

@@ -10,7 +10,17 @@ pub type Book { pub readonly study: Study, pub readonly settings: Settings }
 
 pub Book is store.Row
 
+// The settings are for just the study's relays, and keep its margins.
+pub spec fn suits(study: Study, settings: Settings) -> Bool {
+  keeps_margins(study, settings) and every name, _ in settings { study.relays.has(name) }
+}
+
 pub fn Book.new(take study: Study, take settings: Settings) -> Book {
+  claim succeeds == suits(old study, old settings)
+  claim if fails Refusal.inadequate_margins(found) {
+    found == margins.findings(old study, old settings)
+  }
+
   claim if succeeds {
     identical(result.study, old study) and identical(result.settings, old settings)
   }
@@ -29,6 +39,16 @@ pub fn Book.new(take study: Study, take settings: Settings) -> Book {
 
 // Returns the book under a new study. `added` has the settings of the relays that are new in it.
 pub fn Book.with_study(self, study: Study, added: Settings) -> Book {
+  claim succeeds
+    == (suits(study, @settings_under(study, added))
+      and every name, _ in added { not @settings.has(name) })
+  claim if succeeds { identical(result.study, study) }
+  claim if succeeds {
+    every name, setting in added {
+      not @settings.has(name) and result.settings.get(name) == setting
+    }
+  }
+
   // A setting that changed here would skip the search for a safe order of installing it.
   claim if succeeds {
     every name, setting in @settings {
@@ -39,16 +59,35 @@ pub fn Book.with_study(self, study: Study, added: Settings) -> Book {
   already_set = added.keys().filter(name => @settings.has(name))
   if not already_set.is_empty() { fail Refusal.already_set(already_set) }
 
+  Book(study, @settings_under(study, added))
+}
+
+// Returns the settings of the relays that stay in the study, together with those that are added.
+fn Book.settings_under(self, study: Study, added: Settings) -> Settings {
+  claim every name: Name {
+    if study.relays.has(name) and @settings.has(name) {
+      result.get(name) == @settings.get(name)
+    } else {
+      result.get(name) == added.get(name)
+    }
+  }
+
   var settings = added
   for name, setting in @settings {
     if study.relays.has(name) { settings[name] = setting }
   }
 
-  Book(study, settings)
+  settings
 }
 
 // Returns the names that have a setting or are given as a backup, but aren't relays of the study.
 fn unknown_relays(study: Study, settings: Settings) -> List<Name> {
+  claim every name: Name {
+    result.has(name)
+      == (not study.relays.has(name)
+        and (settings.has(name) or any _, relay in study.relays { relay.backup == name }))
+  }
+
   backups = study.relays.filter_map((_, relay) => relay.backup)
   study.unknown_among(Set.of(settings.keys() + backups).keys())
 }

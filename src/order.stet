@@ -5,7 +5,7 @@ import ./setting { Setting }
 import ./study { Name, Settings, Study }
 
 // What a relay has installed once those in `done` have been given their target settings.
-spec fn setting_after(start: Settings, target: Settings, done: [Name], name: Name) -> Setting? {
+pub spec fn setting_after(start: Settings, target: Settings, done: [Name], name: Name) -> Setting? {
   if done.has(name) { target.get(name) } else { start.get(name) }
 }
 
@@ -28,6 +28,13 @@ pub spec fn is_safe_order(study: Study, start: Settings, target: Settings, order
     and (every name, setting in target { order.has(name) or start.get(name) == setting })
 }
 
+// Each step is for a relay that isn't at its target, and no relay has two.
+pub spec fn has_no_needless_step(start: Settings, target: Settings, order: [Name]) -> Bool {
+  every at, name in order {
+    target.has(name) and start.get(name) != target.get(name) and not order[..at].has(name)
+  }
+}
+
 // None of these relays can be installed next.
 pub data Stuck { waiting: List<Name> }
 
@@ -35,6 +42,7 @@ pub data Stuck { waiting: List<Name> }
 pub fn find_order(study: Study, start: Settings, target: Settings) -> List<Name> {
   require every name, _ in target { start.has(name) }
   claim if succeeds { is_safe_order(study, start, target, result) }
+  claim if succeeds { has_no_needless_step(start, target, result) }
 
   // It gives up only if there's no safe order at all.
   claim if fails and keeps_margins(study, target) {
@@ -58,6 +66,7 @@ pub fn find_order(study: Study, start: Settings, target: Settings) -> List<Name>
     }
 
     invariant every count in 1..=order.size { is_safe_after(study, start, target, order[..count]) }
+    invariant has_no_needless_step(start, target, order)
 
     at = install_one(study, edit installed, target, waiting) else {
       prove every name in waiting { not is_safe_after(study, start, target, order + [name]) }

@@ -1,7 +1,7 @@
 // A new book, with a safe order of getting there from the settings that are installed.
 import server/store
 import ./book { Book }
-import ./order { find_order, is_safe_order }
+import ./order { find_order, has_no_needless_step, is_safe_order, setting_after }
 import ./refusal { Refusal }
 import ./setting { Setting }
 import ./study { Name, Settings }
@@ -13,10 +13,21 @@ pub type Plan {
 }
   // allow(slow-guard): a study has at most 200 relays, and plans are only read from the store.
   claim is_safe_order(@target.study, @start, @target.settings, @order)
+  // allow(slow-guard): an order has at most one step for each of those relays.
+  claim has_no_needless_step(@start, @target.settings, @order)
+  claim every name, _ in @target.settings { @start.has(name) }
 
 pub Plan is store.Row
 
+// Every relay has been read, and some order of installing them is safe.
+pub spec fn can_reach(installed: Settings, target: Book) -> Bool {
+  (every name, _ in target.settings { installed.has(name) }) and any order: List<Name> {
+    is_safe_order(target.study, installed, target.settings, order)
+  }
+}
+
 pub fn Plan.new(take installed: Settings, take target: Book) -> Plan {
+  claim succeeds == can_reach(old installed, old target)
   claim if succeeds {
     identical(result.start, old installed) and identical(result.target, old target)
   }
@@ -36,6 +47,12 @@ pub data Step { relay: Name, from: Setting, to: Setting }
 pub fn Plan.steps(self) -> List<Step> {
   claim result.map(step => step.relay) == @order
   claim every step in result { @target.settings.get(step.relay) == step.to }
+
+  // A step's `from` is what the technician will find in the relay, and isn't what they'll leave.
+  claim every at, step in result {
+    setting_after(@start, @target.settings, @order[..at], step.relay) == step.from
+      and step.from != step.to
+  }
 
   @order.map(relay => Step { relay, from: @start[relay], to: @target.settings[relay] })
 }

@@ -3,13 +3,14 @@
 import error
 import json { Json }
 import server/http { Request, Response, SignedIn }
+import server/saved_state { Tx }
 import server/verbs { Verbs }
 import ./access
 import ./merge { Edit, Part }
 import ./paging
 import ./refusal { Refusal }
 import ./setting { Amps, DelayTable, Setting }
-import ./state { Change, ChangeStatus, Stamp, database, stamp }
+import ./state { Change, ChangeStatus, Stamp, State, database, stamp }
 import ./study { Name, Settings }
 
 pub fn add_routes(edit router: http.Router<Text>) {
@@ -40,47 +41,92 @@ data NewParts { pickup_amps: Amps? = none, delays: DelayTable? = none }
 type Reason = Text where 1 <= it.size <= 4_000
 data NewChange is Json { base_revision: Int, reason: Reason, settings: Map<Name, NewParts> }
 
+// The edit goes from a part's value in `base` to a different one that was sent for it.
+spec fn was_sent(one: Edit, base: Settings, sent: Map<Name, NewParts>) -> Bool {
+  base.get(one.relay) is some(before)
+    and sent.get(one.relay) is some(parts)
+    and match (one.from, one.to) {
+      (:pickup_amps(from), :pickup_amps(to)) =>
+        before.pickup_amps == from and parts.pickup_amps == to and from != to
+      (:delays(from), :delays(to)) => before.delays == from and parts.delays == to and from != to
+      else => false
+    }
+}
+
+// Every edit was sent, and every part that was sent with a new value has an edit.
+spec fn are_as_sent(edits: [Edit], base: Settings, sent: Map<Name, NewParts>) -> Bool {
+  (every one in edits { was_sent(one, base, sent) }) and every relay, parts in sent {
+    base.get(relay) is some(before)
+      and (if parts.pickup_amps is some(amps) and amps != before.pickup_amps {
+        any one in edits { one.relay == relay and one.to is :pickup_amps(_) }
+      })
+      and (if parts.delays is some(rows) and rows != before.delays {
+        any one in edits { one.relay == relay and one.to is :delays(_) }
+      })
+  }
+}
+
 // Returns an edit for each part that differs from `base`. So an engineer who sends back a whole
 // setting doesn't undo what others have since done to the part that they left alone.
 fn edits_from(base: Settings, wanted: Map<Name, NewParts>) -> List<Edit> {
+  claim are_as_sent(result, base, wanted)
+
   var edits = List<Edit>()
   for relay, parts in wanted {
+    invariant every one in edits { was_sent(one, base, wanted) }
+
     before = base[relay]
-    after = Setting {
-      pickup_amps: parts.pickup_amps else before.pickup_amps,
-      delays: parts.delays else before.delays,
+    if parts.pickup_amps is some(amps) and amps != before.pickup_amps {
+      edits.push(Edit { relay, from: :pickup_amps(before.pickup_amps), to: :pickup_amps(amps) })
     }
 
-    for part in Part.all {
-      (from, to) = (part.of(before), part.of(after))
-      if from != to { edits.push(Edit { relay, from, to }) }
+    if parts.delays is some(rows) and rows != before.delays {
+      edits.push(Edit { relay, from: :delays(before.delays), to: :delays(rows) })
     }
   }
 
   edits
 }
 
+// Saves the change, and returns its id.
+fn add_change(edit state: State, edit tx: Tx, substation: Name, new: NewChange) -> Text {
+  claim if succeeds {
+    state.changes.row((substation, result)) is some(change)
+      and change.reason == new.reason
+      and change.base_revision == new.base_revision
+      and state.revisions.row((substation, new.base_revision)) is some(base)
+      and are_as_sent(change.edits, base.book.settings, new.settings)
+  }
+
+  state.check_exists(substation)
+  revision = state.revisions.get((substation, new.base_revision))
+  base = error.check_field("base_revision", revision, "isn't a revision of this book").book
+  unknown = base.study.unknown_among(new.settings.keys())
+  if not unknown.is_empty() { fail Refusal.unknown_relays(unknown) }
+
+  edits = edits_from(base.settings, new.settings)
+  error.check(not edits.is_empty(), "That revision has these settings already.", code: "no_edits")
+
+  id = tx.new_id()
+  change = Change {
+    reason: new.reason,
+    base_revision: new.base_revision,
+    edits,
+    proposed: stamp(tx),
+  }
+
+  state.changes.insert((substation, id), change)
+  id
+}
+
 fn propose(caller: SignedIn<Text>, request: Request, substation: Name, new: NewChange) -> Response {
   database.write(request, caller, (state, tx) => {
     access.permit(tx.role, :propose)
-    state.check_exists(substation)
-    revision = state.revisions.get((substation, new.base_revision))
-    base = error.check_field("base_revision", revision, "isn't a revision of this book").book
-    unknown = base.study.unknown_among(new.settings.keys())
-    if not unknown.is_empty() { return Refusal.unknown_relays(unknown).response() }
-
-    edits = edits_from(base.settings, new.settings)
-    error.check(not edits.is_empty(), "That revision has these settings already.", code: "no_edits")
-
-    id = tx.new_id()
-    change = Change {
-      reason: new.reason,
-      base_revision: new.base_revision,
-      edits,
-      proposed: stamp(tx),
+    id = add_change(edit state, edit tx, substation, new) catch Refusal(refusal) {
+      return refusal.response()
     }
 
-    state.changes.insert((substation, id), change)
+    change = state.changes.get((substation, id)) else panic("it was just added")
     http.json_of(201, reply_for(id, change))
   })
 }

@@ -16,7 +16,7 @@ pub fn Value.part(self) -> Part {
   }
 }
 
-pub fn Value.is_in(self, setting: Setting) -> Bool {
+fn Value.is_in(self, setting: Setting) -> Bool {
   match self {
     :pickup_amps(amps) => setting.pickup_amps == amps
     :delays(rows) => setting.delays == rows
@@ -27,13 +27,6 @@ fn Value.write_to(self, edit setting: Setting) {
   match self {
     :pickup_amps(amps) => setting.pickup_amps = amps
     :delays(rows) => setting.delays = rows
-  }
-}
-
-pub fn Part.of(self, setting: Setting) -> Value {
-  match self {
-    :pickup_amps => :pickup_amps(setting.pickup_amps)
-    :delays => :delays(setting.delays)
   }
 }
 
@@ -92,29 +85,40 @@ fn conflict(current: Settings, merged: Settings, one: Edit) -> Conflict? {
   Conflict { relay: one.relay, part: one.to.part(), cause }
 }
 
-// Each edit replaces the value that its author saw, unless the book already has their new one.
-spec fn are_informed(current: Settings, edits: [Edit]) -> Bool {
-  every one in edits {
-    current.get(one.relay) is some(setting) and (one.from.is_in(setting) or one.to.is_in(setting))
-  }
-}
+// The definitions below are for claims, and call none of the code above.
 
-spec fn agree(edits: [Edit]) -> Bool {
-  every a in edits {
-    every b in edits {
-      if a.relay == b.relay and a.to.part() == b.to.part() { a.to == b.to }
-    }
-  }
-}
-
-spec fn is_made(settings: Settings, one: Edit) -> Bool {
-  settings.get(one.relay) is some(setting) and match one.to {
+pub spec fn has_value(setting: Setting, value: Value) -> Bool {
+  match value {
     :pickup_amps(amps) => setting.pickup_amps == amps
     :delays(rows) => setting.delays == rows
   }
 }
 
-spec fn differs_only_by(merged: Settings, current: Settings, edits: [Edit]) -> Bool {
+// Each edit replaces the value that its author saw, unless the book already has their new one.
+pub spec fn are_informed(current: Settings, edits: [Edit]) -> Bool {
+  every one in edits {
+    current.get(one.relay) is some(setting)
+      and (has_value(setting, one.from) or has_value(setting, one.to))
+  }
+}
+
+pub spec fn agree(edits: [Edit]) -> Bool {
+  every a in edits {
+    every b in edits {
+      match (a.to, b.to) {
+        (:pickup_amps(_), :pickup_amps(_)) | (:delays(_), :delays(_)) =>
+          a.relay != b.relay or a.to == b.to
+        else => true
+      }
+    }
+  }
+}
+
+pub spec fn is_made(settings: Settings, one: Edit) -> Bool {
+  settings.get(one.relay) is some(setting) and has_value(setting, one.to)
+}
+
+pub spec fn differs_only_by(merged: Settings, current: Settings, edits: [Edit]) -> Bool {
   every name: Name {
     match (current.get(name), merged.get(name)) {
       (some(before), some(after)) => (before.pickup_amps == after.pickup_amps

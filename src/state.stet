@@ -7,6 +7,7 @@ import ./book { Book }
 import ./field { FieldRecord }
 import ./merge { Edit }
 import ./plan { Plan }
+import ./rules
 import ./study { Name, Settings }
 
 // Who did something, by their account's id, and when.
@@ -94,6 +95,25 @@ pub type PlanStatus =
 
 // A plan is ready to be accepted only while all that it was worked out from still stands.
 pub fn State.plan_status(self, substation: Str, id: Str, proposal: Proposal) -> PlanStatus {
+  spec next_revision = @revisions.row((substation, proposal.base_revision + 1))
+  spec is_overtaken = @revisions.row((substation, proposal.base_revision + 2)) is not none
+  spec has_open_changes = every change in proposal.changes {
+    @changes.row((substation, change))?.status is some(:open)
+  }
+
+  spec has_same_start = every name, setting in proposal.plan.start {
+    @field.row((substation, name))?.installed == setting
+  }
+
+  claim match result {
+    :ready => next_revision is none and has_open_changes and has_same_start
+    :accepted => next_revision?.plan == id and not is_overtaken
+    :superseded => next_revision?.plan == id and is_overtaken
+    :book_changed => next_revision is some(other) and other.plan != id
+    :change_withdrawn => next_revision is none and not has_open_changes
+    :field_changed => next_revision is none and not has_same_start
+  }
+
   if not @revisions.has((substation, proposal.base_revision)) { panic("no revision is removed") }
 
   next = proposal.base_revision + 1
@@ -115,23 +135,6 @@ fn State.is_installed(self, substation: Str, settings: Settings) -> Bool {
   settings.all((name, setting) => @field.get((substation, name))?.installed == setting)
 }
 
-// Whether `revision` may be saved under this number. With a plan, it has to be just what the senior
-// engineer was shown. Without one, it can't alter any relay's setting.
-fn State.may_add(self, substation: Str, number: Int, revision: Revision) -> Bool {
-  if number == 1 { return true }
-  previous = @revisions.get((substation, number - 1)) else return false
-  settings = revision.book.settings
-  id = revision.plan else return previous.book.settings.all(
-    (name, setting) => not settings.has(name) or settings.get(name) == setting
-  )
-
-  proposal = @proposals.get((substation, id)) else return false
-  proposal.base_revision == number - 1
-    and settings == proposal.plan.target.settings
-    and @are_open(substation, proposal.changes)
-    and @is_installed(substation, proposal.plan.start)
-}
-
 pub State is saved_state.Stored {
   keeps_members = true
 
@@ -148,7 +151,7 @@ pub State is saved_state.Stored {
     proved require kept_by_senior
 
     by_plan = revisions.all_changes(before.revisions, ((substation, number), _, added) => {
-      added is some(revision) and before.may_add(substation, number, revision)
+      added is some(revision) and rules.may_add_revision(before, substation, number, revision)
     })
 
     kept_by_plan = tx.keeps_rule("a setting changes only by a plan that's up to date", by_plan)

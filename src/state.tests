@@ -2,6 +2,7 @@
 // notice if a rule were weakened.
 import ./samples { flat, pair, pair_study }
 import ./setting { Millis }
+import ./study { Study }
 
 fn signed() -> Stamp { Stamp { by: "sam", at: Moment.epoch() } }
 fn book_with(feeder_ms: Millis) -> Book { Book(pair_study(), pair(flat(feeder_ms), flat(600))) }
@@ -31,6 +32,14 @@ fn planned() -> State {
   state
 }
 
+// The study with a smaller margin, with fewer currents, and with no backup.
+fn lax_studies() -> List<Study> {
+  var fewer = pair_study(), alone = pair_study()
+  fewer.relays["feeder"].fault_amps = [1000]
+  alone.relays["feeder"].backup = none
+  [Study { ..pair_study(), margin_ms: 299 }, fewer, alone]
+}
+
 fn is_allowed(before: State, role: Role, make_edit: fn(edit State)) -> Bool {
   var after = copy before, tx = saved_state.fake_tx("sam", Moment.epoch(), role.number)
   make_edit(edit after)
@@ -56,6 +65,15 @@ test "a setting changes only as a plan says" {
   expect not is_allowed(planned(), :senior, state => revise(edit state, 300, none))
   expect not is_allowed(planned(), :senior, state => revise(edit state, 250, "p"))
   expect not is_allowed(planned(), :senior, state => revise(edit state, 300, none, 3))
+}
+
+test "a revision has the study of its plan" {
+  study = each(lax_studies())
+  book = Book(study, book_with(300).settings)
+  expect not is_allowed(planned(), :senior, state => {
+    revise(edit state, 300, "p")
+    expect state.revisions.update(("north", 2), revision => revision.book = book)
+  })
 }
 
 test "a plan that's out of date can't be the reason for a revision" {

@@ -94,12 +94,14 @@ pub spec fn has_value(setting: Setting, value: Value) -> Bool {
   }
 }
 
-// Each edit replaces the value that its author saw, unless the book already has their new one.
+// The edit replaces the value that its author saw, unless the book already has their new one.
+pub spec fn is_informed(current: Settings, one: Edit) -> Bool {
+  current.get(one.relay) is some(setting)
+    and (has_value(setting, one.from) or has_value(setting, one.to))
+}
+
 pub spec fn are_informed(current: Settings, edits: [Edit]) -> Bool {
-  every one in edits {
-    current.get(one.relay) is some(setting)
-      and (has_value(setting, one.from) or has_value(setting, one.to))
-  }
+  every one in edits { is_informed(current, one) }
 }
 
 pub spec fn agree(edits: [Edit]) -> Bool {

@@ -7,12 +7,13 @@ import server/verbs { Verbs }
 import ./access
 import ./book { Book }
 import ./margins { Comparison }
-import ./merge { Conflict }
+import ./merge { Conflict, Edit, differs_only_by, is_informed, is_made }
 import ./paging
 import ./plan { Plan, Step }
 import ./refusal { ConflictReport, Refusal }
 import ./state { Change, PlanStatus, Proposal, Revision, Stamp, State, database, stamp }
 import ./study { Name, Settings }
+import ./terms
 
 pub fn add_routes(edit router: http.Router<Text>) {
   router.write("POST /substations/:substation/plans", propose)
@@ -60,6 +61,13 @@ fn reply_for(state: State, substation: Str, id: Str, proposal: Proposal) -> Plan
 type Batch = Map<Text, Change>
 
 fn open_changes(state: State, substation: Str, ids: [Text]) -> Batch {
+  claim succeeds == every id in ids { state.changes.row((substation, id))?.status is some(:open) }
+  claim if succeeds {
+    (every id: Text { result.has(id) == ids.has(id) }) and every id, change in result {
+      identical(state.changes.row((substation, id)), some(change))
+    }
+  }
+
   var batch = Batch()
   for at, id in ids {
     change = error.check_field(
@@ -77,9 +85,36 @@ fn open_changes(state: State, substation: Str, ids: [Text]) -> Batch {
   batch
 }
 
+fn edits_in(batch: Batch) -> List<Edit> {
+  claim every _, change in batch {
+    every one in change.edits { result.has(one) }
+  }
+
+  claim every one in result {
+    any _, change in batch { change.edits.has(one) }
+  }
+
+  batch.values().flat_map(change => change.edits)
+}
+
 fn plan_for(current: Book, batch: Batch, take installed: Settings) -> Plan {
-  edits = batch.values().flat_map(change => change.edits)
-  merged = merge.merge(current.settings, edits) catch conflicts {
+  claim if succeeds {
+    identical(result.start, old installed) and identical(result.target.study, current.study)
+  }
+
+  claim if succeeds {
+    every _, change in batch {
+      every one in change.edits {
+        is_made(result.target.settings, one) and is_informed(current.settings, one)
+      }
+    }
+  }
+
+  claim if succeeds {
+    differs_only_by(result.target.settings, current.settings, edits_in(batch))
+  }
+
+  merged = merge.merge(current.settings, edits_in(batch)) catch conflicts {
     fail Refusal.conflicts(Set.of(conflicts.found).map(conflict => report_for(conflict, batch)))
   }
 
@@ -105,18 +140,29 @@ const max_batch = 20
 type ChangeIds = List<Text> where it.size <= max_batch
 data NewPlan is Json { changes: ChangeIds }
 
+fn proposal_for(state: State, substation: Str, ids: [Text], take proposed: Stamp) -> Proposal {
+  claim if succeeds {
+    every id: Text { result.changes.has(id) == ids.has(id) }
+  }
+
+  claim if succeeds { terms.are_open(state, substation, result.changes) }
+  claim if succeeds { terms.is_in_field(state, substation, result.plan.start) }
+  claim if succeeds { terms.is_merge(state, substation, result) }
+
+  current = state.book(substation)
+  batch = open_changes(state, substation, ids)
+  plan = plan_for(current, batch, state.installed(substation))
+  Proposal { plan, base_revision: state.latest(substation), changes: batch.keys(), proposed }
+}
+
 fn propose(caller: SignedIn<Text>, request: Request, substation: Name, new: NewPlan) -> Response {
   database.write(request, caller, (state, tx) => {
     access.permit(tx.role, :propose)
-    current = state.book(substation)
-    batch = open_changes(state, substation, new.changes)
-    plan = plan_for(current, batch, state.installed(substation)) catch Refusal(refusal) {
+    proposal = proposal_for(state, substation, new.changes, stamp(tx)) catch Refusal(refusal) {
       return refusal.response()
     }
 
     id = tx.new_id()
-    base_revision = state.latest(substation)
-    proposal = Proposal { plan, base_revision, changes: batch.keys(), proposed: stamp(tx) }
     state.proposals.insert((substation, id), proposal)
     http.json_of(201, reply_for(state, substation, id, proposal))
   })

@@ -1,6 +1,9 @@
 // What `State.rules` asks of each row that's saved. The routes don't call any of this, and it calls
 // none of their helpers, so one slip can't change both a rule and the code that it judges.
+import ./merge { Edit }
 import ./state { Proposal, Revision, State }
+import ./study { Settings }
+import ./terms
 
 // With a plan, a revision has to be just what the senior engineer was shown. Without one, it can't
 // alter any relay's setting.
@@ -20,13 +23,89 @@ pub fn may_add_revision(before: State, substation: Str, number: Int, revision: R
     and starts_from_field(before, substation, proposal)
 }
 
+// A plan leads from what's in the field to its base revision with just its changes made, and is
+// checked against that revision's study.
+pub fn may_add_proposal(before: State, substation: Str, proposal: Proposal) -> Bool {
+  claim result
+    == (terms.is_merge(before, substation, proposal)
+      and terms.are_open(before, substation, proposal.changes)
+      and terms.is_in_field(before, substation, proposal.plan.start))
+
+  base = before.revisions.get((substation, proposal.base_revision)) else return false
+  proposal.plan.target.study == base.book.study
+    and has_open_changes(before, substation, proposal)
+    and starts_from_field(before, substation, proposal)
+    and makes_every_edit(before, substation, proposal, base.book.settings)
+    and makes_nothing_else(before, substation, proposal, base.book.settings)
+}
+
+// It also replaces no value that an edit's author hadn't seen.
+fn makes_every_edit(state: State, substation: Str, proposal: Proposal, base: Settings) -> Bool {
+  claim result
+    == terms.loses_no_edit(state, substation, proposal.changes, base, proposal.plan.target.settings)
+
+  target = proposal.plan.target.settings
+  proposal.changes.all(id => {
+    state.changes.read(
+      (substation, id),
+      change => change.edits.all(one => is_merged(one, base, target)),
+    ) else true
+  })
+}
+
+fn is_merged(one: Edit, base: Settings, target: Settings) -> Bool {
+  was = base.get(one.relay) else return false
+  now = target.get(one.relay) else return false
+  match (one.from, one.to) {
+    (:pickup_amps(seen), :pickup_amps(amps)) =>
+      now.pickup_amps == amps and (was.pickup_amps == seen or was.pickup_amps == amps)
+    (:delays(seen), :delays(rows)) =>
+      now.delays == rows and (was.delays == seen or was.delays == rows)
+    else => false
+  }
+}
+
+fn makes_nothing_else(state: State, substation: Str, proposal: Proposal, base: Settings) -> Bool {
+  claim result
+    == terms.adds_no_edit(state, substation, proposal.changes, base, proposal.plan.target.settings)
+
+  target = proposal.plan.target.settings
+  base.all((name, _) => target.has(name)) and target.all((name, now) => {
+    was = base.get(name) else return false
+    (now.pickup_amps == was.pickup_amps
+        or has_edit(
+          state,
+          substation,
+          proposal,
+          one => one.to is :pickup_amps(_) and one.relay == name,
+        ))
+      and (now.delays == was.delays
+        or has_edit(state, substation, proposal, one => one.to is :delays(_) and one.relay == name))
+  })
+}
+
+fn has_edit(
+  state: State,
+  substation: Str,
+  proposal: Proposal,
+  is_wanted: fn(Edit) -> Bool,
+) -> Bool {
+  proposal.changes.any(
+    id => state.changes.read((substation, id), change => change.edits.any(is_wanted)) == true
+  )
+}
+
 fn has_open_changes(state: State, substation: Str, proposal: Proposal) -> Bool {
+  claim result == terms.are_open(state, substation, proposal.changes)
+
   proposal.changes.all(id => {
     state.changes.get((substation, id)) is some(change) and change.status is :open
   })
 }
 
 fn starts_from_field(state: State, substation: Str, proposal: Proposal) -> Bool {
+  claim result == terms.is_in_field(state, substation, proposal.plan.start)
+
   every name, setting in proposal.plan.start {
     state.field.get((substation, name)) is some(record) and record.installed == setting
   }

@@ -9,6 +9,7 @@ import ./merge { Edit }
 import ./plan { Plan }
 import ./rules
 import ./study { Name, Settings }
+import ./terms
 
 // Who did something, by their account's id, and when.
 pub data Stamp { by: Text, at: Moment }
@@ -70,6 +71,8 @@ pub fn State.book(self, substation: Str) -> Book {
 
 // Returns the installed settings of the substation's relays, apart from those that are unread.
 pub fn State.installed(self, substation: Str) -> Settings {
+  claim if succeeds { terms.is_in_field(self, substation, result) }
+
   var installed = Settings()
   for name in @book(substation).settings.keys() {
     if @field.get((substation, name))?.installed is some(setting) { installed[name] = setting }
@@ -97,14 +100,8 @@ pub type PlanStatus =
 pub fn State.plan_status(self, substation: Str, id: Str, proposal: Proposal) -> PlanStatus {
   spec next_revision = @revisions.row((substation, proposal.base_revision + 1))
   spec is_overtaken = @revisions.row((substation, proposal.base_revision + 2)) is not none
-  spec has_open_changes = every change in proposal.changes {
-    @changes.row((substation, change))?.status is some(:open)
-  }
-
-  spec has_same_start = every name, setting in proposal.plan.start {
-    @field.row((substation, name))?.installed == setting
-  }
-
+  spec has_open_changes = terms.are_open(self, substation, proposal.changes)
+  spec has_same_start = terms.is_in_field(self, substation, proposal.plan.start)
   claim match result {
     :ready => next_revision is none and has_open_changes and has_same_start
     :accepted => next_revision?.plan == id and not is_overtaken
@@ -178,5 +175,12 @@ pub State is saved_state.Stored {
     plans_are_fixed = proposals.all_old_rows(before.proposals, _ => false)
     kept_plans = tx.keeps_rule("a proposed plan is never edited or removed", plans_are_fixed)
     proved require kept_plans
+
+    are_merges = proposals.all_changes(before.proposals, ((substation, _), _, added) => {
+      added is some(proposal) and rules.may_add_proposal(before, substation, proposal)
+    })
+
+    kept_merges = tx.keeps_rule("a plan is the book with just its changes made", are_merges)
+    proved require kept_merges
   }
 }

@@ -106,3 +106,35 @@ test "the record can't be rewritten" {
     _ = state.changes.update(("north", "c"), change => change.edits.clear())
   })
 }
+
+// Whether a plan from `start` to `target` may be saved as the merge of these changes.
+fn may_plan(before: State, changes: List<Text>, target: Book, start_ms: Millis = 200) -> Bool {
+  plan = Plan(book_with(start_ms).settings, target)
+  proposal = Proposal { plan, base_revision: 1, changes, proposed: signed() }
+  is_allowed(before, :engineer, state => state.proposals.put(("north", "q"), proposal))
+}
+
+test "a plan has its changes' edits and no others" {
+  expect may_plan(planned(), ["c"], book_with(300)) and may_plan(planned(), [], book_with(200))
+  expect not may_plan(planned(), ["c"], book_with(200))
+  expect not may_plan(planned(), ["c"], book_with(250))
+  expect not may_plan(planned(), [], book_with(300))
+
+  extra = each(pair(flat(300, 500), flat(600)), pair(flat(300), flat(700)))
+  expect not may_plan(planned(), ["c"], Book(pair_study(), extra))
+}
+
+test "a plan can't overwrite a value that an edit's author hadn't seen" {
+  var moved = planned()
+  revise(edit moved, 250, none, 1)
+  expect not may_plan(moved, ["c"], book_with(300))
+}
+
+test "a plan is checked against the book's own study" {
+  expect not may_plan(planned(), ["c"], Book(each(lax_studies()), book_with(300).settings))
+}
+
+test "a plan starts from the field, and its changes are open" {
+  expect not may_plan(planned(), ["c"], book_with(300), start_ms: 250)
+  expect not may_plan(planned(), ["c", "unknown"], book_with(300))
+}

@@ -3,6 +3,7 @@ import error
 import format
 import json { Json }
 import server/http { Request, Response, SignedIn }
+import server/store
 import server/verbs { Verbs }
 import ./access
 import ./book { Book }
@@ -194,6 +195,29 @@ fn show(_: SignedIn<Text>, request: Request, substation: Name, id: Str) -> PlanR
   )
 }
 
+fn accept_changes(
+  edit changes: store.Table<(Text, Text), Change>,
+  substation: Str,
+  ids: [Text],
+  accepted: Stamp,
+) {
+  claim every id in ids { changes.row((substation, id))?.status is some(:accepted) }
+  claim every key: (Text, Text) {
+    if key.0 == substation and ids.has(key.1) {
+      (old changes).row(key) is some(was)
+        and changes.row(key) is some(now)
+        and identical(now, Change { ..was, status: :accepted, closed: accepted })
+    } else {
+      identical(changes.row(key), (old changes).row(key))
+    }
+  }
+
+  for id in ids {
+    is_found = changes.update((substation, id), change => change.close(:accepted, accepted))
+    if not is_found { panic("a ready plan's changes are open") }
+  }
+}
+
 fn accept(caller: SignedIn<Text>, request: Request, substation: Name, id: Str) -> Response {
   database.write(request, caller, (state, tx) => {
     access.permit(tx.role, :accept)
@@ -205,12 +229,7 @@ fn accept(caller: SignedIn<Text>, request: Request, substation: Name, id: Str) -
 
     revision = Revision { book: proposal.plan.target, accepted: stamp(tx), plan: id }
     state.revisions.insert((substation, proposal.base_revision + 1), revision)
-    for change_id in proposal.changes {
-      key = (substation, change_id)
-      is_found = state.changes.update(key, change => change.close(:accepted, revision.accepted))
-      if not is_found { panic("a ready plan's changes are open") }
-    }
-
+    accept_changes(edit state.changes, substation, proposal.changes, revision.accepted)
     state.await_readings(substation, proposal.plan.order, tx.now)
     http.json_of(200, reply_for(state, substation, id, proposal))
   })

@@ -1,7 +1,7 @@
 // What `State.rules` asks of each row that's saved. The routes don't call any of this, and it calls
 // none of their helpers, so one slip can't change both a rule and the code that it judges.
 import ./merge { Edit }
-import ./state { Proposal, Revision, State }
+import ./state { Change, Proposal, Revision, State }
 import ./study { Settings }
 import ./terms
 
@@ -21,6 +21,33 @@ pub fn may_add_revision(before: State, substation: Str, number: Int, revision: R
     and settings == proposal.plan.target.settings
     and has_open_changes(before, substation, proposal)
     and starts_from_field(before, substation, proposal)
+}
+
+pub fn only_closes(earlier: Change, later: Change) -> Bool {
+  earlier.status is :open
+    and later.status is not :open
+    and later == Change { ..earlier, status: later.status, closed: later.closed }
+}
+
+// Whether a revision is being added for a plan that has this change.
+pub inline fn adds_revision_with(
+  before: State,
+  after: State,
+  substation: Str,
+  change: Text,
+) -> Bool {
+  not after.revisions.all_changes(before.revisions, ((name, _), _, added) => {
+    not (name == substation
+      and added?.plan is some(id)
+      and before.proposals.get((substation, id)) is some(proposal)
+      and proposal.changes.has(change))
+  })
+}
+
+pub fn accepts_its_changes(after: State, substation: Str, revision: Revision) -> Bool {
+  id = revision.plan else return true
+  proposal = after.proposals.get((substation, id)) else return false
+  proposal.changes.all(change => after.changes.get((substation, change))?.status is some(:accepted))
 }
 
 // A plan leads from what's in the field to its base revision with just its changes made, and is

@@ -164,13 +164,27 @@ pub State is saved_state.Stored {
     proved require kept_apart
 
     only_closes = changes.all_changes(before.changes, (_, was, now) => match (was, now) {
-      (none, _) => true
-      (some(earlier), some(later)) => earlier.status is :open and later.edits == earlier.edits
-      (some(_), none) => false
+      (none, some(added)) => added.status is :open and added.closed is none
+      (some(earlier), some(later)) => rules.only_closes(earlier, later)
+      (_, none) => false
     })
 
     kept_changes = tx.keeps_rule("a change keeps its edits, and is closed only once", only_closes)
     proved require kept_changes
+
+    in_revision = changes.all_changes(before.changes, ((substation, id), _, now) => {
+      now?.status is not some(:accepted) or rules.adds_revision_with(before, after, substation, id)
+    })
+
+    kept_in_revision = tx.keeps_rule("a change is accepted only with its plan", in_revision)
+    proved require kept_in_revision
+
+    all_accepted = revisions.all_changes(before.revisions, ((substation, _), _, added) => {
+      added is some(revision) and rules.accepts_its_changes(after, substation, revision)
+    })
+
+    kept_accepted = tx.keeps_rule("a plan's changes are accepted with it", all_accepted)
+    proved require kept_accepted
 
     plans_are_fixed = proposals.all_old_rows(before.proposals, _ => false)
     kept_plans = tx.keeps_rule("a proposed plan is never edited or removed", plans_are_fixed)

@@ -7,6 +7,11 @@ import ./study { Study }
 fn signed() -> Stamp { Stamp { by: "sam", at: Moment.epoch() } }
 fn book_with(feeder_ms: Millis) -> Book { Book(pair_study(), pair(flat(feeder_ms), flat(600))) }
 
+fn slower_feeder() -> Change {
+  slower = Edit { relay: "feeder", from: :delays(flat(200).delays), to: :delays(flat(300).delays) }
+  Change { reason: "r", base_revision: 1, edits: [slower], proposed: signed() }
+}
+
 // A substation with a reading, and a plan that's ready to slow its feeder from 200 ms to 300 ms.
 fn planned() -> State {
   var state = State {}
@@ -22,9 +27,7 @@ fn planned() -> State {
     state.field.put(("north", name), FieldRecord { installed: setting, as_of: Moment.epoch() })
   }
 
-  slower = Edit { relay: "feeder", from: :delays(flat(200).delays), to: :delays(flat(300).delays) }
-  change = Change { reason: "r", base_revision: 1, edits: [slower], proposed: signed() }
-  state.changes.put(("north", "c"), change)
+  state.changes.put(("north", "c"), slower_feeder())
 
   plan = Plan(settings, book_with(300))
   proposal = Proposal { plan, base_revision: 1, changes: ["c"], proposed: signed() }
@@ -47,12 +50,22 @@ fn is_allowed(before: State, role: Role, make_edit: fn(edit State)) -> Bool {
   tx.broken_rule is none
 }
 
-fn revise(edit state: State, feeder_ms: Millis, plan: Text?, number: Int = 2) {
+fn put_revision(edit state: State, feeder_ms: Millis, plan: Text?, number: Int = 2) {
   state.revisions.put(("north", number), Revision {
     book: book_with(feeder_ms),
     accepted: signed(),
     plan,
   })
+}
+
+fn close_change(edit state: State, status: ChangeStatus, id: Str = "c") {
+  expect state.changes.update(("north", id), change => change.close(status, signed()))
+}
+
+// Adds a revision, with all else that goes with accepting its plan.
+fn revise(edit state: State, feeder_ms: Millis, plan: Text?, number: Int = 2) {
+  put_revision(edit state, feeder_ms, plan, number)
+  if plan is not none { close_change(edit state, :accepted) }
 }
 
 test "only a senior adds a revision" {
@@ -137,4 +150,47 @@ test "a plan is checked against the book's own study" {
 test "a plan starts from the field, and its changes are open" {
   expect not may_plan(planned(), ["c"], book_with(300), start_ms: 250)
   expect not may_plan(planned(), ["c", "unknown"], book_with(300))
+}
+
+test "a change is accepted together with a revision for its plan, and never otherwise" {
+  expect not is_allowed(planned(), :senior, state => put_revision(edit state, 300, "p"))
+  expect not is_allowed(planned(), :senior, state => close_change(edit state, :accepted))
+  expect not is_allowed(planned(), :senior, state => {
+    revise(edit state, 200, none)
+    close_change(edit state, :accepted)
+  })
+
+  var with_other = planned()
+  with_other.changes.put(("north", "d"), slower_feeder())
+  expect is_allowed(with_other, :senior, state => revise(edit state, 300, "p"))
+  expect not is_allowed(with_other, :senior, state => {
+    revise(edit state, 300, "p")
+    close_change(edit state, :accepted, "d")
+  })
+}
+
+test "a change starts out open, and closing it alters nothing else" {
+  status = each(ChangeStatus.all)
+  added = Change { ..slower_feeder(), status }
+  expect is_allowed(planned(), :senior, state => state.changes.put(("north", "d"), added))
+    == (status is :open)
+
+  withdrawn = Change { ..slower_feeder(), status: :withdrawn, closed: signed() }
+  expect is_allowed(planned(), :senior, state => state.changes.put(("north", "c"), withdrawn))
+  for altered in [
+    Change { ..withdrawn, reason: "another" },
+    Change { ..withdrawn, base_revision: 2 },
+    Change { ..withdrawn, edits: [] },
+    Change { ..withdrawn, proposed: Stamp { ..signed(), by: "eve" } },
+  ] {
+    expect not is_allowed(planned(), :senior, state => state.changes.put(("north", "c"), altered))
+  }
+
+  var closed = planned()
+  close_change(edit closed, :withdrawn)
+  expect not is_allowed(
+    closed,
+    :senior,
+    state => state.changes.put(("north", "c"), slower_feeder()),
+  )
 }

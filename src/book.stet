@@ -49,6 +49,10 @@ pub fn Book.with_study(self, study: Study, added: Settings) -> Book {
     }
   }
 
+  claim if succeeds {
+    every name, _ in result.settings { @settings.has(name) or added.has(name) }
+  }
+
   // A setting that changed here would skip the search for a safe order of installing it.
   claim if succeeds {
     every name, setting in @settings {

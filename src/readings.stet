@@ -2,6 +2,8 @@
 import error
 import json { Json }
 import server/http { Request, Response, SignedIn }
+import server/saved_state { Tx }
+import server/store
 import server/verbs { Verbs }
 import ./access
 import ./field { FieldRecord, FieldStatus }
@@ -9,7 +11,7 @@ import ./margins { Comparison }
 import ./paging
 import ./refusal { Refusal }
 import ./setting { Setting }
-import ./state { Reading, Stamp, database, stamp }
+import ./state { Reading, Stamp, State, database, stamp }
 import ./study { Name, Settings }
 
 pub fn add_routes(edit router: http.Router<Text>) {
@@ -32,32 +34,77 @@ fn reply_for(id: Str, reading: Reading) -> ReadingReply {
 // `read_at` is for a reading that's uploaded some time after it was taken.
 data NewReading is Json { settings: Settings, read_at: Moment? = none }
 
+// Saves the reading, and returns its id.
+fn add_reading(edit state: State, edit tx: Tx, substation: Name, new: NewReading) -> Text {
+  claim if succeeds {
+    state.readings.row((substation, result)) is some(reading)
+      and identical(reading.settings, new.settings)
+      and reading.read_at == (new.read_at else tx.now)
+  }
+
+  error.check(not new.settings.is_empty(), "A reading needs at least one relay.")
+  unknown = state.book(substation).study.unknown_among(new.settings.keys())
+  if not unknown.is_empty() { fail Refusal.unknown_relays(unknown) }
+
+  read_at = new.read_at else tx.now
+  error.check(read_at <= tx.now, "read_at is in the future.")
+
+  // A reading with no time is the newest, even if the server's clock has been set back.
+  if new.read_at is not none { check_in_time(state, substation, new.settings, read_at) }
+  show_in_field(edit state.field, substation, new.settings, read_at)
+
+  id = tx.new_id()
+  state.readings.insert((substation, id), Reading {
+    settings: new.settings,
+    read_at,
+    uploaded: stamp(tx),
+  })
+
+  id
+}
+
+fn check_in_time(state: State, substation: Str, settings: Settings, read_at: Moment) {
+  claim succeeds == every name, _ in settings {
+    if state.field.row((substation, name)) is some(known) { known.as_of <= read_at }
+  }
+
+  for name, _ in settings {
+    if state.field.get((substation, name)) is some(known) and read_at < known.as_of {
+      fail error.conflict(
+        "One of these relays needs a reading from {known.as_of} or later.",
+        code: "out_of_date",
+      )
+    }
+  }
+}
+
+fn show_in_field(
+  edit records: store.Table<(Text, Text), FieldRecord>,
+  substation: Str,
+  settings: Settings,
+  read_at: Moment,
+) {
+  claim every key: (Text, Text) {
+    if key.0 == substation and settings.get(key.1) is some(setting) {
+      records.row(key) == FieldRecord { installed: setting, as_of: read_at }
+    } else {
+      records.row(key) == (old records).row(key)
+    }
+  }
+
+  for name, setting in settings {
+    records.put((substation, name), FieldRecord { installed: setting, as_of: read_at })
+  }
+}
+
 fn upload(caller: SignedIn<Text>, request: Request, substation: Name, new: NewReading) -> Response {
   database.write(request, caller, (state, tx) => {
     access.permit(tx.role, :upload_readings)
-    error.check(not new.settings.is_empty(), "A reading needs at least one relay.")
-    unknown = state.book(substation).study.unknown_among(new.settings.keys())
-    if not unknown.is_empty() { return Refusal.unknown_relays(unknown).response() }
-
-    read_at = new.read_at else tx.now
-    error.check(read_at <= tx.now, "read_at is in the future.")
-    for name, setting in new.settings {
-      // A reading with no time is the newest, even if the server's clock has been set back.
-      if new.read_at is not none
-          and state.field.get((substation, name)) is some(known)
-          and read_at < known.as_of {
-        fail error.conflict(
-          "One of these relays needs a reading from {known.as_of} or later.",
-          code: "out_of_date",
-        )
-      }
-
-      state.field.put((substation, name), FieldRecord { installed: setting, as_of: read_at })
+    id = add_reading(edit state, edit tx, substation, new) catch Refusal(refusal) {
+      return refusal.response()
     }
 
-    id = tx.new_id()
-    reading = Reading { settings: new.settings, read_at, uploaded: stamp(tx) }
-    state.readings.insert((substation, id), reading)
+    reading = state.readings.get((substation, id)) else panic("it was just added")
     http.json_of(201, reply_for(id, reading))
   })
 }

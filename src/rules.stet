@@ -1,8 +1,9 @@
 // What `State.rules` asks of each row that's saved. The routes don't call any of this, and it calls
 // none of their helpers, so one slip can't change both a rule and the code that it judges.
+import ./field { FieldRecord }
 import ./merge { Edit }
-import ./state { Change, Proposal, Revision, State }
-import ./study { Settings }
+import ./state { Change, Proposal, Reading, Revision, State }
+import ./study { Name, Settings }
 import ./terms
 
 // With a plan, a revision has to be just what the senior engineer was shown. Without one, it can't
@@ -23,6 +24,81 @@ pub fn may_add_revision(before: State, substation: Str, number: Int, revision: R
     and starts_from_field(before, substation, proposal)
 }
 
+// The field now shows the reading, which is from no earlier than what it showed before. One that's
+// taken now always counts as the latest, since the clock may have been set back.
+pub fn is_latest_reading(
+  before: State,
+  after: State,
+  substation: Str,
+  reading: Reading,
+  now: Moment,
+) -> Bool {
+  reading.read_at <= now and reading.settings.all((relay, setting) => {
+    record = after.field.get((substation, relay)) else return false
+    is_late = before.field.get((substation, relay)) is some(known) and reading.read_at < known.as_of
+    record.installed == setting
+      and record.as_of == reading.read_at
+      and (not is_late or reading.read_at == now)
+  })
+}
+
+// Each relay that the revision has someone set is unread from now on.
+pub fn awaits_readings(
+  after: State,
+  substation: Str,
+  number: Int,
+  revision: Revision,
+  now: Moment,
+) -> Bool {
+  revision.book.settings.all((relay, _) => {
+    not sets_relay(after, substation, number, revision, relay)
+      or (after.field.get((substation, relay)) is some(record)
+        and record.installed is none
+        and record.as_of == now)
+  })
+}
+
+// Whether the relay is in the order of the revision's plan, or else is one that its study adds.
+fn sets_relay(state: State, substation: Str, number: Int, revision: Revision, relay: Text) -> Bool {
+  if revision.plan is some(id) {
+    return state.proposals.read(
+      (substation, id),
+      proposal => proposal.plan.order.any(name => name == relay),
+    ) else false
+  }
+
+  number > 1
+    and revision.book.settings.has(relay)
+    and (state.revisions.read(
+      (substation, number - 1),
+      previous => not previous.book.settings.has(relay),
+    ) else false)
+}
+
+// A relay's new record is from a reading that's being saved, or it's unread because of a revision.
+pub inline fn has_source(
+  before: State,
+  after: State,
+  substation: Str,
+  relay: Text,
+  record: FieldRecord,
+) -> Bool {
+  if record.installed is some(setting) {
+    not after.readings.all_changes(before.readings, ((name, _), _, added) => {
+      not (name == substation
+        and added is some(reading)
+        and reading.read_at == record.as_of
+        and reading.settings.get(relay) == setting)
+    })
+  } else {
+    not after.revisions.all_changes(before.revisions, ((name, number), _, added) => {
+      not (name == substation
+        and added is some(revision)
+        and sets_relay(after, substation, number, revision, relay))
+    })
+  }
+}
+
 pub fn only_closes(earlier: Change, later: Change) -> Bool {
   earlier.status is :open
     and later.status is not :open
@@ -39,15 +115,16 @@ pub inline fn adds_revision_with(
   not after.revisions.all_changes(before.revisions, ((name, _), _, added) => {
     not (name == substation
       and added?.plan is some(id)
-      and before.proposals.get((substation, id)) is some(proposal)
-      and proposal.changes.has(change))
+      and before.proposals.read((substation, id), proposal => proposal.changes.has(change)) == true)
   })
 }
 
 pub fn accepts_its_changes(after: State, substation: Str, revision: Revision) -> Bool {
   id = revision.plan else return true
   proposal = after.proposals.get((substation, id)) else return false
-  proposal.changes.all(change => after.changes.get((substation, change))?.status is some(:accepted))
+  proposal.changes.all(
+    change => after.changes.read((substation, change), row => row.status is :accepted) else false
+  )
 }
 
 // A plan leads from what's in the field to its base revision with just its changes made, and is
@@ -126,7 +203,7 @@ fn has_open_changes(state: State, substation: Str, proposal: Proposal) -> Bool {
   claim result == terms.are_open(state, substation, proposal.changes)
 
   proposal.changes.all(id => {
-    state.changes.get((substation, id)) is some(change) and change.status is :open
+    state.changes.read((substation, id), change => change.status is :open) else false
   })
 }
 

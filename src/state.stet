@@ -83,6 +83,15 @@ pub fn State.installed(self, substation: Str) -> Settings {
 
 // Marks relays as unread, because they're about to be set and earlier readings can't be trusted.
 pub fn State.await_readings(edit self, substation: Str, relays: [Name], now: Moment) {
+  claim identical(self, State { ..old self, field: @field })
+  claim every key: (Text, Text) {
+    if key.0 == substation and relays.any(name => name == key.1) {
+      @field.row(key) == FieldRecord { installed: none, as_of: now }
+    } else {
+      identical(@field.row(key), (old @field).row(key))
+    }
+  }
+
   for name in relays {
     @field.put((substation, name), FieldRecord { installed: none, as_of: now })
   }
@@ -137,7 +146,7 @@ pub State is saved_state.Stored {
 
   fn rules(before: State, after: State, edit tx: Tx) {
     // A new table won't compile until it's listed here.
-    State { revisions, readings, field: _, changes, proposals } = after
+    State { revisions, readings, field: records, changes, proposals } = after
 
     revisions_are_fixed = revisions.all_old_rows(before.revisions, _ => false)
     kept_revisions = tx.keeps_rule("a revision is never edited or removed", revisions_are_fixed)
@@ -162,6 +171,27 @@ pub State is saved_state.Stored {
       or revisions.all_changes(before.revisions, (_, _, _) => false)
     kept_apart = tx.keeps_rule("a reading never changes the intended settings", are_apart)
     proved require kept_apart
+
+    are_in_field = readings.all_changes(before.readings, ((substation, _), _, added) => {
+      added is some(reading) and rules.is_latest_reading(before, after, substation, reading, tx.now)
+    })
+
+    kept_in_field = tx.keeps_rule("a new reading is its relays' latest", are_in_field)
+    proved require kept_in_field
+
+    are_unread = revisions.all_changes(before.revisions, ((substation, number), _, added) => {
+      added is some(revision) and rules.awaits_readings(after, substation, number, revision, tx.now)
+    })
+
+    kept_unread = tx.keeps_rule("a relay that's to be set becomes unread", are_unread)
+    proved require kept_unread
+
+    has_source = records.all_changes(before.field, ((substation, relay), _, now) => {
+      now is some(record) and rules.has_source(before, after, substation, relay, record)
+    })
+
+    kept_source = tx.keeps_rule("only a reading or a revision alters the field", has_source)
+    proved require kept_source
 
     only_closes = changes.all_changes(before.changes, (_, was, now) => match (was, now) {
       (none, some(added)) => added.status is :open and added.closed is none

@@ -1,10 +1,12 @@
 // These break each rule in `State.rules` on purpose. The routes never do, so nothing else would
 // notice if a rule were weakened.
-import ./samples { flat, pair, pair_study }
-import ./setting { Millis }
-import ./study { Study }
+import ./samples { flat, just, pair, pair_study }
+import ./setting { Millis, Setting }
+import ./study { Relay, Study }
 
-fn signed() -> Stamp { Stamp { by: "sam", at: Moment.epoch() } }
+fn now() -> Moment { Moment.epoch() + 9h }
+fn last_read() -> Moment { now() - 2h }
+fn signed() -> Stamp { Stamp { by: "sam", at: now() } }
 fn book_with(feeder_ms: Millis) -> Book { Book(pair_study(), pair(flat(feeder_ms), flat(600))) }
 
 fn slower_feeder() -> Change {
@@ -17,15 +19,9 @@ fn planned() -> State {
   var state = State {}
   settings = book_with(200).settings
   state.revisions.put(("north", 1), Revision { book: book_with(200), accepted: signed() })
-  state.readings.put(("north", "r"), Reading {
-    settings,
-    read_at: Moment.epoch(),
-    uploaded: signed(),
-  })
+  state.readings.put(("north", "r"), Reading { settings, read_at: last_read(), uploaded: signed() })
 
-  for name, setting in settings {
-    state.field.put(("north", name), FieldRecord { installed: setting, as_of: Moment.epoch() })
-  }
+  for name, setting in settings { put_record(edit state, name, setting, last_read()) }
 
   state.changes.put(("north", "c"), slower_feeder())
 
@@ -44,7 +40,7 @@ fn lax_studies() -> List<Study> {
 }
 
 fn is_allowed(before: State, role: Role, make_edit: fn(edit State)) -> Bool {
-  var after = copy before, tx = saved_state.fake_tx("sam", Moment.epoch(), role.number)
+  var after = copy before, tx = saved_state.fake_tx("sam", now(), role.number)
   make_edit(edit after)
   saved_state.run_rules(before, after, edit tx)
   tx.broken_rule is none
@@ -65,7 +61,24 @@ fn close_change(edit state: State, status: ChangeStatus, id: Str = "c") {
 // Adds a revision, with all else that goes with accepting its plan.
 fn revise(edit state: State, feeder_ms: Millis, plan: Text?, number: Int = 2) {
   put_revision(edit state, feeder_ms, plan, number)
-  if plan is not none { close_change(edit state, :accepted) }
+  if plan is not none {
+    close_change(edit state, :accepted)
+    state.await_readings("north", ["feeder"], now())
+  }
+}
+
+fn put_reading(edit state: State, settings: Settings, read_at: Moment) {
+  state.readings.put(("north", "s"), Reading { settings, read_at, uploaded: signed() })
+}
+
+fn put_record(edit state: State, relay: Str, installed: Setting?, as_of: Moment) {
+  state.field.put(("north", relay), FieldRecord { installed, as_of })
+}
+
+// Adds a reading of the incomer, and shows it in the field.
+fn read_incomer(edit state: State, read_at: Moment) {
+  put_reading(edit state, just("incomer", flat(700)), read_at)
+  put_record(edit state, "incomer", flat(700), read_at)
 }
 
 test "only a senior adds a revision" {
@@ -97,15 +110,14 @@ test "a plan that's out of date can't be the reason for a revision" {
   expect withdrawn.changes.update(("north", "c"), change => change.close(:withdrawn, signed()))
   expect not is_allowed(withdrawn, :senior, state => revise(edit state, 300, "p"))
 
-  unread.await_readings("north", ["incomer"], Moment.epoch())
+  unread.await_readings("north", ["incomer"], now())
   expect not is_allowed(unread, :senior, state => revise(edit state, 300, "p"))
 }
 
 test "a reading and a revision are never saved together" {
-  reading = planned().readings.get(("north", "r")) else panic("it was just added")
-  expect is_allowed(planned(), :senior, state => state.readings.put(("north", "s"), reading))
+  expect is_allowed(planned(), :senior, state => read_incomer(edit state, now()))
   expect not is_allowed(planned(), :senior, state => {
-    state.readings.put(("north", "s"), reading)
+    read_incomer(edit state, now())
     revise(edit state, 300, "p")
   })
 }
@@ -193,4 +205,65 @@ test "a change starts out open, and closing it alters nothing else" {
     :senior,
     state => state.changes.put(("north", "c"), slower_feeder()),
   )
+}
+
+test "a reading is neither late nor from the future, unless the clock was set back" {
+  for read_at in [last_read(), now()] {
+    expect is_allowed(planned(), :technician, state => read_incomer(edit state, read_at))
+  }
+
+  for read_at in [last_read() - 1ms, now() + 1ms] {
+    expect not is_allowed(planned(), :technician, state => read_incomer(edit state, read_at))
+  }
+
+  var ahead = planned()
+  put_record(edit ahead, "incomer", flat(600), now() + 1h)
+  expect is_allowed(ahead, :technician, state => read_incomer(edit state, now()))
+}
+
+test "the field shows each new reading, and nothing else" {
+  expect not is_allowed(
+    planned(),
+    :senior,
+    state => put_reading(edit state, just("incomer", flat(700)), now()),
+  )
+  expect not is_allowed(planned(), :senior, state => state.field.remove(("north", "feeder")))
+
+  relay = each("feeder", "incomer")
+  (installed, as_of): (Setting?, Moment) =
+    each((some(flat(800)), now()), (some(flat(700)), last_read()), (none, now()))
+  expect not is_allowed(
+    planned(),
+    :senior,
+    state => put_record(edit state, relay, installed, as_of),
+  )
+  expect not is_allowed(planned(), :senior, state => {
+    read_incomer(edit state, now())
+    put_record(edit state, relay, installed, as_of)
+  })
+}
+
+test "accepting a plan makes just its order's relays unread, from then on" {
+  (relay, installed, as_of): (Str, Setting?, Moment) = each(
+    ("feeder", some(flat(200)), last_read()),
+    ("feeder", some(flat(300)), now()),
+    ("feeder", none, last_read()),
+    ("incomer", none, now()),
+  )
+
+  expect not is_allowed(planned(), :senior, state => {
+    revise(edit state, 300, "p")
+    put_record(edit state, relay, installed, as_of)
+  })
+}
+
+test "a relay that a study adds is unread" {
+  var study = pair_study()
+  study.relays["cable"] = Relay { fault_amps: [900] }
+  book = book_with(200).with_study(study, just("cable", flat(100)))
+  is_marked = each(true, false)
+  expect is_marked == is_allowed(planned(), :senior, state => {
+    state.revisions.put(("north", 2), Revision { book, accepted: signed() })
+    if is_marked { put_record(edit state, "cable", none, now()) }
+  })
 }

@@ -3,7 +3,6 @@ import error
 import format
 import json { Json }
 import server/http { Request, Response, SignedIn }
-import server/store
 import server/verbs { Verbs }
 import ./access
 import ./book { Book }
@@ -12,7 +11,7 @@ import ./merge { Conflict, Edit, differs_only_by, is_informed, is_made }
 import ./paging
 import ./plan { Plan, Step }
 import ./refusal { ConflictReport, Refusal }
-import ./state { Change, PlanStatus, Proposal, Revision, Stamp, State, database, stamp }
+import ./state { Change, Changes, PlanStatus, Proposal, Revision, Stamp, State, database, stamp }
 import ./study { Name, Settings }
 import ./terms
 
@@ -195,12 +194,7 @@ fn show(_: SignedIn<Text>, request: Request, substation: Name, id: Str) -> PlanR
   )
 }
 
-fn accept_changes(
-  edit changes: store.Table<(Text, Text), Change>,
-  substation: Str,
-  ids: [Text],
-  accepted: Stamp,
-) {
+fn accept_changes(edit changes: Changes, substation: Str, ids: [Text], accepted: Stamp) {
   claim every id in ids { changes.row((substation, id))?.status is some(:accepted) }
   claim every key: (Text, Text) {
     if key.0 == substation and ids.has(key.1) {

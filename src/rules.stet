@@ -145,8 +145,9 @@ pub fn may_add_proposal(before: State, substation: Str, proposal: Proposal) -> B
 
 // It also replaces no value that an edit's author hadn't seen.
 fn makes_every_edit(state: State, substation: Str, proposal: Proposal, base: Settings) -> Bool {
-  claim result
-    == terms.loses_no_edit(state, substation, proposal.changes, base, proposal.plan.target.settings)
+  claim result == terms.loses_no_edit(
+    state.changes, substation, proposal.changes, base, proposal.plan.target.settings,
+  )
 
   target = proposal.plan.target.settings
   proposal.changes.all(id => {
@@ -170,8 +171,9 @@ fn is_merged(one: Edit, base: Settings, target: Settings) -> Bool {
 }
 
 fn makes_nothing_else(state: State, substation: Str, proposal: Proposal, base: Settings) -> Bool {
-  claim result
-    == terms.adds_no_edit(state, substation, proposal.changes, base, proposal.plan.target.settings)
+  claim result == terms.adds_no_edit(
+    state.changes, substation, proposal.changes, base, proposal.plan.target.settings,
+  )
 
   target = proposal.plan.target.settings
   base.all((name, _) => target.has(name)) and target.all((name, now) => {

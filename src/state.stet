@@ -31,6 +31,8 @@ pub data Change {
   closed: Stamp? = none,
 }
 
+pub type Changes = store.Table<(Text, Text), Change>
+
 pub fn Change.close(edit self, status: ChangeStatus, take closed: Stamp) {
   @status = status
   @closed = closed
@@ -226,5 +228,17 @@ pub State is saved_state.Stored {
 
     kept_merges = tx.keeps_rule("a plan is the book with just its changes made", are_merges)
     proved require kept_merges
+
+    // The tests that break a rule on purpose skip these. package.stet keeps any route from doing
+    // so.
+    if not tx.skips_proof {
+      proved require if terms.has_sound_plans(before) { terms.has_sound_plans(after) }
+      proved require if terms.has_sound_revisions(before) { terms.has_sound_revisions(after) }
+      proved require if terms.has_sound_plans(before) and terms.has_every_accepted_change(before) {
+        terms.has_every_accepted_change(after)
+      }
+
+      proved require if terms.has_only_read_settings(before) { terms.has_only_read_settings(after) }
+    }
   }
 }

@@ -1,10 +1,10 @@
 // The terms that claims about the stored data are written in. None of this is run.
 import ./merge { Edit, is_informed, is_made }
-import ./state { Proposal, State }
+import ./state { Changes, Proposal, State }
 import ./study { Settings }
 
-pub spec fn edits_of(state: State, substation: Str, id: Text) -> [Edit] {
-  if state.changes.row((substation, id)) is some(change) { change.edits } else { [] }
+pub spec fn edits_of(changes: Changes, substation: Str, id: Text) -> [Edit] {
+  if changes.row((substation, id)) is some(change) { change.edits } else { [] }
 }
 
 pub spec fn are_open(state: State, substation: Str, ids: [Text]) -> Bool {
@@ -17,20 +17,22 @@ pub spec fn is_in_field(state: State, substation: Str, settings: Settings) -> Bo
 
 // All of these changes' edits are made, and none replaced a value that its author hadn't seen.
 pub spec fn loses_no_edit(
-  state: State,
+  changes: Changes,
   substation: Str,
   ids: [Text],
   base: Settings,
   target: Settings,
 ) -> Bool {
   every id in ids {
-    every one in edits_of(state, substation, id) { is_made(target, one) and is_informed(base, one) }
+    every one in edits_of(changes, substation, id) {
+      is_made(target, one) and is_informed(base, one)
+    }
   }
 }
 
 // No relay is added or removed, and no part of a setting differs unless one of these edits it.
 pub spec fn adds_no_edit(
-  state: State,
+  changes: Changes,
   substation: Str,
   ids: [Text],
   base: Settings,
@@ -39,12 +41,12 @@ pub spec fn adds_no_edit(
   (every name, _ in base { target.has(name) }) and every name, now in target {
     base.get(name) is some(was)
       and (now.pickup_amps == was.pickup_amps or any id in ids {
-        any one in edits_of(state, substation, id) {
+        any one in edits_of(changes, substation, id) {
           one.relay == name and one.to is :pickup_amps(_)
         }
       })
       and (now.delays == was.delays or any id in ids {
-        any one in edits_of(state, substation, id) { one.relay == name and one.to is :delays(_) }
+        any one in edits_of(changes, substation, id) { one.relay == name and one.to is :delays(_) }
       })
   }
 }
@@ -55,6 +57,84 @@ pub spec fn is_merge(state: State, substation: Str, proposal: Proposal) -> Bool 
   target = proposal.plan.target
   state.revisions.row((substation, proposal.base_revision)) is some(base)
     and target.study == base.book.study
-    and loses_no_edit(state, substation, proposal.changes, base.book.settings, target.settings)
-    and adds_no_edit(state, substation, proposal.changes, base.book.settings, target.settings)
+    and loses_no_edit(
+      state.changes, substation, proposal.changes, base.book.settings, target.settings,
+    )
+    and adds_no_edit(
+      state.changes, substation, proposal.changes, base.book.settings, target.settings,
+    )
+}
+
+// The rules in `State.rules` are about one write each. The rest of this file says what they add up
+// to, which holds of a new store and after every write.
+
+// Every plan is still the merge of its changes.
+pub spec fn has_sound_plans(state: State) -> Bool {
+  every key: (Text, Text) {
+    if state.proposals.row(key) is some(proposal) {
+      is_merge(state, key.0, proposal)
+        and every id in proposal.changes { state.changes.row((key.0, id)) is not none }
+    }
+  }
+}
+
+// A revision that came from a plan is that plan's target, and follows its base revision.
+pub spec fn has_sound_revisions(state: State) -> Bool {
+  every key: (Text, Int) {
+    if state.revisions.row(key) is some(revision) and revision.plan is some(id) {
+      state.proposals.row((key.0, id)) is some(proposal)
+        and proposal.base_revision + 1 == key.1
+        and revision.book.study == proposal.plan.target.study
+        and revision.book.settings == proposal.plan.target.settings
+    }
+  }
+}
+
+// The harm to an engineer: being told that a change was accepted, when the book never had it.
+pub spec fn has_every_accepted_change(state: State) -> Bool {
+  every key: (Text, Text) {
+    if state.changes.row(key) is some(change) and change.status is :accepted {
+      any number: Int {
+        state.revisions.row((key.0, number)) is some(revision)
+          and every one in change.edits { is_made(revision.book.settings, one) }
+      }
+    }
+  }
+}
+
+// The harm to a technician: following an order that starts from a setting which nobody read.
+pub spec fn has_only_read_settings(state: State) -> Bool {
+  every key: (Text, Text) {
+    if state.field.row(key) is some(record) and record.installed is some(setting) {
+      any id: Text {
+        state.readings.row((key.0, id)) is some(reading)
+          and reading.read_at == record.as_of
+          and reading.settings.get(key.1) == setting
+      }
+    }
+  }
+}
+
+pub proof fn new_store_is_sound() {
+  claim has_sound_plans(State {}) and has_sound_revisions(State {})
+  claim has_every_accepted_change(State {}) and has_only_read_settings(State {})
+}
+
+// The harm to a senior engineer: accepting a plan that quietly loosens the study, or that alters a
+// setting which none of its changes asked for.
+pub proof fn accepting_only_merges(state: State, substation: Text, number: Int) {
+  require has_sound_plans(state) and has_sound_revisions(state)
+  claim if state.revisions.row((substation, number)) is some(revision)
+      and revision.plan is some(id) {
+    state.proposals.row((substation, id)) is some(proposal)
+      and proposal.base_revision == number - 1
+      and state.revisions.row((substation, proposal.base_revision)) is some(previous)
+      and revision.book.study == previous.book.study
+      and loses_no_edit(
+        state.changes, substation, proposal.changes, previous.book.settings, revision.book.settings,
+      )
+      and adds_no_edit(
+        state.changes, substation, proposal.changes, previous.book.settings, revision.book.settings,
+      )
+  }
 }

@@ -1,9 +1,11 @@
 // What `State.rules` asks of each row that's saved. The routes don't call any of this, and it calls
 // none of their helpers, so one slip can't change both a rule and the code that it judges.
+import server/saved_state { Tx }
+import ./access { Role }
 import ./field { FieldRecord }
 import ./merge { Edit }
-import ./state { Change, Proposal, Reading, Revision, State }
-import ./study { Name, Settings }
+import ./state { Change, Proposal, Reading, Revision, Stamp, State }
+import ./study { Settings }
 import ./terms
 
 // With a plan, a revision has to be just what the senior engineer was shown. Without one, it can't
@@ -215,4 +217,31 @@ fn starts_from_field(state: State, substation: Str, proposal: Proposal) -> Bool 
   every name, setting in proposal.plan.start {
     state.field.get((substation, name)) is some(record) and record.installed == setting
   }
+}
+
+// Whatever is added or closed has the caller's name and the time. Only an engineer or a senior
+// proposes, and only a change's author or a senior closes it. An admin saves none of these.
+pub inline fn are_signed(before: State, after: State, tx: Tx) -> Bool {
+  signature = Stamp { by: tx.user_id, at: tx.now }
+  is_senior = tx.role == Role.senior.number
+  may_propose = is_senior or tx.role == Role.engineer.number
+  may_upload = may_propose or tx.role == Role.technician.number
+
+  after.revisions.all_changes(before.revisions, (_, _, added) => added?.accepted == signature)
+    and after.readings.all_changes(
+      before.readings,
+      (_, _, added) => may_upload and added?.uploaded == signature,
+    )
+    and after.proposals.all_changes(
+      before.proposals,
+      (_, _, added) => may_propose and added?.proposed == signature,
+    )
+    and after.changes.all_changes(
+      before.changes,
+      (_, was, now) => may_propose and match was {
+        none => now?.proposed == signature
+        some(earlier) =>
+          now?.closed == signature and (is_senior or earlier.proposed.by == tx.user_id)
+      },
+    )
 }

@@ -229,6 +229,10 @@ pub State is saved_state.Stored {
     kept_merges = tx.keeps_rule("a plan is the book with just its changes made", are_merges)
     proved require kept_merges
 
+    are_signed = rules.are_signed(before, after, tx)
+    kept_signed = tx.keeps_rule("each row names who saved it, and their role allows it", are_signed)
+    proved require kept_signed
+
     // The tests that break a rule on purpose skip these. package.stet keeps any route from doing
     // so.
     if not tx.skips_proof {

@@ -267,3 +267,50 @@ test "a relay that a study adds is unread" {
     if is_marked { put_record(edit state, "cable", none, now()) }
   })
 }
+
+test "a role saves only what it's for" {
+  role = each(Role.all)
+  is_engineer = role is :engineer | :senior
+  plan = planned().proposals.get(("north", "p")) else panic("it was just added")
+  expect is_allowed(planned(), role, state => read_incomer(edit state, now()))
+    == (role is not :admin)
+  expect is_allowed(planned(), role, state => state.proposals.put(("north", "q"), plan))
+    == is_engineer
+  expect is_allowed(planned(), role, state => state.changes.put(("north", "d"), slower_feeder()))
+    == is_engineer
+  expect is_allowed(planned(), role, state => close_change(edit state, :withdrawn)) == is_engineer
+
+  var by_other = planned()
+  by_other.changes.put(("north", "c"), Change {
+    ..slower_feeder(),
+    proposed: Stamp { ..signed(), by: "eve" },
+  })
+
+  expect is_allowed(by_other, role, state => close_change(edit state, :withdrawn))
+    == (role is :senior)
+}
+
+test "nothing is saved under another name or time" {
+  forged = each(Stamp { ..signed(), by: "eve" }, Stamp { ..signed(), at: last_read() })
+  plan = planned().proposals.get(("north", "p")) else panic("it was just added")
+  expect not is_allowed(planned(), :senior, state => {
+    state.revisions.put(("north", 2), Revision { book: book_with(200), accepted: forged })
+  })
+
+  expect not is_allowed(planned(), :senior, state => {
+    read_incomer(edit state, now())
+    expect state.readings.update(("north", "s"), reading => reading.uploaded = forged)
+  })
+
+  expect not is_allowed(planned(), :senior, state => {
+    state.proposals.put(("north", "q"), Proposal { ..plan, proposed: forged })
+  })
+
+  expect not is_allowed(planned(), :senior, state => {
+    state.changes.put(("north", "d"), Change { ..slower_feeder(), proposed: forged })
+  })
+
+  expect not is_allowed(planned(), :senior, state => {
+    expect state.changes.update(("north", "c"), change => change.close(:withdrawn, forged))
+  })
+}

@@ -6,7 +6,7 @@ import server/http { Request, Response, SignedIn }
 import server/verbs { Verbs }
 import ./access
 import ./book { Book }
-import ./margins { Comparison }
+import ./margins { Comparison, is_full_report }
 import ./merge { Conflict, Edit, differs_only_by, is_informed, is_made }
 import ./paging
 import ./plan { Plan, Step }
@@ -49,6 +49,9 @@ data PlanReply is Json {
 }
 
 fn reply_for(state: State, substation: Str, id: Str, proposal: Proposal) -> PlanReply {
+  claim result.steps == proposal.plan.steps()
+  claim is_full_report(result.margins, proposal.plan.target.study, proposal.plan.target.settings)
+
   target = proposal.plan.target
   PlanReply {
     summary: format.Flat(summary_for(state, substation, id, proposal)),

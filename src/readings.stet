@@ -131,21 +131,38 @@ data FieldReply is Json {
   findings: List<Comparison>,
 }
 
-fn show_field(_: SignedIn<Text>, request: Request, substation: Name) -> FieldReply {
-  database.read(request, state => {
-    var relays = Map<Name, RelayInField>()
-    book = state.book(substation)
-    for name, intended in book.settings {
-      record = state.field.get((substation, name))
-      relays[name] = RelayInField {
-        status: field.status(intended, record?.installed),
-        intended,
-        installed: record?.installed,
-        as_of: record?.as_of,
-      }
+fn field_reply(state: State, substation: Str) -> FieldReply {
+  // No relay is left out, and each is shown with the book's setting beside the field's.
+  claim if succeeds {
+    every name, intended in state.book(substation).settings {
+      result.relays.get(name) is some(shown)
+        and shown.intended == intended
+        and shown.installed == state.field.row((substation, name))?.installed
+        and shown.status == field.status(intended, shown.installed)
     }
+  }
 
-    findings = field.known_findings(book.study, state.installed(substation))
-    FieldReply { revision: state.latest(substation), relays, findings }
-  })
+  claim if succeeds {
+    result.findings
+      == field.known_findings(state.book(substation).study, state.installed(substation))
+  }
+
+  var relays = Map<Name, RelayInField>()
+  book = state.book(substation)
+  for name, intended in book.settings {
+    record = state.field.get((substation, name))
+    relays[name] = RelayInField {
+      status: field.status(intended, record?.installed),
+      intended,
+      installed: record?.installed,
+      as_of: record?.as_of,
+    }
+  }
+
+  findings = field.known_findings(book.study, state.installed(substation))
+  FieldReply { revision: state.latest(substation), relays, findings }
+}
+
+fn show_field(_: SignedIn<Text>, request: Request, substation: Name) -> FieldReply {
+  database.read(request, state => field_reply(state, substation))
 }

@@ -61,12 +61,19 @@ pub fn State.check_exists(self, substation: Str) {
 
 // Returns the number of the substation's latest revision, or fails with 404.
 pub fn State.latest(self, substation: Str) -> Int {
+  claim if succeeds { result >= 1 }
+  claim if succeeds and terms.skips_no_revision(self) { terms.is_latest(self, substation, result) }
+
   @check_exists(substation)
   @revisions.count_under(substation)
 }
 
 // Returns the substation's study and intended settings, or fails with 404.
 pub fn State.book(self, substation: Str) -> Book {
+  claim if succeeds {
+    identical(@revisions.row((substation, @latest(substation)))?.book, some(result))
+  }
+
   revision = @revisions.get((substation, @latest(substation))) else panic("no number is skipped")
   revision.book
 }
@@ -74,6 +81,11 @@ pub fn State.book(self, substation: Str) -> Book {
 // Returns the installed settings of the substation's relays, apart from those that are unread.
 pub fn State.installed(self, substation: Str) -> Settings {
   claim if succeeds { terms.is_in_field(self, substation, result) }
+  claim if succeeds {
+    every name, _ in @book(substation).settings {
+      result.get(name) == @field.row((substation, name))?.installed
+    }
+  }
 
   var installed = Settings()
   for name in @book(substation).settings.keys() {
@@ -236,6 +248,7 @@ pub State is saved_state.Stored {
     // The tests that break a rule on purpose skip these. package.stet keeps any route from doing
     // so.
     if not tx.skips_proof {
+      proved require if terms.skips_no_revision(before) { terms.skips_no_revision(after) }
       proved require if terms.has_sound_plans(before) { terms.has_sound_plans(after) }
       proved require if terms.has_sound_revisions(before) { terms.has_sound_revisions(after) }
       proved require if terms.has_sound_plans(before) and terms.has_every_accepted_change(before) {

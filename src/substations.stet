@@ -5,7 +5,7 @@ import server/http { Request, Response, SignedIn }
 import server/verbs { Verbs }
 import ./access
 import ./book { Book }
-import ./state { Revision, Stamp, database, stamp }
+import ./state { Revision, Stamp, State, database, stamp }
 import ./study { Name, Settings, Study }
 import ./paging
 import ./margins
@@ -75,15 +75,24 @@ fn show_revision(_: SignedIn<Text>, substation: Name, number: Int) -> RevisionRe
 
 data MarginsReply is Json { revision: Int, required_ms: Int, margins: List<margins.Comparison> }
 
+fn margins_reply(state: State, substation: Str) -> MarginsReply {
+  claim if succeeds {
+    state.revisions.row((substation, result.revision))?.book is some(book)
+      and result.revision == state.latest(substation)
+      and result.required_ms == book.study.margin_ms
+      and margins.is_full_report(result.margins, book.study, book.settings)
+  }
+
+  book = state.book(substation)
+  MarginsReply {
+    revision: state.latest(substation),
+    required_ms: book.study.margin_ms,
+    margins: margins.comparisons(book.study, book.settings),
+  }
+}
+
 fn show_margins(_: SignedIn<Text>, request: Request, substation: Name) -> MarginsReply {
-  database.read(request, state => {
-    book = state.book(substation)
-    MarginsReply {
-      revision: state.latest(substation),
-      required_ms: book.study.margin_ms,
-      margins: margins.comparisons(book.study, book.settings),
-    }
-  })
+  database.read(request, state => margins_reply(state, substation))
 }
 
 // `settings` are for the relays that the study adds.

@@ -15,6 +15,14 @@ pub spec fn is_in_field(state: State, substation: Str, settings: Settings) -> Bo
   every name, setting in settings { state.field.row((substation, name))?.installed == setting }
 }
 
+// This is the substation's last revision.
+pub spec fn is_latest(state: State, substation: Str, number: Int) -> Bool {
+  opaque
+  state.revisions.row((substation, number)) is not none and every later: Int {
+    if later > number { state.revisions.row((substation, later)) is none }
+  }
+}
+
 // All of these changes' edits are made, and none replaced a value that its author hadn't seen.
 pub spec fn loses_no_edit(
   changes: Changes,
@@ -68,6 +76,15 @@ pub spec fn is_merge(state: State, substation: Str, proposal: Proposal) -> Bool 
 // The rules in `State.rules` are about one write each. The rest of this file says what they add up
 // to, which holds of a new store and after every write.
 
+// A substation's revisions are numbered from 1 with no gap, so counting them finds the latest.
+pub spec fn skips_no_revision(state: State) -> Bool {
+  opaque
+  every key: (Text, Int) {
+    (state.revisions.row(key) is not none)
+      == (1 <= key.1 <= state.revisions.count_in(:under(key.0)))
+  }
+}
+
 // Every plan is still the merge of its changes.
 pub spec fn has_sound_plans(state: State) -> Bool {
   every key: (Text, Text) {
@@ -116,6 +133,7 @@ pub spec fn has_only_read_settings(state: State) -> Bool {
 }
 
 pub proof fn new_store_is_sound() {
+  claim skips_no_revision(State {})
   claim has_sound_plans(State {}) and has_sound_revisions(State {})
   claim has_every_accepted_change(State {}) and has_only_read_settings(State {})
 }

@@ -1,0 +1,280 @@
+// Runs the server beside a plain model of the spec, which shares no code with it. A server that
+// refused everything would keep every rule, so this expects each request's exact outcome.
+import json
+import random
+import server/scenarios { Reply, TestClient, kill, start }
+import ./samples { flat }
+import ./scene { hire, with_server }
+import ./study { Name, Relay, Settings, Study }
+
+// The relays are numbered, each is backed up by the next, and all have the same fault current.
+const relay_count = 3
+const fault_amps = 1000
+
+type Parts = [Int; 2]  // a threshold and a delay
+
+data ModelEdit { relay: Int, part: Int, from: Int, to: Int }
+data ModelChange { id: Text, edits: List<ModelEdit>, status: Text = "open" }
+
+data ModelPlan {
+  id: Text,
+  base_revision: Int,
+  changes: List<Int>,
+  start: List<Parts>,
+  target: List<Parts>,
+}
+
+data Model {
+  path: Text,
+  margin_ms: Int = 300,
+  revisions: List<List<Parts>>,
+  field: List<Parts?> = [none, none, none],
+  changes: List<ModelChange> = [],
+  plans: List<ModelPlan> = [],
+}
+
+fn passes(relays: [Parts], margin_ms: Int) -> Bool {
+  relays.all(parts => parts[0] <= fault_amps)
+    and every i in 1..relays.size { relays[i][1] - relays[i - 1][1] >= margin_ms }
+}
+
+// Tries every order.
+fn has_order(installed: [Parts], target: [Parts], margin_ms: Int) -> Bool {
+  for relay in 0..relay_count {
+    if installed[relay] == target[relay] { continue }
+    var next = copy installed
+    next[relay] = target[relay]
+    if passes(next, margin_ms) and has_order(next, target, margin_ms) { return true }
+  }
+
+  installed == target
+}
+
+fn study_of(margin_ms: Int) -> Study {
+  var relays = Map<Name, Relay>()
+  for relay in 0..relay_count {
+    backup: Name? = if relay + 1 < relay_count { "{relay + 1}" } else { none }
+    relays["{relay}"] = Relay { backup, fault_amps: [fault_amps] }
+  }
+
+  Study { margin_ms, relays }
+}
+
+fn settings_of(relays: [Parts?]) -> Settings {
+  var settings = Settings()
+  for relay, known in relays {
+    if known is some(parts) { settings["{relay}"] = flat(parts[1], parts[0]) }
+  }
+
+  settings
+}
+
+fn json_of(parts: Parts) -> Text { json.encode(flat(parts[1], parts[0])) }
+
+// Usually a value that has a fair chance of passing.
+fn any_value(edit rng: random.Rng, relay: Int, part: Int) -> Int {
+  if part == 1 { return 450 * relay + 100 * rng.below(4) }
+  if rng.below(12) == 0 { fault_amps + 1 } else { fault_amps - 100 * rng.below(3) }
+}
+
+// Returns a position among the last three.
+fn recent(edit rng: random.Rng, size: Int) -> Int { size - 1 - rng.below(min(size, 3)) }
+
+// Expects a reply to be a success if `outcome` is "ok", and that error otherwise.
+fn check(reply: Reply, outcome: Str) -> Text {
+  expect outcome == if reply.status() < 300 { "ok" } else { reply.text_at("error") }
+  outcome
+}
+
+fn Model.book(self) -> List<Parts> { @revisions[@revisions.size - 1] }
+
+fn Model.upload(edit self, client: TestClient, edit rng: random.Rng) -> Text {
+  var found = @book().map(parts => some(parts))
+  relay = rng.below(relay_count)
+  match rng.below(5) {
+    0 => found[relay] = none
+    1 => found[relay] = [any_value(edit rng, relay, 0), any_value(edit rng, relay, 1)]
+    2 => found.reverse()  // The two ends have each other's settings, which no one step can mend.
+    else => {}
+  }
+
+  for at, parts in found { @field[at] = parts else @field[at] }
+  body = json.object().put("settings", settings_of(found)).finish()
+  check(client.post("{@path}/readings", body), "ok")
+}
+
+// Sends back a whole recent revision, with a few parts drawn afresh.
+fn Model.propose(edit self, client: TestClient, edit rng: random.Rng) -> Text {
+  at = recent(edit rng, @revisions.size)
+  var sent = copy @revisions[at], edits = List<ModelEdit>()
+  for relay in 0..relay_count {
+    for part in 0..2 {
+      if rng.below(4) == 0 { sent[relay][part] = any_value(edit rng, relay, part) }
+      (from, to) = (@revisions[at][relay][part], sent[relay][part])
+      if from != to { edits.push(ModelEdit { relay, part, from, to }) }
+    }
+  }
+
+  body = json.object().put("base_revision", at + 1).put("reason", "r")
+  settings = settings_of(sent.map(parts => some(parts)))
+  reply = client.post("{@path}/changes", body.put("settings", settings).finish())
+  if edits.is_empty() { return check(reply, "no_edits") }
+  @changes.push(ModelChange { id: reply.text_at("id"), edits })
+  check(reply, "ok")
+}
+
+fn Model.withdraw(edit self, client: TestClient, edit rng: random.Rng) -> Text {
+  edit change = @changes[recent(edit rng, @changes.size)]
+  reply = client.post("{@path}/changes/{change.id}/withdraw", "")
+  if change.status != "open" { return check(reply, "closed") }
+  change.status = "withdrawn"
+  check(reply, "ok")
+}
+
+fn Model.plan(edit self, client: TestClient, edit rng: random.Rng) -> Text {
+  changes = List.filled_by(1 + rng.below(2), _ => recent(edit rng, @changes.size))
+  body = json.object().put("changes", changes.map(at => copy @changes[at].id)).finish()
+  reply = client.post("{@path}/plans", body)
+  if changes.any(at => @changes[at].status != "open") { return check(reply, "closed") }
+
+  edits = changes.flat_map(at => @changes[at].edits)
+  var target = @book()
+  for one in edits {
+    is_stale = not [one.from, one.to].has(@book()[one.relay][one.part])
+    is_disputed =
+      edits.any(other => (other.relay, other.part) == (one.relay, one.part) and other.to != one.to)
+    if is_stale or is_disputed { return check(reply, "conflicts") }
+    target[one.relay][one.part] = one.to
+  }
+
+  if not passes(target, @margin_ms) { return check(reply, "inadequate_margins") }
+  if @field.has(none) { return check(reply, "unread_relays") }
+  read_settings = @field.filter_map(parts => parts)
+  if not has_order(read_settings, target, @margin_ms) { return check(reply, "no_safe_order") }
+
+  follow_steps(reply, read_settings, target, @margin_ms)
+  id = reply.text_at("id")
+  @plans.push(ModelPlan {
+    id,
+    base_revision: @revisions.size,
+    changes,
+    start: read_settings,
+    target,
+  })
+
+  check(reply, "ok")
+}
+
+// Does as a technician would, and checks the times that the senior engineer is shown.
+fn follow_steps(plan: Reply, read_settings: [Parts], target: [Parts], margin_ms: Int) {
+  var installed = copy read_settings
+  for step in 0..plan.int_at("steps.size") {
+    relay = plan.text_at("steps.{step}.relay").to_int() else panic("the relays are numbered")
+    expect installed[relay] != target[relay]
+    expect plan.json_at("steps.{step}.from") == json_of(installed[relay])
+    expect plan.json_at("steps.{step}.to") == json_of(target[relay])
+    installed[relay] = target[relay]
+    expect passes(installed, margin_ms)
+  }
+
+  expect installed == target
+  for relay in 0..relay_count - 1 {
+    expect plan.int_at("margins.{relay}.margin_ms") == target[relay + 1][1] - target[relay][1]
+  }
+}
+
+fn Model.accept(edit self, client: TestClient, edit rng: random.Rng) -> Text {
+  plan = @plans[recent(edit rng, @plans.size)]
+  reply = client.post("{@path}/plans/{plan.id}/accept", "")
+  is_ready = plan.base_revision == @revisions.size
+    and plan.changes.all(at => @changes[at].status == "open")
+    and @field == plan.start.map(parts => some(parts))
+  if not is_ready { return check(reply, "not_ready") }
+
+  @revisions.push(plan.target)
+  for at in plan.changes { @changes[at].status = "accepted" }
+  for relay in 0..relay_count {
+    if plan.start[relay] != plan.target[relay] { @field[relay] = none }
+  }
+
+  check(reply, "ok")
+}
+
+fn Model.revise_study(edit self, client: TestClient, edit rng: random.Rng) -> Text {
+  margin_ms = 250 + 100 * rng.below(3)
+  body = json.object().put("base_revision", @revisions.size).put("study", study_of(margin_ms))
+  reply = client.put("{@path}/study", body.finish())
+  if not passes(@book(), margin_ms) { return check(reply, "inadequate_margins") }
+  @margin_ms = margin_ms
+  @revisions.push(@book())
+  check(reply, "ok")
+}
+
+fn Model.compare(self, client: TestClient) {
+  (book, field) = (client.get(@path), client.get("{@path}/field"))
+  expect book.int_at("revision") == @revisions.size
+  expect book.json_at("study") == json.encode(study_of(@margin_ms))
+  for relay, parts in @book() {
+    expect book.json_at("settings.{relay}") == json_of(parts)
+    expect field.json_at("relays.{relay}.installed") == (@field[relay].map(json_of) else "null")
+  }
+
+  listed = client.get("{@path}/changes?limit=3")
+  for at, change in @changes.last_items(3).reversed() {
+    expect listed.text_at("items.{at}.status") == change.status
+  }
+}
+
+fn enter(client: TestClient, name: Str) -> Model {
+  book: List<Parts> = [[900, 100], [900, 550], [900, 1000]]
+  body = json.object().put("name", name).put("study", study_of(300))
+  settings = settings_of(book.map(parts => some(parts)))
+  expect client.post("/substations", body.put("settings", settings).finish()).status() == 201
+  Model { path: "/substations/{name}", revisions: [book] }
+}
+
+test "the server agrees with a plain model, over 600 requests to two substations" with scenarios {
+  set_time_limit(120s)
+  with_server(() => {
+    sam = hire("sam", :senior)
+    var models = [enter(sam, "north"), enter(sam, "north-2")]
+    var rng = random.new(1), seen = Set<Text>()
+    for step in 1..=600 {
+      edit model = models[rng.below(2)]
+      seen.add(match rng.below(16) {
+        0..=5 if not model.changes.is_empty() => "plan {model.plan(sam, edit rng)}"
+        6..=8 if not model.plans.is_empty() => "accept {model.accept(sam, edit rng)}"
+        9 if not model.changes.is_empty() => "withdraw {model.withdraw(sam, edit rng)}"
+        10 => "study {model.revise_study(sam, edit rng)}"
+        11 | 12 => "reading {model.upload(sam, edit rng)}"
+        else => "change {model.propose(sam, edit rng)}"
+      })
+
+      if step % 200 == 0 {
+        kill()
+        start([])
+      }
+
+      model.compare(sam)
+    }
+
+    // The run has to reach every outcome, or it would show less than it seems to.
+    expect seen.keys().sorted() == [
+      "accept not_ready",
+      "accept ok",
+      "change no_edits",
+      "change ok",
+      "plan closed",
+      "plan conflicts",
+      "plan inadequate_margins",
+      "plan no_safe_order",
+      "plan ok",
+      "plan unread_relays",
+      "reading ok",
+      "study inadequate_margins",
+      "study ok",
+      "withdraw closed",
+      "withdraw ok",
+    ]
+  })
+}

@@ -184,6 +184,47 @@ test "of two plans that are unsafe together and accepted at once, only one is" w
   })
 }
 
+test "a change that's withdrawn as its plan is accepted ends up one or the other" with scenarios {
+  with_server(() => {
+    Crew { engineer, senior, .. } = commission_north()
+    change = new_change(engineer, "feeder", flat(300))
+    path = "/substations/north/changes/{change}"
+    plan = send_plan(engineer, [change])
+    statuses = simulate(only: [], () => tasks.map_index(2, i => {
+      if i == 0 {
+        accept_plan(senior, plan).status()
+      } else {
+        engineer.post("{path}/withdraw", "").status()
+      }
+    }))
+
+    saved =
+      (engineer.get(path).text_at("status"), engineer.get("/substations/north").int_at("revision"))
+    expect (statuses == [200, 409] and saved == ("accepted", 2))
+      or (statuses == [409, 200] and saved == ("withdrawn", 1))
+  })
+}
+
+test "a reading that arrives as a plan is accepted is never lost" with scenarios {
+  with_server(() => {
+    Crew { technician, engineer, senior } = commission_north()
+    plan = send_plan(engineer, [new_change(engineer, "feeder", flat(300))])
+    statuses = simulate(only: [], () => tasks.map_index(2, i => {
+      if i == 0 {
+        accept_plan(senior, plan).status()
+      } else {
+        send_reading(technician, just("feeder", flat(250))).status()
+      }
+    }))
+
+    // If the reading came first, the plan is out of date. If it came second, it's the latest news.
+    report = engineer.get("/substations/north/field")
+    expect report.json_at("relays.feeder.installed") == json.encode(flat(250))
+    expect (statuses == [200, 201] and report.int_at("revision") == 2)
+      or (statuses == [409, 201] and report.int_at("revision") == 1)
+  })
+}
+
 test "whatever fails, a plan is accepted wholly or not at all, and only once" with scenarios {
   with_server(() => {
     Crew { engineer, senior, .. } = commission_north()

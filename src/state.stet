@@ -245,8 +245,7 @@ pub State is saved_state.Stored {
     kept_signed = tx.keeps_rule("each row names who saved it, and their role allows it", are_signed)
     proved require kept_signed
 
-    // The tests that break a rule on purpose skip these. package.stet keeps any route from doing
-    // so.
+    // Tests that break a rule on purpose skip these proofs, but package.stet lets no route do that.
     if not tx.skips_proof {
       proved require if terms.skips_no_revision(before) { terms.skips_no_revision(after) }
       proved require if terms.has_sound_plans(before) { terms.has_sound_plans(after) }

@@ -132,7 +132,18 @@ test "the record can't be rewritten" {
   })
 }
 
-// Whether a plan from `start` to `target` may be saved as the merge of these changes.
+// Each new row here would be allowed under a new id, so only one rule stands in its way.
+test "a reading or a plan can't be replaced by another that's valid" {
+  var twice_read = planned()
+  read_incomer(edit twice_read, last_read())
+  expect not is_allowed(twice_read, :senior, state => read_incomer(edit state, now()))
+
+  plan = Plan(book_with(200).settings, book_with(200))
+  proposal = Proposal { plan, base_revision: 1, changes: [], proposed: signed() }
+  expect not is_allowed(planned(), :senior, state => state.proposals.put(("north", "p"), proposal))
+}
+
+// Whether a plan to reach `target` may be saved as the merge of these changes.
 fn may_plan(before: State, changes: List<Text>, target: Book, start_ms: Millis = 200) -> Bool {
   plan = Plan(book_with(start_ms).settings, target)
   proposal = Proposal { plan, base_revision: 1, changes, proposed: signed() }
@@ -166,6 +177,11 @@ test "a plan starts from the field, and its changes are open" {
 
 test "a change is accepted together with a revision for its plan, and never otherwise" {
   expect not is_allowed(planned(), :senior, state => put_revision(edit state, 300, "p"))
+  expect not is_allowed(planned(), :senior, state => {
+    put_revision(edit state, 300, "p")
+    state.await_readings("north", ["feeder"], now())
+  })
+
   expect not is_allowed(planned(), :senior, state => close_change(edit state, :accepted))
   expect not is_allowed(planned(), :senior, state => {
     revise(edit state, 200, none)

@@ -13,16 +13,22 @@ The spec leaves these open. Each has the answer that the service gives today.
 - **Where does an installation order start?** From the field readings, and not from the intended
   settings. So every relay needs a reading before an order is proposed, and each relay in an
   accepted order needs a new one before the next.
+- **Should the field report reason through an unread relay?** No. Its `findings` are the comparisons
+  that each fail whatever the unread relays are set to. If an unread relay could keep its margin
+  with the relay below it or the one above, but not with both, nothing is reported until it's read.
 - **May a senior engineer accept their own change?** Yes. The book records who did each.
 
 ## Rules that must always hold
 1. Accepted settings keep the required margin, in whole milliseconds, at every listed fault current.
 2. Every step of a proposed installation order passes that same check, and the last step leaves
-   the planned settings installed.
+   the planned settings installed. An order starts from each relay's latest reading, and is checked
+   against the book's own study.
 3. A field reading never replaces the intended setting, and a difference between them is shown.
-4. A merge never loses an engineer's edit, or overwrites one that they hadn't seen.
+4. A merge never loses an engineer's edit, or overwrites one that they hadn't seen. It makes no
+   edit that nobody sent, and a change is accepted only into a revision that holds its edits.
 5. Only a senior engineer changes the intended settings, and never by a plan that's out of date.
-6. Nothing that was accepted or read in the field is lost or rewritten.
+6. Nothing that was accepted or read in the field is lost or rewritten, and the record names who did
+   each thing.
 
 ## Other rules
 - A delay table starts at 0 A and rises, so that it suits any threshold. A relay trips at its
@@ -44,10 +50,9 @@ The spec leaves these open. Each has the answer that the service gives today.
   Otherwise none is proposed until the field is put right and read again.
 - A relay's latest reading is trusted however old it is, so upload one after installing. An accepted
   order isn't checked against later readings. If they show a surprise, ask for a new plan.
-- The field's `findings` are the comparisons that fail whatever the unread relays are set to, and an
-  unread relay's time in one is null. Each is judged alone, so two that an unread relay could pass
-  separately, but not together, aren't reported until it's read.
+- In the field's `findings`, an unread relay's time is null, and so is the margin.
 - A reading is refused if its `read_at` is in the future, or is before the latest reading of one of
-  its relays, or before an order or a study that set one was accepted.
+  its relays, or before an order or a study that set one was accepted. It may be from before the
+  substation was entered.
 - Nobody can reset a forgotten password. The admin disables the account and makes another.
 - All staff share all substations, and have no quota.

@@ -86,25 +86,56 @@ changes, and a request's body may be 1 MiB.
 
 ## What's proved, and what's tested
 
-Proved, taking the storage library at its word:
+All of the proofs take the storage library at its word, and say nothing of a request that panics,
+which saves nothing.
+
+Proved of the calculations:
 - A relay's trip time is that of the table's row for the current, and it doesn't trip under its
   threshold.
 - Every revision's settings keep the margin at every listed fault current, so no backup trips before
-  its relay there, or with it. The check has findings exactly when settings fail.
-- In every proposed plan, the check passes after each step, starting from the settings that the plan
-  took as installed, and the steps end at the planned settings. The search gives up only if no order
-  of those steps is safe.
+  its relay there, or with it. Settings are found unfit for a study exactly when they fail
+  the check or aren't for just its relays, or when a revised study would alter a setting.
+- The margins that are shown for a book or a plan cover every relay and fault current, with the true
+  times and verdicts. A refusal's findings are just those that fail.
+- The field report shows every relay's intended setting beside what was read. Its findings are
+  exactly the comparisons that fail whatever the unread relays are set to, each taken by itself.
+- In every plan, the check passes after each step, and the steps end at the planned settings. No
+  relay has two steps or a needless one, and a step's `from` is what's installed just before it. The
+  search gives up only if a relay is unread or no order of those steps is safe.
 - A merge makes every edit and changes nothing else. It's refused exactly when two edits disagree,
   or one is for a removed relay or would replace a value that its author hadn't seen.
-- Saving a reading never changes the intended settings. Only a senior adds a revision, and a relay's
-  setting differs from one revision to the next only as a plan for that revision says.
-- Revisions, readings and plans are never edited or removed.
+- A saved change has just the parts that were sent and that differ from its base revision. A saved
+  reading is the one that was sent, and a plan has the changes that were asked for.
+- A plan is `ready` exactly while its base revision is the latest, its changes are open and the
+  field is as it found it. Each other status is shown only when it's true.
+
+Proved of every route, including any that's added later, and also checked on every write
+(`State.rules`):
+- A saved plan starts from the field's readings, has its base revision's study, and ends at that
+  revision's settings with just its changes made.
+- Only a senior adds a revision. A relay's setting differs from one revision to the next only by a
+  plan that's up to date, and the new revision then has just that plan's study and settings.
+- A change is marked `accepted` exactly when a revision is added for a plan that has it.
+- The field holds each relay's latest reading, until an accepted order includes the relay or a study
+  adds it, which makes it unread. Nothing else alters the field. A reading that's dated now counts
+  as the latest even if the clock was set back, and any other late one can't be saved.
+- Saving a reading never changes the intended settings.
+- Revisions, readings and plans are never edited or removed. A change is only closed, and only once.
+- Each of those names who saved it and when, and their role allowed it.
+
+Proved of a store that starts empty, but not checked at run time (src/terms.stet):
+- Every accepted change has a revision that holds all of its edits.
+- A revision that came from a plan keeps the study of the one before it, and differs from that one
+  by just the plan's changes.
+- Every setting that the field shows as installed is in a saved reading.
+- No revision number is skipped, so the book that's shown and planned from is the last revision.
 
 Only tested:
-- Turning a request into edits, gathering a batch's edits and the latest readings for a plan, and
-  refusing a late reading.
-- Noticing that a plan's readings have changed or that a change was withdrawn. It's proved that
-  accepting asks this, but the question itself is only tested.
-- The numbers in a report, the JSON, signing in, and the other roles' rights.
-- Crashes, disk faults, and seniors who act at the same time.
+- That a route accepts a valid request, and which error it gives for a bad one. src/model.tests
+  compares those with a plain model.
+- Reading and writing JSON, and that each handler passes its request to the proved function and
+  sends what that returns. The same goes for lists and their pages.
+- Which relays or changes a refusal names, and a conflict's cause.
+- Signing in, and looking after accounts. The proofs take a caller's name and role as given.
+- Crashes, disk faults, and people who act at the same time.
 - The largest substation and batch, which test/largest.stet sends to the built server.

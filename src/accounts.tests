@@ -1,4 +1,4 @@
-import server/scenarios { anonymous }
+import server/scenarios { TestClient, anonymous }
 import ./scene { hire, logged_in, new_account, north, try_login, with_server }
 
 test "only an admin makes accounts, and only a senior enters a substation" with scenarios {
@@ -41,4 +41,23 @@ test "someone can replace the password that the admin gave them" with scenarios 
     expect try_login("eve", "eve password").status() == 401
     expect try_login("eve", "only mine now").status() == 200
   })
+}
+
+test "an admin who leaves can be disabled" with scenarios {
+  with_server(() => {
+    (ada, bob) = (logged_in("ada"), hire("bob", :admin))
+    expect bob.patch(account_path(bob, "ada"), `{"disabled":true}`).status() == 200
+    expect ada.post("/accounts", new_account("mal", :senior)).status() == 401
+  })
+}
+
+fn account_path(client: TestClient, name: Str) -> Text {
+  accounts = client.get("/accounts")
+  for at in 0..accounts.int_at("items.size") {
+    if accounts.text_at("items.{at}.name") == name {
+      return "/accounts/{accounts.text_at("items.{at}.id")}"
+    }
+  }
+
+  panic("nobody has that name")
 }

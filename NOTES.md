@@ -55,4 +55,6 @@ The spec leaves these open. Each has the answer that the service gives today.
   its relays, or before an order or a study that set one was accepted. It may be from before the
   substation was entered.
 - Nobody can reset a forgotten password. The admin disables the account and makes another.
+- An admin may edit any account but their own, including another admin's. If no admin can sign in,
+  start the server with a new `ADMIN_NAME` to add one.
 - All staff share all substations, and have no quota.

@@ -56,7 +56,7 @@ what an engineer may. An `admin` only looks after accounts. Here `…` is `/subs
 | Route | Who | What it does |
 |-|-|-|
 | `POST /login`, `/logout`, `/password` | all | The last takes `old_password` and `password` |
-| `POST /accounts`, `PATCH /accounts/ID` | admin | Makes an account, or sets its `role` or `disabled` |
+| `POST /accounts`, `PATCH /accounts/ID` | admin | Makes an account, or sets someone else's `role` or `disabled` |
 | `POST /substations` | senior | Enters a study and its first settings |
 | `PUT …/study` | senior | Takes `base_revision`, a whole `study`, and `settings` for any new relays |
 | `POST …/readings` | technician | Takes some relays' `settings`, and `read_at` (RFC 3339) if they were read earlier |

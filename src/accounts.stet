@@ -74,7 +74,13 @@ data AccountUpdate is Json { role: Role? = none, disabled: Bool? = none }
 // Someone who leaves is disabled and not removed, so that the book still shows who did what.
 fn update(admin: Staff<Text>, request: Request, id: Str, wanted: AccountUpdate) -> Response {
   database.write(request, admin, (_, tx) => {
-    permission = members.as_staff(admin)
+    // So there's always an admin left.
+    if id == tx.user_id {
+      fail error.forbidden("Another admin has to edit your account.", code: "own_account")
+    }
+
+    // `members.as_staff` wouldn't cover other admins, so none could ever be removed.
+    permission = members.allowed_by_app()
     if wanted.role is some(role) {
       members.set_role(edit tx, id, role.number, permission, database)
     }

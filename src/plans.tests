@@ -1,6 +1,6 @@
 import tasks
 import server/scenarios { Reply, wait }
-import ./samples { flat, just, pair }
+import ./samples { chain, chain_study, flat, just, pair }
 import ./scene {
   Crew, accept_plan, commission_north, hire, new_change, north, open_north, send_plan, send_reading,
   study_with_margin, with_server,
@@ -243,5 +243,19 @@ test "whatever fails, a plan is accepted wholly or not at all, and only once" wi
       or (saved == (1, "open", "as_intended") and reply.end is not :status(200))
     expect accept_plan(keyed, plan).status() == 200
     expect engineer.get("/substations/north").int_at("revision") == 2
+  })
+}
+
+test "a change can't let a relay further upstream trip before the nearest one" with scenarios {
+  with_server(() => {
+    sam = hire("sam", :senior)
+    settings = chain(flat(1000), flat(600, 2000))
+    body = json.object().put("name", "north").put("study", chain_study()).put("settings", settings)
+    expect sam.post("/substations", body.finish()).status() == 201
+    expect send_reading(sam, settings).status() == 201
+
+    // The grid relay would now see the feeder's 1,000 A fault, and trip 400 ms before it.
+    plan = send_plan(sam, [new_change(sam, "grid", flat(600, 800))])
+    expect plan.status() == 422 and plan.text_at("error") == "inadequate_margins"
   })
 }

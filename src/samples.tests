@@ -38,3 +38,21 @@ pub fn just(name: Name, setting: Setting) -> Settings {
   settings[name] = setting
   settings
 }
+
+// A feeder, the incomer that backs it up, and the grid relay that backs that up. Faults are larger
+// nearer the grid.
+pub fn chain_study() -> Study {
+  var relays = Map<Name, Relay>()
+  relays["feeder"] = Relay { backup: "incomer", fault_amps: [1000] }
+  relays["incomer"] = Relay { backup: "grid", fault_amps: [8000] }
+  relays["grid"] = Relay { fault_amps: [9000] }
+  Study { margin_ms: 300, relays }
+}
+
+// The incomer is slow at the feeder's fault and quick at its own, so it leaves room for a grid
+// relay that's quicker than the feeder.
+pub fn chain(feeder: Setting, grid: Setting) -> Settings {
+  var settings = pair(feeder, stepped(1300, 4000, 300))
+  settings["grid"] = grid
+  settings
+}

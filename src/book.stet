@@ -3,7 +3,7 @@
 import server/store
 import ./margins { keeps_margins }
 import ./refusal { Refusal }
-import ./study { Name, Settings, Study }
+import ./study { Name, Settings, Study, is_upstream }
 
 pub type Book { pub readonly study: Study, pub readonly settings: Settings }
   claim keeps_margins(@study, @settings)
@@ -104,6 +104,18 @@ pub proof fn backup_never_trips_first(book: Book) {
       if relay.backup is some(backup)
           and book.settings.get(backup)?.trip_ms(amps) is some(backup_ms) {
         book.settings.get(name)?.trip_ms(amps) is some(nearest_ms) and nearest_ms < backup_ms
+      }
+    }
+  }
+}
+
+// The same harm, for every relay that the fault's current flows through.
+pub proof fn nothing_upstream_trips_first(study: Study, settings: Settings, other: Name) {
+  require suits(study, settings)
+  claim every name, relay in study.relays {
+    every amps in relay.fault_amps {
+      if is_upstream(study, name, other) and settings.get(other)?.trip_ms(amps) is some(other_ms) {
+        settings.get(name)?.trip_ms(amps) is some(nearest_ms) and nearest_ms < other_ms
       }
     }
   }

@@ -34,3 +34,15 @@ pub type Settings = Map<Name, Setting>
 pub fn Study.unknown_among(self, names: [Name]) -> List<Name> {
   names.filter(name => not @relays.has(name))
 }
+
+// The relay that's reached by going from one to its backup this many times.
+pub spec fn steps_up(study: Study, name: Name, steps: Int) -> Name? {
+  if steps <= 0 { return name }
+  below = steps_up(study, name, steps - 1) else return none
+  study.relays.get(below)?.backup
+}
+
+// `other` is this relay's backup, or that one's backup, and so on.
+pub spec fn is_upstream(study: Study, name: Name, other: Name) -> Bool {
+  other != name and any steps: Int { steps_up(study, name, steps) == other }
+}

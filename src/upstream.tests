@@ -1,0 +1,140 @@
+// Compares the check and the search with a plain model, on small substations of any shape, rings
+// included. The relays have different fault currents, so margins don't add up along a chain.
+import random
+import ./margins
+import ./order
+import ./setting { DelayRow, Setting }
+import ./study { Name, Relay, Settings, Study }
+
+const relay_count = 4
+const margin_ms = 2
+
+// A relay has one fault, whose size is 0, 1 or 2.
+data Place { backup: Int?, fault: Int }
+
+// A relay's delay for each size of fault, of which it ignores those under `pickup`.
+data Curve { pickup: Int, delays: List<Int> }
+
+fn amps_of(fault: Int) -> Int { 1000 * (fault + 1) }
+
+fn study_of(places: [Place]) -> Study {
+  var relays = Map<Name, Relay>()
+  for relay, place in places {
+    backup: Name? = place.backup.map(number => "{number}")
+    relays["{relay}"] = Relay { backup, fault_amps: [amps_of(place.fault)] }
+  }
+
+  Study { margin_ms, relays }
+}
+
+fn settings_of(curves: [Curve]) -> Settings {
+  var settings = Settings()
+  for relay, curve in curves {
+    settings["{relay}"] = Setting {
+      pickup_amps: amps_of(curve.pickup),
+      delays: List.filled_by(3, at => DelayRow {
+        from_amps: 1500 * at,
+        delay_ms: curve.delays[at],
+      }),
+    }
+  }
+
+  settings
+}
+
+// Follows each fault's current past as many as `reach` relays, of which the first has to trip.
+fn model_passes(places: [Place], curves: [Curve], reach: Int = relay_count) -> Bool {
+  for relay, place in places {
+    if place.fault < curves[relay].pickup { return false }
+    var at = relay
+    for step in 0..reach {
+      at = places[at].backup else break
+      if at == relay { break }
+      if place.fault < curves[at].pickup {
+        if step == 0 { return false }
+      } else if curves[at].delays[place.fault] < curves[relay].delays[place.fault] + margin_ms {
+        return false
+      }
+    }
+  }
+
+  true
+}
+
+// Tries every order.
+fn model_has_order(places: [Place], installed: [Curve], target: [Curve]) -> Bool {
+  for relay in 0..relay_count {
+    if installed[relay] == target[relay] { continue }
+    var next = copy installed
+    next[relay] = target[relay]
+    if model_passes(places, next) and model_has_order(places, next, target) { return true }
+  }
+
+  installed == target
+}
+
+fn any_places(edit rng: random.Rng) -> List<Place> {
+  List.filled_by(relay_count, relay => {
+    other = rng.below(relay_count)
+    Place { backup: if other == relay { none } else { some(other) }, fault: rng.below(3) }
+  })
+}
+
+// Returns curves in which each relay keeps the margin with its own backup, if it finds any.
+fn graded_curves(edit rng: random.Rng, places: [Place]) -> List<Curve>? {
+  for _ in 0..200 {
+    curves = List.filled_by(relay_count, relay => Curve {
+      pickup: rng.below(places[relay].fault + 1),
+      delays: List.filled_by(3, _ => rng.below(12)),
+    })
+
+    if model_passes(places, curves, reach: 1) { return curves }
+  }
+
+  none
+}
+
+test "settings pass only if the nearest relay is ahead of all those upstream" {
+  var rng = random.new(1), passed = 0, failed = 0
+  for _ in 0..1_000 {
+    places = any_places(edit rng)
+    curves = graded_curves(edit rng, places) else continue
+    expected = model_passes(places, curves)
+    expect margins.passes(study_of(places), settings_of(curves)) == expected
+    expect margins.findings(study_of(places), settings_of(curves)).is_empty() == expected
+    if expected { passed += 1 } else { failed += 1 }
+  }
+
+  expect passed > 100 and failed > 100
+}
+
+test "an order keeps it ahead at every step, and is found if there's one" {
+  var rng = random.new(2), found = 0, impossible = 0
+  for _ in 0..2_000 {
+    places = any_places(edit rng)
+    var installed = graded_curves(edit rng, places) else continue
+    target = graded_curves(edit rng, places) else continue
+    if not model_passes(places, target) { continue }
+
+    names = order.find_order(
+      study_of(places),
+      settings_of(installed),
+      settings_of(target),
+    ) catch _ {
+      expect not model_has_order(places, installed, target)
+      impossible += 1
+      continue
+    }
+
+    for name in names {
+      relay = name.to_int() else panic("the relays are numbered")
+      installed[relay] = target[relay]
+      expect model_passes(places, installed)
+    }
+
+    expect installed == target
+    found += 1
+  }
+
+  expect found > 100 and impossible > 100
+}

@@ -8,8 +8,13 @@ The spec leaves these open. Each has the answer that the service gives today.
   a row at each listed fault current.
 - **Does a backup that never trips keep the margin?** No. The nearest relay would trip first, but
   nothing would clear the fault if its breaker stuck, so such settings are refused.
-- **Do a relay and its backup see the same current?** Yes, and a relay has at most one backup, in
-  the same substation. Across a transformer, refer all currents to one voltage first.
+- **Which relays are upstream, and what current do they see?** A relay's backup, that one's backup
+  and so on, at most once round a ring. All see the whole fault current, so across a transformer,
+  refer all currents to one voltage first. A relay has at most one backup, in the same substation.
+- **What's asked of a relay beyond the backup?** It needn't trip for the fault, but if it does, it
+  keeps the margin behind the nearest relay. It isn't compared with the backup at that current, so
+  if the nearest breaker sticks, it may trip before the backup. To check that too, list the current
+  under the backup as well.
 - **Where does an installation order start?** From the field readings, and not from the intended
   settings. So every relay needs a reading before an order is proposed, and each relay in an
   accepted order needs a new one before the next.
@@ -19,7 +24,8 @@ The spec leaves these open. Each has the answer that the service gives today.
 - **May a senior engineer accept their own change?** Yes. The book records who did each.
 
 ## Rules that must always hold
-1. Accepted settings keep the required margin, in whole milliseconds, at every listed fault current.
+1. Accepted settings keep the required margin, in whole milliseconds, at every listed fault current,
+   between the nearest relay and each one upstream that trips.
 2. Every step of a proposed installation order passes that same check, and the last step leaves
    the planned settings installed. An order starts from each relay's latest reading, and is checked
    against the book's own study.
@@ -38,6 +44,9 @@ The spec leaves these open. Each has the answer that the service gives today.
 - Every relay lists at least one fault current and has to trip at each, even if it has no backup.
 - Backups may form a ring, if the margins hold.
 - A new substation or study is refused if the settings fail it. Mend the settings by a plan first.
+- A book that an earlier release saved may show `upstream_too_quick` in its margins, and then its
+  next plan has to mend that. Such a release's plan may be shown as `ready` though it fails the
+  check, and accepting it gets 409.
 - Names are 1 to 64 ASCII letters, digits, hyphens or underscores, and case matters.
 - A threshold and a delay table merge separately, and a table only as a whole. A part that's sent
   with its base revision's value isn't an edit.

@@ -1,7 +1,7 @@
 # Substation Relay Settings Book
 
 An HTTP service where engineers edit shared relay settings. It merges changes that were made
-separately, checks that the nearest breaker still trips before its backup, and finds an order of
+separately, checks that the nearest breaker still trips before those upstream, and finds an order of
 installing them that's safe at every step, for a senior engineer to accept. Technicians upload what's
 actually installed, which is kept beside the intended settings. NOTES.md has the rules and the open
 questions.
@@ -65,7 +65,7 @@ what an engineer may. An `admin` only looks after accounts. Here `…` is `/subs
 | `POST …/plans` | engineer | Merges `changes`, checks them and orders the steps |
 | `POST …/plans/ID/accept` | senior | Makes a `ready` plan's settings the next revision |
 | `GET …`, `…/revisions/N` | all | The study and the intended settings, now or earlier |
-| `GET …/margins` | all | Each relay against its backup, at each fault current |
+| `GET …/margins` | all | Each relay against its backup, at each fault current. `upstream` is the first to trip of the relays beyond that |
 | `GET …/field` | all | Whether each relay is `as_intended`, `differs` or is `unread`, and the margins that fail as installed |
 | `GET …/changes/ID`, `…/plans/ID`, `/accounts` | all | One change or plan, or the people behind the ids |
 | `GET /substations`, `…/readings`, `…/changes`, `…/plans` | all | A page of `items`. Pass `limit`, its `next` as `from`, and for changes a `status` |
@@ -74,7 +74,7 @@ An error has `error` and `message`. These get 422, with a list that says what to
 
 | `error` | List |
 |-|-|
-| `inadequate_margins` | `findings`, each a `short_margin`, `relay_does_not_trip` or `backup_does_not_trip` |
+| `inadequate_margins` | `findings`, each a `short_margin`, `relay_does_not_trip`, `backup_does_not_trip` or `upstream_too_quick` |
 | `conflicts` | `conflicts`, each an `edits_disagree`, `changed_in_book` or `relay_removed` |
 | `no_safe_order`, `unread_relays`, `unknown_relays`, `missing_settings`, `already_set` | `relays` |
 
@@ -92,16 +92,18 @@ which saves nothing.
 Proved of the calculations:
 - A relay's trip time is that of the table's row for the current, and it doesn't trip under its
   threshold.
-- Every revision's settings keep the margin at every listed fault current, so no backup trips before
-  its relay there, or with it. Settings are found unfit for a study exactly when they fail
-  the check or aren't for just its relays, or when a revised study would alter a setting.
+- In settings that pass the check, a relay trips at each of its listed fault currents, and nothing
+  upstream of it trips until the margin has passed. Settings are found unfit for a study exactly
+  when they fail the check or aren't for just its relays, or when a revised study would alter a
+  setting.
 - The margins that are shown for a book or a plan cover every relay and fault current, with the true
   times and verdicts. A refusal's findings are just those that fail.
 - The field report shows every relay's intended setting beside what was read. Its findings are
   exactly the comparisons that fail whatever the unread relays are set to, each taken by itself.
-- In every plan, the check passes after each step, and the steps end at the planned settings. No
-  relay has two steps or a needless one, and a step's `from` is what's installed just before it. The
-  search gives up only if a relay is unread or no order of those steps is safe.
+- When any route proposes or accepts a plan, the check passes after each step, and the steps end at
+  the planned settings. No relay has two steps or a needless one, and a step's `from` is what's
+  installed just before it. The search gives up only if a relay is unread or no order of those steps
+  is safe.
 - A merge makes every edit and changes nothing else. It's refused exactly when two edits disagree,
   or one is for a removed relay or would replace a value that its author hadn't seen.
 - A saved change has just the parts that were sent and that differ from its base revision. A saved
@@ -111,6 +113,7 @@ Proved of the calculations:
 
 Proved of every route, including any that's added later, and also checked on every write
 (`State.rules`):
+- A new revision's settings pass the check.
 - A saved plan starts from the field's readings, has its base revision's study, and ends at that
   revision's settings with just its changes made.
 - Only a senior adds a revision. A relay's setting differs from one revision to the next only by a
@@ -129,6 +132,9 @@ Proved of a store that starts empty, but not checked at run time (src/terms.stet
   by just the plan's changes.
 - Every setting that the field shows as installed is in a saved reading.
 - No revision number is skipped, so the book that's shown and planned from is the last revision.
+
+A revision or a plan that an earlier release saved is only proved to keep the margin between each
+relay and its own backup.
 
 Only tested:
 - That a route accepts a valid request, and which error it gives for a bad one. src/model.tests

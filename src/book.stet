@@ -1,12 +1,14 @@
 // A study together with settings that pass its margin check. Only this module can make one, so
 // nothing else can be stored as a substation's intended settings.
 import server/store
-import ./margins { keeps_margins }
+import ./margins { keeps_backup_margins, keeps_margins }
 import ./refusal { Refusal }
 import ./study { Name, Settings, Study, is_upstream }
 
 pub type Book { pub readonly study: Study, pub readonly settings: Settings }
-  claim keeps_margins(@study, @settings)
+  // A new book keeps every margin (`Book.new`). But a saved one has to meet this claim to be read,
+  // and may be from a release that didn't look beyond a relay's backup.
+  claim keeps_backup_margins(@study, @settings)
 
 pub Book is store.Row
 

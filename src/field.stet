@@ -3,6 +3,7 @@ import json { Json }
 import ./margins { Comparison, Verdict, has_true_times, mentions }
 import ./setting { DelayRow, Millis, Setting }
 import ./study { FaultAmps, Name, Relay, Settings, Study }
+import ./upstream { is_beyond_backup }
 
 // The latest news of one relay. `installed` is none if its setting may have changed at any time
 // from `as_of` on, and nobody has read it since.
@@ -35,6 +36,7 @@ pub fn known_findings(study: Study, installed: Settings) -> List<Comparison> {
       :backup_does_not_trip =>
         shown.backup is some(backup) and installed.has(backup) and shown.backup_ms is none
       :short_margin => shown.backup is not none
+      :upstream_too_quick => shown.upstream is not none
     }
   }
 
@@ -58,8 +60,8 @@ pub fn known_findings(study: Study, installed: Settings) -> List<Comparison> {
     .filter(each => each.verdict is not :ok)
 }
 
-// Gives an unread relay the benefit of the doubt: it trips at once if it's the nearest, and as late
-// as can be if it's the backup.
+// Gives an unread relay the benefit of the doubt: it trips at once if it's the nearest, as late as
+// can be if it's the backup, and not at all if it's further upstream.
 fn best_verdict(comparison: Comparison, required_ms: Int, installed: Settings) -> Verdict {
   relay_ms = if installed.has(comparison.relay) {
     comparison.relay_ms else return :relay_does_not_trip
@@ -67,18 +69,25 @@ fn best_verdict(comparison: Comparison, required_ms: Int, installed: Settings) -
     0
   }
 
-  backup = comparison.backup else return :ok
-  backup_ms = if installed.has(backup) {
-    comparison.backup_ms else return :backup_does_not_trip
-  } else {
-    Int.max_value()
+  if comparison.backup is some(backup) {
+    backup_ms = if installed.has(backup) {
+      comparison.backup_ms else return :backup_does_not_trip
+    } else {
+      Int.max_value()
+    }
+
+    if backup_ms - relay_ms < required_ms { return :short_margin }
   }
 
-  if backup_ms - relay_ms < required_ms { :short_margin } else { :ok }
+  if comparison.upstream is some(first) and first.trip_ms - relay_ms < required_ms {
+    return :upstream_too_quick
+  }
+
+  :ok
 }
 
 // The relay and its backup could have settings that agree with their readings, if they have any,
-// and that pass at this current.
+// and that pass at this current, ahead of any relay further upstream that's been read.
 spec fn may_pass(
   study: Study,
   installed: Settings,
@@ -102,11 +111,18 @@ spec fn would_pass(
   nearest: Setting,
   backup: Setting,
 ) -> Bool {
-  (installed.get(name) else nearest).trip_ms(amps) is some(nearest_ms) and match relay.backup {
-    some(upstream) => (installed.get(upstream) else backup).trip_ms(amps) is some(backup_ms)
-      and nearest_ms + study.margin_ms <= backup_ms
-    none => true
-  }
+  (installed.get(name) else nearest).trip_ms(amps) is some(nearest_ms)
+    and match relay.backup {
+      some(next) => (installed.get(next) else backup).trip_ms(amps) is some(backup_ms)
+        and nearest_ms + study.margin_ms <= backup_ms
+      none => true
+    }
+    and every other: Name {
+      if is_beyond_backup(study, name, other)
+          and installed.get(other)?.trip_ms(amps) is some(other_ms) {
+        nearest_ms + study.margin_ms <= other_ms
+      }
+    }
 }
 
 spec fn tripping_after(delay_ms: Millis) -> Setting {

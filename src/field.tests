@@ -1,5 +1,5 @@
 import ./margins { Verdict }
-import ./samples { flat, just, pair_study }
+import ./samples { chain_study, flat, just, pair_study }
 import ./setting { Setting }
 
 // What's reported of the feeder, whose faults are 1,000 A and 5,000 A, if just one relay is read.
@@ -22,4 +22,11 @@ test "a backup that's quicker than the margin is reported though its feeder is u
 test "a feeder that no backup could wait for is reported though its backup is unread" {
   expect feeder_findings("feeder", flat(Int.max_value() - 299)).size == 2
   expect feeder_findings("feeder", flat(Int.max_value() - 300)) == []
+}
+
+test "a grid relay that would trip before the feeder is reported though the incomer is unread" {
+  var installed = just("feeder", flat(1000))
+  expect known_findings(chain_study(), installed) == []
+  installed["grid"] = flat(600)
+  expect known_findings(chain_study(), installed).map(each => each.verdict) == [:upstream_too_quick]
 }

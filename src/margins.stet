@@ -1,10 +1,16 @@
-// The margin check, which compares each relay with its backup at each of its fault currents.
+// The margin check, which compares each relay with its backup at each of its fault currents, and
+// with the relays beyond that (upstream.stet).
 import json { Json }
 import ./setting { Amps, Millis, Setting }
 import ./study { FaultAmps, Name, Relay, Settings, Study }
+import ./upstream { Trip, is_first_trip, keeps_upstream_margins }
 
 // The rule that the whole service is about.
 pub spec fn keeps_margins(study: Study, settings: Settings) -> Bool {
+  keeps_backup_margins(study, settings) and keeps_upstream_margins(study, settings)
+}
+
+pub spec fn keeps_backup_margins(study: Study, settings: Settings) -> Bool {
   every name, relay in study.relays {
     clears_first(
       relay,
@@ -30,9 +36,15 @@ pub spec fn clears_first(
   }
 }
 
-pub type Verdict = ok | relay_does_not_trip | backup_does_not_trip | short_margin
+pub type Verdict =
+  | ok
+  | relay_does_not_trip
+  | backup_does_not_trip
+  | short_margin
+  | upstream_too_quick
 
 // One relay and its backup at one fault current. A time is none if that relay doesn't trip.
+// `upstream` is the first to trip of the relays beyond the backup.
 pub data Comparison {
   relay: Name,
   backup: Name?,
@@ -40,6 +52,7 @@ pub data Comparison {
   relay_ms: Millis?,
   backup_ms: Millis?,
   margin_ms: Int?,
+  upstream: Trip?,
   verdict: Verdict,
 }
 
@@ -60,15 +73,20 @@ pub spec fn has_true_times(shown: Comparison, study: Study, settings: Settings) 
         shown.margin_ms is some(ms) and relay_ms + ms == backup_ms
       else => shown.margin_ms is none
     }
+    and is_first_trip(shown.upstream, study, settings, shown.relay, shown.fault_amps)
 }
 
 spec fn has_true_verdict(shown: Comparison, required_ms: Int) -> Bool {
   match shown.verdict {
-    :ok => shown.relay_ms is not none
+    :ok => shown.relay_ms is some(relay_ms)
       and (shown.backup is none or (shown.margin_ms is some(ms) and ms >= required_ms))
+      and (if shown.upstream is some(first) { relay_ms + required_ms <= first.trip_ms })
     :relay_does_not_trip => shown.relay_ms is none
     :backup_does_not_trip => shown.backup is not none and shown.backup_ms is none
     :short_margin => shown.margin_ms is some(ms) and ms < required_ms
+    :upstream_too_quick => shown.relay_ms is some(relay_ms)
+      and shown.upstream is some(first)
+      and first.trip_ms < relay_ms + required_ms
   }
 }
 
@@ -98,11 +116,16 @@ fn pair_for(study: Study, settings: Settings, name: Name, relay: Relay) -> Pair 
   }
 }
 
-fn Pair.verdict(self, amps: Amps) -> Verdict {
+fn Pair.verdict(self, amps: Amps, beyond: Trip? = none) -> Verdict {
   relay_ms = @nearest?.trip_ms(amps) else return :relay_does_not_trip
-  if @relay.backup is none { return :ok }
-  backup_ms = @backup?.trip_ms(amps) else return :backup_does_not_trip
-  if backup_ms - relay_ms < @margin_ms { :short_margin } else { :ok }
+  if @relay.backup is not none {
+    backup_ms = @backup?.trip_ms(amps) else return :backup_does_not_trip
+    if backup_ms - relay_ms < @margin_ms { return :short_margin }
+  }
+
+  if beyond is some(first) and first.trip_ms - relay_ms < @margin_ms { return :upstream_too_quick }
+
+  :ok
 }
 
 fn Pair.passes(self) -> Bool {
@@ -111,7 +134,7 @@ fn Pair.passes(self) -> Bool {
   @relay.fault_amps.all(amps => @verdict(amps) is :ok)
 }
 
-fn Pair.compare(self, name: Name, amps: FaultAmps) -> Comparison {
+fn Pair.compare(self, name: Name, amps: FaultAmps, beyond: Trip?) -> Comparison {
   (relay_ms, backup_ms) = (@nearest?.trip_ms(amps), @backup?.trip_ms(amps))
   Comparison {
     relay: name,
@@ -120,7 +143,8 @@ fn Pair.compare(self, name: Name, amps: FaultAmps) -> Comparison {
     relay_ms,
     backup_ms,
     margin_ms: time_between(relay_ms, backup_ms),
-    verdict: @verdict(amps),
+    upstream: beyond,
+    verdict: @verdict(amps, beyond),
   }
 }
 
@@ -134,7 +158,10 @@ pub fn comparisons(study: Study, settings: Settings) -> List<Comparison> {
   var found = List<Comparison>()
   for name, relay in study.relays {
     both = pair_for(study, settings, name, relay)
-    for amps in relay.fault_amps { found.push(both.compare(name, amps)) }
+    beyond = upstream.beyond_backup(study, name)
+    for amps in relay.fault_amps {
+      found.push(both.compare(name, amps, upstream.first_trip(settings, beyond, amps)))
+    }
   }
 
   found
@@ -153,13 +180,20 @@ pub fn findings(study: Study, settings: Settings) -> List<Comparison> {
 pub fn passes(study: Study, settings: Settings) -> Bool {
   claim result == keeps_margins(study, settings)
 
+  backups_pass(study, settings)
+    and upstream.overtaken(study, upstream.paths_of(study), settings).is_empty()
+}
+
+pub fn backups_pass(study: Study, settings: Settings) -> Bool {
+  claim result == keeps_backup_margins(study, settings)
+
   study.relays.all((name, relay) => pair_for(study, settings, name, relay).passes())
 }
 
-// Makes just the comparisons that one relay takes part in, which is a quick way to rule out a
-// change to it.
-pub fn passes_around(study: Study, settings: Settings, changed: Name) -> Bool {
-  claim if keeps_margins(study, settings) { result }
+// Compares one relay with just its backup and those that it backs up, which is a quick way to rule
+// out a change to it.
+pub fn backups_pass_around(study: Study, settings: Settings, changed: Name) -> Bool {
+  claim if keeps_backup_margins(study, settings) { result }
 
   study.relays.all((name, relay) => {
     is_involved = name == changed or relay.backup == changed

@@ -1,4 +1,4 @@
-import ./samples { flat, pair, pair_study, stepped }
+import ./samples { chain, chain_study, flat, pair, pair_study, stepped }
 import ./setting { Setting }
 
 // The verdicts are for the feeder at 1,000 A and 5,000 A, and the incomer at 8,000 A.
@@ -31,7 +31,25 @@ test "tables that cross are reported at just that current" {
       relay_ms: 200,
       backup_ms: 150,
       margin_ms: -50,
+      upstream: none,
       verdict: :short_margin,
+    },
+  ]
+}
+
+test "a relay beyond the backup needn't trip, but has to keep the margin if it does" {
+  expect findings(chain_study(), chain(flat(1000), flat(600, 1001))) == []
+  expect findings(chain_study(), chain(flat(1000), flat(1300, 1000))) == []
+  expect findings(chain_study(), chain(flat(1000), flat(1299, 1000))) == [
+    Comparison {
+      relay: "feeder",
+      backup: "incomer",
+      fault_amps: 1000,
+      relay_ms: 1000,
+      backup_ms: 1300,
+      margin_ms: 300,
+      upstream: Trip { relay: "grid", trip_ms: 1299 },
+      verdict: :upstream_too_quick,
     },
   ]
 }

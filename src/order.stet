@@ -3,6 +3,9 @@
 import ./margins { clears_first, keeps_margins }
 import ./setting { Setting }
 import ./study { Name, Settings, Study }
+import ./upstream {
+  Paths, are_paths_of, keeps_upstream_margins, is_beyond_backup, stays_ahead, stays_ahead_of_all,
+}
 
 // What a relay has installed once those in `done` have been given their target settings.
 pub spec fn setting_after(start: Settings, target: Settings, done: [Name], name: Name) -> Setting? {
@@ -11,6 +14,31 @@ pub spec fn setting_after(start: Settings, target: Settings, done: [Name], name:
 
 // This is `keeps_margins`, for the settings partway through an installation.
 spec fn is_safe_after(study: Study, start: Settings, target: Settings, done: [Name]) -> Bool {
+  opaque
+  is_backed_up_after(study, start, target, done) and is_ahead_after(study, start, target, done)
+}
+
+spec fn is_ahead_after(study: Study, start: Settings, target: Settings, done: [Name]) -> Bool {
+  every name, relay in study.relays {
+    every other: Name {
+      if is_beyond_backup(study, name, other) {
+        stays_ahead(
+          relay,
+          study.margin_ms,
+          setting_after(start, target, done, name),
+          setting_after(start, target, done, other),
+        )
+      }
+    }
+  }
+}
+
+pub spec fn is_backed_up_after(
+  study: Study,
+  start: Settings,
+  target: Settings,
+  done: [Name],
+) -> Bool {
   every name, relay in study.relays {
     clears_first(
       relay,
@@ -25,7 +53,11 @@ spec fn is_safe_after(study: Study, start: Settings, target: Settings, done: [Na
 // itself needn't pass, since it's whatever was found in the field.
 pub spec fn is_safe_order(study: Study, start: Settings, target: Settings, order: [Name]) -> Bool {
   (every count in 1..=order.size { is_safe_after(study, start, target, order[..count]) })
-    and (every name, setting in target { order.has(name) or start.get(name) == setting })
+    and reaches_target(start, target, order)
+}
+
+pub spec fn reaches_target(start: Settings, target: Settings, order: [Name]) -> Bool {
+  every name, setting in target { order.has(name) or start.get(name) == setting }
 }
 
 // Each step is for a relay that isn't at its target, and no relay has two.
@@ -51,7 +83,13 @@ pub fn find_order(study: Study, start: Settings, target: Settings) -> List<Name>
 
   var installed = start, order = List<Name>()
   var waiting = target.keys().filter(name => start[name] != target[name])
+  paths = upstream.paths_of(study)
+  var overtaken = upstream.overtaken(study, paths, start)
   while not waiting.is_empty() {
+    invariant every name, _ in study.relays {
+      overtaken.has(name) or stays_ahead_of_all(study, installed, name)
+    }
+
     invariant every name: Name {
       installed.get(name) == setting_after(start, target, order, name)
     }
@@ -68,8 +106,12 @@ pub fn find_order(study: Study, start: Settings, target: Settings) -> List<Name>
     invariant every count in 1..=order.size { is_safe_after(study, start, target, order[..count]) }
     invariant has_no_needless_step(start, target, order)
 
-    at = install_one(study, edit installed, target, waiting) else {
-      prove every name in waiting { not is_safe_after(study, start, target, order + [name]) }
+    spec before = installed
+    at = install_one(study, paths, edit installed, overtaken, target, waiting) else {
+      prove every name in waiting { not is_safe_after(study, start, target, order + [name]) } by {
+        same_step(study, before, target, [name], start, order + [name])
+      }
+
       prove order.is_empty() or is_safe_after(study, start, target, order[..order.size])
       prove order.is_empty() or is_safe_after(study, start, target, order)
       prove every other: List<Name> {
@@ -84,13 +126,28 @@ pub fn find_order(study: Study, start: Settings, target: Settings) -> List<Name>
     }
 
     order.push(waiting.remove(at))
+    overtaken.clear()
+    proof same_check(study, installed, start, target, order)
   }
 
   order
 }
 
-// Installs the first waiting relay after which the check passes, and returns its position.
-fn install_one(study: Study, edit installed: Settings, target: Settings, waiting: [Name]) -> Size? {
+// Installs the first waiting relay after which the check passes, and returns its position. The step
+// has to mend any relays that are `overtaken`, which only the field's own settings can have.
+fn install_one(
+  study: Study,
+  paths: Paths,
+  edit installed: Settings,
+  overtaken: [Name],
+  target: Settings,
+  waiting: [Name],
+) -> Size? {
+  proved require are_paths_of(study, paths)
+  proved require every name, _ in study.relays {
+    overtaken.has(name) or stays_ahead_of_all(study, installed, name)
+  }
+
   require every name in waiting { target.has(name) and installed.has(name) }
   claim if result is some(at) {
     at < waiting.size and keeps_margins(study, installed) and every name: Name {
@@ -109,7 +166,10 @@ fn install_one(study: Study, edit installed: Settings, target: Settings, waiting
     }
 
     previous = replace(edit installed[name], target[name])
-    if margins.passes_around(study, installed, name) and margins.passes(study, installed) {
+    proof same_check(study, installed, old installed, target, [name])
+    if margins.backups_pass_around(study, installed, name)
+        and upstream.passes_again(study, paths, installed, name, overtaken)
+        and margins.backups_pass(study, installed) {
       return at
     }
 
@@ -117,6 +177,35 @@ fn install_one(study: Study, edit installed: Settings, target: Settings, waiting
   }
 
   none
+}
+
+proof fn same_check(
+  study: Study,
+  settings: Settings,
+  start: Settings,
+  target: Settings,
+  done: [Name],
+) {
+  require every name: Name {
+    settings.get(name) == setting_after(start, target, done, name)
+  }
+
+  claim keeps_margins(study, settings) == is_safe_after(study, start, target, done)
+}
+
+proof fn same_step(
+  study: Study,
+  a: Settings,
+  target: Settings,
+  a_done: [Name],
+  b: Settings,
+  b_done: [Name],
+) {
+  require every name: Name {
+    setting_after(a, target, a_done, name) == setting_after(b, target, b_done, name)
+  }
+
+  claim is_safe_after(study, a, target, a_done) == is_safe_after(study, b, target, b_done)
 }
 
 // If no waiting relay can follow `done`, then no other order is safe either. Take the first waiting
@@ -148,6 +237,43 @@ proof fn dead_end_is_final(
   if other.find_where(name => waiting.has(name)) is some(at) {
     prove not is_safe_after(study, start, target, done + [other[at]])
     prove every name in waiting { other[..at + 1].has(name) == (name == other[at]) }
+    prove every name: Name {
+      every further: Name {
+        if is_beyond_backup(study, name, further) { target.has(further) }
+      }
+    } by {
+      upstream.is_some_backup(study, name, further)
+    }
+
+    spec ours = done + [other[at]]
+    spec theirs = other[..at + 1]
+    prove is_backed_up_after(study, start, target, ours)
+      or not is_safe_after(study, start, target, theirs)
+    prove every name, _ in target {
+      if waiting.has(name) or done.is_empty() {
+        setting_after(start, target, ours, name) == setting_after(start, target, theirs, name)
+      }
+    }
+
+    prove every name, _ in target {
+      if not waiting.has(name) or name == other[at] {
+        setting_after(start, target, ours, name) == target.get(name)
+      }
+    }
+
+    prove every name, _ in target {
+      if name != other[at] {
+        setting_after(start, target, ours, name) == setting_after(start, target, done, name)
+      }
+    }
+
+    prove every name, _ in study.relays { target.has(name) }
+    prove keeps_upstream_margins(study, target)
+    prove done.is_empty() or is_ahead_after(study, start, target, done)
+    prove if is_ahead_after(study, start, target, theirs) {
+      is_ahead_after(study, start, target, ours)
+    }
+
     prove not is_safe_after(study, start, target, other[..at + 1])
   } else {
     prove not other.has(waiting[0])

@@ -9,7 +9,7 @@ import ./book { Book }
 import ./margins { Comparison, is_full_report }
 import ./merge { Conflict, Edit, differs_only_by, is_informed, is_made }
 import ./paging
-import ./plan { Plan, Step }
+import ./plan { Plan, Step, is_safe }
 import ./refusal { ConflictReport, Refusal }
 import ./state { Change, Changes, PlanStatus, Proposal, Revision, Stamp, State, database, stamp }
 import ./study { Name, Settings }
@@ -101,6 +101,7 @@ fn edits_in(batch: Batch) -> List<Edit> {
 }
 
 fn plan_for(current: Book, batch: Batch, take installed: Settings) -> Plan {
+  claim if succeeds { is_safe(result) }
   claim if succeeds {
     identical(result.start, old installed) and identical(result.target.study, current.study)
   }
@@ -151,6 +152,7 @@ fn proposal_for(state: State, substation: Str, ids: [Text], take proposed: Stamp
   claim if succeeds { terms.are_open(state, substation, result.changes) }
   claim if succeeds { terms.is_in_field(state, substation, result.plan.start) }
   claim if succeeds { terms.is_merge(state, substation, result) }
+  claim if succeeds { is_safe(result.plan) }
 
   current = state.book(substation)
   batch = open_changes(state, substation, ids)
@@ -222,6 +224,10 @@ fn accept(caller: SignedIn<Text>, request: Request, substation: Name, id: Str) -
     status = state.plan_status(substation, id, proposal)
     if status is not :ready {
       fail error.conflict("The plan's status is {status}.", code: "not_ready")
+    }
+
+    if not proposal.plan.still_passes() {
+      fail error.conflict("The plan fails the margin check. Ask for a new one.", code: "not_ready")
     }
 
     revision = Revision { book: proposal.plan.target, accepted: stamp(tx), plan: id }

@@ -257,5 +257,7 @@ test "a change can't let a relay further upstream trip before the nearest one" w
     // The grid relay would now see the feeder's 1,000 A fault, and trip 400 ms before it.
     plan = send_plan(sam, [new_change(sam, "grid", flat(600, 800))])
     expect plan.status() == 422 and plan.text_at("error") == "inadequate_margins"
+    expect plan.text_at("findings.0.verdict") == "upstream_too_quick"
+    expect plan.json_at("findings.0.upstream") == `{"relay":"grid","trip_ms":600}`
   })
 }

@@ -44,7 +44,7 @@ test "an unread feeder doesn't hide a backup that can't trip" with scenarios {
     expect send_reading(tom, just("incomer", flat(600, 2000))).status() == 201
     expect tom.get("/substations/north/field").json_at("findings")
       == `[{"relay":"feeder","backup":"incomer","fault_amps":1000,"relay_ms":null,`
-        + `"backup_ms":null,"margin_ms":null,"verdict":"backup_does_not_trip"}]`
+        + `"backup_ms":null,"margin_ms":null,"upstream":null,"verdict":"backup_does_not_trip"}]`
   })
 }
 

@@ -5,6 +5,7 @@ import server/store
 import ./access { Role }
 import ./book { Book }
 import ./field { FieldRecord }
+import ./margins
 import ./merge { Edit }
 import ./plan { Plan }
 import ./rules
@@ -177,6 +178,13 @@ pub State is saved_state.Stored {
     kept_by_plan = tx.keeps_rule("a setting changes only by a plan that's up to date", by_plan)
     proved require kept_by_plan
 
+    have_margins = revisions.all_changes(before.revisions, (_, _, added) => {
+      added is some(revision) and margins.passes(revision.book.study, revision.book.settings)
+    })
+
+    kept_margins = tx.keeps_rule("a new revision keeps every margin", have_margins)
+    proved require kept_margins
+
     readings_are_fixed = readings.all_old_rows(before.readings, _ => false)
     kept_readings = tx.keeps_rule("a reading is never edited or removed", readings_are_fixed)
     proved require kept_readings
@@ -247,6 +255,7 @@ pub State is saved_state.Stored {
 
     // Tests that break a rule on purpose skip these proofs, but package.stet lets no route do that.
     if not tx.skips_proof {
+      proved require terms.uses_only_safe_plans(before, after)
       proved require if terms.skips_no_revision(before) { terms.skips_no_revision(after) }
       proved require if terms.has_sound_plans(before) { terms.has_sound_plans(after) }
       proved require if terms.has_sound_revisions(before) { terms.has_sound_revisions(after) }

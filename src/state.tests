@@ -1,5 +1,6 @@
 // These break each rule in `State.rules` on purpose. The routes never do, so nothing else would
 // notice if a rule were weakened.
+import ./book { overtaken_book }
 import ./samples { flat, just, pair, pair_study }
 import ./setting { Millis, Setting }
 import ./study { Relay, Study }
@@ -112,6 +113,13 @@ test "a plan that's out of date can't be the reason for a revision" {
 
   unread.await_readings("north", ["incomer"], now())
   expect not is_allowed(unread, :senior, state => revise(edit state, 300, "p"))
+}
+
+test "a new revision keeps the margin beyond each relay's backup too" {
+  (book, passes) = each((overtaken_book(), false), (book_with(200), true))
+  expect passes == is_allowed(planned(), :senior, state => {
+    state.revisions.put(("south", 1), Revision { book, accepted: signed() })
+  })
 }
 
 test "a reading and a revision are never saved together" {

@@ -1,5 +1,6 @@
 // The terms that claims about the stored data are written in. None of this is run.
 import ./merge { Edit, is_informed, is_made }
+import ./plan { is_safe }
 import ./state { Changes, Proposal, State }
 import ./study { Settings }
 
@@ -71,6 +72,20 @@ pub spec fn is_merge(state: State, substation: Str, proposal: Proposal) -> Bool 
     and adds_no_edit(
       state.changes, substation, proposal.changes, base.book.settings, target.settings,
     )
+}
+
+// Each plan that this write proposes or accepts passes the check at every step.
+pub spec fn uses_only_safe_plans(before: State, after: State) -> Bool {
+  (every key: (Text, Text) {
+    if before.proposals.row(key) is none and after.proposals.row(key) is some(proposal) {
+      is_safe(proposal.plan)
+    }
+  })
+    and every key: (Text, Int) {
+      if before.revisions.row(key) is none and after.revisions.row(key)?.plan is some(id) {
+        before.proposals.row((key.0, id)) is some(proposal) and is_safe(proposal.plan)
+      }
+    }
 }
 
 // The rules in `State.rules` are about one write each. The rest of this file says what they add up

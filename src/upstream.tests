@@ -110,7 +110,7 @@ test "settings pass only if the nearest relay is ahead of all those upstream" {
 
 test "an order keeps it ahead at every step, and is found if there's one" {
   var rng = random.new(2), found = 0, impossible = 0
-  for _ in 0..2_000 {
+  for _ in 0..5_000 {
     places = any_places(edit rng)
     var installed = graded_curves(edit rng, places) else continue
     target = graded_curves(edit rng, places) else continue

@@ -99,12 +99,12 @@ pub fn find_order(study: Study, start: Settings, target: Settings) -> List<Name>
     }
 
     invariant every name in waiting { waiting.count(each => each == name) == 1 }
+
+    // The order so far is safe, and every relay that still needs a step is waiting.
+    invariant every count in 1..=order.size { is_safe_after(study, start, target, order[..count]) }
     invariant every name, setting in target {
       order.has(name) or waiting.has(name) or start.get(name) == setting
     }
-
-    invariant every count in 1..=order.size { is_safe_after(study, start, target, order[..count]) }
-    invariant has_no_needless_step(start, target, order)
 
     spec before = installed
     at = install_one(study, paths, edit installed, overtaken, target, waiting) else {
@@ -112,8 +112,6 @@ pub fn find_order(study: Study, start: Settings, target: Settings) -> List<Name>
         same_step(study, before, target, [name], start, order + [name])
       }
 
-      prove order.is_empty() or is_safe_after(study, start, target, order[..order.size])
-      prove order.is_empty() or is_safe_after(study, start, target, order)
       prove every other: List<Name> {
         if keeps_margins(study, target) { not is_safe_order(study, start, target, other) }
       } by {
@@ -179,6 +177,7 @@ fn install_one(
   none
 }
 
+// The check depends only on what each relay has installed, however that came about.
 proof fn same_check(
   study: Study,
   settings: Settings,

@@ -64,6 +64,7 @@ pub fn beyond_backup(study: Study, name: Name) -> Set<Name> {
   passed.filter(other => other != name and backup != other)
 }
 
+// Following backups never leads out of a set that holds each of its relays' backups.
 proof fn never_leaves(study: Study, name: Name, passed: Set<Name>, steps: Int) {
   require passed.has(name)
   require every other in passed {

@@ -3,6 +3,20 @@
 ## Open questions
 The spec leaves these open. Each has the answer that the service gives today.
 
+- **Should an accepted order be checked against later readings?** It isn't. If a reading then shows
+  that a backup is quicker than the plan assumed, the plan still says `accepted`, though following
+  it would break the margin. The field report shows the backup as `differs`, with no finding while
+  the feeder is unread. So after a surprise, ask for a new plan. The service could instead mark the
+  order as one that mustn't be followed.
+- **What if the installed settings already fail the check?** An order's first step has to mend them
+  all. So if two feeders are each 10 ms too slow, every plan gets `no_safe_order` until one is put
+  right without an order and read again. The alternative is to allow steps that add no new failure.
+- **Should a failure stay in the field report once a plan to mend it is accepted?** It doesn't. The
+  plan's relays become `unread`, so their findings go before anyone has installed anything.
+- **Does a reading expire?** No. A relay's latest is trusted even if it's years old, so upload one
+  after installing.
+- **Should a reading that arrives late be kept as history?** It isn't. The whole upload is refused
+  if it's too old for any one of its relays, and the others have to be sent again without that one.
 - **Is a delay table a set of steps, or points on a curve?** Steps. A row's delay applies from its
   current up to the next row's, and nothing is interpolated. For a relay with a smooth curve, give
   a row at each listed fault current.
@@ -20,8 +34,13 @@ The spec leaves these open. Each has the answer that the service gives today.
   accepted order needs a new one before the next.
 - **Should the field report reason through an unread relay?** No. Its `findings` are the comparisons
   that each fail whatever the unread relays are set to. If an unread relay could keep its margin
-  with the relay below it or the one above, but not with both, nothing is reported until it's read.
+  with the relay below it or the one above, but not with both, nothing is reported until it's read,
+  unless those two fail with each other.
 - **May a senior engineer accept their own change?** Yes. The book records who did each.
+- **Is an admin trusted with the settings?** In effect, since they can make a senior's account and
+  know its password.
+- **Should staff have a quota?** They have none, and nothing is ever removed. Each plan keeps the
+  whole substation, and on the largest one adds about 30 ms to every start of the server.
 
 ## Rules that must always hold
 1. Accepted settings keep the required margin, in whole milliseconds, at every listed fault current,
@@ -47,7 +66,9 @@ The spec leaves these open. Each has the answer that the service gives today.
 - A book that an earlier release saved may show `upstream_too_quick` in its margins, and then its
   next plan has to mend that. Such a release's plan may be shown as `ready` though it fails the
   check, and accepting it gets 409.
-- Names are 1 to 64 ASCII letters, digits, hyphens or underscores, and case matters.
+- A change needs a `reason`, of at most 4,000 bytes.
+- Names of substations and relays are 1 to 64 ASCII letters, digits, hyphens or underscores, and
+  case matters.
 - A threshold and a delay table merge separately, and a table only as a whole. A part that's sent
   with its base revision's value isn't an edit.
 - A change can't be edited. Withdraw it and propose another.
@@ -55,10 +76,6 @@ The spec leaves these open. Each has the answer that the service gives today.
   safe order, go by way of an in-between change.
 - An order also restores any relay that differs from the book, and a plan with no changes does only
   that. To keep what was found in the field, propose it as a change.
-- If the installed settings already fail the check, an order's first step has to mend them all.
-  Otherwise none is proposed until the field is put right and read again.
-- A relay's latest reading is trusted however old it is, so upload one after installing. An accepted
-  order isn't checked against later readings. If they show a surprise, ask for a new plan.
 - In the field's `findings`, an unread relay's time is null, and so is the margin.
 - A reading is refused if its `read_at` is in the future, or is before the latest reading of one of
   its relays, or before an order or a study that set one was accepted. It may be from before the
@@ -66,4 +83,4 @@ The spec leaves these open. Each has the answer that the service gives today.
 - Nobody can reset a forgotten password. The admin disables the account and makes another.
 - An admin may edit any account but their own, including another admin's. If no admin can sign in,
   start the server with a new `ADMIN_NAME` to add one.
-- All staff share all substations, and have no quota.
+- All staff share all substations.

@@ -8,39 +8,8 @@ The spec leaves these open. Each has the answer that the service gives today.
   it would break the margin. The field report shows the backup as `differs`, with no finding while
   the feeder is unread. So after a surprise, ask for a new plan. The service could instead mark the
   order as one that mustn't be followed.
-- **What if the installed settings already fail the check?** An order's first step has to mend them
-  all. So if two feeders are each 10 ms too slow, every plan gets `no_safe_order` until one is put
-  right without an order and read again. The alternative is to allow steps that add no new failure.
 - **Should a failure stay in the field report once a plan to mend it is accepted?** It doesn't. The
   plan's relays become `unread`, so their findings go before anyone has installed anything.
-- **Does a reading expire?** No. A relay's latest is trusted even if it's years old, so upload one
-  after installing.
-- **Should a reading that arrives late be kept as history?** It isn't. The whole upload is refused
-  if it's too old for any one of its relays, and the others have to be sent again without that one.
-- **Is a delay table a set of steps, or points on a curve?** Steps. A row's delay applies from its
-  current up to the next row's, and nothing is interpolated. For a relay with a smooth curve, give
-  a row at each listed fault current.
-- **Does a backup that never trips keep the margin?** No. The nearest relay would trip first, but
-  nothing would clear the fault if its breaker stuck, so such settings are refused.
-- **Which relays are upstream, and what current do they see?** A relay's backup, that one's backup
-  and so on, at most once round a ring. All see the whole fault current, so across a transformer,
-  refer all currents to one voltage first. A relay has at most one backup, in the same substation.
-- **What's asked of a relay beyond the backup?** It needn't trip for the fault, but if it does, it
-  keeps the margin behind the nearest relay. It isn't compared with the backup at that current, so
-  if the nearest breaker sticks, it may trip before the backup. To check that too, list the current
-  under the backup as well.
-- **Where does an installation order start?** From the field readings, and not from the intended
-  settings. So every relay needs a reading before an order is proposed, and each relay in an
-  accepted order needs a new one before the next.
-- **Should the field report reason through an unread relay?** No. Its `findings` are the comparisons
-  that each fail whatever the unread relays are set to. If an unread relay could keep its margin
-  with the relay below it or the one above, but not with both, nothing is reported until it's read,
-  unless those two fail with each other.
-- **May a senior engineer accept their own change?** Yes. The book records who did each.
-- **Is an admin trusted with the settings?** In effect, since they can make a senior's account and
-  know its password.
-- **Should staff have a quota?** They have none, and nothing is ever removed. Each plan keeps the
-  whole substation, and on the largest one adds about 30 ms to every start of the server.
 
 ## Rules that must always hold
 1. Accepted settings keep the required margin, in whole milliseconds, at every listed fault current,
@@ -56,11 +25,20 @@ The spec leaves these open. Each has the answer that the service gives today.
    each thing.
 
 ## Other rules
+- A delay table is a set of steps. A row's delay applies from its current up to the next row's, and
+  nothing is interpolated. For a relay with a smooth curve, give a row at each listed fault current.
 - A delay table starts at 0 A and rises, so that it suits any threshold. A relay trips at its
   threshold or above.
 - A substation has one margin, of at least 1 ms, and exactly that margin passes. Include the
   breaker's opening time in it.
 - Every relay lists at least one fault current and has to trip at each, even if it has no backup.
+- A backup has to trip at those currents too, or nothing would clear the fault if the nearest
+  breaker stuck.
+- A relay has at most one backup, in the same substation. The relays upstream of it are that backup,
+  that one's backup and so on, at most once round a ring. All see the whole fault current, so across
+  a transformer, refer all currents to one voltage first.
+- A relay beyond the backup needn't trip for the fault, but if it does, it keeps the margin behind
+  the nearest relay.
 - Backups may form a ring, if the margins hold.
 - A new substation or study is refused if the settings fail it. Mend the settings by a plan first.
 - A book that an earlier release saved may show `upstream_too_quick` in its margins, and then its
@@ -74,13 +52,28 @@ The spec leaves these open. Each has the answer that the service gives today.
 - A change can't be edited. Withdraw it and propose another.
 - A step installs one relay's whole setting. No temporary settings are tried, so if a batch has no
   safe order, go by way of an in-between change.
+- An order starts from the field readings. So every relay needs a reading before an order is
+  proposed, and each relay in an accepted order needs a new one before the next.
+- If the installed settings already fail the check, an order's first step has to mend them all. So
+  if two feeders are each 10 ms too slow, every plan gets `no_safe_order` until one is put right
+  without an order and read again.
 - An order also restores any relay that differs from the book, and a plan with no changes does only
   that. To keep what was found in the field, propose it as a change.
-- In the field's `findings`, an unread relay's time is null, and so is the margin.
+- The field's `findings` are the comparisons that each fail whatever the unread relays are set to.
+  An unread relay's time is null there, and so is the margin. If it could keep its margin with the
+  relay below it or the one above, but not with both, nothing is reported until it's read, unless
+  those two fail with each other.
+- A reading never expires. A relay's latest is trusted even if it's years old.
 - A reading is refused if its `read_at` is in the future, or is before the latest reading of one of
   its relays, or before an order or a study that set one was accepted. It may be from before the
   substation was entered.
+- An upload that's too old for any one of its relays is refused whole, and isn't kept as history.
+- A senior engineer may accept their own change. The book records who did each.
+- An admin is in effect trusted with the settings, since they can make a senior's account and know
+  its password.
 - Nobody can reset a forgotten password. The admin disables the account and makes another.
 - An admin may edit any account but their own, including another admin's. If no admin can sign in,
   start the server with a new `ADMIN_NAME` to add one.
 - All staff share all substations.
+- Staff have no quota, and nothing is ever removed. Each plan keeps the whole substation, and on the
+  largest one adds about 30 ms to every start of the server.

@@ -84,6 +84,10 @@ date is `book_changed`, `change_withdrawn` or `field_changed`, and accepting it 
 A substation may have 200 relays, each with 32 fault currents and 32 delay rows. A plan may merge 20
 changes, and a request's body may be 1 MiB.
 
+The case of a stuck breaker is checked beyond the backup only if that fault current is listed under
+the backup too. Otherwise, if the nearest breaker sticks, a relay further upstream may trip before
+the backup does.
+
 ## What's proved, and what's tested
 
 All of the proofs take the storage library at its word, and say nothing of a request that panics,

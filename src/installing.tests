@@ -1,0 +1,95 @@
+// What a technician is told between the acceptance of an order and the last of its readings.
+import json
+import server/scenarios { Reply, TestClient, kill, start }
+import ./samples { flat, just, pair }
+import ./scene { accept_plan, hire, send_change, send_plan, send_reading, with_server }
+import ./setting { Millis }
+import ./study { Name, Relay, Settings, Study }
+
+// A feeder that's backed by an incomer, and that by a grid relay if these settings have one.
+fn study_for(settings: Settings) -> Study {
+  var relays = Map<Name, Relay>()
+  relays["feeder"] = Relay { backup: "incomer", fault_amps: [1000] }
+  relays["incomer"] = Relay { fault_amps: [8000] }
+  if settings.has("grid") {
+    relays["incomer"].backup = "grid"
+    relays["grid"] = Relay { fault_amps: [20_000] }
+  }
+
+  Study { margin_ms: 300, relays }
+}
+
+// Enters "north" with every relay read as intended, and returns its senior engineer.
+fn commission(settings: Settings) -> TestClient {
+  sam = hire("sam", :senior)
+  body = json.object().put("name", "north").put("study", study_for(settings))
+  expect sam.post("/substations", body.put("settings", settings).finish()).status() == 201
+  expect send_reading(sam, settings).status() == 201
+  sam
+}
+
+// Has a plan for these settings accepted, and returns it.
+fn accept_settings(sam: TestClient, settings: Settings) -> Reply {
+  plan = accept_plan(sam, send_plan(sam, [send_change(sam, 1, settings).text_at("id")]))
+  expect plan.text_at("status") == "accepted"
+  plan
+}
+
+fn read_relay(client: TestClient, relay: Name, delay_ms: Millis) {
+  expect send_reading(client, just(relay, flat(delay_ms))).status() == 201
+}
+
+// Fetches the latest plan again. The list has to give it the same status.
+fn look_at(client: TestClient, plan: Reply) -> Reply {
+  shown = client.get("/substations/north/plans/{plan.text_at("id")}")
+  expect client.get("/substations/north/plans").text_at("items.0.status") == shown.text_at("status")
+  shown
+}
+
+fn expect_safe(plan: Reply, status: Str = "accepted") {
+  expect plan.text_at("status") == status
+  expect plan.json_at("unsafe_step") == "null" and plan.json_at("findings") == "[]"
+}
+
+fn expect_unsafe(plan: Reply, step: Str, findings: Str) {
+  expect plan.text_at("status") == "unsafe"
+  expect plan.text_at("unsafe_step") == step and plan.json_at("findings") == findings
+}
+
+// A list whose one finding is that the incomer doesn't wait long enough for the feeder.
+fn short_margin(feeder_ms: Int, incomer_ms: Int, upstream: Str = "null") -> Text {
+  `[{"relay":"feeder","backup":"incomer","fault_amps":1000,`
+    + "\"relay_ms\":{feeder_ms},\"backup_ms\":{incomer_ms},\"margin_ms\":{incomer_ms - feeder_ms},"
+    + "\"upstream\":{upstream},\"verdict\":\"short_margin\"}]"
+}
+
+test "an accepted order is unsafe for as long as a reading makes it so" with scenarios {
+  with_server(() => {
+    sam = commission(pair(flat(200), flat(900)))
+    plan = accept_settings(sam, just("feeder", flat(500)))
+    read_relay(sam, "incomer", 700)
+    expect_unsafe(look_at(sam, plan), "feeder", short_margin(500, 700))
+
+    kill()
+    start([])
+    expect_unsafe(look_at(sam, plan), "feeder", short_margin(500, 700))
+    again = accept_plan(sam, plan)
+    expect again.status() == 409 and again.text_at("error") == "not_ready"
+    expect sam.get("/substations/north/field").json_at("findings") == "[]"
+
+    // The reading has changed neither the book nor the order.
+    expect sam.get("/substations/north").json_at("settings")
+      == json.encode(pair(flat(500), flat(900)))
+    expect look_at(sam, plan).json_at("steps") == plan.json_at("steps")
+
+    read_relay(sam, "incomer", 799)
+    expect_unsafe(look_at(sam, plan), "feeder", short_margin(500, 799))
+    read_relay(sam, "incomer", 800)
+    expect_safe(look_at(sam, plan))
+
+    // With no step left, the failure is the field report's to show.
+    expect send_reading(sam, pair(flat(500), flat(700))).status() == 201
+    expect_safe(look_at(sam, plan))
+    expect sam.get("/substations/north/field").json_at("findings") == short_margin(500, 700)
+  })
+}

@@ -22,6 +22,7 @@ data ModelPlan {
   changes: List<Int>,
   start: List<Parts>,
   target: List<Parts>,
+  order: List<Int>,
 }
 
 data Model {
@@ -31,11 +32,46 @@ data Model {
   field: List<Parts?> = [none, none, none],
   changes: List<ModelChange> = [],
   plans: List<ModelPlan> = [],
+  last_accepted: ModelPlan? = none,
 }
 
 fn passes(relays: [Parts], margin_ms: Int) -> Bool {
   relays.all(parts => parts[0] <= fault_amps)
     and every i in 1..relays.size { relays[i][1] - relays[i - 1][1] >= margin_ms }
+}
+
+// The relays whose fault isn't cleared properly, even with the unread ones set as well as can be.
+fn failing(relays: [Parts?], margin_ms: Int) -> List<Int> {
+  List.filled_by(relay_count, relay => relay).filter(relay => {
+    nearest = relays[relay] else [0, 0]
+    nearest[0] > fault_amps or any further in relay + 1..relay_count {
+      relays[further] is some(parts)
+        and if parts[0] > fault_amps {
+          further == relay + 1
+        } else {
+          parts[1] - nearest[1] < margin_ms
+        }
+    }
+  })
+}
+
+// Expects a list of findings to be for just the `expected` relays, with the times of these
+// settings.
+fn check_findings(reply: Reply, list: Str, expected: [Int], relays: [Parts?]) {
+  expect reply.int_at("{list}.size") == expected.size
+  for at, relay in expected {
+    expect reply.text_at("{list}.{at}.relay") == "{relay}"
+    expect reply.json_at("{list}.{at}.relay_ms") == time_of(relays, relay)
+    expect reply.json_at("{list}.{at}.backup_ms") == time_of(relays, relay + 1)
+  }
+}
+
+fn time_of(relays: [Parts?], relay: Int) -> Text {
+  if relay < relay_count and relays[relay] is some(parts) and parts[0] <= fault_amps {
+    "{parts[1]}"
+  } else {
+    "null"
+  }
 }
 
 // Tries every order.
@@ -98,6 +134,19 @@ fn Model.upload(edit self, client: TestClient, edit rng: random.Rng) -> Text {
     else => {}
   }
 
+  @send_reading(client, found)
+}
+
+// Reads one relay, as a technician does after a step. It may have been set wrongly.
+fn Model.read_one(edit self, client: TestClient, edit rng: random.Rng) -> Text {
+  relay = rng.below(relay_count)
+  var parts = @book()[relay], found: List<Parts?> = [none, none, none]
+  if rng.below(2) == 0 { parts[1] = 100 * rng.below(13) }
+  found[relay] = parts
+  @send_reading(client, found)
+}
+
+fn Model.send_reading(edit self, client: TestClient, found: [Parts?]) -> Text {
   for at, parts in found { @field[at] = parts else @field[at] }
   body = json.object().put("settings", settings_of(found)).finish()
   check(client.post("{@path}/readings", body), "ok")
@@ -152,7 +201,7 @@ fn Model.plan(edit self, client: TestClient, edit rng: random.Rng) -> Text {
   read_settings = @field.filter_map(parts => parts)
   if not has_order(read_settings, target, @margin_ms) { return check(reply, "no_safe_order") }
 
-  follow_steps(reply, read_settings, target, @margin_ms)
+  order = follow_steps(reply, read_settings, target, @margin_ms)
   id = reply.text_at("id")
   @plans.push(ModelPlan {
     id,
@@ -160,14 +209,16 @@ fn Model.plan(edit self, client: TestClient, edit rng: random.Rng) -> Text {
     changes,
     start: read_settings,
     target,
+    order,
   })
 
   check(reply, "ok")
 }
 
-// Does as a technician would, and checks the times that the senior engineer is shown.
-fn follow_steps(plan: Reply, read_settings: [Parts], target: [Parts], margin_ms: Int) {
-  var installed = copy read_settings
+// Does as a technician would, and checks the times that the senior engineer is shown. Returns the
+// order of the steps.
+fn follow_steps(plan: Reply, read_settings: [Parts], target: [Parts], margin_ms: Int) -> List<Int> {
+  var installed = copy read_settings, order = List<Int>()
   for step in 0..plan.int_at("steps.size") {
     relay = plan.text_at("steps.{step}.relay").to_int() else panic("the relays are numbered")
     expect installed[relay] != target[relay]
@@ -175,12 +226,15 @@ fn follow_steps(plan: Reply, read_settings: [Parts], target: [Parts], margin_ms:
     expect plan.json_at("steps.{step}.to") == json_of(target[relay])
     installed[relay] = target[relay]
     expect passes(installed, margin_ms)
+    order.push(relay)
   }
 
   expect installed == target
   for relay in 0..relay_count - 1 {
     expect plan.int_at("margins.{relay}.margin_ms") == target[relay + 1][1] - target[relay][1]
   }
+
+  order
 }
 
 fn Model.accept(edit self, client: TestClient, edit rng: random.Rng) -> Text {
@@ -192,6 +246,7 @@ fn Model.accept(edit self, client: TestClient, edit rng: random.Rng) -> Text {
   if not is_ready { return check(reply, "not_ready") }
 
   @revisions.push(plan.target)
+  @last_accepted = plan
   for at in plan.changes { @changes[at].status = "accepted" }
   for relay in 0..relay_count {
     if plan.start[relay] != plan.target[relay] { @field[relay] = none }
@@ -225,6 +280,33 @@ fn Model.compare(self, client: TestClient) {
   }
 }
 
+// Takes what remains of the last accepted order, and checks what the technician is told of it.
+fn Model.compare_order(self, client: TestClient) -> Text {
+  plan = @last_accepted else return "none"
+  reply = client.get("{@path}/plans/{plan.id}")
+  if plan.base_revision + 1 < @revisions.size { return check_no_warning(reply, "superseded") }
+
+  var installed = List.filled_by(relay_count, relay => @field[relay] else plan.start[relay])
+  for relay in plan.order {
+    if installed[relay] == plan.target[relay] { continue }
+    installed[relay] = plan.target[relay]
+    if not passes(installed, @margin_ms) {
+      expect reply.text_at("status") == "unsafe" and reply.text_at("unsafe_step") == "{relay}"
+      after = installed.map(parts => some(parts))
+      check_findings(reply, "findings", failing(after, @margin_ms), after)
+      return "unsafe"
+    }
+  }
+
+  check_no_warning(reply, "accepted")
+}
+
+fn check_no_warning(plan: Reply, status: Str) -> Text {
+  expect plan.text_at("status") == status
+  expect plan.json_at("unsafe_step") == "null" and plan.json_at("findings") == "[]"
+  status
+}
+
 fn enter(client: TestClient, name: Str) -> Model {
   book: List<Parts> = [[900, 100], [900, 550], [900, 1000]]
   body = json.object().put("name", name).put("study", study_of(300))
@@ -233,20 +315,21 @@ fn enter(client: TestClient, name: Str) -> Model {
   Model { path: "/substations/{name}", revisions: [book] }
 }
 
-test "the server agrees with a plain model, over 600 requests to two substations" with scenarios {
+test "the server agrees with a plain model, over 900 requests to two substations" with scenarios {
   set_time_limit(120s)
   with_server(() => {
     sam = hire("sam", :senior)
     var models = [enter(sam, "north"), enter(sam, "north-2")]
     var rng = random.new(1), seen = Set<Text>()
-    for step in 1..=600 {
+    for step in 1..=900 {
       edit model = models[rng.below(2)]
-      seen.add(match rng.below(16) {
+      seen.add(match rng.below(19) {
         0..=5 if not model.changes.is_empty() => "plan {model.plan(sam, edit rng)}"
         6..=8 if not model.plans.is_empty() => "accept {model.accept(sam, edit rng)}"
         9 if not model.changes.is_empty() => "withdraw {model.withdraw(sam, edit rng)}"
         10 => "study {model.revise_study(sam, edit rng)}"
         11 | 12 => "reading {model.upload(sam, edit rng)}"
+        13..=15 => "reading {model.read_one(sam, edit rng)}"
         else => "change {model.propose(sam, edit rng)}"
       })
 
@@ -256,6 +339,7 @@ test "the server agrees with a plain model, over 600 requests to two substations
       }
 
       model.compare(sam)
+      seen.add("order {model.compare_order(sam)}")
     }
 
     // The run has to reach every outcome, or it would show less than it seems to.
@@ -264,6 +348,10 @@ test "the server agrees with a plain model, over 600 requests to two substations
       "accept ok",
       "change no_edits",
       "change ok",
+      "order accepted",
+      "order none",
+      "order superseded",
+      "order unsafe",
       "plan closed",
       "plan conflicts",
       "plan inadequate_margins",

@@ -56,6 +56,18 @@ pub spec fn is_safe_order(study: Study, start: Settings, target: Settings, order
     and reaches_target(start, target, order)
 }
 
+// The check passes after each step whose relay isn't at its target already.
+pub spec fn remaining_steps_pass(
+  study: Study,
+  start: Settings,
+  target: Settings,
+  order: [Name],
+) -> Bool {
+  every at, name in order {
+    start.get(name) == target.get(name) or is_safe_after(study, start, target, order[..at + 1])
+  }
+}
+
 pub spec fn reaches_target(start: Settings, target: Settings, order: [Name]) -> Bool {
   every name, setting in target { order.has(name) or start.get(name) == setting }
 }

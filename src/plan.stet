@@ -4,7 +4,7 @@ import ./book { Book }
 import ./margins { keeps_margins }
 import ./order {
   find_order, has_no_needless_step, is_backed_up_after, is_safe_order, reaches_target,
-  setting_after,
+  remaining_steps_pass, setting_after,
 }
 import ./refusal { Refusal }
 import ./setting { Setting }
@@ -41,6 +41,11 @@ pub spec fn is_safe(plan: Plan) -> Bool {
   opaque
   keeps_margins(plan.target.study, plan.target.settings)
     and is_safe_order(plan.target.study, plan.start, plan.target.settings, plan.order)
+}
+
+// A technician who finds these settings installed can safely take the steps that remain.
+pub spec fn is_safe_from(plan: Plan, found: Settings) -> Bool {
+  remaining_steps_pass(plan.target.study, found, plan.target.settings, plan.order)
 }
 
 pub fn Plan.new(take installed: Settings, take target: Book) -> Plan {

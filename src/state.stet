@@ -7,7 +7,7 @@ import ./book { Book }
 import ./field { FieldRecord }
 import ./margins
 import ./merge { Edit }
-import ./plan { Plan }
+import ./plan { Plan, is_safe_from }
 import ./rules
 import ./study { Name, Settings }
 import ./terms
@@ -96,6 +96,21 @@ pub fn State.installed(self, substation: Str) -> Settings {
   installed
 }
 
+// Returns these earlier readings, with each replaced by the field's unless its relay is unread.
+pub fn State.updated_readings(self, substation: Str, earlier: Settings) -> Settings {
+  claim every name: Name { result.has(name) == earlier.has(name) }
+  claim every name, setting in earlier {
+    result.get(name) == (@field.row((substation, name))?.installed else setting)
+  }
+
+  var latest = Settings()
+  for name, setting in earlier {
+    latest[name] = @field.get((substation, name))?.installed else setting
+  }
+
+  latest
+}
+
 // Marks relays as unread, because they're about to be set and earlier readings can't be trusted.
 pub fn State.await_readings(edit self, substation: Str, relays: [Name], now: Moment) {
   claim identical(self, State { ..old self, field: @field })
@@ -126,9 +141,10 @@ pub fn State.plan_status(self, substation: Str, id: Str, proposal: Proposal) -> 
   spec is_overtaken = @revisions.row((substation, proposal.base_revision + 2)) is not none
   spec has_open_changes = terms.are_open(self, substation, proposal.changes)
   spec has_same_start = terms.is_in_field(self, substation, proposal.plan.start)
+  spec is_safe_now = is_safe_from(proposal.plan, @updated_readings(substation, proposal.plan.start))
   claim match result {
     :ready => next_revision is none and has_open_changes and has_same_start
-    :accepted => next_revision?.plan == id and not is_overtaken
+    :accepted => next_revision?.plan == id and not is_overtaken and is_safe_now
     :superseded => next_revision?.plan == id and is_overtaken
     :book_changed => next_revision is some(other) and other.plan != id
     :change_withdrawn => next_revision is none and not has_open_changes

@@ -3,11 +3,6 @@
 ## Open questions
 The spec leaves these open. Each has the answer that the service gives today.
 
-- **Should an accepted order be checked against later readings?** It isn't. If a reading then shows
-  that a backup is quicker than the plan assumed, the plan still says `accepted`, though following
-  it would break the margin. The field report shows the backup as `differs`, with no finding while
-  the feeder is unread. So after a surprise, ask for a new plan. The service could instead mark the
-  order as one that mustn't be followed.
 - **Should a failure stay in the field report once a plan to mend it is accepted?** It doesn't. The
   plan's relays become `unread`, so their findings go before anyone has installed anything.
 
@@ -17,12 +12,15 @@ The spec leaves these open. Each has the answer that the service gives today.
 2. Every step of a proposed installation order passes that same check, and the last step leaves
    the planned settings installed. An order starts from each relay's latest reading, and is checked
    against the book's own study.
-3. A field reading never replaces the intended setting, and a difference between them is shown.
+3. A field reading never changes the intended settings or a saved order, and a difference between
+   a reading and the intended setting is shown.
 4. A merge never loses an engineer's edit, or overwrites one that they hadn't seen. It makes no
    edit that nobody sent, and a change is accepted only into a revision that holds its edits.
 5. Only a senior engineer changes the intended settings, and never by a plan that's out of date.
 6. Nothing that was accepted or read in the field is lost or rewritten, and the record names who did
    each thing.
+7. A plan is shown as `accepted` only if every remaining step passes the margin check from the
+   latest readings, and as `unsafe` only if one fails it.
 
 ## Other rules
 - A delay table is a set of steps. A row's delay applies from its current up to the next row's, and
@@ -54,6 +52,11 @@ The spec leaves these open. Each has the answer that the service gives today.
   safe order, go by way of an in-between change.
 - An order starts from the field readings. So every relay needs a reading before an order is
   proposed, and each relay in an accepted order needs a new one before the next.
+- An accepted order's remaining steps are those whose relay's latest reading isn't the step's `to`,
+  and a relay that's been unread since the acceptance is taken to be at its `from`. They're taken in
+  the plan's order. The start needn't pass, so a plan with no remaining steps is `accepted`.
+- A request that repeats an `idempotency-key` gets its first reply, with the status that the plan
+  had then.
 - If the installed settings already fail the check, an order's first step has to mend them all. So
   if two feeders are each 10 ms too slow, every plan gets `no_safe_order` until one is put right
   without an order and read again.

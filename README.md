@@ -79,7 +79,8 @@ An error has `error` and `message`. These get 422, with a list that says what to
 | `no_safe_order`, `unread_relays`, `unknown_relays`, `missing_settings`, `already_set` | `relays` |
 
 A plan is `ready`, then `accepted`, and `superseded` once the book moves on again. One that's out of
-date is `book_changed`, `change_withdrawn` or `field_changed`, and accepting it gets 409.
+date is `book_changed`, `change_withdrawn` or `field_changed`, and accepting it gets 409. So does
+accepting an `unsafe` one.
 
 A substation may have 200 relays, each with 32 fault currents and 32 delay rows. A plan may merge 20
 changes, and a request's body may be 1 MiB.
@@ -87,6 +88,16 @@ changes, and a request's body may be 1 MiB.
 The case of a stuck breaker is checked beyond the backup only if that fault current is listed under
 the backup too. Otherwise, if the nearest breaker sticks, a relay further upstream may trip before
 the backup does.
+
+## Installing an order
+
+**Upload a reading after each step, and look at the plan before the next.** Go on only if it's
+`accepted`.
+
+Until it's superseded, an accepted plan is checked against the latest readings. If a step that
+remains would fail the margin check, its status is `unsafe`. `unsafe_step` is then the relay of the
+first such step, and `findings` has the comparisons that fail after it. For every other status
+they're null and empty. A later reading can make the plan `accepted` again.
 
 ## What's proved, and what's tested
 
@@ -114,6 +125,9 @@ Proved of the calculations:
   reading is the one that was sent, and a plan has the changes that were asked for.
 - A plan is `ready` exactly while its base revision is the latest, its changes are open and the
   field is as it found it. Each other status is shown only when it's true.
+- A plan is `accepted` only if the check passes after every remaining step, starting from the latest
+  readings, and `unsafe` only if it doesn't. `unsafe_step` is the first step that fails, and its
+  findings are just the comparisons that fail after it.
 
 Proved of every route, including any that's added later, and also checked on every write
 (`State.rules`):

@@ -1,9 +1,9 @@
 // What a technician is told between the acceptance of an order and the last of its readings.
 import json
 import server/scenarios { Reply, TestClient, kill, start }
-import ./samples { flat, just, pair }
+import ./samples { flat, just, pair, stepped }
 import ./scene { accept_plan, hire, send_change, send_plan, send_reading, with_server }
-import ./setting { Millis }
+import ./setting { Millis, Setting }
 import ./study { Name, Relay, Settings, Study }
 
 // A feeder that's backed by an incomer, and that by a grid relay if these settings have one.
@@ -17,6 +17,12 @@ fn study_for(settings: Settings) -> Study {
   }
 
   Study { margin_ms: 300, relays }
+}
+
+fn chain_of(feeder: Setting, incomer: Setting, grid: Setting) -> Settings {
+  var settings = pair(feeder, incomer)
+  settings["grid"] = grid
+  settings
 }
 
 // Enters "north" with every relay read as intended, and returns its senior engineer.
@@ -91,5 +97,65 @@ test "an accepted order is unsafe for as long as a reading makes it so" with sce
     expect send_reading(sam, pair(flat(500), flat(700))).status() == 201
     expect_safe(look_at(sam, plan))
     expect sam.get("/substations/north/field").json_at("findings") == short_margin(500, 700)
+  })
+}
+
+test "a superseded plan isn't shown as unsafe" with scenarios {
+  with_server(() => {
+    settings = pair(flat(200), flat(900))
+    sam = commission(settings)
+    plan = accept_settings(sam, just("feeder", flat(500)))
+    read_relay(sam, "incomer", 700)
+    revised = json.object().put("base_revision", 2).put("study", study_for(settings)).finish()
+    expect sam.put("/substations/north/study", revised).status() == 200
+    expect_safe(look_at(sam, plan), "superseded")
+  })
+}
+
+// Has every relay of a chain slowed by 300 ms, which has to start with the grid relay.
+fn slow_the_chain() -> (TestClient, Reply) {
+  sam = commission(chain_of(flat(200), flat(500), flat(800)))
+  plan = accept_settings(sam, chain_of(flat(500), flat(800), flat(1100)))
+  expect List.filled_by(3, at => plan.text_at("steps.{at}.relay")) == ["grid", "incomer", "feeder"]
+  (sam, plan)
+}
+
+test "a step that's taken too early makes the order unsafe until the next would mend it"
+    with scenarios {
+  with_server(() => {
+    (sam, plan) = slow_the_chain()
+    read_relay(sam, "feeder", 500)
+    findings = short_margin(500, 500, `{"relay":"grid","trip_ms":1100}`)
+    expect_unsafe(look_at(sam, plan), "grid", findings)
+
+    read_relay(sam, "grid", 1100)
+    expect_safe(look_at(sam, plan))
+
+    read_relay(sam, "incomer", 800)
+    expect_safe(look_at(sam, plan))
+  })
+}
+
+test "an order that's followed raises no alarm" with scenarios {
+  with_server(() => {
+    (sam, plan) = slow_the_chain()
+    expect_safe(plan)
+    for (relay, delay_ms) in [("grid", 1100), ("incomer", 800), ("feeder", 500)] {
+      read_relay(sam, relay, delay_ms)
+      expect_safe(look_at(sam, plan))
+    }
+  })
+}
+
+test "an order is unsafe if a step would let a relay beyond the backup trip too soon"
+    with scenarios {
+  with_server(() => {
+    sam = commission(chain_of(flat(200), stepped(900, 4000, 300), flat(1300)))
+    plan = accept_settings(sam, just("feeder", flat(500)))
+    read_relay(sam, "grid", 700)
+    findings = `[{"relay":"feeder","backup":"incomer","fault_amps":1000,"relay_ms":500,`
+      + `"backup_ms":900,"margin_ms":400,"upstream":{"relay":"grid","trip_ms":700},`
+      + `"verdict":"upstream_too_quick"}]`
+    expect_unsafe(look_at(sam, plan), "feeder", findings)
   })
 }

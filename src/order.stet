@@ -13,7 +13,7 @@ pub spec fn setting_after(start: Settings, target: Settings, done: [Name], name:
 }
 
 // This is `keeps_margins`, for the settings partway through an installation.
-spec fn is_safe_after(study: Study, start: Settings, target: Settings, done: [Name]) -> Bool {
+pub spec fn is_safe_after(study: Study, start: Settings, target: Settings, done: [Name]) -> Bool {
   opaque
   is_backed_up_after(study, start, target, done) and is_ahead_after(study, start, target, done)
 }
@@ -143,6 +143,53 @@ pub fn find_order(study: Study, start: Settings, target: Settings) -> List<Name>
   order
 }
 
+// The first remaining step after which the check fails, and what's installed once it's taken.
+pub data Breach { at: Size, installed: Settings }
+
+// Follows an order from these settings, which needn't be those that it was found for.
+pub fn first_breach(study: Study, start: Settings, target: Settings, order: [Name]) -> Breach? {
+  require every name in order { target.has(name) and start.has(name) }
+  claim (result is none) == remaining_steps_pass(study, start, target, order)
+  claim if result is some(breach) {
+    breach.at < order.size
+      and start.get(order[breach.at]) != target.get(order[breach.at])
+      and remaining_steps_pass(study, start, target, order[..breach.at])
+      and not keeps_margins(study, breach.installed)
+      and every name: Name {
+        breach.installed.get(name) == setting_after(start, target, order[..breach.at + 1], name)
+      }
+  }
+
+  var installed = start
+  paths = upstream.paths_of(study)
+  var overtaken = upstream.overtaken(study, paths, start)
+  for at, name in order {
+    invariant every relay, _ in study.relays {
+      overtaken.has(relay) or stays_ahead_of_all(study, installed, relay)
+    }
+
+    invariant every relay: Name {
+      installed.get(relay) == setting_after(start, target, order[..at], relay)
+    }
+
+    invariant remaining_steps_pass(study, start, target, order[..at])
+
+    if start[name] == target[name] { continue }
+    spec before = installed
+    if install_one(study, paths, edit installed, overtaken, target, [name]) is none {
+      installed[name] = target[name]
+      proof same_step(study, before, target, [name], start, order[..at + 1])
+      proof same_check(study, installed, start, target, order[..at + 1])
+      return Breach { at, installed }
+    }
+
+    overtaken.clear()
+    proof same_check(study, installed, start, target, order[..at + 1])
+  }
+
+  none
+}
+
 // Installs the first waiting relay after which the check passes, and returns its position. The step
 // has to mend any relays that are `overtaken`, which only the field's own settings can have.
 fn install_one(
@@ -166,7 +213,8 @@ fn install_one(
   }
 
   claim if result is none {
-    every name in waiting { not is_safe_after(study, old installed, target, [name]) }
+    installed == old installed
+      and every name in waiting { not is_safe_after(study, old installed, target, [name]) }
   }
 
   for at, name in waiting {
@@ -204,7 +252,7 @@ proof fn same_check(
   claim keeps_margins(study, settings) == is_safe_after(study, start, target, done)
 }
 
-proof fn same_step(
+pub proof fn same_step(
   study: Study,
   a: Settings,
   target: Settings,

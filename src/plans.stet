@@ -3,13 +3,14 @@ import error
 import format
 import json { Json }
 import server/http { Request, Response, SignedIn }
+import server/saved_state { Tx }
 import server/verbs { Verbs }
 import ./access
 import ./book { Book }
 import ./margins { Comparison, is_full_report }
 import ./merge { Conflict, Edit, differs_only_by, is_informed, is_made }
 import ./paging
-import ./plan { Plan, Step, is_safe }
+import ./plan { Plan, Step, is_safe, is_safe_from_start }
 import ./refusal { ConflictReport, Refusal }
 import ./state { Change, Changes, PlanStatus, Proposal, Revision, Stamp, State, database, stamp }
 import ./study { Name, Settings }
@@ -30,34 +31,55 @@ data Summary is Json {
   proposed: Stamp,
 }
 
-fn summary_for(state: State, substation: Str, id: Str, proposal: Proposal) -> Summary {
+fn summary_for(id: Str, proposal: Proposal, status: PlanStatus) -> Summary {
   Proposal { base_revision, changes, proposed, .. } = proposal
-  Summary {
-    id,
-    status: state.plan_status(substation, id, proposal),
-    base_revision,
-    changes,
-    proposed,
-  }
+  Summary { id, status, base_revision, changes, proposed }
 }
 
-// `margins` are those after the last step.
-data PlanReply is Json {
+// `margins` are those after the last step. If the plan is unsafe, `findings` are the comparisons
+// that fail after `unsafe_step`.
+data PlanReply {
   summary: format.Flat<Summary>,
   steps: List<Step>,
   margins: List<Comparison>,
+  unsafe_step: Name? = none,
+  findings: List<Comparison> = [],
 }
 
-fn reply_for(state: State, substation: Str, id: Str, proposal: Proposal) -> PlanReply {
+PlanReply is Json { writes_null = true }
+
+fn reply_for(id: Str, proposal: Proposal, status: PlanStatus) -> PlanReply {
   claim result.steps == proposal.plan.steps()
   claim is_full_report(result.margins, proposal.plan.target.study, proposal.plan.target.settings)
 
   target = proposal.plan.target
   PlanReply {
-    summary: format.Flat(summary_for(state, substation, id, proposal)),
+    summary: format.Flat(summary_for(id, proposal, status)),
     steps: proposal.plan.steps(),
     margins: margins.comparisons(target.study, target.settings),
   }
+}
+
+// Returns the plan as it stands now.
+fn current_reply(state: State, substation: Str, id: Str, proposal: Proposal) -> PlanReply {
+  claim result.summary.value.status == state.plan_status(substation, id, proposal)
+  claim if result.summary.value.status is :unsafe {
+    state.breach_of(substation, proposal.plan) is some(breach)
+      and result.unsafe_step == proposal.plan.order[breach.at]
+      and result.findings == margins.findings(proposal.plan.target.study, breach.installed)
+  } else {
+    result.unsafe_step is none and result.findings.is_empty()
+  }
+
+  status = state.plan_status(substation, id, proposal)
+  var reply = reply_for(id, proposal, status)
+  if status is :unsafe {
+    breach = state.breach_of(substation, proposal.plan) else panic("that's what makes it unsafe")
+    reply.unsafe_step = proposal.plan.order[breach.at]
+    reply.findings = margins.findings(proposal.plan.target.study, breach.installed)
+  }
+
+  reply
 }
 
 // Changes by their ids.
@@ -169,7 +191,7 @@ fn propose(caller: SignedIn<Text>, request: Request, substation: Name, new: NewP
 
     id = tx.new_id()
     state.proposals.insert((substation, id), proposal)
-    http.json_of(201, reply_for(state, substation, id, proposal))
+    http.json_of(201, current_reply(state, substation, id, proposal))
   })
 }
 
@@ -186,7 +208,11 @@ fn list(
       rows.page(
         wanted.from,
         wanted.limit,
-        ((_, id), proposal) => summary_for(state, substation, id, proposal),
+        ((_, id), proposal) => summary_for(
+          id,
+          proposal,
+          state.plan_status(substation, id, proposal),
+        ),
       )
     )
   })
@@ -195,7 +221,12 @@ fn list(
 fn show(_: SignedIn<Text>, request: Request, substation: Name, id: Str) -> PlanReply {
   database.read(
     request,
-    state => reply_for(state, substation, id, error.found(state.proposals.get((substation, id)))),
+    state => current_reply(
+      state,
+      substation,
+      id,
+      error.found(state.proposals.get((substation, id))),
+    ),
   )
 }
 
@@ -217,23 +248,34 @@ fn accept_changes(edit changes: Changes, substation: Str, ids: [Text], accepted:
   }
 }
 
+// Makes a ready plan's settings the next revision.
+fn add_revision(edit state: State, tx: Tx, substation: Name, id: Str, proposal: Proposal) {
+  // So the reply needn't check the order again, which would keep other writers waiting.
+  claim if state.plan_status(substation, id, proposal) returns shown {
+    if succeeds and terms.skips_no_revision(old state) { shown is :accepted }
+  }
+
+  status = state.plan_status(substation, id, proposal)
+  if status is not :ready {
+    fail error.conflict("The plan's status is {status}.", code: "not_ready")
+  }
+
+  if not proposal.plan.still_passes() {
+    fail error.conflict("The plan fails the margin check. Ask for a new one.", code: "not_ready")
+  }
+
+  revision = Revision { book: proposal.plan.target, accepted: stamp(tx), plan: id }
+  state.revisions.insert((substation, proposal.base_revision + 1), revision)
+  accept_changes(edit state.changes, substation, proposal.changes, revision.accepted)
+  state.await_readings(substation, proposal.plan.order, tx.now)
+  proof is_safe_from_start(proposal.plan, state.updated_readings(substation, proposal.plan.start))
+}
+
 fn accept(caller: SignedIn<Text>, request: Request, substation: Name, id: Str) -> Response {
   database.write(request, caller, (state, tx) => {
     access.permit(tx.role, :accept)
     proposal = error.found(state.proposals.get((substation, id)))
-    status = state.plan_status(substation, id, proposal)
-    if status is not :ready {
-      fail error.conflict("The plan's status is {status}.", code: "not_ready")
-    }
-
-    if not proposal.plan.still_passes() {
-      fail error.conflict("The plan fails the margin check. Ask for a new one.", code: "not_ready")
-    }
-
-    revision = Revision { book: proposal.plan.target, accepted: stamp(tx), plan: id }
-    state.revisions.insert((substation, proposal.base_revision + 1), revision)
-    accept_changes(edit state.changes, substation, proposal.changes, revision.accepted)
-    state.await_readings(substation, proposal.plan.order, tx.now)
-    http.json_of(200, reply_for(state, substation, id, proposal))
+    add_revision(edit state, tx, substation, id, proposal)
+    http.json_of(200, reply_for(id, proposal, :accepted))
   })
 }

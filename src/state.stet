@@ -7,6 +7,7 @@ import ./book { Book }
 import ./field { FieldRecord }
 import ./margins
 import ./merge { Edit }
+import ./order { Breach }
 import ./plan { Plan, is_safe_from }
 import ./rules
 import ./study { Name, Settings }
@@ -130,6 +131,8 @@ pub fn State.await_readings(edit self, substation: Str, relays: [Name], now: Mom
 pub type PlanStatus =
   | ready
   | accepted
+  // It was accepted, but by the latest readings, a step that remains would fail the check.
+  | unsafe
   | superseded  // It was accepted, but the book has moved on, so its order mustn't be followed.
   | book_changed
   | change_withdrawn
@@ -145,6 +148,7 @@ pub fn State.plan_status(self, substation: Str, id: Str, proposal: Proposal) -> 
   claim match result {
     :ready => next_revision is none and has_open_changes and has_same_start
     :accepted => next_revision?.plan == id and not is_overtaken and is_safe_now
+    :unsafe => next_revision?.plan == id and not is_overtaken and not is_safe_now
     :superseded => next_revision?.plan == id and is_overtaken
     :book_changed => next_revision is some(other) and other.plan != id
     :change_withdrawn => next_revision is none and not has_open_changes
@@ -156,12 +160,18 @@ pub fn State.plan_status(self, substation: Str, id: Str, proposal: Proposal) -> 
   next = proposal.base_revision + 1
   if @revisions.get((substation, next)) is some(revision) {
     if revision.plan != id { return :book_changed }
-    return if @revisions.has((substation, next + 1)) { :superseded } else { :accepted }
+    if @revisions.has((substation, next + 1)) { return :superseded }
+    return if @breach_of(substation, proposal.plan) is none { :accepted } else { :unsafe }
   }
 
   if not @are_open(substation, proposal.changes) { return :change_withdrawn }
   if not @is_installed(substation, proposal.plan.start) { return :field_changed }
   :ready
+}
+
+// Follows an accepted order from the latest readings, with any unread relay as the plan found it.
+pub fn State.breach_of(self, substation: Str, plan: Plan) -> Breach? {
+  plan.breach_from(@updated_readings(substation, plan.start))
 }
 
 fn State.are_open(self, substation: Str, changes: [Text]) -> Bool {

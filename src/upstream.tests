@@ -138,3 +138,36 @@ test "an order keeps it ahead at every step, and is found if there's one" {
 
   expect found > 100 and impossible > 100
 }
+
+// Returns the position of the first step after which the check fails, and what's then installed.
+fn model_breach(places: [Place], found: [Curve], target: [Curve]) -> (Int, List<Curve>)? {
+  var installed = copy found
+  for relay in 0..relay_count {
+    if installed[relay] == target[relay] { continue }
+    installed[relay] = target[relay]
+    if not model_passes(places, installed) { return (relay, installed) }
+  }
+
+  none
+}
+
+test "following an order from any settings stops at the first step that fails" {
+  var rng = random.new(3), breaches = Set<Int?>()
+  names: List<Name> = List.filled_by(relay_count, relay => "{relay}")
+  for _ in 0..2_000 {
+    places = any_places(edit rng)
+    var found = graded_curves(edit rng, places) else continue
+    target = graded_curves(edit rng, places) else continue
+    for relay in 0..relay_count {
+      if rng.below(2) == 0 { found[relay] = target[relay] }  // That step has been taken.
+    }
+
+    breach = order.first_breach(study_of(places), settings_of(found), settings_of(target), names)
+    expected = model_breach(places, found, target)
+    expect breach.map(it => (Int(it.at), copy it.installed))
+      == expected.map(((at, curves)) => (at, settings_of(curves)))
+    breaches.add(expected?.0)
+  }
+
+  expect breaches.size == relay_count + 1  // Each step fails in some, and none in others.
+}

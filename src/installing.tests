@@ -159,3 +159,41 @@ test "an order is unsafe if a step would let a relay beyond the backup trip too 
     expect_unsafe(look_at(sam, plan), "feeder", findings)
   })
 }
+
+fn expect_field(client: TestClient, findings: Str = "[]", suspected: Str = "[]") {
+  report = client.get("/substations/north/field")
+  expect report.json_at("findings") == findings and report.json_at("suspected") == suspected
+}
+
+// The feeder is found 100 ms too slow, and an order to restore it is accepted.
+fn order_a_repair() -> (TestClient, Reply) {
+  sam = commission(pair(flat(200), flat(900)))
+  read_relay(sam, "feeder", 700)
+  expect sam.get("/substations/north/field").json_at("findings") == short_margin(700, 900)
+  plan = accept_plan(sam, send_plan(sam, []))
+  expect plan.text_at("status") == "accepted"
+  (sam, plan)
+}
+
+test "a known failure is suspected until its relay is read again" with scenarios {
+  with_server(() => {
+    (sam, plan) = order_a_repair()
+    report = sam.get("/substations/north/field")
+    expect report.text_at("relays.feeder.status") == "unread"
+    expect report.json_at("relays.feeder.installed") == "null"
+    expect_field(sam, suspected: short_margin(700, 900))
+
+    study = Study { ..study_for(pair(flat(200), flat(900))), margin_ms: 250 }
+    revised = json.object().put("base_revision", 2).put("study", study).finish()
+    expect sam.put("/substations/north/study", revised).status() == 200
+    expect_safe(look_at(sam, plan), "superseded")
+    kill()
+    start([])
+    expect_field(sam, suspected: short_margin(700, 900))
+
+    read_relay(sam, "feeder", 700)
+    expect_field(sam, findings: short_margin(700, 900))
+    read_relay(sam, "feeder", 200)
+    expect_field(sam)
+  })
+}

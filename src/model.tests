@@ -30,6 +30,8 @@ data Model {
   margin_ms: Int = 300,
   revisions: List<List<Parts>>,
   field: List<Parts?> = [none, none, none],
+  last_read: List<Parts?> = [none, none, none],
+  without_first: Set<Int> = Set(),  // the positions of the revisions that lack relay 0
   changes: List<ModelChange> = [],
   plans: List<ModelPlan> = [],
   last_accepted: ModelPlan? = none,
@@ -147,7 +149,11 @@ fn Model.read_one(edit self, client: TestClient, edit rng: random.Rng) -> Text {
 }
 
 fn Model.send_reading(edit self, client: TestClient, found: [Parts?]) -> Text {
-  for at, parts in found { @field[at] = parts else @field[at] }
+  for at, parts in found {
+    @field[at] = parts else @field[at]
+    @last_read[at] = parts else @last_read[at]
+  }
+
   body = json.object().put("settings", settings_of(found)).finish()
   check(client.post("{@path}/readings", body), "ok")
 }
@@ -167,6 +173,7 @@ fn Model.propose(edit self, client: TestClient, edit rng: random.Rng) -> Text {
   body = json.object().put("base_revision", at + 1).put("reason", "r")
   settings = settings_of(sent.map(parts => some(parts)))
   reply = client.post("{@path}/changes", body.put("settings", settings).finish())
+  if @without_first.has(at) { return check(reply, "unknown_relays") }
   if edits.is_empty() { return check(reply, "no_edits") }
   @changes.push(ModelChange { id: reply.text_at("id"), edits })
   check(reply, "ok")
@@ -237,8 +244,13 @@ fn follow_steps(plan: Reply, read_settings: [Parts], target: [Parts], margin_ms:
   order
 }
 
+fn listed_relays(reply: Reply, list: Str) -> List<Text> {
+  List.filled_by(reply.int_at("{list}.size"), at => reply.text_at("{list}.{at}.relay"))
+}
+
 fn Model.accept(edit self, client: TestClient, edit rng: random.Rng) -> Text {
   plan = @plans[recent(edit rng, @plans.size)]
+  warned_of = listed_relays(client.get("{@path}/field"), "findings")
   reply = client.post("{@path}/plans/{plan.id}/accept", "")
   is_ready = plan.base_revision == @revisions.size
     and plan.changes.all(at => @changes[at].status == "open")
@@ -252,6 +264,11 @@ fn Model.accept(edit self, client: TestClient, edit rng: random.Rng) -> Text {
     if plan.start[relay] != plan.target[relay] { @field[relay] = none }
   }
 
+  // Whatever the rules for the two lists are, no warning may be lost.
+  report = client.get("{@path}/field")
+  still_warned_of = listed_relays(report, "findings") + listed_relays(report, "suspected")
+  expect warned_of.all(relay => still_warned_of.has(relay))
+
   check(reply, "ok")
 }
 
@@ -263,6 +280,33 @@ fn Model.revise_study(edit self, client: TestClient, edit rng: random.Rng) -> Te
   @margin_ms = margin_ms
   @revisions.push(@book())
   check(reply, "ok")
+}
+
+// Takes relay 0 out of the study, and then adds another of that name.
+fn Model.replace_first(edit self, client: TestClient) -> Text {
+  var smaller = study_of(@margin_ms)
+  smaller.relays.swap_remove("0")
+  removed = json.object().put("base_revision", @revisions.size).put("study", smaller)
+  expect client.put("{@path}/study", removed.finish()).status() == 200
+  @without_first.add(@revisions.size)
+  @revisions.push(@book())
+
+  added = json.object().put("base_revision", @revisions.size).put("study", study_of(@margin_ms))
+  body = added.put("settings", settings_of([@book()[0]])).finish()
+  @revisions.push(@book())
+  @field[0] = none
+  @last_read[0] = none
+  check(client.put("{@path}/study", body), "ok")
+}
+
+fn Model.compare_failures(self, client: TestClient) -> Text {
+  report = client.get("{@path}/field")
+  known = failing(@field, @margin_ms)
+  suspected = failing(@last_read, @margin_ms).filter(relay => not known.has(relay))
+  check_findings(report, "findings", known, @field)
+  check_findings(report, "suspected", suspected, @last_read)
+  if not suspected.is_empty() { return "suspected" }
+  if known.is_empty() { "clear" } else { "known" }
 }
 
 fn Model.compare(self, client: TestClient) {
@@ -323,13 +367,14 @@ test "the server agrees with a plain model, over 900 requests to two substations
     var rng = random.new(1), seen = Set<Text>()
     for step in 1..=900 {
       edit model = models[rng.below(2)]
-      seen.add(match rng.below(19) {
+      seen.add(match rng.below(20) {
         0..=5 if not model.changes.is_empty() => "plan {model.plan(sam, edit rng)}"
         6..=8 if not model.plans.is_empty() => "accept {model.accept(sam, edit rng)}"
         9 if not model.changes.is_empty() => "withdraw {model.withdraw(sam, edit rng)}"
         10 => "study {model.revise_study(sam, edit rng)}"
         11 | 12 => "reading {model.upload(sam, edit rng)}"
         13..=15 => "reading {model.read_one(sam, edit rng)}"
+        16 if rng.below(2) == 0 => "study {model.replace_first(sam)}"
         else => "change {model.propose(sam, edit rng)}"
       })
 
@@ -339,6 +384,7 @@ test "the server agrees with a plain model, over 900 requests to two substations
       }
 
       model.compare(sam)
+      seen.add("field {model.compare_failures(sam)}")
       seen.add("order {model.compare_order(sam)}")
     }
 
@@ -348,6 +394,10 @@ test "the server agrees with a plain model, over 900 requests to two substations
       "accept ok",
       "change no_edits",
       "change ok",
+      "change unknown_relays",
+      "field clear",
+      "field known",
+      "field suspected",
       "order accepted",
       "order none",
       "order superseded",

@@ -1,10 +1,7 @@
 # Notes
 
 ## Open questions
-The spec leaves these open. Each has the answer that the service gives today.
-
-- **Should a failure stay in the field report once a plan to mend it is accepted?** It doesn't. The
-  plan's relays become `unread`, so their findings go before anyone has installed anything.
+None.
 
 ## Rules that must always hold
 1. Accepted settings keep the required margin, in whole milliseconds, at every listed fault current,
@@ -21,6 +18,8 @@ The spec leaves these open. Each has the answer that the service gives today.
    each thing.
 7. A plan is shown as `accepted` only if every remaining step passes the margin check from the
    latest readings, and as `unsafe` only if one fails it.
+8. Accepting a plan never hides a failing comparison: whatever was in the field report's `findings`
+   is still in `findings` or `suspected` afterwards.
 
 ## Other rules
 - A delay table is a set of steps. A row's delay applies from its current up to the next row's, and
@@ -66,6 +65,8 @@ The spec leaves these open. Each has the answer that the service gives today.
   An unread relay's time is null there, and so is the margin. If it could keep its margin with the
   relay below it or the one above, but not with both, nothing is reported until it's read, unless
   those two fail with each other.
+- The field's `suspected` is checked against the latest study, and outlasts the plan that caused it.
+  A relay that a study added has no reading until it's next read, even if an earlier one had its name.
 - A reading never expires. A relay's latest is trusted even if it's years old.
 - A reading is refused if its `read_at` is in the future, or is before the latest reading of one of
   its relays, or before an order or a study that set one was accepted. It may be from before the

@@ -66,7 +66,7 @@ what an engineer may. An `admin` only looks after accounts. Here `…` is `/subs
 | `POST …/plans/ID/accept` | senior | Makes a `ready` plan's settings the next revision |
 | `GET …`, `…/revisions/N` | all | The study and the intended settings, now or earlier |
 | `GET …/margins` | all | Each relay against its backup, at each fault current. `upstream` is the first to trip of the relays beyond that |
-| `GET …/field` | all | Whether each relay is `as_intended`, `differs` or is `unread`, and the margins that fail as installed |
+| `GET …/field` | all | Whether each relay is `as_intended`, `differs` or is `unread`, and the margins that fail as installed (`findings`) or may still fail (`suspected`) |
 | `GET …/changes/ID`, `…/plans/ID`, `/accounts` | all | One change or plan, or the people behind the ids |
 | `GET /substations`, `…/readings`, `…/changes`, `…/plans` | all | A page of `items`. Pass `limit`, its `next` as `from`, and for changes a `status` |
 
@@ -99,6 +99,13 @@ remains would fail the margin check, its status is `unsafe`. `unsafe_step` is th
 first such step, and `findings` has the comparisons that fail after it. For every other status
 they're null and empty. A later reading can make the plan `accepted` again.
 
+Accepting an order makes its relays `unread`. The field report's `suspected` then lists the findings
+that it would give if they were still at their latest readings, with those times. It leaves out any
+whose relay and fault current are already in `findings`.
+
+The service can't know what was installed but not uploaded, so both `unsafe` and `suspected` may be
+false alarms until the readings arrive.
+
 ## What's proved, and what's tested
 
 All of the proofs take the storage library at its word, and say nothing of a request that panics,
@@ -115,6 +122,8 @@ Proved of the calculations:
   times and verdicts. A refusal's findings are just those that fail.
 - The field report shows every relay's intended setting beside what was read. Its findings are
   exactly the comparisons that fail whatever the unread relays are set to, each taken by itself.
+- Its `suspected` are exactly the further ones that fail if each unread relay is as the last
+  accepted plan found it, unless a study has added the relay since.
 - When any route proposes or accepts a plan, the check passes after each step, and the steps end at
   the planned settings. No relay has two steps or a needless one, and a step's `from` is what's
   installed just before it. The search gives up only if a relay is unread or no order of those steps
@@ -150,6 +159,8 @@ Proved of a store that starts empty, but not checked at run time (src/terms.stet
   by just the plan's changes.
 - Every setting that the field shows as installed is in a saved reading.
 - No revision number is skipped, so the book that's shown and planned from is the last revision.
+- After the route for accepting a plan, each relay and fault current that was in the field's
+  `findings` is still in `findings` or `suspected`.
 
 A revision or a plan that an earlier release saved is only proved to keep the margin between each
 relay and its own backup.
@@ -159,6 +170,8 @@ Only tested:
   compares those with a plain model.
 - Reading and writing JSON, and that each handler passes its request to the proved function and
   sends what that returns. The same goes for lists and their pages.
+- That, for a relay which is still unread, what the last accepted plan found is its latest upload,
+  however many studies have followed.
 - Which relays or changes a refusal names, and a conflict's cause.
 - Signing in, and looking after accounts. The proofs take a caller's name and role as given.
 - Crashes, disk faults, and people who act at the same time.

@@ -20,6 +20,30 @@ pub fn status(intended: Setting, installed: Setting?) -> FieldStatus {
   if setting == intended { :as_intended } else { :differs }
 }
 
+// `suspected` are the further findings if the unread relays haven't been touched.
+pub data Failures { findings: List<Comparison>, suspected: List<Comparison> }
+
+// `latest` is `installed`, together with the last readings of relays that an order made unread.
+pub fn failures(study: Study, installed: Settings, latest: Settings) -> Failures {
+  claim result.findings == known_findings(study, installed)
+  claim every shown: Comparison {
+    result.suspected.has(shown)
+      == (known_findings(study, latest).has(shown)
+        and not mentions(result.findings, shown.relay, shown.fault_amps))
+  }
+
+  findings = known_findings(study, installed)
+  if latest == installed {
+    proof same_failures(study, latest, study, installed)
+    return Failures { findings, suspected: [] }
+  }
+
+  known = Set.of(findings.map(each => (copy each.relay, each.fault_amps)))
+  suspected =
+    known_findings(study, latest).filter(each => not known.has((each.relay, each.fault_amps)))
+  Failures { findings, suspected }
+}
+
 // Returns the comparisons that fail whatever the unread relays are set to. An unread relay has no
 // time in one, but is never reported as one that doesn't trip.
 pub fn known_findings(study: Study, installed: Settings) -> List<Comparison> {
@@ -123,6 +147,38 @@ spec fn would_pass(
         nearest_ms + study.margin_ms <= other_ms
       }
     }
+}
+
+// What fails doesn't depend on the order in which the relays are listed.
+pub proof fn same_failures(a_study: Study, a: Settings, b_study: Study, b: Settings) {
+  require a_study == b_study
+  require every name: Name { a.get(name) == b.get(name) }
+  claim if known_findings(a_study, a) returns ours and known_findings(b_study, b) returns theirs {
+    every shown in ours { mentions(theirs, shown.relay, shown.fault_amps) }
+  }
+
+  prove every name: Name {
+    every other: Name {
+      is_beyond_backup(a_study, name, other) == is_beyond_backup(b_study, name, other)
+    }
+  } by {
+    upstream.same_paths(a_study, b_study, name, other)
+  }
+
+  prove every name, relay in a_study.relays {
+    every amps in relay.fault_amps {
+      may_pass(a_study, a, name, relay, amps) == may_pass(b_study, b, name, relay, amps)
+    }
+  }
+
+  if known_findings(a_study, a) returns ours {
+    prove every shown in ours { mentions(ours, shown.relay, shown.fault_amps) }
+    prove every shown in ours {
+      b_study.relays.get(shown.relay) is some(relay)
+        and relay.fault_amps.has(shown.fault_amps)
+        and not may_pass(b_study, b, shown.relay, relay, shown.fault_amps)
+    }
+  }
 }
 
 spec fn tripping_after(delay_ms: Millis) -> Setting {

@@ -1,5 +1,5 @@
 import ./margins { Verdict }
-import ./samples { chain_study, flat, just, pair_study }
+import ./samples { chain_study, flat, just, pair, pair_study }
 import ./setting { Setting }
 
 // What's reported of the feeder, whose faults are 1,000 A and 5,000 A, if just one relay is read.
@@ -22,6 +22,13 @@ test "a backup that's quicker than the margin is reported though its feeder is u
 test "a feeder that no backup could wait for is reported though its backup is unread" {
   expect feeder_findings("feeder", flat(Int.max_value() - 299)).size == 2
   expect feeder_findings("feeder", flat(Int.max_value() - 300)) == []
+}
+
+test "a failure is suspected at just the currents where it isn't known" {
+  installed = just("incomer", flat(600, 2000))
+  found = failures(pair_study(), installed, pair(flat(400), flat(600, 2000)))
+  expect found.findings.map(each => Int(each.fault_amps)) == [1000]
+  expect found.suspected.map(each => (Int(each.fault_amps), each.margin_ms)) == [(5000, some(200))]
 }
 
 test "a grid relay that would trip before the feeder is reported though the incomer is unread" {

@@ -81,7 +81,7 @@ test "an accepted order is unsafe for as long as a reading makes it so" with sce
     expect_unsafe(look_at(sam, plan), "feeder", short_margin(500, 700))
     again = accept_plan(sam, plan)
     expect again.status() == 409 and again.text_at("error") == "not_ready"
-    expect sam.get("/substations/north/field").json_at("findings") == "[]"
+    expect_field(sam)
 
     // The reading has changed neither the book nor the order.
     expect sam.get("/substations/north").json_at("settings")
@@ -96,7 +96,7 @@ test "an accepted order is unsafe for as long as a reading makes it so" with sce
     // With no step left, the failure is the field report's to show.
     expect send_reading(sam, pair(flat(500), flat(700))).status() == 201
     expect_safe(look_at(sam, plan))
-    expect sam.get("/substations/north/field").json_at("findings") == short_margin(500, 700)
+    expect_field(sam, findings: short_margin(500, 700))
   })
 }
 
@@ -127,12 +127,15 @@ test "a step that's taken too early makes the order unsafe until the next would 
     read_relay(sam, "feeder", 500)
     findings = short_margin(500, 500, `{"relay":"grid","trip_ms":1100}`)
     expect_unsafe(look_at(sam, plan), "grid", findings)
+    expect_field(sam, suspected: short_margin(500, 500, `{"relay":"grid","trip_ms":800}`))
 
     read_relay(sam, "grid", 1100)
     expect_safe(look_at(sam, plan))
+    expect_field(sam, suspected: findings)
 
     read_relay(sam, "incomer", 800)
     expect_safe(look_at(sam, plan))
+    expect_field(sam)
   })
 }
 
@@ -140,9 +143,11 @@ test "an order that's followed raises no alarm" with scenarios {
   with_server(() => {
     (sam, plan) = slow_the_chain()
     expect_safe(plan)
+    expect_field(sam)
     for (relay, delay_ms) in [("grid", 1100), ("incomer", 800), ("feeder", 500)] {
       read_relay(sam, relay, delay_ms)
       expect_safe(look_at(sam, plan))
+      expect_field(sam)
     }
   })
 }
@@ -169,7 +174,7 @@ fn expect_field(client: TestClient, findings: Str = "[]", suspected: Str = "[]")
 fn order_a_repair() -> (TestClient, Reply) {
   sam = commission(pair(flat(200), flat(900)))
   read_relay(sam, "feeder", 700)
-  expect sam.get("/substations/north/field").json_at("findings") == short_margin(700, 900)
+  expect_field(sam, findings: short_margin(700, 900))
   plan = accept_plan(sam, send_plan(sam, []))
   expect plan.text_at("status") == "accepted"
   (sam, plan)
@@ -194,6 +199,23 @@ test "a known failure is suspected until its relay is read again" with scenarios
     read_relay(sam, "feeder", 700)
     expect_field(sam, findings: short_margin(700, 900))
     read_relay(sam, "feeder", 200)
+    expect_field(sam)
+  })
+}
+
+test "nothing is suspected of a relay because an earlier one had its name" with scenarios {
+  with_server(() => {
+    (sam, _) = order_a_repair()
+    study = study_for(pair(flat(200), flat(900)))
+    var smaller = copy study
+    smaller.relays.swap_remove("feeder")
+    removed = json.object().put("base_revision", 2).put("study", smaller).finish()
+    expect sam.put("/substations/north/study", removed).status() == 200
+    expect_field(sam)
+
+    body = json.object().put("base_revision", 3).put("study", study)
+    added = body.put("settings", just("feeder", flat(200))).finish()
+    expect sam.put("/substations/north/study", added).status() == 200
     expect_field(sam)
   })
 }

@@ -250,9 +250,16 @@ fn accept_changes(edit changes: Changes, substation: Str, ids: [Text], accepted:
 
 // Makes a ready plan's settings the next revision.
 fn add_revision(edit state: State, tx: Tx, substation: Name, id: Str, proposal: Proposal) {
+  proved require identical(state.proposals.row((substation, id)), some(proposal))
+
   // So the reply needn't check the order again, which would keep other writers waiting.
   claim if state.plan_status(substation, id, proposal) returns shown {
     if succeeds and terms.skips_no_revision(old state) { shown is :accepted }
+  }
+
+  // So no failure goes from the field report (`terms.accepting_hides_no_failure`).
+  claim if succeeds and terms.skips_no_revision(old state) and terms.has_sound_plans(old state) {
+    terms.forgets_no_reading(old state, state, substation, proposal.base_revision)
   }
 
   status = state.plan_status(substation, id, proposal)
@@ -264,6 +271,7 @@ fn add_revision(edit state: State, tx: Tx, substation: Name, id: Str, proposal: 
     fail error.conflict("The plan fails the margin check. Ask for a new one.", code: "not_ready")
   }
 
+  prove if terms.has_sound_plans(state) { terms.is_merge(state, substation, proposal) }
   revision = Revision { book: proposal.plan.target, accepted: stamp(tx), plan: id }
   state.revisions.insert((substation, proposal.base_revision + 1), revision)
   accept_changes(edit state.changes, substation, proposal.changes, revision.accepted)

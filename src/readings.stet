@@ -6,7 +6,7 @@ import server/saved_state { Tx }
 import server/store
 import server/verbs { Verbs }
 import ./access
-import ./field { FieldRecord, FieldStatus }
+import ./field { Failures, FieldRecord, FieldStatus }
 import ./margins { Comparison }
 import ./paging
 import ./refusal { Refusal }
@@ -129,6 +129,7 @@ data FieldReply is Json {
   revision: Int,
   relays: Map<Name, RelayInField>,
   findings: List<Comparison>,
+  suspected: List<Comparison>,
 }
 
 fn field_reply(state: State, substation: Str) -> FieldReply {
@@ -147,6 +148,8 @@ fn field_reply(state: State, substation: Str) -> FieldReply {
       == field.known_findings(state.book(substation).study, state.installed(substation))
   }
 
+  claim if succeeds { result.suspected == state.failures(substation).suspected }
+
   var relays = Map<Name, RelayInField>()
   book = state.book(substation)
   for name, intended in book.settings {
@@ -159,8 +162,8 @@ fn field_reply(state: State, substation: Str) -> FieldReply {
     }
   }
 
-  findings = field.known_findings(book.study, state.installed(substation))
-  FieldReply { revision: state.latest(substation), relays, findings }
+  Failures { findings, suspected } = state.failures(substation)
+  FieldReply { revision: state.latest(substation), relays, findings, suspected }
 }
 
 fn show_field(_: SignedIn<Text>, request: Request, substation: Name) -> FieldReply {

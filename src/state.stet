@@ -4,7 +4,7 @@ import server/saved_state { Tx }
 import server/store
 import ./access { Role }
 import ./book { Book }
-import ./field { FieldRecord }
+import ./field { Failures, FieldRecord }
 import ./margins
 import ./merge { Edit }
 import ./order { Breach }
@@ -63,7 +63,10 @@ pub fn State.check_exists(self, substation: Str) {
 
 // Returns the number of the substation's latest revision, or fails with 404.
 pub fn State.latest(self, substation: Str) -> Int {
-  claim if succeeds { result >= 1 }
+  claim if succeeds {
+    result >= 1 and result == @revisions.count_in(:under(substation))
+  }
+
   claim if succeeds and terms.skips_no_revision(self) { terms.is_latest(self, substation, result) }
 
   @check_exists(substation)
@@ -89,12 +92,73 @@ pub fn State.installed(self, substation: Str) -> Settings {
     }
   }
 
+  claim if succeeds {
+    every name, _ in result { @book(substation).settings.has(name) }
+  }
+
   var installed = Settings()
   for name in @book(substation).settings.keys() {
     if @field.get((substation, name))?.installed is some(setting) { installed[name] = setting }
   }
 
   installed
+}
+
+// Like `installed`, but a relay that an order made unread is at its latest reading. That's the last
+// accepted plan's start, since a plan is accepted only while every relay is read as it found it.
+pub fn State.latest_readings(self, substation: Str) -> Settings {
+  claim if succeeds {
+    every name: Name {
+      result.get(name)
+        == (@installed(substation).get(name)
+          else terms.start_of_last_order(self, substation, @latest(substation), name))
+    }
+  }
+
+  var readings = @installed(substation), number = @latest(substation)
+  var unread = @book(substation).settings.keys().filter(name => not readings.has(name))
+  while number >= 1 and not unread.is_empty() {
+    invariant every name in unread { not readings.has(name) }
+    invariant every name: Name {
+      if not readings.has(name) {
+        terms.start_of_last_order(self, substation, @latest(substation), name)
+          == if unread.has(name) {
+            terms.start_of_last_order(self, substation, number, name)
+          } else {
+            none
+          }
+      }
+    }
+
+    // A relay that's missing here was added by a later study, so no earlier reading is of it.
+    revision = @revisions.get((substation, number)) else panic("no number is skipped")
+    unread.retain(name => revision.book.settings.has(name))
+    if revision.plan is some(id) {
+      proposal = @proposals.get((substation, id)) else panic("no plan is removed")
+      for name, setting in proposal.plan.start {
+        invariant every other: Name {
+          readings.get(other)
+            == if unread.has(other) and not _rest.has(other) {
+              proposal.plan.start.get(other)
+            } else {
+              @installed(substation).get(other)
+            }
+        }
+
+        if unread.has(name) { readings[name] = setting }
+      }
+
+      break
+    }
+
+    number -= 1
+  }
+
+  readings
+}
+
+pub fn State.failures(self, substation: Str) -> Failures {
+  field.failures(@book(substation).study, @installed(substation), @latest_readings(substation))
 }
 
 // Returns these earlier readings, with each replaced by the field's unless its relay is unread.

@@ -1,8 +1,11 @@
 // The terms that claims about the stored data are written in. None of this is run.
+import ./field
+import ./margins { mentions }
 import ./merge { Edit, is_informed, is_made }
 import ./plan { is_safe }
 import ./state { Changes, Proposal, State }
-import ./study { Settings }
+import ./setting { Setting }
+import ./study { Name, Settings }
 
 pub spec fn edits_of(changes: Changes, substation: Str, id: Text) -> [Edit] {
   if changes.row((substation, id)) is some(change) { change.edits } else { [] }
@@ -14,6 +17,22 @@ pub spec fn are_open(state: State, substation: Str, ids: [Text]) -> Bool {
 
 pub spec fn is_in_field(state: State, substation: Str, settings: Settings) -> Bool {
   every name, setting in settings { state.field.row((substation, name))?.installed == setting }
+}
+
+// The reading that the last order up to this revision started from, unless the relay was added
+// later.
+pub spec fn start_of_last_order(
+  state: State,
+  substation: Str,
+  number: Int,
+  name: Name,
+) -> Setting? {
+  if number < 1 { return none }
+  revision = state.revisions.row((substation, number)) else return none
+  if not revision.book.settings.has(name) { return none }
+  id = revision.plan else return start_of_last_order(state, substation, number - 1, name)
+  proposal = state.proposals.row((substation, id)) else return none
+  proposal.plan.start.get(name)
 }
 
 // This is the substation's last revision.
@@ -169,5 +188,60 @@ pub proof fn accepting_only_merges(state: State, substation: Text, number: Int) 
       and adds_no_edit(
         state.changes, substation, proposal.changes, previous.book.settings, revision.book.settings,
       )
+  }
+}
+
+// One revision follows `base`, for the same study, and every relay's latest reading is still known.
+pub spec fn forgets_no_reading(before: State, after: State, substation: Str, base: Int) -> Bool {
+  1 <= base < Int.max_value()
+    and before.revisions.count_in(:under(substation)) == base
+    and after.revisions.count_in(:under(substation)) == base + 1
+    and before.revisions.row((substation, base))?.book is some(was)
+    and after.revisions.row((substation, base + 1))?.book is some(now)
+    and now.study == was.study
+    and (every name, _ in was.settings { now.settings.has(name) })
+    and (every name, _ in now.settings { was.settings.has(name) })
+    and every name, _ in now.settings {
+      before.field.row((substation, name))?.installed
+        == (after.field.row((substation, name))?.installed
+          else start_of_last_order(after, substation, base + 1, name))
+    }
+}
+
+// The harm to anyone who reads the field report: a failure goes from it, with nothing mended.
+pub proof fn accepting_hides_no_failure(before: State, after: State, substation: Text, base: Int) {
+  require forgets_no_reading(before, after, substation, base)
+  claim if before.failures(substation) returns was {
+    if after.failures(substation) returns now {
+      every shown in was.findings {
+        mentions(now.findings, shown.relay, shown.fault_amps)
+          or mentions(now.suspected, shown.relay, shown.fault_amps)
+      }
+    }
+  }
+
+  if before.book(substation) returns was
+      and before.installed(substation) returns found
+      and after.book(substation) returns now
+      and after.installed(substation) returns installed
+      and after.latest_readings(substation) returns latest {
+    prove after.latest(substation) == base + 1
+    prove every name: Name { found.get(name) == latest.get(name) }
+    field.same_failures(was.study, found, now.study, latest)
+    if latest == installed { field.same_failures(was.study, found, now.study, installed) }
+    prove if after.failures(substation) returns report {
+      identical(report, field.failures(now.study, installed, latest))
+    }
+
+    prove if before.failures(substation) returns earlier {
+      earlier.findings == field.known_findings(was.study, found)
+    }
+
+    prove if after.failures(substation) returns report
+        and field.known_findings(now.study, latest) returns later {
+      every shown in later {
+        mentions(report.findings, shown.relay, shown.fault_amps) or report.suspected.has(shown)
+      }
+    }
   }
 }

@@ -82,6 +82,22 @@ pub proof fn is_some_backup(study: Study, name: Name, other: Name) {
   }
 }
 
+pub proof fn same_paths(a: Study, b: Study, name: Name, other: Name) {
+  require a == b
+  claim is_beyond_backup(a, name, other) == is_beyond_backup(b, name, other)
+
+  prove every steps: Int { steps_up(a, name, steps) == steps_up(b, name, steps) } by {
+    same_steps_up(a, b, name, steps)
+  }
+}
+
+proof fn same_steps_up(a: Study, b: Study, name: Name, steps: Int) {
+  require a == b
+  claim steps_up(a, name, steps) == steps_up(b, name, steps)
+
+  if steps > 0 { same_steps_up(a, b, name, steps - 1) }
+}
+
 pub data Trip { relay: Name, trip_ms: Millis }
 
 // The trip is that of the quickest relay beyond the backup, or none if none of them trips.

@@ -92,3 +92,21 @@ test "a relay that's removed and added again needs a new reading" with scenarios
     expect report.text_at("relays.incomer.status") == "as_intended"
   })
 }
+
+test "a late upload names just the relays that it's too old for" with scenarios {
+  with_server(() => {
+    tom = open_north().technician
+    expect send_reading(tom, pair(flat(200), flat(900)), Clock.now() - 24h).status() == 201
+    expect send_reading(tom, just("incomer", flat(900))).status() == 201
+    before = tom.get("/substations/north/field").body
+
+    an_hour_ago = Clock.now() - 1h
+    late = send_reading(tom, pair(flat(250), flat(800)), an_hour_ago)
+    expect late.status() == 409 and late.text_at("error") == "out_of_date"
+    expect late.json_at("relays") == `["incomer"]`
+    expect tom.get("/substations/north/field").body == before
+    expect tom.get("/substations/north/readings").int_at("items.size") == 2
+
+    expect send_reading(tom, just("feeder", flat(250)), an_hour_ago).status() == 201
+  })
+}

@@ -1,6 +1,9 @@
 import server/scenarios { TestClient, wait }
 import ./samples { flat, just, pair, pair_study }
-import ./scene { Crew, commission_north, logged_in, open_north, send_reading, with_server }
+import ./scene {
+  Crew, accept_plan, commission_north, logged_in, new_change, open_north, send_plan, send_reading,
+  with_server,
+}
 
 fn installed_delay(client: TestClient, relay: Str) -> Int {
   client.get("/substations/north/field").int_at("relays.{relay}.installed.delays.0.delay_ms")
@@ -108,5 +111,52 @@ test "a late upload names just the relays that it's too old for" with scenarios 
     expect tom.get("/substations/north/readings").int_at("items.size") == 2
 
     expect send_reading(tom, just("feeder", flat(250)), an_hour_ago).status() == 201
+  })
+}
+
+// What last happened to a relay, compared with the time of an upload.
+type News = read_earlier | read_then | read_later | ordered_later
+
+// Gives the relays this news around a moment that it returns.
+fn bring_about(sam: TestClient, news: Map<Name, News>) -> Moment {
+  book = sam.get("/substations/north")
+  _ = sam.post("/substations/north/readings", "\{\"settings\":{book.json_at("settings")}}")
+  wait(1m)
+  moment = Clock.now()
+  wait(1m)
+  var changes = List<Text>()
+  for relay, latest in news {
+    setting = json.decode<Setting>(book.json_at("settings.{relay}"))
+    match latest {
+      :read_earlier => {}
+      :read_then => _ = send_reading(sam, just(relay, setting), moment)
+      :read_later => _ = send_reading(sam, just(relay, setting), moment + 1ms)
+      :ordered_later => {
+        raised = Setting { ..setting, pickup_amps: setting.pickup_amps + 1 }
+        changes.push(new_change(sam, relay, raised, book.int_at("revision")))
+      }
+    }
+  }
+
+  expect accept_plan(sam, send_plan(sam, changes)).status() == 200
+  moment
+}
+
+test "whatever the relays' news, an upload is refused for exactly those where it's newer"
+    with scenarios {
+  with_server(() => {
+    sam = open_north().senior
+    both = pair(flat(200), flat(600))
+    for feeder in News.all {
+      for incomer in News.all {
+        for sent in [both, just("feeder", flat(200)), just("incomer", flat(600))] {
+          news: Map<Name, News> = Map.of_pairs([("feeder", feeder), ("incomer", incomer)])
+          reply = send_reading(sam, sent, bring_about(sam, news))
+          late = sent.keys().filter(relay => news[relay] is :read_later | :ordered_later)
+          expect reply.status() == if late.is_empty() { 201 } else { 409 }
+          if not late.is_empty() { expect reply.json_at("relays") == json.encode(late) }
+        }
+      }
+    }
   })
 }

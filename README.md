@@ -78,6 +78,8 @@ An error has `error` and `message`. These get 422, with a list that says what to
 | `conflicts` | `conflicts`, each an `edits_disagree`, `changed_in_book` or `relay_removed` |
 | `no_safe_order`, `unread_relays`, `unknown_relays`, `missing_settings`, `already_set` | `relays` |
 
+An upload that's too old for any of its relays gets 409 `out_of_date`, and `relays` names just those.
+
 A plan is `ready`, then `accepted`, and `superseded` once the book moves on again. One that's out of
 date is `book_changed`, `change_withdrawn` or `field_changed`, and accepting it gets 409. So does
 accepting an `unsafe` one.
@@ -132,6 +134,7 @@ Proved of the calculations:
   or one is for a removed relay or would replace a value that its author hadn't seen.
 - A saved change has just the parts that were sent and that differ from its base revision. A saved
   reading is the one that was sent, and a plan has the changes that were asked for.
+- A late upload's refusal names exactly the relays that it's too old for.
 - A plan is `ready` exactly while its base revision is the latest, its changes are open and the
   field is as it found it. Each other status is shown only when it's true.
 - A plan is `accepted` only if the check passes after every remaining step, starting from the latest
@@ -172,7 +175,7 @@ Only tested:
   sends what that returns. The same goes for lists and their pages.
 - That, for a relay which is still unread, what the last accepted plan found is its latest upload,
   however many studies have followed.
-- Which relays or changes a refusal names, and a conflict's cause.
+- Which relays or changes a refusal names, apart from a late upload's, and a conflict's cause.
 - Signing in, and looking after accounts. The proofs take a caller's name and role as given.
 - Crashes, disk faults, and people who act at the same time.
 - The largest substation and batch, which test/largest.stet sends to the built server.

@@ -68,14 +68,24 @@ fn check_in_time(state: State, substation: Str, settings: Settings, read_at: Mom
     if state.field.row((substation, name)) is some(known) { known.as_of <= read_at }
   }
 
-  for name, _ in settings {
-    if state.field.get((substation, name)) is some(known) and read_at < known.as_of {
-      fail error.conflict(
-        "One of these relays needs a reading from {known.as_of} or later.",
-        code: "out_of_date",
-      )
+  claim if fails Refusal.out_of_date(relays, _) {
+    every name: Name {
+      relays.has(name)
+        == (settings.has(name)
+          and state.field.row((substation, name)) is some(known)
+          and read_at < known.as_of)
     }
   }
+
+  var late = List<Name>(), needed = read_at
+  for name, _ in settings {
+    if state.field.get((substation, name)) is some(known) and read_at < known.as_of {
+      late.push(name)
+      needed = max(needed, known.as_of)
+    }
+  }
+
+  if not late.is_empty() { fail Refusal.out_of_date(late, needed) }
 }
 
 fn show_in_field(

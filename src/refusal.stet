@@ -13,6 +13,7 @@ pub type Refusal =
   | conflicts(List<ConflictReport>)
   | unread_relays(List<Name>)
   | no_safe_order(List<Name>)
+  | out_of_date(relays: List<Name>, needed: Moment)
 
 // `changes` are the ids of those in the batch that edit this part.
 pub data ConflictReport is Json { relay: Name, part: Part, cause: Cause, changes: List<Text> }
@@ -63,7 +64,15 @@ fn Refusal.report(self) -> Report {
       message: "The merged settings pass, but these relays can't be installed one at a time.",
       relays,
     }
+    :out_of_date(relays, needed) => Report {
+      error: "out_of_date",
+      message: "The reading is too old for these relays. One from {needed} or later would do.",
+      relays,
+    }
   }
 }
 
-pub fn Refusal.response(self) -> Response { http.json(422, json.encode(@report())) }
+pub fn Refusal.response(self) -> Response {
+  status: u16 = if self is :out_of_date(_, _) { 409 } else { 422 }
+  http.json(status, json.encode(@report()))
+}

@@ -1,5 +1,5 @@
 // Takes the largest substation and batch through the built server, in the shape that's slowest to
-// order, and checks that the result is still there after a kill.
+// order, and checks that the result is still there after a kill, and that its warnings are given.
 import exec
 import json
 import settings
@@ -85,6 +85,49 @@ fn post(api: web.Client, path: Url, take body: json.Writer) -> json.Tree {
   reply
 }
 
+fn get(api: web.Client, path: Url) -> json.Tree { api.get_json<json.Tree>(path) }
+
+// Finds the relays at the top of the chain set to trip at once, which those below can't be ahead
+// of.
+fn read_instant(api: web.Client, count: Int) {
+  var found = json.object()
+  delays: List<Row> = [Row { from_amps: 0, delay_ms: 0 }]
+  for number in relay_count - count..relay_count {
+    setting = json.object().put("pickup_amps", 400).put("delays", delays)
+    found = found.object(relay_name(number), setting)
+  }
+
+  _ = post(api, "/substations/big/readings", json.object().object("settings", found))
+}
+
+fn check_warnings(api: web.Client, id: Str) {
+  if get(api, "/substations/big/plans/{id}").at("status").text() != "accepted" {
+    panic("the order is safe")
+  }
+
+  // The first step mends the top relay, but not the one below it.
+  read_instant(api, 2)
+  plan = get(api, "/substations/big/plans/{id}")
+  if plan.at("unsafe_step").text() != relay_name(relay_count - 1)
+      or plan.at("findings").items().count() != (relay_count - 2) * fault_count
+      or get(api, "/substations/big/plans").at("items").item(0).at("status").text() != "unsafe" {
+    panic("the order is unsafe")
+  }
+
+  // With just the top relay at fault, one step is enough for an order to mend the field.
+  all_read = json.object().object("settings", relay_settings(500, 1))
+  _ = post(api, "/substations/big/readings", all_read)
+  read_instant(api, 1)
+  known = get(api, "/substations/big/field").at("findings").json()
+  repair = post(api, "/substations/big/plans", json.object().put("changes", List<Text>()))
+  _ = post(api, "/substations/big/plans/{repair.at("id").text()}/accept", json.object())
+  report = get(api, "/substations/big/field")
+  if report.at("suspected").json() != known
+      or report.at("suspected").items().count() != (relay_count - 1) * fault_count {
+    panic("the failures are still suspected")
+  }
+}
+
 fn main() {
   var server = start_server()
   account = json.object().put("name", "sam").put("password", "sam password").put("role", "senior")
@@ -120,15 +163,16 @@ fn main() {
 
   _ = exec.stop(server, :kill, 0s)
   server = start_server()
-  book = api.get_json<json.Tree>("/substations/big")
+  book = get(api, "/substations/big")
   if book.at("settings").json() != relay_settings(500, 1).finish() {
     panic("the settings are lost")
   }
 
-  _ = api.get_json<json.Tree>("/substations/big/plans/{id}")
   for list in ["margins", "field", "readings", "changes", "plans"] {
-    _ = api.get_json<json.Tree>("/substations/big/{list}")
+    _ = get(api, "/substations/big/{list}")
   }
+
+  check_warnings(api, id)
 
   if exec.stop(server, :term, 10s) is not :exited(0) { panic("the server didn't stop cleanly") }
 }

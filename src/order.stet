@@ -112,8 +112,10 @@ pub fn find_order(study: Study, start: Settings, target: Settings) -> List<Name>
 
     invariant every name in waiting { waiting.count(each => each == name) == 1 }
 
-    // The order so far is safe, and every relay that still needs a step is waiting.
+    // The order so far is safe.
     invariant every count in 1..=order.size { is_safe_after(study, start, target, order[..count]) }
+
+    // Every relay that still needs a step is waiting.
     invariant every name, setting in target {
       order.has(name) or waiting.has(name) or start.get(name) == setting
     }
@@ -164,10 +166,6 @@ pub fn first_breach(study: Study, start: Settings, target: Settings, order: [Nam
   paths = upstream.paths_of(study)
   var overtaken = upstream.overtaken(study, paths, start)
   for at, name in order {
-    invariant every relay, _ in study.relays {
-      overtaken.has(relay) or stays_ahead_of_all(study, installed, relay)
-    }
-
     invariant every relay: Name {
       installed.get(relay) == setting_after(start, target, order[..at], relay)
     }

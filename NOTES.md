@@ -1,7 +1,9 @@
 # Notes
 
 ## Open questions
-None.
+- **Should a repeat of an acceptance show the plan as it is now?** It doesn't. A request that
+  repeats an `idempotency-key` gets a copy of its first reply, which says `accepted` even if the
+  plan has since become `unsafe`. Rule 7 is read as being about replies that are made afresh.
 
 ## Rules that must always hold
 1. Accepted settings keep the required margin, in whole milliseconds, at every listed fault current,
@@ -54,8 +56,6 @@ None.
 - An accepted order's remaining steps are those whose relay's latest reading isn't the step's `to`,
   and a relay that's been unread since the acceptance is taken to be at its `from`. They're taken in
   the plan's order. The start needn't pass, so a plan with no remaining steps is `accepted`.
-- A request that repeats an `idempotency-key` gets its first reply, with the status that the plan
-  had then.
 - If the installed settings already fail the check, an order's first step has to mend them all. So
   if two feeders are each 10 ms too slow, every plan gets `no_safe_order` until one is put right
   without an order and read again.
@@ -66,7 +66,8 @@ None.
   relay below it or the one above, but not with both, nothing is reported until it's read, unless
   those two fail with each other.
 - The field's `suspected` is checked against the latest study, and outlasts the plan that caused it.
-  A relay that a study added has no reading until it's next read, even if an earlier one had its name.
+  A relay that a study added has no reading until it's next read, even if an earlier relay had its
+  name.
 - A reading never expires. A relay's latest is trusted even if it's years old.
 - A reading is refused if its `read_at` is in the future, or is before the latest reading of one of
   its relays, or before an order or a study that set one was accepted. It may be from before the

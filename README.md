@@ -78,7 +78,7 @@ An error has `error` and `message`. These get 422, with a list that says what to
 | `conflicts` | `conflicts`, each an `edits_disagree`, `changed_in_book` or `relay_removed` |
 | `no_safe_order`, `unread_relays`, `unknown_relays`, `missing_settings`, `already_set` | `relays` |
 
-An upload that's too old for any of its relays gets 409 `out_of_date`, and `relays` names just those.
+An upload that's too old for some of its relays gets 409 `out_of_date`, whose `relays` names them.
 
 A plan is `ready`, then `accepted`, and `superseded` once the book moves on again. One that's out of
 date is `book_changed`, `change_withdrawn` or `field_changed`, and accepting it gets 409. So does
@@ -93,8 +93,8 @@ the backup does.
 
 ## Installing an order
 
-**Upload a reading after each step, and look at the plan before the next.** Go on only if it's
-`accepted`.
+**Upload a reading after each step, and look at the plan before the next.** Go on only if
+`GET …/plans/ID` says `accepted`.
 
 Until it's superseded, an accepted plan is checked against the latest readings. If a step that
 remains would fail the margin check, its status is `unsafe`. `unsafe_step` is then the relay of the

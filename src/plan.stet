@@ -4,7 +4,7 @@ import ./book { Book }
 import ./margins { keeps_margins }
 import ./order {
   Breach, find_order, first_breach, has_no_needless_step, is_backed_up_after, is_safe_after,
-  same_step, is_safe_order, reaches_target, remaining_steps_pass, setting_after,
+  is_safe_order, reaches_target, remaining_steps_pass, same_step, setting_after,
 }
 import ./refusal { Refusal }
 import ./setting { Setting }

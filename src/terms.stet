@@ -3,8 +3,8 @@ import ./field
 import ./margins { mentions }
 import ./merge { Edit, is_informed, is_made }
 import ./plan { is_safe }
-import ./state { Changes, Proposal, State }
 import ./setting { Setting }
+import ./state { Changes, Proposal, State }
 import ./study { Name, Settings }
 
 pub spec fn edits_of(changes: Changes, substation: Str, id: Text) -> [Edit] {

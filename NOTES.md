@@ -1,16 +1,17 @@
 # Notes
 
 ## Open questions
-- **Should a repeat of an acceptance show the plan as it is now?** It doesn't. A request that
-  repeats an `idempotency-key` gets a copy of its first reply, which says `accepted` even if the
-  plan has since become `unsafe`. Rule 7 is read as being about replies that are made afresh.
+- **Does an unknown relay in `via` come before a plan's other refusals?** It doesn't. Conflicts,
+  inadequate margins and unread relays are read as coming before `unknown_relays` as well as before
+  `unsafe_via`.
 
 ## Rules that must always hold
 1. Accepted settings keep the required margin, in whole milliseconds, at every listed fault current,
    between the nearest relay and each one upstream that trips.
-2. Every step of a proposed installation order passes that same check, and the last step leaves
-   the planned settings installed. An order starts from each relay's latest reading, and is checked
-   against the book's own study.
+2. Every step of a proposed installation order, temporary or not, passes that same check, and the
+   last step leaves the planned settings installed. An order starts from each relay's latest
+   reading, and is checked against the book's own study. `via` never changes what a plan puts in the
+   book.
 3. A field reading never changes the intended settings or a saved order, and a difference between
    a reading and the intended setting is shown.
 4. A merge never loses an engineer's edit, or overwrites one that they hadn't seen. It makes no
@@ -22,6 +23,9 @@
    latest readings, and as `unsafe` only if one fails it.
 8. Accepting a plan never hides a failing comparison: whatever was in the field report's `findings`
    is still in `findings` or `suspected` afterwards.
+9. A `suggested_via` that's sent back with the same changes gives a plan, if nothing else has
+   changed.
+10. `steps_left` is 0 only when every relay with a step is read at its planned setting.
 
 ## Other rules
 - A delay table is a set of steps. A row's delay applies from its current up to the next row's, and
@@ -49,16 +53,20 @@
 - A threshold and a delay table merge separately, and a table only as a whole. A part that's sent
   with its base revision's value isn't an edit.
 - A change can't be edited. Withdraw it and propose another.
-- A step installs one relay's whole setting. No temporary settings are tried, so if a batch has no
-  safe order, go by way of an in-between change.
+- A step installs one relay's whole setting. Temporary settings are used only if `via` asks for them.
+- Two settings are the same only if their thresholds and rows are. So a row that repeats the delay
+  before it makes a setting differ, for a step, a reading or a suggestion, though it trips alike.
+- A relay's temporary setting is the `to` of its `temporary` step. One that `via` leaves at its
+  reading has none, so it `differs` while it's read there.
+- A `via` that isn't empty counts as one even if it moves no relay, so it gets no `suggested_via`.
 - An order starts from the field readings. So every relay needs a reading before an order is
   proposed, and each relay in an accepted order needs a new one before the next.
-- An accepted order's remaining steps are those whose relay's latest reading isn't the step's `to`,
-  and a relay that's been unread since the acceptance is taken to be at its `from`. They're taken in
-  the plan's order. The start needn't pass, so a plan with no remaining steps is `accepted`.
+- An accepted order's remaining steps are those that aren't `done`. They're taken in the plan's
+  order, and a relay that's been unread since the acceptance starts as the plan found it. The start
+  needn't pass, so a plan with no remaining steps is `accepted`.
 - If the installed settings already fail the check, an order's first step has to mend them all. So
-  if two feeders are each 10 ms too slow, every plan gets `no_safe_order` until one is put right
-  without an order and read again.
+  if two feeders are each 10 ms too slow, a plan needs a first step that slows their backup, which
+  `via` can give it.
 - An order also restores any relay that differs from the book, and a plan with no changes does only
   that. To keep what was found in the field, propose it as a change.
 - The field's `findings` are the comparisons that each fail whatever the unread relays are set to.
@@ -73,6 +81,8 @@
   its relays, or before an order or a study that set one was accepted. It may be from before the
   substation was entered.
 - An upload that's too old for any one of its relays is refused whole, and isn't kept as history.
+- A request that repeats an `idempotency-key` gets a copy of its first reply. So a repeated
+  acceptance says `accepted`, with no step done, whatever has been read since.
 - A senior engineer may accept their own change. The book records who did each.
 - An admin is in effect trusted with the settings, since they can make a senior's account and know
   its password.

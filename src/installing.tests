@@ -2,7 +2,7 @@
 import json
 import server/scenarios { Reply, TestClient, kill, start }
 import ./samples { flat, just, pair, stepped }
-import ./scene { accept_plan, hire, send_change, send_plan, send_reading, with_server }
+import ./scene { accept_plan, hire, new_change, send_change, send_plan, send_reading, with_server }
 import ./setting { Millis, Setting }
 import ./study { Name, Relay, Settings, Study }
 
@@ -45,11 +45,26 @@ fn read_relay(client: TestClient, relay: Name, delay_ms: Millis) {
   expect send_reading(client, just(relay, flat(delay_ms))).status() == 201
 }
 
-// Fetches the latest plan again. The list has to give it the same status.
+// Fetches the latest plan again. The list has to give it the same status and count of steps.
 fn look_at(client: TestClient, plan: Reply) -> Reply {
   shown = client.get("/substations/north/plans/{plan.text_at("id")}")
-  expect client.get("/substations/north/plans").text_at("items.0.status") == shown.text_at("status")
+  listed = client.get("/substations/north/plans")
+  for name in ["status", "steps_left"] {
+    expect listed.json_at("items.0.{name}") == shown.json_at(name)
+  }
+
   shown
+}
+
+// One field of each step, as JSON.
+fn of_steps(plan: Reply, name: Str) -> Text {
+  List.filled_by(plan.int_at("steps.size"), at => plan.json_at("steps.{at}.{name}")).join(" ")
+}
+
+fn expect_progress(plan: Reply, done: Str, steps_left: Int?, next_step: Int?) {
+  expect of_steps(plan, "done") == done
+  expect plan.json_at("steps_left") == json.encode(steps_left)
+  expect plan.json_at("next_step") == json.encode(next_step)
 }
 
 fn expect_safe(plan: Reply, status: Str = "accepted") {
@@ -149,6 +164,40 @@ test "an order that's followed raises no alarm" with scenarios {
       expect_safe(look_at(sam, plan))
       expect_field(sam)
     }
+  })
+}
+
+test "a plan shows its progress while it's accepted or unsafe, and a reading can undo a step"
+    with scenarios {
+  with_server(() => {
+    (sam, plan) = slow_the_chain()
+    expect_progress(plan, "false false false", 3, 1)
+    read_relay(sam, "feeder", 500)
+    expect_progress(look_at(sam, plan), "false false true", 2, none)
+    read_relay(sam, "grid", 1100)
+    expect_progress(look_at(sam, plan), "true false true", 1, 2)
+    read_relay(sam, "incomer", 800)
+    expect_progress(look_at(sam, plan), "true true true", 0, none)
+    read_relay(sam, "grid", 1101)
+    expect_progress(look_at(sam, plan), "false true true", 1, 1)
+
+    repair = send_plan(sam, [])
+    expect_progress(look_at(sam, repair), "null", none, none)
+    read_relay(sam, "grid", 1100)
+    expect_safe(look_at(sam, repair), "field_changed")
+    expect_progress(look_at(sam, repair), "null", none, none)
+  })
+}
+
+test "a repeated acceptance gets its first reply, whatever has been read since" with scenarios {
+  with_server(() => {
+    sam = commission(pair(flat(200), flat(900)))
+    plan = send_plan(sam, [new_change(sam, "feeder", flat(500))])
+    keyed = sam.with_header("idempotency-key", "k")
+    first = accept_plan(keyed, plan)
+    read_relay(sam, "incomer", 700)
+    expect look_at(sam, plan).text_at("status") == "unsafe"
+    expect accept_plan(keyed, plan).body == first.body
   })
 }
 

@@ -3,7 +3,9 @@
 import json { Json }
 import ./setting { Amps, Millis, Setting }
 import ./study { FaultAmps, Name, Relay, Settings, Study }
-import ./upstream { Trip, is_first_trip, keeps_upstream_margins }
+import ./upstream {
+  Paths, Trip, are_paths_of, is_first_trip, keeps_upstream_margins, others_stay_ahead,
+}
 
 // The rule that the whole service is about.
 pub spec fn keeps_margins(study: Study, settings: Settings) -> Bool {
@@ -184,7 +186,25 @@ pub fn passes(study: Study, settings: Settings) -> Bool {
     and upstream.overtaken(study, upstream.paths_of(study), settings).is_empty()
 }
 
-pub fn backups_pass(study: Study, settings: Settings) -> Bool {
+// Like `passes`, but quicker, for settings in which just one relay has changed since `overtaken`
+// was worked out.
+pub fn passes_again(
+  study: Study,
+  paths: Paths,
+  settings: Settings,
+  changed: Name,
+  overtaken: [Name],
+) -> Bool {
+  proved require are_paths_of(study, paths)
+  proved require others_stay_ahead(study, settings, changed, overtaken)
+  claim result == keeps_margins(study, settings)
+
+  backups_pass_around(study, settings, changed)
+    and upstream.passes_again(study, paths, settings, changed, overtaken)
+    and backups_pass(study, settings)
+}
+
+fn backups_pass(study: Study, settings: Settings) -> Bool {
   claim result == keeps_backup_margins(study, settings)
 
   study.relays.all((name, relay) => pair_for(study, settings, name, relay).passes())
@@ -192,7 +212,7 @@ pub fn backups_pass(study: Study, settings: Settings) -> Bool {
 
 // Compares one relay with just its backup and those that it backs up, which is a quick way to rule
 // out a change to it.
-pub fn backups_pass_around(study: Study, settings: Settings, changed: Name) -> Bool {
+fn backups_pass_around(study: Study, settings: Settings, changed: Name) -> Bool {
   claim if keeps_backup_margins(study, settings) { result }
 
   study.relays.all((name, relay) => {

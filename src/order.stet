@@ -56,18 +56,6 @@ pub spec fn is_safe_order(study: Study, start: Settings, target: Settings, order
     and reaches_target(start, target, order)
 }
 
-// The check passes after each step whose relay isn't at its target already.
-pub spec fn remaining_steps_pass(
-  study: Study,
-  start: Settings,
-  target: Settings,
-  order: [Name],
-) -> Bool {
-  every at, name in order {
-    start.get(name) == target.get(name) or is_safe_after(study, start, target, order[..at + 1])
-  }
-}
-
 pub spec fn reaches_target(start: Settings, target: Settings, order: [Name]) -> Bool {
   every name, setting in target { order.has(name) or start.get(name) == setting }
 }
@@ -145,49 +133,6 @@ pub fn find_order(study: Study, start: Settings, target: Settings) -> List<Name>
   order
 }
 
-// The first remaining step after which the check fails, and what's installed once it's taken.
-pub data Breach { at: Size, installed: Settings }
-
-// Follows an order from these settings, which needn't be those that it was found for.
-pub fn first_breach(study: Study, start: Settings, target: Settings, order: [Name]) -> Breach? {
-  require every name in order { target.has(name) and start.has(name) }
-  claim (result is none) == remaining_steps_pass(study, start, target, order)
-  claim if result is some(breach) {
-    breach.at < order.size
-      and start.get(order[breach.at]) != target.get(order[breach.at])
-      and remaining_steps_pass(study, start, target, order[..breach.at])
-      and not keeps_margins(study, breach.installed)
-      and every name: Name {
-        breach.installed.get(name) == setting_after(start, target, order[..breach.at + 1], name)
-      }
-  }
-
-  var installed = start
-  paths = upstream.paths_of(study)
-  var overtaken = upstream.overtaken(study, paths, start)
-  for at, name in order {
-    invariant every relay: Name {
-      installed.get(relay) == setting_after(start, target, order[..at], relay)
-    }
-
-    invariant remaining_steps_pass(study, start, target, order[..at])
-
-    if start[name] == target[name] { continue }
-    spec before = installed
-    if install_one(study, paths, edit installed, overtaken, target, [name]) is none {
-      installed[name] = target[name]
-      proof same_step(study, before, target, [name], start, order[..at + 1])
-      proof same_check(study, installed, start, target, order[..at + 1])
-      return Breach { at, installed }
-    }
-
-    overtaken.clear()
-    proof same_check(study, installed, start, target, order[..at + 1])
-  }
-
-  none
-}
-
 // Installs the first waiting relay after which the check passes, and returns its position. The step
 // has to mend any relays that are `overtaken`, which only the field's own settings can have.
 fn install_one(
@@ -223,12 +168,7 @@ fn install_one(
 
     previous = replace(edit installed[name], target[name])
     proof same_check(study, installed, old installed, target, [name])
-    if margins.backups_pass_around(study, installed, name)
-        and upstream.passes_again(study, paths, installed, name, overtaken)
-        and margins.backups_pass(study, installed) {
-      return at
-    }
-
+    if margins.passes_again(study, paths, installed, name, overtaken) { return at }
     installed[name] = previous
   }
 

@@ -3,11 +3,11 @@ import server/store
 import ./book { Book }
 import ./margins { keeps_margins }
 import ./order {
-  Breach, find_order, first_breach, has_no_needless_step, is_backed_up_after, is_safe_after,
-  is_safe_order, reaches_target, remaining_steps_pass, same_step, setting_after,
+  find_order, has_no_needless_step, is_backed_up_after, is_safe_order, reaches_target,
+  setting_after,
 }
 import ./refusal { Refusal }
-import ./setting { Setting }
+import ./steps { Step }
 import ./study { Name, Settings }
 
 pub type Plan {
@@ -43,25 +43,6 @@ pub spec fn is_safe(plan: Plan) -> Bool {
     and is_safe_order(plan.target.study, plan.start, plan.target.settings, plan.order)
 }
 
-// A technician who finds these settings installed can safely take the steps that remain.
-pub spec fn is_safe_from(plan: Plan, found: Settings) -> Bool {
-  remaining_steps_pass(plan.target.study, found, plan.target.settings, plan.order)
-}
-
-// There's no alarm while the relays are as the plan found them.
-pub proof fn is_safe_from_start(plan: Plan, found: Settings) {
-  require is_safe(plan)
-  require every name: Name { found.get(name) == plan.start.get(name) }
-  claim is_safe_from(plan, found)
-
-  prove every count in 1..=plan.order.size {
-    is_safe_after(plan.target.study, found, plan.target.settings, plan.order[..count])
-  } by {
-    done = plan.order[..count]
-    same_step(plan.target.study, found, plan.target.settings, done, plan.start, done)
-  }
-}
-
 pub fn Plan.new(take installed: Settings, take target: Book) -> Plan {
   proved require keeps_margins(target.study, target.settings)
   claim succeeds == can_reach(old installed, old target)
@@ -88,15 +69,6 @@ pub fn Plan.still_passes(self) -> Bool {
   order = find_order(@target.study, @start, @target.settings) catch _ { return false }
   order == @order
 }
-
-// Returns where the order first breaks the margin, for a technician who finds these settings.
-pub fn Plan.breach_from(self, found: Settings) -> Breach? {
-  claim (result is none) == is_safe_from(self, found)
-
-  first_breach(@target.study, found, @target.settings, @order)
-}
-
-pub data Step { relay: Name, from: Setting, to: Setting }
 
 pub fn Plan.steps(self) -> List<Step> {
   claim result.map(step => step.relay) == @order

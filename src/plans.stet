@@ -10,9 +10,11 @@ import ./book { Book }
 import ./margins { Comparison, is_full_report }
 import ./merge { Conflict, Edit, differs_only_by, is_informed, is_made }
 import ./paging
-import ./plan { Plan, Step, is_safe, is_safe_from_start }
+import ./plan { Plan, is_safe }
+import ./progress
 import ./refusal { ConflictReport, Refusal }
 import ./state { Change, Changes, PlanStatus, Proposal, Revision, Stamp, State, database, stamp }
+import ./steps { Step }
 import ./study { Name, Settings }
 import ./terms
 
@@ -23,24 +25,37 @@ pub fn add_routes(edit router: http.Router<Text>) {
   router.write("POST /substations/:substation/plans/:id/accept", accept)
 }
 
-data Summary is Json {
+data Summary {
   id: Text,
   status: PlanStatus,
   base_revision: Int,
   changes: List<Text>,
   proposed: Stamp,
+  steps_left: Int?,
 }
 
-fn summary_for(id: Str, proposal: Proposal, status: PlanStatus) -> Summary {
-  Proposal { base_revision, changes, proposed, .. } = proposal
-  Summary { id, status, base_revision, changes, proposed }
+Summary is Json { writes_null = true }
+
+// Returns the positions of the steps that aren't done, or none unless the plan is being installed.
+fn progress_of(state: State, substation: Str, plan: Plan, status: PlanStatus) -> List<Int>? {
+  if status is not :accepted | :unsafe { return none }
+  progress.positions_left(plan, state.readings_for(substation, plan))
 }
+
+fn summary_for(id: Str, proposal: Proposal, status: PlanStatus, left: List<Int>?) -> Summary {
+  Proposal { base_revision, changes, proposed, .. } = proposal
+  Summary { id, status, base_revision, changes, proposed, steps_left: left?.size }
+}
+
+data ShownStep { step: format.Flat<Step>, done: Bool? }
+ShownStep is Json { writes_null = true }
 
 // `margins` are those after the last step. If the plan is unsafe, `findings` are the comparisons
 // that fail after `unsafe_step`.
 data PlanReply {
   summary: format.Flat<Summary>,
-  steps: List<Step>,
+  steps: List<ShownStep>,
+  next_step: Int?,
   margins: List<Comparison>,
   unsafe_step: Name? = none,
   findings: List<Comparison> = [],
@@ -48,14 +63,40 @@ data PlanReply {
 
 PlanReply is Json { writes_null = true }
 
-fn reply_for(id: Str, proposal: Proposal, status: PlanStatus) -> PlanReply {
-  claim result.steps == proposal.plan.steps()
+fn reply_for(
+  state: State,
+  substation: Str,
+  id: Str,
+  proposal: Proposal,
+  status: PlanStatus,
+) -> PlanReply {
+  claim result.steps.map(shown => shown.step.value) == proposal.plan.steps()
   claim is_full_report(result.margins, proposal.plan.target.study, proposal.plan.target.settings)
 
+  spec not_done =
+    progress.positions_left(proposal.plan, state.readings_for(substation, proposal.plan))
+  claim if status is :accepted | :unsafe {
+    result.summary.value.steps_left == not_done.size
+      and every at, shown in result.steps { shown.done == (not not_done.has(at)) }
+  } else {
+    result.summary.value.steps_left is none and every shown in result.steps { shown.done is none }
+  }
+
+  claim match result.next_step {
+    some(number) => status is :accepted and not_done.first() is some(at) and number == at + 1
+    none => status is not :accepted or not_done.is_empty()
+  }
+
   target = proposal.plan.target
+  left = progress_of(state, substation, proposal.plan, status)
+  steps = proposal.plan.steps()
   PlanReply {
-    summary: format.Flat(summary_for(id, proposal, status)),
-    steps: proposal.plan.steps(),
+    summary: format.Flat(summary_for(id, proposal, status, left)),
+    steps: List.filled_by(steps.size, at => ShownStep {
+      step: format.Flat(steps[at]),
+      done: left.map(positions => not positions.has(at)),
+    }),
+    next_step: if status is :accepted and left?.first() is some(at) { at + 1 } else { none },
     margins: margins.comparisons(target.study, target.settings),
   }
 }
@@ -65,17 +106,17 @@ fn current_reply(state: State, substation: Str, id: Str, proposal: Proposal) -> 
   claim result.summary.value.status == state.plan_status(substation, id, proposal)
   claim if result.summary.value.status is :unsafe {
     state.breach_of(substation, proposal.plan) is some(breach)
-      and result.unsafe_step == proposal.plan.order[breach.at]
+      and result.unsafe_step == breach.relay
       and result.findings == margins.findings(proposal.plan.target.study, breach.installed)
   } else {
     result.unsafe_step is none and result.findings.is_empty()
   }
 
   status = state.plan_status(substation, id, proposal)
-  var reply = reply_for(id, proposal, status)
+  var reply = reply_for(state, substation, id, proposal, status)
   if status is :unsafe {
     breach = state.breach_of(substation, proposal.plan) else panic("that's what makes it unsafe")
-    reply.unsafe_step = proposal.plan.order[breach.at]
+    reply.unsafe_step = breach.relay
     reply.findings = margins.findings(proposal.plan.target.study, breach.installed)
   }
 
@@ -204,17 +245,10 @@ fn list(
   database.read(request, state => {
     state.check_exists(substation)
     rows = state.proposals.all().under(substation).reversed()
-    paging.reply(
-      rows.page(
-        wanted.from,
-        wanted.limit,
-        ((_, id), proposal) => summary_for(
-          id,
-          proposal,
-          state.plan_status(substation, id, proposal),
-        ),
-      )
-    )
+    paging.reply(rows.page(wanted.from, wanted.limit, ((_, id), proposal) => {
+      status = state.plan_status(substation, id, proposal)
+      summary_for(id, proposal, status, progress_of(state, substation, proposal.plan, status))
+    }))
   })
 }
 
@@ -276,7 +310,6 @@ fn add_revision(edit state: State, tx: Tx, substation: Name, id: Str, proposal: 
   state.revisions.insert((substation, proposal.base_revision + 1), revision)
   accept_changes(edit state.changes, substation, proposal.changes, revision.accepted)
   state.await_readings(substation, proposal.plan.order, tx.now)
-  proof is_safe_from_start(proposal.plan, state.updated_readings(substation, proposal.plan.start))
 }
 
 fn accept(caller: SignedIn<Text>, request: Request, substation: Name, id: Str) -> Response {
@@ -284,6 +317,6 @@ fn accept(caller: SignedIn<Text>, request: Request, substation: Name, id: Str) -
     access.permit(tx.role, :accept)
     proposal = error.found(state.proposals.get((substation, id)))
     add_revision(edit state, tx, substation, id, proposal)
-    http.json_of(200, reply_for(id, proposal, :accepted))
+    http.json_of(200, reply_for(state, substation, id, proposal, :accepted))
   })
 }

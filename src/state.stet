@@ -7,10 +7,11 @@ import ./book { Book }
 import ./field { Failures, FieldRecord }
 import ./margins
 import ./merge { Edit }
-import ./order { Breach }
-import ./plan { Plan, is_safe_from }
+import ./plan { Plan }
+import ./progress
 import ./rules
-import ./study { Name, Settings }
+import ./steps { Breach, all_pass }
+import ./study { Name, Settings, overlaid }
 import ./terms
 
 // Who did something, by their account's id, and when.
@@ -161,19 +162,19 @@ pub fn State.failures(self, substation: Str) -> Failures {
   field.failures(@book(substation).study, @installed(substation), @latest_readings(substation))
 }
 
-// Returns these earlier readings, with each replaced by the field's unless its relay is unread.
-pub fn State.updated_readings(self, substation: Str, earlier: Settings) -> Settings {
-  claim every name: Name { result.has(name) == earlier.has(name) }
-  claim every name, setting in earlier {
-    result.get(name) == (@field.row((substation, name))?.installed else setting)
+// Returns the installed settings of a plan's relays, apart from those that are unread.
+pub fn State.readings_for(self, substation: Str, plan: Plan) -> Settings {
+  claim every name: Name {
+    result.get(name)
+      == if plan.start.has(name) { @field.row((substation, name))?.installed } else { none }
   }
 
-  var latest = Settings()
-  for name, setting in earlier {
-    latest[name] = @field.get((substation, name))?.installed else setting
+  var readings = Settings()
+  for name, _ in plan.start {
+    if @field.get((substation, name))?.installed is some(setting) { readings[name] = setting }
   }
 
-  latest
+  readings
 }
 
 // Marks relays as unread, because they're about to be set and earlier readings can't be trusted.
@@ -208,7 +209,12 @@ pub fn State.plan_status(self, substation: Str, id: Str, proposal: Proposal) -> 
   spec is_overtaken = @revisions.row((substation, proposal.base_revision + 2)) is not none
   spec has_open_changes = terms.are_open(self, substation, proposal.changes)
   spec has_same_start = terms.is_in_field(self, substation, proposal.plan.start)
-  spec is_safe_now = is_safe_from(proposal.plan, @updated_readings(substation, proposal.plan.start))
+  spec readings = @readings_for(substation, proposal.plan)
+  spec is_safe_now = all_pass(
+    proposal.plan.target.study,
+    overlaid(proposal.plan.start, readings),
+    progress.remaining_steps(proposal.plan, readings),
+  )
   claim match result {
     :ready => next_revision is none and has_open_changes and has_same_start
     :accepted => next_revision?.plan == id and not is_overtaken and is_safe_now
@@ -235,7 +241,7 @@ pub fn State.plan_status(self, substation: Str, id: Str, proposal: Proposal) -> 
 
 // Follows an accepted order from the latest readings, with any unread relay as the plan found it.
 pub fn State.breach_of(self, substation: Str, plan: Plan) -> Breach? {
-  plan.breach_from(@updated_readings(substation, plan.start))
+  progress.breach_of(plan, @readings_for(substation, plan))
 }
 
 fn State.are_open(self, substation: Str, changes: [Text]) -> Bool {

@@ -30,6 +30,18 @@ pub data Study is Json { margin_ms: Margin, relays: Relays }
 // Settings by the name of their relay.
 pub type Settings = Map<Name, Setting>
 
+// Returns `base`, with each setting replaced by that relay's in `newer`, if it has one.
+pub fn overlaid(base: Settings, newer: Settings) -> Settings {
+  claim every name: Name {
+    result.get(name)
+      == if base.has(name) and newer.has(name) { newer.get(name) } else { base.get(name) }
+  }
+
+  var settings = Settings()
+  for name, setting in base { settings[name] = newer.get(name) else setting }
+  settings
+}
+
 // Returns those of `names` that aren't relays of this study.
 pub fn Study.unknown_among(self, names: [Name]) -> List<Name> {
   names.filter(name => not @relays.has(name))

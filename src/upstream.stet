@@ -196,6 +196,25 @@ pub fn overtaken(study: Study, paths: Paths, settings: Settings) -> List<Name> {
   found
 }
 
+// Any comparison beyond a backup that fails is with the changed relay, or is an overtaken relay's.
+pub spec fn others_stay_ahead(
+  study: Study,
+  settings: Settings,
+  changed: Name,
+  overtaken: [Name],
+) -> Bool {
+  every name, relay in study.relays {
+    every other: Name {
+      if is_beyond_backup(study, name, other)
+          and name != changed
+          and other != changed
+          and not overtaken.has(name) {
+        stays_ahead(relay, study.margin_ms, settings.get(name), settings.get(other))
+      }
+    }
+  }
+}
+
 // Checks settings that passed, apart from the `overtaken` relays, until one relay was changed. On a
 // long chain, making every comparison again for each step of an order would take seconds.
 pub fn passes_again(
@@ -206,17 +225,7 @@ pub fn passes_again(
   overtaken: [Name],
 ) -> Bool {
   proved require are_paths_of(study, paths)
-  proved require every name, relay in study.relays {
-    every other: Name {
-      if is_beyond_backup(study, name, other)
-          and name != changed
-          and other != changed
-          and not overtaken.has(name) {
-        stays_ahead(relay, study.margin_ms, settings.get(name), settings.get(other))
-      }
-    }
-  }
-
+  proved require others_stay_ahead(study, settings, changed, overtaken)
   claim result == keeps_upstream_margins(study, settings)
 
   is_ahead_of_all(study, paths, settings, changed)

@@ -4,6 +4,7 @@ import random
 import ./margins
 import ./order
 import ./setting { DelayRow, Setting }
+import ./steps { Step, first_breach }
 import ./study { Name, Relay, Settings, Study }
 
 const relay_count = 4
@@ -162,10 +163,14 @@ test "following an order from any settings stops at the first step that fails" {
       if rng.below(2) == 0 { found[relay] = target[relay] }  // That step has been taken.
     }
 
-    breach = order.first_breach(study_of(places), settings_of(found), settings_of(target), names)
+    (from, to) = (settings_of(found), settings_of(target))
+    remaining = names
+      .filter(relay => from[relay] != to[relay])
+      .map(relay => Step { relay, from: from[relay], to: to[relay] })
+    breach = first_breach(study_of(places), from, remaining)
     expected = model_breach(places, found, target)
-    expect breach.map(it => (Int(it.at), copy it.installed))
-      == expected.map(((at, curves)) => (at, settings_of(curves)))
+    expect breach.map(it => (it.relay.to_int(), copy it.installed))
+      == expected.map(((at, curves)) => (some(at), settings_of(curves)))
     breaches.add(expected?.0)
   }
 

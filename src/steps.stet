@@ -1,0 +1,61 @@
+// Follows a list of steps, from settings that needn't be those that they were found for.
+import ./margins { keeps_margins }
+import ./setting { Setting }
+import ./study { Name, Settings, Study }
+import ./upstream
+
+pub data Step { relay: Name, from: Setting, to: Setting }
+
+// What a relay has installed once these steps have been taken.
+pub spec fn left_by(found: Settings, steps: [Step], name: Name) -> Setting? {
+  last = steps.last() else return found.get(name)
+  if last.relay == name { last.to } else { left_by(found, steps[..steps.size - 1], name) }
+}
+
+pub spec fn are_left_by(found: Settings, steps: [Step], settings: Settings) -> Bool {
+  every name: Name { settings.get(name) == left_by(found, steps, name) }
+}
+
+pub spec fn passes_after(study: Study, found: Settings, steps: [Step]) -> Bool {
+  opaque
+  every settings: Settings {
+    if are_left_by(found, steps, settings) { keeps_margins(study, settings) }
+  }
+}
+
+// The whole check passes after each step. What's found before the first needn't pass.
+pub spec fn all_pass(study: Study, found: Settings, steps: [Step]) -> Bool {
+  every count in 1..=steps.size { passes_after(study, found, steps[..count]) }
+}
+
+// The first step after which the check fails, and what's installed once it's taken.
+pub data Breach { relay: Name, installed: Settings }
+
+pub fn first_breach(study: Study, found: Settings, steps: [Step]) -> Breach? {
+  require every step in steps { found.has(step.relay) }
+  claim (result is none) == all_pass(study, found, steps)
+  claim if result is some(breach) {
+    not keeps_margins(study, breach.installed) and any at, step in steps {
+      step.relay == breach.relay
+        and all_pass(study, found, steps[..at])
+        and are_left_by(found, steps[..at + 1], breach.installed)
+    }
+  }
+
+  var installed = found
+  paths = upstream.paths_of(study)
+  var overtaken = upstream.overtaken(study, paths, found)
+  for at, step in steps {
+    invariant are_left_by(found, steps[..at], installed)
+    invariant all_pass(study, found, steps[..at])
+
+    installed[step.relay] = step.to
+    if not margins.passes_again(study, paths, installed, step.relay, overtaken) {
+      return Breach { relay: step.relay, installed }
+    }
+
+    overtaken.clear()
+  }
+
+  none
+}

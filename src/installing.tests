@@ -26,13 +26,15 @@ fn chain_of(feeder: Setting, incomer: Setting, grid: Setting) -> Settings {
 }
 
 // Enters "north" with every relay read as intended, and returns its senior engineer.
-fn commission(settings: Settings) -> TestClient {
+pub fn commission_with(study: Study, settings: Settings) -> TestClient {
   sam = hire("sam", :senior)
-  body = json.object().put("name", "north").put("study", study_for(settings))
+  body = json.object().put("name", "north").put("study", study)
   expect sam.post("/substations", body.put("settings", settings).finish()).status() == 201
   expect send_reading(sam, settings).status() == 201
   sam
 }
+
+fn commission(settings: Settings) -> TestClient { commission_with(study_for(settings), settings) }
 
 // Has a plan for these settings accepted, and returns it.
 fn accept_settings(sam: TestClient, settings: Settings) -> Reply {
@@ -46,7 +48,7 @@ fn read_relay(client: TestClient, relay: Name, delay_ms: Millis) {
 }
 
 // Fetches the latest plan again. The list has to give it the same status and count of steps.
-fn look_at(client: TestClient, plan: Reply) -> Reply {
+pub fn look_at(client: TestClient, plan: Reply) -> Reply {
   shown = client.get("/substations/north/plans/{plan.text_at("id")}")
   listed = client.get("/substations/north/plans")
   for name in ["status", "steps_left"] {
@@ -57,28 +59,28 @@ fn look_at(client: TestClient, plan: Reply) -> Reply {
 }
 
 // One field of each step, as JSON.
-fn of_steps(plan: Reply, name: Str) -> Text {
+pub fn of_steps(plan: Reply, name: Str) -> Text {
   List.filled_by(plan.int_at("steps.size"), at => plan.json_at("steps.{at}.{name}")).join(" ")
 }
 
-fn expect_progress(plan: Reply, done: Str, steps_left: Int?, next_step: Int?) {
+pub fn expect_progress(plan: Reply, done: Str, steps_left: Int?, next_step: Int?) {
   expect of_steps(plan, "done") == done
   expect plan.json_at("steps_left") == json.encode(steps_left)
   expect plan.json_at("next_step") == json.encode(next_step)
 }
 
-fn expect_safe(plan: Reply, status: Str = "accepted") {
+pub fn expect_safe(plan: Reply, status: Str = "accepted") {
   expect plan.text_at("status") == status
   expect plan.json_at("unsafe_step") == "null" and plan.json_at("findings") == "[]"
 }
 
-fn expect_unsafe(plan: Reply, step: Str, findings: Str) {
+pub fn expect_unsafe(plan: Reply, step: Str, findings: Str) {
   expect plan.text_at("status") == "unsafe"
   expect plan.text_at("unsafe_step") == step and plan.json_at("findings") == findings
 }
 
 // A list whose one finding is that the incomer doesn't wait long enough for the feeder.
-fn short_margin(feeder_ms: Int, incomer_ms: Int, upstream: Str = "null") -> Text {
+pub fn short_margin(feeder_ms: Int, incomer_ms: Int, upstream: Str = "null") -> Text {
   `[{"relay":"feeder","backup":"incomer","fault_amps":1000,`
     + "\"relay_ms\":{feeder_ms},\"backup_ms\":{incomer_ms},\"margin_ms\":{incomer_ms - feeder_ms},"
     + "\"upstream\":{upstream},\"verdict\":\"short_margin\"}]"
@@ -214,7 +216,7 @@ test "an order is unsafe if a step would let a relay beyond the backup trip too 
   })
 }
 
-fn expect_field(client: TestClient, findings: Str = "[]", suspected: Str = "[]") {
+pub fn expect_field(client: TestClient, findings: Str = "[]", suspected: Str = "[]") {
   report = client.get("/substations/north/field")
   expect report.json_at("findings") == findings and report.json_at("suspected") == suspected
 }

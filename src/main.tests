@@ -32,7 +32,9 @@ fn set_up(name: Str) -> Customer {
     settings = pair(stepped(200, 3000, fast_ms), stepped(700, 3000, 600))
     body = json.object().put("base_revision", book.int_at("revision")).put("reason", name)
     change = engineer.post("{path}/changes", body.put("settings", settings).finish()).text_at("id")
-    plan = engineer.post("{path}/plans", "\{\"changes\":[\"{change}\"]}").text_at("id")
+    via = pair(stepped(200, 3000, 120), stepped(800, 3000, 600))
+    wanted = json.object().put("changes", [change]).put("via", via)
+    plan = engineer.post("{path}/plans", wanted.finish()).text_at("id")
 
     // The second plan is left ready.
     if fast_ms == 100 {

@@ -163,7 +163,7 @@ fn edits_in(batch: Batch) -> List<Edit> {
   batch.values().flat_map(change => change.edits)
 }
 
-fn plan_for(current: Book, batch: Batch, take installed: Settings) -> Plan {
+fn plan_for(current: Book, batch: Batch, take installed: Settings, via: Settings) -> Plan {
   claim if succeeds { is_safe(result) }
   claim if succeeds {
     identical(result.start, old installed) and identical(result.target.study, current.study)
@@ -185,7 +185,7 @@ fn plan_for(current: Book, batch: Batch, take installed: Settings) -> Plan {
     fail Refusal.conflicts(Set.of(conflicts.found).map(conflict => report_for(conflict, batch)))
   }
 
-  Plan(installed, Book(current.study, merged))
+  Plan(installed, Book(current.study, merged), via)
 }
 
 fn report_for(conflict: Conflict, batch: Batch) -> ConflictReport {
@@ -205,9 +205,17 @@ const max_batch = 20
 
 // With no changes, the plan just brings the field back to the book.
 type ChangeIds = List<Text> where it.size <= max_batch
-data NewPlan is Json { changes: ChangeIds }
 
-fn proposal_for(state: State, substation: Str, ids: [Text], take proposed: Stamp) -> Proposal {
+// `via` has settings to install on the way to the planned ones.
+data NewPlan is Json { changes: ChangeIds, via: Settings? = none }
+
+fn proposal_for(
+  state: State,
+  substation: Str,
+  ids: [Text],
+  via: Settings,
+  take proposed: Stamp,
+) -> Proposal {
   claim if succeeds {
     every id: Text { result.changes.has(id) == ids.has(id) }
   }
@@ -219,14 +227,15 @@ fn proposal_for(state: State, substation: Str, ids: [Text], take proposed: Stamp
 
   current = state.book(substation)
   batch = open_changes(state, substation, ids)
-  plan = plan_for(current, batch, state.installed(substation))
+  plan = plan_for(current, batch, state.installed(substation), via)
   Proposal { plan, base_revision: state.latest(substation), changes: batch.keys(), proposed }
 }
 
 fn propose(caller: SignedIn<Text>, request: Request, substation: Name, new: NewPlan) -> Response {
   database.write(request, caller, (state, tx) => {
     access.permit(tx.role, :propose)
-    proposal = proposal_for(state, substation, new.changes, stamp(tx)) catch Refusal(refusal) {
+    via = new.via else Settings()
+    proposal = proposal_for(state, substation, new.changes, via, stamp(tx)) catch Refusal(refusal) {
       return refusal.response()
     }
 
@@ -309,7 +318,7 @@ fn add_revision(edit state: State, tx: Tx, substation: Name, id: Str, proposal: 
   revision = Revision { book: proposal.plan.target, accepted: stamp(tx), plan: id }
   state.revisions.insert((substation, proposal.base_revision + 1), revision)
   accept_changes(edit state.changes, substation, proposal.changes, revision.accepted)
-  state.await_readings(substation, proposal.plan.order, tx.now)
+  state.await_readings(substation, proposal.plan.order(), tx.now)
 }
 
 fn accept(caller: SignedIn<Text>, request: Request, substation: Name, id: Str) -> Response {

@@ -12,6 +12,7 @@ pub type Refusal =
   | inadequate_margins(List<Comparison>)
   | conflicts(List<ConflictReport>)
   | unread_relays(List<Name>)
+  | unsafe_via(List<Comparison>)
   | no_safe_order(List<Name>)
   | out_of_date(relays: List<Name>, needed: Moment)
 
@@ -58,6 +59,11 @@ fn Refusal.report(self) -> Report {
       error: "unread_relays",
       message: "The merged settings pass, but an order needs a field reading of these relays.",
       relays,
+    }
+    :unsafe_via(findings) => Report {
+      error: "unsafe_via",
+      message: "The merged settings pass, but the check fails once via is installed.",
+      findings,
     }
     :no_safe_order(relays) => Report {
       error: "no_safe_order",

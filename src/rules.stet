@@ -65,7 +65,8 @@ fn sets_relay(state: State, substation: Str, number: Int, revision: Revision, re
   if revision.plan is some(id) {
     return state.proposals.read(
       (substation, id),
-      proposal => proposal.plan.order.any(name => name == relay),
+      proposal => proposal.plan.first_leg.any(name => name == relay)
+        or proposal.plan.second_leg.any(name => name == relay),
     ) else false
   }
 

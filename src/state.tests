@@ -281,6 +281,17 @@ test "accepting a plan makes just its order's relays unread, from then on" {
   })
 }
 
+test "a relay whose only step is in the first leg becomes unread too" {
+  var before = planned()
+  plan = Plan(book_with(200).settings, book_with(300), just("feeder", flat(300)))
+  expect before.proposals.update(("north", "p"), proposal => proposal.plan = plan)
+  expect is_allowed(before, :senior, state => revise(edit state, 300, "p"))
+  expect not is_allowed(before, :senior, state => {
+    put_revision(edit state, 300, "p")
+    close_change(edit state, :accepted)
+  })
+}
+
 test "a relay that a study adds is unread" {
   var study = pair_study()
   study.relays["cable"] = Relay { fault_amps: [900] }

@@ -4,7 +4,8 @@ import ./setting { Setting }
 import ./study { Name, Settings, Study }
 import ./upstream
 
-pub data Step { relay: Name, from: Setting, to: Setting }
+// A step is `temporary` if its `to` isn't the relay's planned setting.
+pub data Step { relay: Name, from: Setting, to: Setting, temporary: Bool }
 
 // What a relay has installed once these steps have been taken.
 pub spec fn left_by(found: Settings, steps: [Step], name: Name) -> Setting? {

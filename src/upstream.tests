@@ -166,7 +166,7 @@ test "following an order from any settings stops at the first step that fails" {
     (from, to) = (settings_of(found), settings_of(target))
     remaining = names
       .filter(relay => from[relay] != to[relay])
-      .map(relay => Step { relay, from: from[relay], to: to[relay] })
+      .map(relay => Step { relay, from: from[relay], to: to[relay], temporary: false })
     breach = first_breach(study_of(places), from, remaining)
     expected = model_breach(places, found, target)
     expect breach.map(it => (it.relay.to_int(), copy it.installed))

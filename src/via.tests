@@ -1,0 +1,205 @@
+// Orders that go by way of temporary settings, from the request to the last reading.
+import json
+import server/scenarios { Reply, TestClient, kill, start }
+import ./installing {
+  commission_with, expect_field, expect_progress, expect_safe, expect_unsafe, look_at, of_steps,
+  short_margin,
+}
+import ./samples { flat, just, pair, pair_study, stepped }
+import ./scene { accept_plan, new_change, send_change, send_plan, send_reading, with_server }
+import ./setting { Millis, Setting }
+import ./study { Name, Relay, Settings, Study }
+
+fn curve(low_ms: Millis, high_ms: Millis) -> Setting { stepped(low_ms, 4000, high_ms) }
+fn present() -> Settings { pair(curve(600, 100), curve(900, 400)) }
+fn regraded() -> Settings { pair(curve(500, 200), curve(800, 500)) }
+fn slow_incomer() -> Settings { just("incomer", curve(900, 500)) }
+
+// Enters the pair and proposes its regrade, in which neither relay can go first.
+fn propose_regrade() -> (TestClient, List<Text>) {
+  sam = commission_with(pair_study(), present())
+  (sam, [send_change(sam, 1, regraded()).text_at("id")])
+}
+
+fn send_via(client: TestClient, changes: List<Text>, via: Settings?) -> Reply {
+  body = json.object().put("changes", changes).put("via", via)
+  client.post("/substations/north/plans", body.finish())
+}
+
+fn accept_regrade() -> (TestClient, Reply) {
+  (sam, changes) = propose_regrade()
+  (sam, accept_plan(sam, send_via(sam, changes, slow_incomer())))
+}
+
+fn read_at(client: TestClient, relay: Name, setting: Setting) {
+  expect send_reading(client, just(relay, setting)).status() == 201
+}
+
+fn expect_refused(reply: Reply, error: Str) {
+  expect reply.status() == 422 and reply.text_at("error") == error
+}
+
+test "a regrade that has no direct order goes by way of a slower incomer" with scenarios {
+  with_server(() => {
+    (sam, changes) = propose_regrade()
+    plan = send_via(sam, changes, slow_incomer())
+    expect plan.status() == 201 and plan.text_at("status") == "ready"
+    expect of_steps(plan, "relay") == `"incomer" "feeder" "incomer"`
+    expect of_steps(plan, "temporary") == "true false false"
+    for at, (from, to) in [
+      (curve(900, 400), curve(900, 500)),
+      (curve(600, 100), curve(500, 200)),
+      (curve(900, 500), curve(800, 500)),
+    ] {
+      expect plan.json_at("steps.{at}.from") == json.encode(from)
+      expect plan.json_at("steps.{at}.to") == json.encode(to)
+    }
+
+    expect_progress(plan, "null null null", none, none)
+  })
+}
+
+test "an order is followed until its temporary setting is gone" with scenarios {
+  with_server(() => {
+    (sam, plan) = accept_regrade()
+    expect sam.get("/substations/north").json_at("settings") == json.encode(regraded())
+    expect_progress(plan, "false false false", 3, 1)
+    expect look_at(sam, plan).body == plan.body
+    expect_field(sam)
+
+    stages: List<(Name, Setting, Text, Int, Int?)> = [
+      ("incomer", curve(900, 500), "true false false", 2, 2),
+      ("feeder", curve(500, 200), "true true false", 1, 3),
+      ("incomer", curve(800, 500), "true true true", 0, none),
+    ]
+
+    for (relay, setting, done, steps_left, next_step) in stages {
+      read_at(sam, relay, setting)
+      shown = look_at(sam, plan)
+      expect_progress(shown, done, steps_left, next_step)
+      expect_safe(shown)
+      expect_field(sam)
+
+      kill()
+      start([])
+      expect look_at(sam, plan).body == shown.body
+    }
+  })
+}
+
+test "a via is refused if it's unsafe, doesn't help or names an unknown relay" with scenarios {
+  with_server(() => {
+    (sam, changes) = propose_regrade()
+    too_quick = send_via(sam, changes, just("incomer", curve(899, 500)))
+    expect_refused(too_quick, "unsafe_via")
+    expect too_quick.json_at("findings") == short_margin(600, 899)
+
+    expect_refused(send_via(sam, changes, just("incomer", curve(900, 499))), "no_safe_order")
+
+    spare = send_via(sam, changes, just("spare", flat(900)))
+    expect_refused(spare, "unknown_relays")
+    expect spare.json_at("relays") == `["spare"]`
+    expect sam.get("/substations/north/plans").int_at("items.size") == 0
+  })
+}
+
+test "conflicts, inadequate margins and unread relays come before a bad via" with scenarios {
+  via = each(just("incomer", flat(1)), just("spare", flat(900)))
+  with_server(() => {
+    (sam, _) = accept_regrade()
+    changes = [700, 800].map(ms => new_change(sam, "feeder", flat(ms), 2))
+    expect_refused(send_via(sam, changes, via), "conflicts")
+    expect_refused(send_via(sam, [changes[0]], via), "inadequate_margins")
+    expect_refused(send_via(sam, [], via), "unread_relays")
+  })
+}
+
+test "a relay has no step in a leg if it's already there, even if the field fails" with scenarios {
+  with_server(() => {
+    sam = commission_with(pair_study(), pair(flat(200), flat(600)))
+    read_at(sam, "feeder", flat(400))
+    direct = send_plan(sam, [])
+    expect of_steps(direct, "temporary") == "false"
+
+    vias: List<Settings?> = [
+      none,
+      Settings(),
+      just("feeder", flat(400)),
+      pair(flat(200), flat(600)),
+    ]
+    for via in vias {
+      expect send_via(sam, [], via).json_at("steps") == direct.json_at("steps")
+    }
+  })
+}
+
+// Two feeders share an incomer, and each is found 10 ms too slow.
+fn find_two_slow_feeders() -> TestClient {
+  var relays = Map<Name, Relay>(), settings = Settings()
+  for name in ["east", "west"] {
+    relays[name] = Relay { backup: "incomer", fault_amps: [1000] }
+    settings[name] = flat(200)
+  }
+
+  relays["incomer"] = Relay { fault_amps: [8000] }
+  settings["incomer"] = flat(500)
+  sam = commission_with(Study { margin_ms: 300, relays }, settings)
+  for name in ["east", "west"] { read_at(sam, name, flat(210)) }
+  sam
+}
+
+test "a relay that ends where it began isn't done until the steps between are" with scenarios {
+  with_server(() => {
+    sam = find_two_slow_feeders()
+    plan = accept_plan(sam, send_via(sam, [], just("incomer", flat(510))))
+    expect of_steps(plan, "relay") == `"incomer" "east" "west" "incomer"`
+    expect of_steps(plan, "to.delays.0.delay_ms") == "510 200 200 500"
+    report = sam.get("/substations/north/field")
+    expect report.int_at("suspected.size") == 2
+    expect [0, 1].map(at => report.text_at("suspected.{at}.relay")) == ["east", "west"]
+    expect report.text_at("relays.incomer.status") == "unread"
+
+    read_at(sam, "incomer", flat(500))
+    expect_progress(look_at(sam, plan), "false false false false", 4, 1)
+    read_at(sam, "incomer", flat(510))
+    for name in ["east", "west"] { read_at(sam, name, flat(200)) }
+    expect_progress(look_at(sam, plan), "true true true false", 1, 4)
+    read_at(sam, "incomer", flat(500))
+    expect_progress(look_at(sam, plan), "true true true true", 0, none)
+
+    read_at(sam, "west", flat(210))
+    expect_progress(look_at(sam, plan), "false true false false", 3, 1)
+  })
+}
+
+test "a temporary step can be unsafe, and is done if its relay's last is taken early"
+    with scenarios {
+  with_server(() => {
+    (sam, plan) = accept_regrade()
+    read_at(sam, "feeder", curve(601, 100))
+    expect_unsafe(look_at(sam, plan), "incomer", short_margin(601, 900))
+    expect_progress(look_at(sam, plan), "false false false", 3, none)
+
+    read_at(sam, "feeder", curve(600, 100))
+    read_at(sam, "incomer", curve(800, 500))
+    expect_safe(look_at(sam, plan))
+    expect_progress(look_at(sam, plan), "true false true", 1, 2)
+    expect_field(sam, findings: short_margin(600, 800))
+  })
+}
+
+test "a new plan can start from a temporary setting, and supersedes the old one" with scenarios {
+  with_server(() => {
+    (sam, first) = accept_regrade()
+    read_at(sam, "incomer", curve(900, 500))
+    read_at(sam, "feeder", curve(600, 100))
+    second = send_plan(sam, [])
+    expect of_steps(second, "relay") == `"feeder" "incomer"`
+    expect of_steps(second, "temporary") == "false false"
+
+    expect accept_plan(sam, second).status() == 200
+    superseded = sam.get("/substations/north/plans/{first.text_at("id")}")
+    expect_safe(superseded, "superseded")
+    expect_progress(superseded, "null null null", none, none)
+  })
+}

@@ -9,15 +9,18 @@ import ./upstream { is_beyond_backup }
 // from `as_of` on, and nobody has read it since.
 pub data FieldRecord { installed: Setting?, as_of: Moment }
 
-pub type FieldStatus = as_intended | differs | unread
+pub type FieldStatus = as_intended | temporary | differs | unread
 pub FieldStatus is Json
 
-pub fn status(intended: Setting, installed: Setting?) -> FieldStatus {
+pub fn status(intended: Setting, temporary: Setting?, installed: Setting?) -> FieldStatus {
   claim (result is :as_intended) == (installed == intended)
+  claim (result is :temporary)
+    == (installed is some(found) and temporary == found and intended != found)
   claim (result is :unread) == (installed is none)
 
   setting = installed else return :unread
-  if setting == intended { :as_intended } else { :differs }
+  if setting == intended { return :as_intended }
+  if temporary == setting { :temporary } else { :differs }
 }
 
 // `suspected` are the further findings if the unread relays haven't been touched.

@@ -6,6 +6,7 @@ import ./order {
   find_order, has_no_needless_step, is_backed_up_after, is_safe_order, reaches_target,
 }
 import ./refusal { Refusal }
+import ./setting { Setting }
 import ./steps { Step, all_pass, left_by }
 import ./study { Name, Settings, Study, overlaid }
 
@@ -100,6 +101,24 @@ pub fn Plan.still_passes(self) -> Bool {
 
 // Returns the relay of each step.
 pub fn Plan.order(self) -> List<Name> { @first_leg + @second_leg }
+
+// Returns the `to` of each temporary step, by its relay.
+pub fn Plan.temporary_settings(self) -> Settings {
+  claim every name: Name { result.get(name) == temporary_setting(self, name) }
+
+  var settings = @waypoint else Settings()
+  settings.retain((name, setting) => @first_leg.has(name) and @target.settings.get(name) != setting)
+  settings
+}
+
+pub spec fn temporary_setting(plan: Plan, name: Name) -> Setting? {
+  between = plan.waypoint?.get(name)
+  if between == plan.start.get(name) or between == plan.target.settings.get(name) {
+    none
+  } else {
+    between
+  }
+}
 
 pub fn Plan.steps(self) -> List<Step> {
   claim result.map(step => step.relay) == @first_leg + @second_leg

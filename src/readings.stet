@@ -149,7 +149,8 @@ fn field_reply(state: State, substation: Str) -> FieldReply {
       result.relays.get(name) is some(shown)
         and shown.intended == intended
         and shown.installed == state.field.row((substation, name))?.installed
-        and shown.status == field.status(intended, shown.installed)
+        and shown.status
+          == field.status(intended, state.temporary_settings(substation).get(name), shown.installed)
     }
   }
 
@@ -162,10 +163,11 @@ fn field_reply(state: State, substation: Str) -> FieldReply {
 
   var relays = Map<Name, RelayInField>()
   book = state.book(substation)
+  temporary = state.temporary_settings(substation)
   for name, intended in book.settings {
     record = state.field.get((substation, name))
     relays[name] = RelayInField {
-      status: field.status(intended, record?.installed),
+      status: field.status(intended, temporary.get(name), record?.installed),
       intended,
       installed: record?.installed,
       as_of: record?.as_of,

@@ -7,7 +7,7 @@ import ./book { Book }
 import ./field { Failures, FieldRecord }
 import ./margins
 import ./merge { Edit }
-import ./plan { Plan }
+import ./plan { Plan, temporary_setting }
 import ./progress
 import ./rules
 import ./steps { Breach, all_pass }
@@ -156,6 +156,22 @@ pub fn State.latest_readings(self, substation: Str) -> Settings {
   }
 
   readings
+}
+
+// Returns the temporary settings of the plan that's accepted or unsafe, if there's one.
+pub fn State.temporary_settings(self, substation: Str) -> Settings {
+  claim if succeeds {
+    match @revisions.row((substation, @latest(substation)))?.plan {
+      some(id) => @proposals.row((substation, id)) is some(proposal)
+        and every name: Name { result.get(name) == temporary_setting(proposal.plan, name) }
+      none => result.is_empty()
+    }
+  }
+
+  revision = @revisions.get((substation, @latest(substation))) else panic("no number is skipped")
+  id = revision.plan else return Settings()
+  proposal = @proposals.get((substation, id)) else panic("no plan is removed")
+  proposal.plan.temporary_settings()
 }
 
 pub fn State.failures(self, substation: Str) -> Failures {

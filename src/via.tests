@@ -35,6 +35,10 @@ fn read_at(client: TestClient, relay: Name, setting: Setting) {
   expect send_reading(client, just(relay, setting)).status() == 201
 }
 
+fn status_in_field(client: TestClient, relay: Name) -> Text {
+  client.get("/substations/north/field").text_at("relays.{relay}.status")
+}
+
 fn expect_refused(reply: Reply, error: Str) {
   expect reply.status() == 422 and reply.text_at("error") == error
 }
@@ -84,6 +88,32 @@ test "an order is followed until its temporary setting is gone" with scenarios {
       start([])
       expect look_at(sam, plan).body == shown.body
     }
+  })
+}
+
+test "a relay is temporary only at that setting, and only once its plan is accepted"
+    with scenarios {
+  with_server(() => {
+    (sam, changes) = propose_regrade()
+    plan = send_via(sam, changes, slow_incomer())
+    read_at(sam, "incomer", curve(900, 500))
+    expect status_in_field(sam, "incomer") == "differs"
+    read_at(sam, "incomer", curve(900, 400))
+    expect accept_plan(sam, plan).status() == 200
+
+    for (high_ms, status) in [(400, "differs"), (501, "differs"), (500, "temporary")] {
+      read_at(sam, "incomer", curve(900, high_ms))
+      expect status_in_field(sam, "incomer") == status
+    }
+
+    read_at(sam, "feeder", curve(900, 500))
+    kill()
+    start([])
+    expect status_in_field(sam, "incomer") == "temporary"
+    expect status_in_field(sam, "feeder") == "differs"
+
+    expect send_reading(sam, regraded()).status() == 201
+    for name, _ in regraded() { expect status_in_field(sam, name) == "as_intended" }
   })
 }
 
@@ -201,5 +231,7 @@ test "a new plan can start from a temporary setting, and supersedes the old one"
     superseded = sam.get("/substations/north/plans/{first.text_at("id")}")
     expect_safe(superseded, "superseded")
     expect_progress(superseded, "null null null", none, none)
+    read_at(sam, "incomer", curve(900, 500))
+    expect status_in_field(sam, "incomer") == "differs"
   })
 }

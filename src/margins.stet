@@ -186,22 +186,64 @@ pub fn passes(study: Study, settings: Settings) -> Bool {
     and upstream.overtaken(study, upstream.paths_of(study), settings).is_empty()
 }
 
-// Like `passes`, but quicker, for settings in which just one relay has changed since `overtaken`
-// was worked out.
-pub fn passes_again(
+// Each of this relay's own faults is cleared as the check requires.
+spec fn is_protected(study: Study, settings: Settings, name: Name, relay: Relay) -> Bool {
+  backup = if relay.backup is some(next) { settings.get(next) } else { none }
+  clears_first(relay, study.margin_ms, settings.get(name), backup)
+    and upstream.stays_ahead_of_all(study, settings, name)
+}
+
+// Returns a relay that has a finding, if any has. It's quicker than `passes`, for settings in which
+// just one relay has changed since `overtaken` was worked out.
+pub fn failing_relay(
   study: Study,
   paths: Paths,
   settings: Settings,
   changed: Name,
   overtaken: [Name],
-) -> Bool {
+) -> Name? {
   proved require are_paths_of(study, paths)
   proved require others_stay_ahead(study, settings, changed, overtaken)
-  claim result == keeps_margins(study, settings)
+  claim (result is none) == keeps_margins(study, settings)
+  claim if result is some(name) {
+    study.relays.get(name) is some(relay) and not is_protected(study, settings, name, relay)
+  }
 
-  backups_pass_around(study, settings, changed)
-    and upstream.passes_again(study, paths, settings, changed, overtaken)
-    and backups_pass(study, settings)
+  for name, relay in study.relays {
+    if not pair_for(study, settings, name, relay).passes() { return name }
+  }
+
+  upstream.find_overtaken(study, paths, settings, changed, overtaken)
+}
+
+pub spec fn is_finding(shown: Comparison, study: Study, settings: Settings) -> Bool {
+  has_true_times(shown, study, settings)
+    and has_true_verdict(shown, study.margin_ms)
+    and shown.verdict is not :ok
+}
+
+// Returns one of the failing relay's findings.
+pub fn any_finding(
+  study: Study,
+  paths: Paths,
+  settings: Settings,
+  changed: Name,
+  overtaken: [Name],
+) -> Comparison? {
+  proved require are_paths_of(study, paths)
+  proved require others_stay_ahead(study, settings, changed, overtaken)
+  claim (result is none) == keeps_margins(study, settings)
+  claim if result is some(shown) { is_finding(shown, study, settings) }
+
+  name = try failing_relay(study, paths, settings, changed, overtaken)
+  relay = study.relays[name]
+  both = pair_for(study, settings, name, relay)
+  for amps in relay.fault_amps {
+    comparison = both.compare(name, amps, upstream.first_trip(settings, paths[name], amps))
+    if comparison.verdict is not :ok { return comparison }
+  }
+
+  none
 }
 
 fn backups_pass(study: Study, settings: Settings) -> Bool {
@@ -212,7 +254,7 @@ fn backups_pass(study: Study, settings: Settings) -> Bool {
 
 // Compares one relay with just its backup and those that it backs up, which is a quick way to rule
 // out a change to it.
-fn backups_pass_around(study: Study, settings: Settings, changed: Name) -> Bool {
+pub fn backups_pass_around(study: Study, settings: Settings, changed: Name) -> Bool {
   claim if keeps_backup_margins(study, settings) { result }
 
   study.relays.all((name, relay) => {

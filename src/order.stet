@@ -1,6 +1,6 @@
 // Looks for an order of installing settings, one relay at a time, that passes the margin check
 // after every step.
-import ./margins { clears_first, keeps_margins }
+import ./margins { Comparison, clears_first, is_finding, keeps_margins }
 import ./setting { Setting }
 import ./study { Name, Settings, Study }
 import ./upstream {
@@ -67,8 +67,9 @@ pub spec fn has_no_needless_step(start: Settings, target: Settings, order: [Name
   }
 }
 
-// None of these relays can be installed next.
-pub data Stuck { waiting: List<Name> }
+// The relays that can't be installed next, each with a comparison that would fail if it were.
+pub type Blocked = Map<Name, Comparison>
+pub data Stuck { blocked: Blocked }
 
 // A safe step never has to be taken back, so this takes any that it finds (`dead_end_is_final`).
 pub fn find_order(study: Study, start: Settings, target: Settings) -> List<Name> {
@@ -122,7 +123,7 @@ pub fn find_order(study: Study, start: Settings, target: Settings) -> List<Name>
         }
       }
 
-      fail Stuck { waiting }
+      fail Stuck { blocked: why_blocked(study, paths, installed, overtaken, target, waiting) }
     }
 
     order.push(waiting.remove(at))
@@ -168,11 +169,66 @@ fn install_one(
 
     previous = replace(edit installed[name], target[name])
     proof same_check(study, installed, old installed, target, [name])
-    if margins.passes_again(study, paths, installed, name, overtaken) { return at }
+    if margins.backups_pass_around(study, installed, name)
+        and margins.failing_relay(study, paths, installed, name, overtaken) is none {
+      return at
+    }
+
     installed[name] = previous
   }
 
   none
+}
+
+// The comparison fails once this relay is given its target setting.
+spec fn blocks(
+  study: Study,
+  installed: Settings,
+  target: Settings,
+  name: Name,
+  shown: Comparison,
+) -> Bool {
+  any tried: Settings {
+    is_finding(shown, study, tried) and every other: Name {
+      tried.get(other) == setting_after(installed, target, [name], other)
+    }
+  }
+}
+
+fn why_blocked(
+  study: Study,
+  paths: Paths,
+  installed: Settings,
+  overtaken: [Name],
+  target: Settings,
+  waiting: [Name],
+) -> Blocked {
+  proved require are_paths_of(study, paths)
+  proved require every name, _ in study.relays {
+    overtaken.has(name) or stays_ahead_of_all(study, installed, name)
+  }
+
+  require every name in waiting { target.has(name) and installed.has(name) }
+  claim every name: Name {
+    result.has(name) == (waiting.has(name) and not is_safe_after(study, installed, target, [name]))
+  }
+
+  claim every name, shown in result { blocks(study, installed, target, name, shown) }
+
+  var blocked = Blocked(), tried = copy installed
+  for name in waiting {
+    invariant tried == installed
+
+    previous = replace(edit tried[name], target[name])
+    proof same_check(study, tried, installed, target, [name])
+    if margins.any_finding(study, paths, tried, name, overtaken) is some(finding) {
+      blocked[name] = finding
+    }
+
+    tried[name] = previous
+  }
+
+  blocked
 }
 
 // The check depends only on what each relay has installed, however that came about.

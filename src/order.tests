@@ -12,7 +12,8 @@ test "a backup is slowed before its feeder, and sped up after it" {
 test "there's no order if both get slower at one current and faster at another" {
   start = pair(stepped(200, 3000, 500), stepped(500, 3000, 800))
   target = pair(stepped(500, 3000, 200), stepped(800, 3000, 500))
-  expect find_order(pair_study(), start, target) fails Stuck { waiting: ["feeder", "incomer"] }
+  expect find_order(pair_study(), start, target) fails Stuck { blocked }
+    and blocked.keys() == ["feeder", "incomer"]
 }
 
 test "if the start fails the check, the first step has to mend it" {

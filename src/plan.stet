@@ -73,7 +73,7 @@ pub fn Plan.new(take installed: Settings, take target: Book, via: Settings = Map
   if not unknown.is_empty() { fail Refusal.unknown_relays(unknown) }
 
   plan_through(installed, overlaid(installed, via), target) catch order.Stuck(stuck) {
-    fail Refusal.no_safe_order(stuck.waiting)
+    fail Refusal.no_safe_order(stuck.blocked)
   }
 }
 

@@ -3,6 +3,7 @@ import json { Json }
 import server/http { Response }
 import ./margins { Comparison }
 import ./merge { Cause, Part }
+import ./order { Blocked }
 import ./study { Name }
 
 pub type Refusal =
@@ -13,7 +14,7 @@ pub type Refusal =
   | conflicts(List<ConflictReport>)
   | unread_relays(List<Name>)
   | unsafe_via(List<Comparison>)
-  | no_safe_order(List<Name>)
+  | no_safe_order(Blocked)
   | out_of_date(relays: List<Name>, needed: Moment)
 
 // `changes` are the ids of those in the batch that edit this part.
@@ -26,6 +27,7 @@ data Report is Json {
   relays: List<Name>? = none,
   findings: List<Comparison>? = none,
   conflicts: List<ConflictReport>? = none,
+  blocked: Blocked? = none,
 }
 
 fn Refusal.report(self) -> Report {
@@ -65,10 +67,11 @@ fn Refusal.report(self) -> Report {
       message: "The merged settings pass, but the check fails once via is installed.",
       findings,
     }
-    :no_safe_order(relays) => Report {
+    :no_safe_order(blocked) => Report {
       error: "no_safe_order",
       message: "The merged settings pass, but these relays can't be installed one at a time.",
-      relays,
+      relays: blocked.keys(),
+      blocked,
     }
     :out_of_date(relays, needed) => Report {
       error: "out_of_date",

@@ -51,7 +51,7 @@ pub fn first_breach(study: Study, found: Settings, steps: [Step]) -> Breach? {
     invariant all_pass(study, found, steps[..at])
 
     installed[step.relay] = step.to
-    if not margins.passes_again(study, paths, installed, step.relay, overtaken) {
+    if margins.failing_relay(study, paths, installed, step.relay, overtaken) is not none {
       return Breach { relay: step.relay, installed }
     }
 

@@ -215,22 +215,26 @@ pub spec fn others_stay_ahead(
   }
 }
 
-// Checks settings that passed, apart from the `overtaken` relays, until one relay was changed. On a
-// long chain, making every comparison again for each step of an order would take seconds.
-pub fn passes_again(
+// Looks for an overtaken relay, in settings that passed apart from those in `overtaken` until one
+// was changed. On a long chain, making every comparison again for each step would take seconds.
+pub fn find_overtaken(
   study: Study,
   paths: Paths,
   settings: Settings,
   changed: Name,
   overtaken: [Name],
-) -> Bool {
+) -> Name? {
   proved require are_paths_of(study, paths)
   proved require others_stay_ahead(study, settings, changed, overtaken)
-  claim result == keeps_upstream_margins(study, settings)
+  claim match result {
+    some(name) => not stays_ahead_of_all(study, settings, name)
+    none => keeps_upstream_margins(study, settings)
+  }
 
-  is_ahead_of_all(study, paths, settings, changed)
-    and study.relays.all(
-      (name, _) => not paths[name].has(changed) or is_ahead(study, settings, name, changed)
-    )
-    and overtaken.all(name => is_ahead_of_all(study, paths, settings, name))
+  if not is_ahead_of_all(study, paths, settings, changed) { return changed }
+  for name, _ in study.relays {
+    if paths[name].has(changed) and not is_ahead(study, settings, name, changed) { return name }
+  }
+
+  overtaken.first_where(name => not is_ahead_of_all(study, paths, settings, name))
 }

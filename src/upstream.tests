@@ -109,6 +109,22 @@ test "settings pass only if the nearest relay is ahead of all those upstream" {
   expect passed > 100 and failed > 100
 }
 
+// Takes every safe step, from the other end than the search does. Each relay that's left has to be
+// blocked by a comparison that its step would fail.
+fn check_blocked(places: [Place], installed: [Curve], target: [Curve], blocked: order.Blocked) {
+  var failures = Map<Name, List<margins.Comparison>>()
+  for relay in reverse 0..relay_count {
+    if installed[relay] == target[relay] { continue }
+    var next = copy installed
+    next[relay] = target[relay]
+    if model_passes(places, next) { return check_blocked(places, next, target, blocked) }
+    failures["{relay}"] = margins.findings(study_of(places), settings_of(next))
+  }
+
+  expect blocked.size == failures.size
+  for relay, findings in failures { expect findings.has(blocked[relay]) }
+}
+
 test "an order keeps it ahead at every step, and is found if there's one" {
   var rng = random.new(2), found = 0, impossible = 0
   for _ in 0..5_000 {
@@ -121,8 +137,9 @@ test "an order keeps it ahead at every step, and is found if there's one" {
       study_of(places),
       settings_of(installed),
       settings_of(target),
-    ) catch _ {
+    ) catch stuck {
       expect not model_has_order(places, installed, target)
+      check_blocked(places, installed, target, stuck.blocked)
       impossible += 1
       continue
     }

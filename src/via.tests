@@ -43,9 +43,23 @@ fn expect_refused(reply: Reply, error: Str) {
   expect reply.status() == 422 and reply.text_at("error") == error
 }
 
+// Expects the relay's step to leave `nearest` too little margin, at this current and these times.
+fn expect_blocked(refusal: Reply, relay: Name, nearest: Name, amps: Int, times: [Int; 2]) {
+  expect_refused(refusal, "no_safe_order")
+  at = "blocked.{relay}"
+  expect refusal.text_at("{at}.verdict") == "short_margin"
+  expect refusal.text_at("{at}.relay") == nearest and refusal.int_at("{at}.fault_amps") == amps
+  expect [refusal.int_at("{at}.relay_ms"), refusal.int_at("{at}.backup_ms")] == times
+}
+
 test "a regrade that has no direct order goes by way of a slower incomer" with scenarios {
   with_server(() => {
     (sam, changes) = propose_regrade()
+    refusal = send_plan(sam, changes)
+    expect refusal.json_at("relays") == `["feeder","incomer"]`
+    expect_blocked(refusal, "feeder", "feeder", 5000, [200, 400])
+    expect_blocked(refusal, "incomer", "feeder", 1000, [600, 800])
+
     plan = send_via(sam, changes, slow_incomer())
     expect plan.status() == 201 and plan.text_at("status") == "ready"
     expect of_steps(plan, "relay") == `"incomer" "feeder" "incomer"`
@@ -124,7 +138,12 @@ test "a via is refused if it's unsafe, doesn't help or names an unknown relay" w
     expect_refused(too_quick, "unsafe_via")
     expect too_quick.json_at("findings") == short_margin(600, 899)
 
-    expect_refused(send_via(sam, changes, just("incomer", curve(900, 499))), "no_safe_order")
+    second_leg = send_via(sam, changes, just("incomer", curve(900, 499)))
+    expect_blocked(second_leg, "feeder", "feeder", 5000, [200, 499])
+
+    // Neither leg has a safe order here, and the refusal is about the first.
+    first_leg = send_via(sam, changes, pair(curve(400, 300), curve(700, 600)))
+    expect_blocked(first_leg, "feeder", "feeder", 5000, [300, 400])
 
     spare = send_via(sam, changes, just("spare", flat(900)))
     expect_refused(spare, "unknown_relays")
@@ -181,6 +200,9 @@ fn find_two_slow_feeders() -> TestClient {
 test "a relay that ends where it began isn't done until the steps between are" with scenarios {
   with_server(() => {
     sam = find_two_slow_feeders()
+    refusal = send_plan(sam, [])
+    expect_blocked(refusal, "east", "west", 1000, [210, 500])
+
     plan = accept_plan(sam, send_via(sam, [], just("incomer", flat(510))))
     expect of_steps(plan, "relay") == `"incomer" "east" "west" "incomer"`
     expect of_steps(plan, "to.delays.0.delay_ms") == "510 200 200 500"

@@ -9,6 +9,7 @@ import ./refusal { Refusal }
 import ./setting { Setting }
 import ./steps { Step, all_pass, left_by }
 import ./study { Name, Settings, Study, overlaid }
+import ./suggestion
 
 // An order has two legs. `waypoint` is every relay's setting between them, or none if the first has
 // no steps.
@@ -56,7 +57,7 @@ pub fn Plan.new(take installed: Settings, take target: Book, via: Settings = Map
   proved require keeps_margins(target.study, target.settings)
   claim succeeds
     == (can_reach(old installed, overlaid(old installed, via), old target)
-      and every name, _ in via { (old target).study.relays.has(name) })
+      and every name, _ in via { (old target).settings.has(name) })
   claim if succeeds { is_safe(result) }
   claim if succeeds {
     identical(result.start, old installed) and identical(result.target, old target)
@@ -66,15 +67,29 @@ pub fn Plan.new(take installed: Settings, take target: Book, via: Settings = Map
     (result.waypoint else result.start) == overlaid(old installed, via)
   }
 
+  // By the first claim, a suggestion that's sent back gives a plan.
+  claim if fails Refusal.no_safe_order(_, some(suggested)) {
+    can_reach(old installed, overlaid(old installed, suggested), old target)
+      and every name, _ in suggested { (old target).settings.has(name) }
+  }
+
   unread = target.settings.keys().filter(name => not installed.has(name))
   if not unread.is_empty() { fail Refusal.unread_relays(unread) }
 
-  unknown = target.study.unknown_among(via.keys())
+  unknown = via.keys().filter(name => not target.settings.has(name))
   if not unknown.is_empty() { fail Refusal.unknown_relays(unknown) }
 
   plan_through(installed, overlaid(installed, via), target) catch order.Stuck(stuck) {
-    fail Refusal.no_safe_order(stuck.blocked)
+    suggested = if via.is_empty() { suggest(installed, target, stuck.blocked.keys()) } else { none }
+    fail Refusal.no_safe_order(stuck.blocked, suggested)
   }
+}
+
+// Returns the `via` to suggest, if it gives a plan.
+fn suggest(installed: Settings, target: Book, stuck: [Name]) -> Settings? {
+  via = try suggestion.via_for(target.study, installed, target.settings, stuck)
+  _ = plan_through(installed, overlaid(installed, via), target) catch _ { return none }
+  via
 }
 
 fn plan_through(start: Settings, waypoint: Settings, target: Book) -> Plan {

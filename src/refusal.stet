@@ -4,7 +4,7 @@ import server/http { Response }
 import ./margins { Comparison }
 import ./merge { Cause, Part }
 import ./order { Blocked }
-import ./study { Name }
+import ./study { Name, Settings }
 
 pub type Refusal =
   | unknown_relays(List<Name>)
@@ -14,7 +14,7 @@ pub type Refusal =
   | conflicts(List<ConflictReport>)
   | unread_relays(List<Name>)
   | unsafe_via(List<Comparison>)
-  | no_safe_order(Blocked)
+  | no_safe_order(blocked: Blocked, suggested_via: Settings?)
   | out_of_date(relays: List<Name>, needed: Moment)
 
 // `changes` are the ids of those in the batch that edit this part.
@@ -28,6 +28,7 @@ data Report is Json {
   findings: List<Comparison>? = none,
   conflicts: List<ConflictReport>? = none,
   blocked: Blocked? = none,
+  suggested_via: Settings?? = none,  // It may be null, as well as left out.
 }
 
 fn Refusal.report(self) -> Report {
@@ -67,11 +68,12 @@ fn Refusal.report(self) -> Report {
       message: "The merged settings pass, but the check fails once via is installed.",
       findings,
     }
-    :no_safe_order(blocked) => Report {
+    :no_safe_order(blocked, suggested_via) => Report {
       error: "no_safe_order",
       message: "The merged settings pass, but these relays can't be installed one at a time.",
       relays: blocked.keys(),
       blocked,
+      suggested_via: some(suggested_via),
     }
     :out_of_date(relays, needed) => Report {
       error: "out_of_date",

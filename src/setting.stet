@@ -30,6 +30,10 @@ pub fn Setting.trip_ms(self, amps: Amps) -> Millis? {
   }
 
   if amps < @pickup_amps { return none }
+  @delay_at(amps)
+}
+
+fn Setting.delay_at(self, amps: Amps) -> Millis {
   rows_reached = @delays.partition_point(row => row.from_amps <= amps)
   @delays[rows_reached - 1].delay_ms
 }
@@ -38,4 +42,16 @@ spec fn row_covers(rows: [DelayRow], i: Int, amps: Int) -> Bool {
   0 <= i < rows.size
     and rows[i].from_amps <= amps
     and (i == rows.size - 1 or amps < rows[i + 1].from_amps)
+}
+
+// Returns the setting with the higher threshold, and the longer delay at every current, or none if
+// its table would need too many rows.
+pub fn slower_of(a: Setting, b: Setting) -> Setting? {
+  var rows = List<DelayRow>()
+  for from_amps in (a.delays + b.delays).map(row => row.from_amps).sorted() {
+    delay_ms = max(a.delay_at(from_amps), b.delay_at(from_amps))
+    if rows.last()?.delay_ms != delay_ms { rows.push(DelayRow { from_amps, delay_ms }) }
+  }
+
+  Setting { pickup_amps: max(a.pickup_amps, b.pickup_amps), delays: try DelayTable.of(rows) }
 }

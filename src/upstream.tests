@@ -1,8 +1,11 @@
 // Compares the check and the search with a plain model, on small substations of any shape, rings
 // included. The relays have different fault currents, so margins don't add up along a chain.
 import random
+import ./book { Book }
 import ./margins
 import ./order
+import ./plan { Plan }
+import ./refusal { Refusal }
 import ./setting { DelayRow, Setting }
 import ./steps { Step, first_breach }
 import ./study { Name, Relay, Settings, Study }
@@ -192,4 +195,64 @@ test "following an order from any settings stops at the first step that fails" {
   }
 
   expect breaches.size == relay_count + 1  // Each step fails in some, and none in others.
+}
+
+fn is_above(places: [Place], upper: Int, lower: Int) -> Bool {
+  var at = lower
+  for _ in 0..relay_count {
+    at = places[at].backup else break
+    if at == upper { return upper != lower }
+  }
+
+  false
+}
+
+fn model_suggestion(places: [Place], found: [Curve], target: [Curve], stuck: [Int]) -> Settings? {
+  var between = copy target, via = Settings()
+  for relay in 0..relay_count {
+    (was, planned) = (found[relay], target[relay])
+    is_slowed = stuck.has(relay) and stuck.any(other => is_above(places, relay, other))
+    if is_slowed {
+      delays = List.filled_by(3, at => max(was.delays[at], planned.delays[at]))
+      between[relay] = Curve { pickup: max(was.pickup, planned.pickup), delays }
+    } else if stuck.has(relay) {
+      between[relay] = was
+    }
+
+    var setting = copy settings_of(between)["{relay}"]
+    if is_slowed { setting.delays.dedup_by(row => row.delay_ms) }
+    if setting != settings_of(found)["{relay}"] { via["{relay}"] = setting }
+  }
+
+  gives_plan = model_has_order(places, found, between) and model_has_order(places, between, target)
+  if gives_plan { via } else { none }
+}
+
+fn refusal_of(found: Settings, book: Book) -> Refusal {
+  _ = Plan(found, book) catch refusal { return refusal }
+  panic("the model found no order")
+}
+
+test "a via is suggested exactly when the rule's one would work, and then gives a plan" {
+  var rng = random.new(4), helped = 0, unhelped = 0
+  for _ in 0..10_000 {
+    places = any_places(edit rng)
+    found = graded_curves(edit rng, places) else continue
+    target = graded_curves(edit rng, places) else continue
+    if not model_passes(places, target) or model_has_order(places, found, target) { continue }
+
+    book = Book(study_of(places), settings_of(target))
+    :no_safe_order(blocked, suggested) =
+      refusal_of(settings_of(found), book) else panic("all else is in order")
+    stuck = blocked.filter_map((name, _) => name.to_int())
+    expect suggested == model_suggestion(places, found, target, stuck)
+    if suggested is some(via) {
+      expect Plan(settings_of(found), book, via).steps().any(step => step.temporary)
+      helped += 1
+    } else {
+      unhelped += 1
+    }
+  }
+
+  expect helped > 20 and unhelped > 20
 }

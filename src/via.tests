@@ -7,7 +7,7 @@ import ./installing {
 }
 import ./samples { flat, just, pair, pair_study, stepped }
 import ./scene { accept_plan, new_change, send_change, send_plan, send_reading, with_server }
-import ./setting { Millis, Setting }
+import ./setting { DelayRow, Millis, Setting }
 import ./study { Name, Relay, Settings, Study }
 
 fn curve(low_ms: Millis, high_ms: Millis) -> Setting { stepped(low_ms, 4000, high_ms) }
@@ -59,6 +59,11 @@ test "a regrade that has no direct order goes by way of a slower incomer" with s
     expect refusal.json_at("relays") == `["feeder","incomer"]`
     expect_blocked(refusal, "feeder", "feeder", 5000, [200, 400])
     expect_blocked(refusal, "incomer", "feeder", 1000, [600, 800])
+    expect refusal.json_at("suggested_via") == json.encode(slow_incomer())
+    expect send_via(sam, changes, Settings()).body == refusal.body
+
+    // This one moves no relay, but it isn't empty.
+    expect send_via(sam, changes, present()).json_at("suggested_via") == "null"
 
     plan = send_via(sam, changes, slow_incomer())
     expect plan.status() == 201 and plan.text_at("status") == "ready"
@@ -140,6 +145,7 @@ test "a via is refused if it's unsafe, doesn't help or names an unknown relay" w
 
     second_leg = send_via(sam, changes, just("incomer", curve(900, 499)))
     expect_blocked(second_leg, "feeder", "feeder", 5000, [200, 499])
+    expect second_leg.json_at("suggested_via") == "null"
 
     // Neither leg has a safe order here, and the refusal is about the first.
     first_leg = send_via(sam, changes, pair(curve(400, 300), curve(700, 600)))
@@ -202,6 +208,7 @@ test "a relay that ends where it began isn't done until the steps between are" w
     sam = find_two_slow_feeders()
     refusal = send_plan(sam, [])
     expect_blocked(refusal, "east", "west", 1000, [210, 500])
+    expect refusal.json_at("suggested_via") == "null"
 
     plan = accept_plan(sam, send_via(sam, [], just("incomer", flat(510))))
     expect of_steps(plan, "relay") == `"incomer" "east" "west" "incomer"`
@@ -255,5 +262,59 @@ test "a new plan can start from a temporary setting, and supersedes the old one"
     expect_progress(superseded, "null null null", none, none)
     read_at(sam, "incomer", curve(900, 500))
     expect status_in_field(sam, "incomer") == "differs"
+  })
+}
+
+test "a suggestion has the higher threshold, and the planned setting of a relay that isn't stuck"
+    with scenarios {
+  with_server(() => {
+    var study = pair_study(), settings = present(), planned = regraded(), via = slow_incomer()
+    study.relays["incomer"].backup = "grid"
+    study.relays["grid"] = Relay { fault_amps: [20_000] }
+    settings["grid"] = curve(1200, 700)
+    planned["grid"] = curve(1200, 800)
+    planned["incomer"].pickup_amps = 600
+    via["grid"] = curve(1200, 800)
+    via["incomer"].pickup_amps = 600
+
+    sam = commission_with(study, settings)
+    change = send_change(sam, 1, planned).text_at("id")
+    refusal = send_plan(sam, [change])
+    expect refusal.json_at("relays") == `["feeder","incomer"]`
+    expect refusal.json_at("suggested_via") == json.encode(via)
+
+    plan = send_via(sam, [change], via)
+    expect of_steps(plan, "relay") == `"grid" "incomer" "feeder" "incomer"`
+    expect of_steps(plan, "temporary") == "false true false false"
+  })
+}
+
+// Rows whose delays fall by 1 ms every `width` amps.
+fn falling_rows(count: Size, from_amps: Int, width: Int, delay_ms: Int) -> List<DelayRow> {
+  List.filled_by(count, at => DelayRow {
+    from_amps: from_amps + width * at,
+    delay_ms: delay_ms - at,
+  })
+}
+
+test "a suggested table may have 32 rows, and there's no suggestion if it needs 33" with scenarios {
+  extra_rows = each(15, 16)
+  with_server(() => {
+    var settings = present(), planned = regraded()
+    low_rows = falling_rows(15, 0, 10, 2000) + [DelayRow { from_amps: 150, delay_ms: 900 }]
+    settings["incomer"].delays = low_rows + settings["incomer"].delays[1..]
+    planned["incomer"].delays =
+      planned["incomer"].delays + falling_rows(extra_rows, 9000, 1000, 499)
+
+    sam = commission_with(pair_study(), settings)
+    change = send_change(sam, 1, planned).text_at("id")
+    suggested = send_plan(sam, [change]).json_at("suggested_via")
+    if extra_rows == 15 {
+      via = json.decode<Settings>(suggested)
+      expect via["incomer"].delays == low_rows + planned["incomer"].delays[1..]
+      expect via["incomer"].delays.size == 32 and send_via(sam, [change], via).status() == 201
+    } else {
+      expect suggested == "null"
+    }
   })
 }

@@ -82,7 +82,7 @@ pub fn find_order(study: Study, start: Settings, target: Settings) -> List<Name>
     every other: List<Name> { not is_safe_order(study, start, target, other) }
   }
 
-  var installed = start, order = List<Name>()
+  var installed = start, order = List<Name>(), suspects = Suspects()
   var waiting = target.keys().filter(name => start[name] != target[name])
   paths = upstream.paths_of(study)
   var overtaken = upstream.overtaken(study, paths, start)
@@ -110,7 +110,7 @@ pub fn find_order(study: Study, start: Settings, target: Settings) -> List<Name>
     }
 
     spec before = installed
-    at = install_one(study, paths, edit installed, overtaken, target, waiting) else {
+    at = install_one(study, paths, edit installed, overtaken, target, waiting, edit suspects) else {
       prove every name in waiting { not is_safe_after(study, start, target, order + [name]) } by {
         same_step(study, before, target, [name], start, order + [name])
       }
@@ -134,6 +134,10 @@ pub fn find_order(study: Study, start: Settings, target: Settings) -> List<Name>
   order
 }
 
+// For each relay whose step has failed the whole check, the others that may still hold it up.
+// Without these, trying it again after every step would take seconds on a long chain.
+type Suspects = Map<Name, List<Name>>
+
 // Installs the first waiting relay after which the check passes, and returns its position. The step
 // has to mend any relays that are `overtaken`, which only the field's own settings can have.
 fn install_one(
@@ -143,6 +147,7 @@ fn install_one(
   overtaken: [Name],
   target: Settings,
   waiting: [Name],
+  edit suspects: Suspects,
 ) -> Size? {
   proved require are_paths_of(study, paths)
   proved require every name, _ in study.relays {
@@ -169,9 +174,12 @@ fn install_one(
 
     previous = replace(edit installed[name], target[name])
     proof same_check(study, installed, old installed, target, [name])
-    if margins.backups_pass_around(study, installed, name)
-        and margins.failing_relay(study, paths, installed, name, overtaken) is none {
-      return at
+    if margins.backups_pass_around(study, installed, name) {
+      edit others = suspects.get_or_insert(name, [])
+      if not upstream.clashes(study, paths, installed, name, edit others) {
+        if margins.failing_relay(study, paths, installed, name, overtaken) is none { return at }
+        others = waiting
+      }
     }
 
     installed[name] = previous

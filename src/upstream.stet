@@ -233,8 +233,42 @@ pub fn find_overtaken(
 
   if not is_ahead_of_all(study, paths, settings, changed) { return changed }
   for name, _ in study.relays {
-    if paths[name].has(changed) and not is_ahead(study, settings, name, changed) { return name }
+    if is_overtaken_by(study, paths, settings, name, changed) { return name }
   }
 
   overtaken.first_where(name => not is_ahead_of_all(study, paths, settings, name))
+}
+
+// Whether the changed relay overtakes one of the suspects, or is overtaken by one. It drops each
+// that it clears on the way.
+pub fn clashes(
+  study: Study,
+  paths: Paths,
+  settings: Settings,
+  changed: Name,
+  edit suspects: List<Name>,
+) -> Bool {
+  proved require are_paths_of(study, paths)
+  claim if result { not keeps_upstream_margins(study, settings) }
+
+  while suspects.last() is some(other) {
+    if is_overtaken_by(study, paths, settings, changed, other)
+        or is_overtaken_by(study, paths, settings, other, changed) {
+      return true
+    }
+
+    _ = suspects.pop()
+  }
+
+  false
+}
+
+fn is_overtaken_by(
+  study: Study,
+  paths: Paths,
+  settings: Settings,
+  name: Name,
+  other: Name,
+) -> Bool {
+  study.relays.has(name) and paths[name].has(other) and not is_ahead(study, settings, name, other)
 }

@@ -238,7 +238,9 @@ pub fn any_finding(
   name = try failing_relay(study, paths, settings, changed, overtaken)
   relay = study.relays[name]
   both = pair_for(study, settings, name, relay)
-  for amps in relay.fault_amps {
+
+  // Looking beyond the backup is slow, so start with any current at which the backup itself fails.
+  for amps in relay.fault_amps.sorted_by(amps => both.verdict(amps) is :ok) {
     comparison = both.compare(name, amps, upstream.first_trip(settings, paths[name], amps))
     if comparison.verdict is not :ok { return comparison }
   }

@@ -1,5 +1,6 @@
 // Takes the largest substation and batch through the built server, in the shape that's slowest to
 // order, and checks that the result is still there after a kill, and that its warnings are given.
+// Then it regrades every relay, by way of temporary settings.
 import exec
 import json
 import settings
@@ -12,12 +13,13 @@ const batch_size = 20
 
 fn relay_name(number: Int) -> Text { number.zero_pad(64) }
 
-// A single chain, in which each relay is backed up by the next.
-fn study() -> json.Writer {
+// A single chain, in which each relay is backed up by the next. With several `bands`, the relays
+// take turns to have their faults in each.
+fn study(bands: Int = 1) -> json.Writer {
   var relays = json.object()
   for number in 0..relay_count {
     backup: Text? = if number + 1 < relay_count { relay_name(number + 1) } else { none }
-    faults = List.filled_by(fault_count, i => 1000 + i)
+    faults = List.filled_by(fault_count, i => 1000 * (1 + number % bands) + i)
     relays = relays.object(
       relay_name(number),
       json.object().put("backup", backup).put("fault_amps", faults),
@@ -30,11 +32,12 @@ fn study() -> json.Writer {
 data Row is json.Json { from_amps: Int, delay_ms: Int }
 
 // The margins are exact, and `extra_ms` slows every relay at just the last fault current. So a step
-// that's out of order fails only at the last comparison that's made.
-fn relay_settings(pickup_amps: Int, extra_ms: Int) -> json.Writer {
+// that's out of order fails only at the last comparison that's made. `low_extra_ms` is for the
+// other currents.
+fn relay_settings(pickup_amps: Int, extra_ms: Int, low_extra_ms: Int = 0) -> json.Writer {
   var all = json.object()
   for number in 0..relay_count {
-    var delays: List<Row> = [Row { from_amps: 0, delay_ms: 300 * number }]
+    var delays: List<Row> = [Row { from_amps: 0, delay_ms: 300 * number + low_extra_ms }]
     for row in 0..row_count - 1 {
       delays.push(Row {
         from_amps: 1000 + fault_count - 1 + row,
@@ -128,6 +131,96 @@ fn check_warnings(api: web.Client, id: Str) {
   }
 }
 
+// Enters a substation that's read as intended, and returns a request to plan a change to it.
+fn prepare(
+  api: web.Client,
+  name: Str,
+  bands: Int,
+  present: json.Writer,
+  planned: json.Writer,
+) -> json.Writer {
+  substation = json.object().put("name", name).object("study", study(bands))
+  _ = post(api, "/substations", substation.object("settings", present))
+  _ = post(api, "/substations/{name}/readings", json.object().object("settings", present))
+  body = json.object().put("base_revision", 1).put("reason", "r").object("settings", planned)
+  change = post(api, "/substations/{name}/changes", body)
+  json.object().put("changes", [copy change.at("id").text()])
+}
+
+fn check_regrade(api: web.Client) {
+  wanted = prepare(api, "regrade", 1, relay_settings(400, 1), relay_settings(400, 0, 1))
+  request = web.Request { method: "POST", body: :json(wanted.finish()) }
+  :response(reply) = api.send("/substations/regrade/plans", request) else panic("there's no reply")
+  refusal = json.parse(reply.body)
+  if refusal.at("blocked").entries().count() != relay_count { panic("every relay is stuck") }
+
+  suggested = post(
+    api,
+    "/substations/regrade/plans",
+    wanted.put("via", refusal.at("suggested_via").decode<json.RawJson>()),
+  )
+  if suggested.at("steps").items().count() != 2 * relay_count - 1 {
+    panic("only the lowest relay needs no temporary setting")
+  }
+
+  slowed = relay_settings(400, 1, 1)
+  id = copy post(api, "/substations/regrade/plans", wanted.object("via", slowed)).at("id").text()
+  _ = post(api, "/substations/regrade/plans/{id}/accept", json.object())
+  check_progress(api, id, 2 * relay_count, "unread")
+  _ = post(api, "/substations/regrade/readings", json.object().object("settings", slowed))
+  check_progress(api, id, relay_count, "temporary")
+  _ = post(
+    api,
+    "/substations/regrade/readings",
+    json.object().object("settings", relay_settings(400, 0, 1)),
+  )
+  check_progress(api, id, 0, "as_intended")
+}
+
+fn check_progress(api: web.Client, id: Str, steps_left: Int, field_status: Str) {
+  plan = get(api, "/substations/regrade/plans/{id}")
+  if plan.at("status").text() != "accepted" or plan.at("steps_left").int() != steps_left {
+    panic("the progress is wrong")
+  }
+
+  report = get(api, "/substations/regrade/field")
+  for number in 0..relay_count {
+    if report.at("relays").at(relay_name(number)).at("status").text() != field_status {
+      panic("the field report is wrong")
+    }
+  }
+}
+
+// For three bands of faults. Each relay leaves its backup plenty of room, and the relay beyond that
+// none. The top relay is listed first, though it has to be sped up last.
+fn banded_settings(extra_ms: Int) -> json.Writer {
+  var all = json.object()
+  for number in reverse 0..relay_count {
+    var delays = List<Row>()
+    for band in 0..3 {
+      delay_ms = 1000 * number + if number % 3 == (band + 2) % 3 { 0 } else { 1700 }
+      delays.push(Row { from_amps: 1500 * band, delay_ms })
+      for row in 0..9 {
+        from_amps = 1000 * (band + 1) + fault_count - 1 + row
+        delays.push(Row { from_amps, delay_ms: delay_ms + extra_ms })
+      }
+    }
+
+    setting = json.object().put("pickup_amps", 400).put("delays", delays)
+    all = all.object(relay_name(number), setting)
+  }
+
+  all
+}
+
+// No backup rules out a step here, so the search can't take its usual short cut.
+fn check_order_beyond_backups(api: web.Client) {
+  wanted = prepare(api, "banded", 3, banded_settings(1), banded_settings(0))
+  if post(api, "/substations/banded/plans", wanted).at("steps").items().count() != relay_count {
+    panic("every relay has a step")
+  }
+}
+
 fn main() {
   var server = start_server()
   account = json.object().put("name", "sam").put("password", "sam password").put("role", "senior")
@@ -173,6 +266,8 @@ fn main() {
   }
 
   check_warnings(api, id)
+  check_regrade(api)
+  check_order_beyond_backups(api)
 
   if exec.stop(server, :term, 10s) is not :exited(0) { panic("the server didn't stop cleanly") }
 }

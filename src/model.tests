@@ -14,6 +14,7 @@ const fault_amps = 1000
 type Parts = [Int; 2]  // a threshold and a delay
 
 data ModelEdit { relay: Int, part: Int, from: Int, to: Int }
+data ModelStep { relay: Int, to: Parts }
 data ModelChange { id: Text, edits: List<ModelEdit>, status: Text = "open" }
 
 data ModelPlan {
@@ -22,11 +23,12 @@ data ModelPlan {
   changes: List<Int>,
   start: List<Parts>,
   target: List<Parts>,
-  order: List<Int>,
+  steps: List<ModelStep>,
 }
 
 data Model {
   path: Text,
+  uses_via: Bool,
   margin_ms: Int = 300,
   revisions: List<List<Parts>>,
   field: List<Parts?> = [none, none, none],
@@ -139,12 +141,18 @@ fn Model.upload(edit self, client: TestClient, edit rng: random.Rng) -> Text {
   @send_reading(client, found)
 }
 
-// Reads one relay, as a technician does after a step. It may have been set wrongly.
+// Reads one relay, as a technician does after a step. It may have been set wrongly, or by a step
+// that was taken out of turn.
 fn Model.read_one(edit self, client: TestClient, edit rng: random.Rng) -> Text {
   relay = rng.below(relay_count)
   var parts = @book()[relay], found: List<Parts?> = [none, none, none]
   if rng.below(2) == 0 { parts[1] = 100 * rng.below(13) }
   found[relay] = parts
+  if @uses_via and @last_accepted is some(plan) and rng.choice(plan.steps) is some(step) {
+    if rng.below(4) > 0 { found[relay] = none }
+    found[step.relay] = step.to
+  }
+
   @send_reading(client, found)
 }
 
@@ -187,10 +195,25 @@ fn Model.withdraw(edit self, client: TestClient, edit rng: random.Rng) -> Text {
   check(reply, "ok")
 }
 
+// Now and then it has a relay that isn't in the study.
+fn any_via(edit rng: random.Rng) -> List<Parts?> {
+  var via: List<Parts?> = [none, none, none]
+  for relay in 0..relay_count {
+    if rng.below(2) == 0 {
+      via[relay] = [any_value(edit rng, relay, 0), any_value(edit rng, relay, 1)]
+    }
+  }
+
+  if rng.below(10) == 0 { via.push([900, 2000]) }
+  via
+}
+
 fn Model.plan(edit self, client: TestClient, edit rng: random.Rng) -> Text {
   changes = List.filled_by(1 + rng.below(2), _ => recent(edit rng, @changes.size))
-  body = json.object().put("changes", changes.map(at => copy @changes[at].id)).finish()
-  reply = client.post("{@path}/plans", body)
+  var body = json.object().put("changes", changes.map(at => copy @changes[at].id))
+  via: List<Parts?> = if @uses_via { any_via(edit rng) } else { [none, none, none] }
+  if @uses_via { body = body.put("via", settings_of(via)) }
+  reply = client.post("{@path}/plans", body.finish())
   if changes.any(at => @changes[at].status != "open") { return check(reply, "closed") }
 
   edits = changes.flat_map(at => @changes[at].edits)
@@ -206,9 +229,18 @@ fn Model.plan(edit self, client: TestClient, edit rng: random.Rng) -> Text {
   if not passes(target, @margin_ms) { return check(reply, "inadequate_margins") }
   if @field.has(none) { return check(reply, "unread_relays") }
   read_settings = @field.filter_map(parts => parts)
-  if not has_order(read_settings, target, @margin_ms) { return check(reply, "no_safe_order") }
+  if via.size > relay_count { return check(reply, "unknown_relays") }
+  between = List.filled_by(relay_count, relay => via[relay] else read_settings[relay])
+  if between != read_settings and not passes(between, @margin_ms) {
+    return check(reply, "unsafe_via")
+  }
 
-  order = follow_steps(reply, read_settings, target, @margin_ms)
+  if not has_order(read_settings, between, @margin_ms)
+      or not has_order(between, target, @margin_ms) {
+    return check(reply, "no_safe_order")
+  }
+
+  steps = follow_steps(reply, read_settings, between, target, @margin_ms)
   id = reply.text_at("id")
   @plans.push(ModelPlan {
     id,
@@ -216,32 +248,41 @@ fn Model.plan(edit self, client: TestClient, edit rng: random.Rng) -> Text {
     changes,
     start: read_settings,
     target,
-    order,
+    steps,
   })
 
   check(reply, "ok")
 }
 
-// Does as a technician would, and checks the times that the senior engineer is shown. Returns the
-// order of the steps.
-fn follow_steps(plan: Reply, read_settings: [Parts], target: [Parts], margin_ms: Int) -> List<Int> {
-  var installed = copy read_settings, order = List<Int>()
+// Does as a technician would, and checks the times that the senior engineer is shown. The first leg
+// ends at `between`.
+fn follow_steps(
+  plan: Reply,
+  read_settings: [Parts],
+  between: [Parts],
+  target: [Parts],
+  margin_ms: Int,
+) -> List<ModelStep> {
+  var installed = copy read_settings, steps = List<ModelStep>(), goal = copy between
   for step in 0..plan.int_at("steps.size") {
+    if installed == goal { goal = target }
     relay = plan.text_at("steps.{step}.relay").to_int() else panic("the relays are numbered")
-    expect installed[relay] != target[relay]
+    expect installed[relay] != goal[relay]
     expect plan.json_at("steps.{step}.from") == json_of(installed[relay])
-    expect plan.json_at("steps.{step}.to") == json_of(target[relay])
-    installed[relay] = target[relay]
+    expect plan.json_at("steps.{step}.to") == json_of(goal[relay])
+    expect plan.json_at("steps.{step}.temporary") == "{goal[relay] != target[relay]}"
+    installed[relay] = goal[relay]
     expect passes(installed, margin_ms)
-    order.push(relay)
+    steps.push(ModelStep { relay, to: goal[relay] })
   }
 
+  expect goal == target
   expect installed == target
   for relay in 0..relay_count - 1 {
     expect plan.int_at("margins.{relay}.margin_ms") == target[relay + 1][1] - target[relay][1]
   }
 
-  order
+  steps
 }
 
 fn listed_relays(reply: Reply, list: Str) -> List<Text> {
@@ -260,9 +301,7 @@ fn Model.accept(edit self, client: TestClient, edit rng: random.Rng) -> Text {
   @revisions.push(plan.target)
   @last_accepted = plan
   for at in plan.changes { @changes[at].status = "accepted" }
-  for relay in 0..relay_count {
-    if plan.start[relay] != plan.target[relay] { @field[relay] = none }
-  }
+  for step in plan.steps { @field[step.relay] = none }
 
   // Whatever the rules for the two lists are, no warning may be lost.
   report = client.get("{@path}/field")
@@ -309,6 +348,15 @@ fn Model.compare_failures(self, client: TestClient) -> Text {
   if known.is_empty() { "clear" } else { "known" }
 }
 
+fn Model.field_status(self, relay: Int) -> Text {
+  parts = @field[relay] else return "unread"
+  if parts == @book()[relay] { return "as_intended" }
+  is_temporary = @last_accepted is some(plan)
+    and plan.base_revision + 1 == @revisions.size
+    and plan.steps.has(ModelStep { relay, to: parts })
+  if is_temporary { "temporary" } else { "differs" }
+}
+
 fn Model.compare(self, client: TestClient) {
   (book, field) = (client.get(@path), client.get("{@path}/field"))
   expect book.int_at("revision") == @revisions.size
@@ -316,6 +364,7 @@ fn Model.compare(self, client: TestClient) {
   for relay, parts in @book() {
     expect book.json_at("settings.{relay}") == json_of(parts)
     expect field.json_at("relays.{relay}.installed") == (@field[relay].map(json_of) else "null")
+    expect field.text_at("relays.{relay}.status") == @field_status(relay)
   }
 
   listed = client.get("{@path}/changes?limit=3")
@@ -324,16 +373,46 @@ fn Model.compare(self, client: TestClient) {
   }
 }
 
+fn Model.meets_first_test(self, plan: ModelPlan, at: Int) -> Bool {
+  relay = plan.steps[at].relay
+  @field[relay] == plan.steps[at].to or @field[relay] == plan.target[relay]
+}
+
+fn Model.is_done(self, plan: ModelPlan, at: Int) -> Bool {
+  relay = plan.steps[at].relay
+  if plan.start[relay] == plan.target[relay] and @field[relay] == plan.start[relay] {
+    last = plan.steps.find_last_where(step => step.relay == relay) else panic("it has a step")
+    return every earlier in 0..last { @meets_first_test(plan, earlier) }
+  }
+
+  @meets_first_test(plan, at)
+}
+
 // Takes what remains of the last accepted order, and checks what the technician is told of it.
 fn Model.compare_order(self, client: TestClient) -> Text {
   plan = @last_accepted else return "none"
   reply = client.get("{@path}/plans/{plan.id}")
-  if plan.base_revision + 1 < @revisions.size { return check_no_warning(reply, "superseded") }
+  if plan.base_revision + 1 < @revisions.size {
+    expect reply.json_at("steps_left") == "null" and reply.json_at("next_step") == "null"
+    return check_no_warning(reply, "superseded")
+  }
+
+  done = List.filled_by(plan.steps.size, at => @is_done(plan, at))
+  for at, is_done in done { expect reply.json_at("steps.{at}.done") == "{is_done}" }
+  expect reply.int_at("steps_left") == done.count(is_done => not is_done)
+  next = if reply.text_at("status") == "unsafe" { none } else { done.find(false) }
+  expect reply.json_at("next_step") == json.encode(next.map(at => at + 1))
+
+  // Whatever the rule for `done` is, the work isn't over while a relay is anywhere else.
+  if reply.int_at("steps_left") == 0 {
+    expect plan.steps.all(step => @field[step.relay] == plan.target[step.relay])
+  }
 
   var installed = List.filled_by(relay_count, relay => @field[relay] else plan.start[relay])
-  for relay in plan.order {
-    if installed[relay] == plan.target[relay] { continue }
-    installed[relay] = plan.target[relay]
+  for at, step in plan.steps {
+    if done[at] { continue }
+    relay = step.relay
+    installed[relay] = step.to
     if not passes(installed, @margin_ms) {
       expect reply.text_at("status") == "unsafe" and reply.text_at("unsafe_step") == "{relay}"
       after = installed.map(parts => some(parts))
@@ -351,19 +430,20 @@ fn check_no_warning(plan: Reply, status: Str) -> Text {
   status
 }
 
-fn enter(client: TestClient, name: Str) -> Model {
+fn enter(client: TestClient, name: Str, uses_via: Bool) -> Model {
   book: List<Parts> = [[900, 100], [900, 550], [900, 1000]]
   body = json.object().put("name", name).put("study", study_of(300))
   settings = settings_of(book.map(parts => some(parts)))
   expect client.post("/substations", body.put("settings", settings).finish()).status() == 201
-  Model { path: "/substations/{name}", revisions: [book] }
+  Model { path: "/substations/{name}", uses_via, revisions: [book] }
 }
 
 test "the server agrees with a plain model, over 900 requests to two substations" with scenarios {
   set_time_limit(120s)
+  uses_via = each(false, true)
   with_server(() => {
     sam = hire("sam", :senior)
-    var models = [enter(sam, "north"), enter(sam, "north-2")]
+    var models = [enter(sam, "north", uses_via), enter(sam, "north-2", uses_via)]
     var rng = random.new(1), seen = Set<Text>()
     for step in 1..=900 {
       edit model = models[rng.below(2)]
@@ -386,10 +466,11 @@ test "the server agrees with a plain model, over 900 requests to two substations
       model.compare(sam)
       seen.add("field {model.compare_failures(sam)}")
       seen.add("order {model.compare_order(sam)}")
+      for relay in 0..relay_count { seen.add("relay {model.field_status(relay)}") }
     }
 
     // The run has to reach every outcome, or it would show less than it seems to.
-    expect seen.keys().sorted() == [
+    var outcomes: List<Text> = [
       "accept not_ready",
       "accept ok",
       "change no_edits",
@@ -409,10 +490,19 @@ test "the server agrees with a plain model, over 900 requests to two substations
       "plan ok",
       "plan unread_relays",
       "reading ok",
+      "relay as_intended",
+      "relay differs",
+      "relay unread",
       "study inadequate_margins",
       "study ok",
       "withdraw closed",
       "withdraw ok",
     ]
+
+    if uses_via {
+      outcomes += ["plan unknown_relays", "plan unsafe_via", "relay temporary"]
+    }
+
+    expect seen.keys().sorted() == outcomes.sorted()
   })
 }

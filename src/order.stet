@@ -240,7 +240,7 @@ fn why_blocked(
 }
 
 // The check depends only on what each relay has installed, however that came about.
-proof fn same_check(
+pub proof fn same_check(
   study: Study,
   settings: Settings,
   start: Settings,
@@ -254,7 +254,7 @@ proof fn same_check(
   claim keeps_margins(study, settings) == is_safe_after(study, start, target, done)
 }
 
-pub proof fn same_step(
+proof fn same_step(
   study: Study,
   a: Settings,
   target: Settings,
@@ -267,6 +267,32 @@ pub proof fn same_step(
   }
 
   claim is_safe_after(study, a, target, a_done) == is_safe_after(study, b, target, b_done)
+}
+
+pub proof fn same_order(study: Study, a: Settings, b: Settings, target: Settings, order: [Name]) {
+  claim if a == b {
+    is_safe_order(study, a, target, order) == is_safe_order(study, b, target, order)
+  }
+
+  if a == b {
+    prove every count in 1..=order.size {
+      is_safe_after(study, a, target, order[..count])
+        == is_safe_after(study, b, target, order[..count])
+    } by {
+      same_step(study, a, target, order[..count], b, order[..count])
+    }
+  }
+}
+
+// An order's last step installs the target, so none is safe if that fails the check.
+pub proof fn ends_safely(study: Study, start: Settings, target: Settings, order: [Name]) {
+  require start != target and every name, _ in start { target.has(name) }
+  claim if is_safe_order(study, start, target, order) { keeps_margins(study, target) }
+
+  if is_safe_order(study, start, target, order) {
+    prove order.size > 0
+    same_check(study, target, start, target, order[..order.size])
+  }
 }
 
 // If no waiting relay can follow `done`, then no other order is safe either. Take the first waiting

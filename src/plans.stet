@@ -319,6 +319,9 @@ fn add_revision(edit state: State, tx: Tx, substation: Name, id: Str, proposal: 
   state.revisions.insert((substation, proposal.base_revision + 1), revision)
   accept_changes(edit state.changes, substation, proposal.changes, revision.accepted)
   state.await_readings(substation, proposal.plan.order(), tx.now)
+  prove if state.readings_for(substation, proposal.plan) returns readings {
+    progress.is_unstarted(proposal.plan, readings)
+  }
 }
 
 fn accept(caller: SignedIn<Text>, request: Request, substation: Name, id: Str) -> Response {

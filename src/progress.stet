@@ -1,6 +1,6 @@
 // How far an accepted plan has got. In this file, `readings` leaves out the relays that are unread.
-import ./plan { Plan }
-import ./steps { Breach, Step, all_pass, first_breach }
+import ./plan { Plan, are_steps_of, is_safe }
+import ./steps { Breach, Step, all_pass, first_breach, same_start }
 import ./study { Settings, overlaid }
 
 // The relay is read at the `to` of this step or of its later one.
@@ -25,6 +25,15 @@ pub spec fn is_done(plan: Plan, steps: [Step], readings: Settings, at: Int) -> B
     }
 }
 
+// Every relay with a step is unread, and any other that's read is as the plan found it.
+pub spec fn is_unstarted(plan: Plan, readings: Settings) -> Bool {
+  every name, setting in readings {
+    plan.start.get(name) == setting
+      and not plan.first_leg.has(name)
+      and not plan.second_leg.has(name)
+  }
+}
+
 // Returns the positions of the steps that aren't done, in order.
 pub fn positions_left(plan: Plan, readings: Settings) -> List<Int> {
   claim every at: Int {
@@ -33,17 +42,41 @@ pub fn positions_left(plan: Plan, readings: Settings) -> List<Int> {
   }
 
   claim every i in 1..result.size { result[i - 1] < result[i] }
+  claim if is_unstarted(plan, readings) { result == range_list(0, plan.steps().size) }
 
-  steps = plan.steps()
-  var left = List<Int>()
-  first_gap =
-    List.filled_by(steps.size, at => has_reached(steps, readings, at)).find(false) else return left
-  for at, step in steps {
-    is_untouched = readings.get(step.relay) == plan.start.get(step.relay)
-      and steps[first_gap..].any(later => later.relay == step.relay)
-    if is_untouched or not has_reached(steps, readings, at) { left.push(at) }
+  // The harm to a technician: being told that the work is over, with a relay still to be set.
+  claim if result.is_empty() {
+    every step in plan.steps() {
+      readings.get(step.relay) is some(found) and plan.target.settings.get(step.relay) == found
+    }
   }
 
+  steps = plan.steps()
+  reached = List.filled_by(steps.size, at => has_reached(steps, readings, at))
+  first_gap = reached.find(false) else steps.size
+  prove every at in 0..steps.size { reached[at] == is_reached(steps, readings, at) }
+  prove is_first_gap(steps, readings, first_gap)
+  var left = List<Int>()
+  for at, step in steps {
+    invariant every i: Int {
+      left.has(i) == (0 <= i < at and not is_done(plan, steps, readings, i))
+    }
+
+    invariant every i in 1..left.size { left[i - 1] < left[i] }
+    invariant if is_unstarted(plan, readings) { left == range_list(0, at) }
+
+    is_untouched = readings.get(step.relay) == plan.start.get(step.relay)
+      and steps[first_gap..].any(later => later.relay == step.relay)
+    proof done_unless_untouched(plan, steps, readings, first_gap, at)
+    prove is_done(plan, steps, readings, at) == (reached[at] and not is_untouched)
+    if is_untouched or not reached[at] { left.push(at) }
+  }
+
+  prove if left.is_empty() {
+    every at in 0..steps.size { not left.has(at) and is_reached(steps, readings, at) }
+  }
+
+  proof all_reached_is_planned(plan, steps, readings)
   left
 }
 
@@ -59,6 +92,7 @@ fn has_reached(steps: [Step], readings: Settings, at: Size) -> Bool {
 pub fn remaining_steps(plan: Plan, readings: Settings) -> List<Step> {
   claim result.size == positions_left(plan, readings).size
   claim every i, at in positions_left(plan, readings) { plan.steps().get(at) == result.get(i) }
+  claim if is_unstarted(plan, readings) { result == plan.steps() }
 
   steps = plan.steps()
   positions_left(plan, readings).map(at => copy steps[at])
@@ -69,5 +103,62 @@ pub fn breach_of(plan: Plan, readings: Settings) -> Breach? {
   claim (result is none)
     == all_pass(plan.target.study, overlaid(plan.start, readings), remaining_steps(plan, readings))
 
-  first_breach(plan.target.study, overlaid(plan.start, readings), remaining_steps(plan, readings))
+  // There's no alarm straight after the acceptance.
+  claim if is_safe(plan) and is_unstarted(plan, readings) { result is none }
+
+  (found, steps) = (overlaid(plan.start, readings), remaining_steps(plan, readings))
+  prove if is_safe(plan) and is_unstarted(plan, readings) {
+    all_pass(plan.target.study, found, steps)
+  } by {
+    same_start(plan.target.study, plan.start, found, steps)
+  }
+
+  first_breach(plan.target.study, found, steps)
+}
+
+spec fn is_first_gap(steps: [Step], readings: Settings, gap: Int) -> Bool {
+  0 <= gap <= steps.size
+    and not is_reached(steps, readings, gap)
+    and every at in 0..gap { is_reached(steps, readings, at) }
+}
+
+// A relay that's read where it began can have reached a step only if it ends there too.
+proof fn done_unless_untouched(plan: Plan, steps: [Step], readings: Settings, gap: Int, at: Int) {
+  require are_steps_of(plan, steps) and is_first_gap(steps, readings, gap) and 0 <= at < steps.size
+
+  spec relay = steps[at].relay
+  spec is_untouched =
+    readings.get(relay) == plan.start.get(relay) and steps[gap..].any(later => later.relay == relay)
+  claim is_done(plan, steps, readings, at) == (is_reached(steps, readings, at) and not is_untouched)
+  claim if is_unstarted(plan, readings) { not is_reached(steps, readings, at) }
+
+  prove if is_reached(steps, readings, at) and readings.get(relay) == plan.start.get(relay) {
+    plan.target.settings.get(relay) == plan.start.get(relay)
+  }
+
+  prove steps[gap..].any(later => later.relay == relay)
+    == any own in gap..steps.size { steps[own].relay == relay }
+}
+
+// A relay's last step is to its planned setting.
+proof fn all_reached_is_planned(plan: Plan, steps: [Step], readings: Settings) {
+  require are_steps_of(plan, steps)
+  claim if every at in 0..steps.size { is_reached(steps, readings, at) } {
+    every step in steps {
+      readings.get(step.relay) is some(found) and plan.target.settings.get(step.relay) == found
+    }
+  }
+
+  if every at in 0..steps.size { is_reached(steps, readings, at) } {
+    prove every at, step in steps {
+      readings.get(step.relay) is some(found) and plan.target.settings.get(step.relay) == found
+    } by {
+      if plan.second_leg.find(step.relay) is some(later) {
+        prove is_reached(steps, readings, plan.first_leg.size + later)
+      } else {
+        prove is_reached(steps, readings, at)
+        prove plan.target.settings.has(step.relay)
+      }
+    }
+  }
 }

@@ -60,3 +60,26 @@ pub fn first_breach(study: Study, found: Settings, steps: [Step]) -> Breach? {
 
   none
 }
+
+// Whether steps pass doesn't depend on the order in which the relays are listed.
+pub proof fn same_start(study: Study, a: Settings, b: Settings, steps: [Step]) {
+  require every name: Name { a.get(name) == b.get(name) }
+  claim all_pass(study, a, steps) == all_pass(study, b, steps)
+
+  prove every count in 1..=steps.size {
+    passes_after(study, a, steps[..count]) == passes_after(study, b, steps[..count])
+  } by {
+    prove every name: Name {
+      left_by(a, steps[..count], name) == left_by(b, steps[..count], name)
+    } by {
+      same_left(a, b, steps[..count], name)
+    }
+  }
+}
+
+proof fn same_left(a: Settings, b: Settings, steps: [Step], name: Name) {
+  require a.get(name) == b.get(name)
+  claim left_by(a, steps, name) == left_by(b, steps, name)
+
+  if steps.size > 0 { same_left(a, b, steps[..steps.size - 1], name) }
+}

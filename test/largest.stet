@@ -149,7 +149,7 @@ fn prepare(
 
 fn check_regrade(api: web.Client) {
   wanted = prepare(api, "regrade", 1, relay_settings(400, 1), relay_settings(400, 0, 1))
-  request = web.Request { method: "POST", body: :json(wanted.finish()) }
+  request = web.Request { method: "POST", body: :json((copy wanted).finish()) }
   :response(reply) = api.send("/substations/regrade/plans", request) else panic("there's no reply")
   refusal = json.parse(reply.body)
   if refusal.at("blocked").entries().count() != relay_count { panic("every relay is stuck") }

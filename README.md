@@ -48,6 +48,57 @@ echo "$plan" | jq '.steps[].relay'
 post "/substations/north/plans/$(echo "$plan" | jq -r .id)/accept" '{}' | jq .status
 ```
 
+## When there's no safe order
+
+Regrading a board to another curve can leave no relay that's safe to set first. A plan can then go
+by way of temporary settings. This carries on from the example above.
+
+```sh
+# One delay from 0 A, and another from 4,000 A.
+curve() { echo '{"pickup_amps": 400, "delays": [{"from_amps": 0, "delay_ms": '$1'},
+                                                {"from_amps": 4000, "delay_ms": '$2'}]}'; }
+present='{"feeder": '$(curve 600 100)', "incomer": '$(curve 900 400)'}'
+regraded='{"feeder": '$(curve 500 200)', "incomer": '$(curve 800 500)'}'
+
+post /substations '{"name": "south", "settings": '"$present"', "study": {"margin_ms": 300, "relays": {
+  "feeder": {"backup": "incomer", "fault_amps": [1000, 5000]}, "incomer": {"fault_amps": [8000]}}}}'
+post /substations/south/readings '{"settings": '"$present"'}'
+c=$(post /substations/south/changes '{"base_revision": 1, "reason": "Regrade",
+  "settings": '"$regraded"'}' | jq .id)
+
+# The refusal says what each relay's step would break.
+refusal=$(post /substations/south/plans "{\"changes\": [$c]}")
+echo "$refusal" | jq -c '.error, (.blocked | map_values([.fault_amps, .relay_ms, .backup_ms]))'
+#   "no_safe_order"
+#   {"feeder":[5000,200,400],"incomer":[1000,600,800]}
+
+# It suggests slowing the incomer first.
+via=$(echo "$refusal" | jq .suggested_via)
+echo "$via" | jq -c 'map_values([.delays[].delay_ms])'
+#   {"incomer":[900,500]}
+
+# Sent back, that gives a plan.
+post /substations/south/plans "{\"changes\": [$c], \"via\": $via}" |
+  jq -c '.steps[] | [.relay, [.to.delays[].delay_ms], .temporary]'
+#   ["incomer",[900,500],true]
+#   ["feeder",[500,200],false]
+#   ["incomer",[800,500],false]
+```
+
+`via` has whole settings, by relay, and never changes what goes in the book. The order's first leg
+takes those relays from their readings to these settings, and its second takes every relay from
+there to its planned setting. A step is `temporary` if its `to` isn't the planned setting.
+
+In `no_safe_order`, `relays` are those left stuck in the first leg that has no safe order, once
+every safe step is taken. `blocked` has, for each, one comparison that would fail if its step came
+next.
+
+`suggested_via` gives each relay that isn't stuck its planned setting. A stuck relay that's upstream
+of another gets the slower of its reading and its planned setting: the higher threshold, and the
+longer delay at every current. Other stuck relays are left out, and so is any that wouldn't move.
+It's null if the request had a `via`, or if it wouldn't give a plan, as when a table needs over 32
+rows. A `via` of your own may still work then.
+
 ## Routes
 
 Anyone who's signed in may read. An `engineer` may also do what a `technician` may, and a `senior`
@@ -62,11 +113,11 @@ what an engineer may. An `admin` only looks after accounts. Here `…` is `/subs
 | `POST …/readings` | technician | Takes some relays' `settings`, and `read_at` (RFC 3339) if they were read earlier |
 | `POST …/changes` | engineer | Proposes `pickup_amps`, `delays` or both, for some relays |
 | `POST …/changes/ID/withdraw` | its author, or a senior | Closes an open change |
-| `POST …/plans` | engineer | Merges `changes`, checks them and orders the steps |
+| `POST …/plans` | engineer | Merges `changes`, checks them and orders the steps, by way of any `via` |
 | `POST …/plans/ID/accept` | senior | Makes a `ready` plan's settings the next revision |
 | `GET …`, `…/revisions/N` | all | The study and the intended settings, now or earlier |
 | `GET …/margins` | all | Each relay against its backup, at each fault current. `upstream` is the first to trip of the relays beyond that |
-| `GET …/field` | all | Whether each relay is `as_intended`, `differs` or is `unread`, and the margins that fail as installed (`findings`) or may still fail (`suspected`) |
+| `GET …/field` | all | Whether each relay is `as_intended`, `temporary`, `differs` or is `unread`, and the margins that fail as installed (`findings`) or may still fail (`suspected`) |
 | `GET …/changes/ID`, `…/plans/ID`, `/accounts` | all | One change or plan, or the people behind the ids |
 | `GET /substations`, `…/readings`, `…/changes`, `…/plans` | all | A page of `items`. Pass `limit`, its `next` as `from`, and for changes a `status` |
 
@@ -74,9 +125,10 @@ An error has `error` and `message`. These get 422, with a list that says what to
 
 | `error` | List |
 |-|-|
-| `inadequate_margins` | `findings`, each a `short_margin`, `relay_does_not_trip`, `backup_does_not_trip` or `upstream_too_quick` |
+| `inadequate_margins`, `unsafe_via` | `findings`, each a `short_margin`, `relay_does_not_trip`, `backup_does_not_trip` or `upstream_too_quick` |
 | `conflicts` | `conflicts`, each an `edits_disagree`, `changed_in_book` or `relay_removed` |
-| `no_safe_order`, `unread_relays`, `unknown_relays`, `missing_settings`, `already_set` | `relays` |
+| `no_safe_order` | `relays`, with `blocked` and `suggested_via` |
+| `unread_relays`, `unknown_relays`, `missing_settings`, `already_set` | `relays` |
 
 An upload that's too old for some of its relays gets 409 `out_of_date`, whose `relays` names them.
 
@@ -96,8 +148,19 @@ the backup does.
 **Upload a reading after each step, and look at the plan before the next.** Go on only if
 `GET …/plans/ID` says `accepted`.
 
-Until it's superseded, an accepted plan is checked against the latest readings. If a step that
-remains would fail the margin check, its status is `unsafe`. `unsafe_step` is then the relay of the
+While a plan is `accepted` or `unsafe`, it shows its progress. For every other status these are null.
+- A step is `done` while its relay is read at the `to` of that step or of its later one. But if a
+  relay ends where it began and is read there, neither of its steps is done until every step before
+  its last meets that test.
+- `steps_left` counts the steps that aren't done. It's in the list of plans too.
+- `next_step` is the position of the first of them, from 1. It's null if none is left, or the plan
+  is `unsafe`.
+
+Meanwhile, the field report shows a relay that's read at its temporary setting as `temporary`. Once
+another plan or a new study supersedes the plan, that relay `differs`.
+
+Until it's superseded, an accepted plan is checked against the latest readings. If a step that isn't
+done would fail the margin check, its status is `unsafe`. `unsafe_step` is then the relay of the
 first such step, and `findings` has the comparisons that fail after it. For every other status
 they're null and empty. A later reading can make the plan `accepted` again.
 
@@ -126,10 +189,12 @@ Proved of the calculations:
   exactly the comparisons that fail whatever the unread relays are set to, each taken by itself.
 - Its `suspected` are exactly the further ones that fail if each unread relay is as the last
   accepted plan found it, unless a study has added the relay since.
-- When any route proposes or accepts a plan, the check passes after each step, and the steps end at
-  the planned settings. No relay has two steps or a needless one, and a step's `from` is what's
-  installed just before it. The search gives up only if a relay is unread or no order of those steps
-  is safe.
+- When any route proposes or accepts a plan, the check passes after each step, temporary or not, and
+  the steps end at the planned settings. No relay has two steps in a leg, no step leaves its relay
+  as it was, and a step's `from` is what's installed just before it. The search gives up only if a
+  relay is unread, `via` has an unknown one, or a leg has no safe order.
+- A `suggested_via` gives a plan from the same readings to the same settings. That's checked on
+  every call, since the server tries a suggestion before it makes it.
 - A merge makes every edit and changes nothing else. It's refused exactly when two edits disagree,
   or one is for a removed relay or would replace a value that its author hadn't seen.
 - A saved change has just the parts that were sent and that differ from its base revision. A saved
@@ -140,6 +205,10 @@ Proved of the calculations:
 - A plan is `accepted` only if the check passes after every remaining step, starting from the latest
   readings, and `unsafe` only if it doesn't. `unsafe_step` is the first step that fails, and its
   findings are just the comparisons that fail after it.
+- A plan's `done`, `steps_left` and `next_step` follow the rules above. `steps_left` is 0 only when
+  every relay with a step is read at its planned setting.
+- A relay that isn't as intended is `temporary` exactly when it's read at its temporary setting in
+  the latest revision's plan.
 
 Proved of every route, including any that's added later, and also checked on every write
 (`State.rules`):
@@ -176,6 +245,8 @@ Only tested:
 - That, for a relay which is still unread, what the last accepted plan found is its latest upload,
   however many studies have followed.
 - Which relays or changes a refusal names, apart from a late upload's, and a conflict's cause.
+- That `blocked` is for the settings at which the search stopped, and that `suggested_via` follows
+  the rule above and isn't null when it would work.
 - Signing in, and looking after accounts. The proofs take a caller's name and role as given.
 - Crashes, disk faults, and people who act at the same time.
 - The largest substation and batch, which test/largest.stet sends to the built server.

@@ -305,6 +305,15 @@ fn add_revision(edit state: State, tx: Tx, substation: Name, id: Str, proposal: 
     terms.forgets_no_reading(old state, state, substation, proposal.base_revision)
   }
 
+  // `State.rules` asks these of every write, and they're easier to prove here than for the route.
+  claim if succeeds and terms.skips_no_revision(old state) { terms.skips_no_revision(state) }
+  claim if succeeds and terms.has_sound_plans(old state) { terms.has_sound_plans(state) }
+  claim if succeeds
+      and terms.has_sound_plans(old state)
+      and terms.has_every_accepted_change(old state) {
+    terms.has_every_accepted_change(state)
+  }
+
   status = state.plan_status(substation, id, proposal)
   if status is not :ready {
     fail error.conflict("The plan's status is {status}.", code: "not_ready")

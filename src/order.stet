@@ -87,10 +87,6 @@ pub fn find_order(study: Study, start: Settings, target: Settings) -> List<Name>
   paths = upstream.paths_of(study)
   var overtaken = upstream.overtaken(study, paths, start)
   while not waiting.is_empty() {
-    invariant every name, _ in study.relays {
-      overtaken.has(name) or stays_ahead_of_all(study, installed, name)
-    }
-
     invariant every name: Name {
       installed.get(name) == setting_after(start, target, order, name)
     }

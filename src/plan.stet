@@ -258,6 +258,7 @@ proof fn step_passes(plan: Plan, steps: [Step], count: Int) {
       left_by_legs(plan, steps, count, name)
     }
 
+    // These are the settings partway through one of the legs, each of which is safe.
     if count <= plan.first_leg.size {
       same_check(study, settings, plan.start, waypoint, plan.first_leg[..count])
     } else {
@@ -283,15 +284,5 @@ proof fn left_by_legs(plan: Plan, steps: [Step], count: Int, name: Name) {
   require are_steps_of(plan, steps) and 0 <= count <= steps.size
   claim left_by(plan.start, steps[..count], name) == setting_at(plan, count, name)
 
-  if count > 0 {
-    left_by_legs(plan, steps, count - 1, name)
-    prove setting_at(plan, plan.first_leg.size, name) == (plan.waypoint else plan.start).get(name)
-    prove steps[..count][..count - 1] == steps[..count - 1]
-    prove setting_at(plan, count, name)
-      == if steps[count - 1].relay == name {
-        some(steps[count - 1].to)
-      } else {
-        setting_at(plan, count - 1, name)
-      }
-  }
+  if count > 0 { left_by_legs(plan, steps, count - 1, name) }
 }

@@ -55,7 +55,6 @@ pub fn positions_left(plan: Plan, readings: Settings) -> List<Int> {
   reached = List.filled_by(steps.size, at => has_reached(steps, readings, at))
   first_gap = reached.find(false) else steps.size
   prove every at in 0..steps.size { reached[at] == is_reached(steps, readings, at) }
-  prove is_first_gap(steps, readings, first_gap)
   var left = List<Int>()
   for at, step in steps {
     invariant every i: Int {
@@ -63,8 +62,8 @@ pub fn positions_left(plan: Plan, readings: Settings) -> List<Int> {
     }
 
     invariant every i in 1..left.size { left[i - 1] < left[i] }
-    invariant if is_unstarted(plan, readings) { left == range_list(0, at) }
 
+    // It's where it began, and a step before its last is outstanding, so it may never have left.
     is_untouched = readings.get(step.relay) == plan.start.get(step.relay)
       and steps[first_gap..].any(later => later.relay == step.relay)
     proof done_unless_untouched(plan, steps, readings, first_gap, at)
@@ -131,13 +130,6 @@ proof fn done_unless_untouched(plan: Plan, steps: [Step], readings: Settings, ga
     readings.get(relay) == plan.start.get(relay) and steps[gap..].any(later => later.relay == relay)
   claim is_done(plan, steps, readings, at) == (is_reached(steps, readings, at) and not is_untouched)
   claim if is_unstarted(plan, readings) { not is_reached(steps, readings, at) }
-
-  prove if is_reached(steps, readings, at) and readings.get(relay) == plan.start.get(relay) {
-    plan.target.settings.get(relay) == plan.start.get(relay)
-  }
-
-  prove steps[gap..].any(later => later.relay == relay)
-    == any own in gap..steps.size { steps[own].relay == relay }
 }
 
 // A relay's last step is to its planned setting.
@@ -154,9 +146,9 @@ proof fn all_reached_is_planned(plan: Plan, steps: [Step], readings: Settings) {
       readings.get(step.relay) is some(found) and plan.target.settings.get(step.relay) == found
     } by {
       if plan.second_leg.find(step.relay) is some(later) {
+        // Its step in the second leg is reached, and it has none after that.
         prove is_reached(steps, readings, plan.first_leg.size + later)
       } else {
-        prove is_reached(steps, readings, at)
         prove plan.target.settings.has(step.relay)
       }
     }

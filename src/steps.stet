@@ -71,15 +71,6 @@ pub proof fn same_start(study: Study, a: Settings, b: Settings, steps: [Step]) {
   } by {
     prove every name: Name {
       left_by(a, steps[..count], name) == left_by(b, steps[..count], name)
-    } by {
-      same_left(a, b, steps[..count], name)
     }
   }
-}
-
-proof fn same_left(a: Settings, b: Settings, steps: [Step], name: Name) {
-  require a.get(name) == b.get(name)
-  claim left_by(a, steps, name) == left_by(b, steps, name)
-
-  if steps.size > 0 { same_left(a, b, steps[..steps.size - 1], name) }
 }

@@ -64,6 +64,7 @@
 - An accepted order's remaining steps are those that aren't `done`. They're taken in the plan's
   order, and a relay that's been unread since the acceptance starts as the plan found it. The start
   needn't pass, so a plan with no remaining steps is `accepted`.
+- `unsafe_step` names a relay, and doesn't say which of its two steps fails.
 - If the installed settings already fail the check, an order's first step has to mend them all. So
   if two feeders are each 10 ms too slow, a plan needs a first step that slows their backup, which
   `via` can give it.
@@ -91,4 +92,4 @@
   start the server with a new `ADMIN_NAME` to add one.
 - All staff share all substations.
 - Staff have no quota, and nothing is ever removed. Each plan keeps the whole substation, and on the
-  largest one adds about 30 ms to every start of the server.
+  largest one adds about 30 ms to every start of the server, or twice that with two full legs.

@@ -1,9 +1,9 @@
 # Notes
 
 ## Open questions
-- **Does an unknown relay in `via` come before a plan's other refusals?** It doesn't. Conflicts,
-  inadequate margins and unread relays are read as coming before `unknown_relays` as well as before
-  `unsafe_via`.
+- **Should an undo replace a later edit of the same threshold or table?** It doesn't, by rule 4,
+  since its caller needn't have seen that edit. The undo gets 201, and a plan for it gets
+  `changed_in_book` until the later change is undone too, in an earlier plan.
 
 ## Rules that must always hold
 1. Accepted settings keep the required margin, in whole milliseconds, at every listed fault current,
@@ -26,6 +26,9 @@
 9. A `suggested_via` that's sent back with the same changes gives a plan, if nothing else has
    changed.
 10. `steps_left` is 0 only when every relay with a step is read at its planned setting.
+11. Asking for an undo alters neither the book nor the field, and the original change stays
+    `accepted`, just as it was.
+12. An undo edits only thresholds and tables that the original change edited.
 
 ## Other rules
 - A delay table is a set of steps. A row's delay applies from its current up to the next row's, and
@@ -53,11 +56,20 @@
 - A threshold and a delay table merge separately, and a table only as a whole. A part that's sent
   with its base revision's value isn't an edit.
 - A change can't be edited. Withdraw it and propose another.
+- An undo's `base_revision` is the revision that accepted the original change, however far the book
+  has moved on, and its edits are `from` that revision's values.
+- A change may be undone more than once. An undo whose values are already back in the book still
+  gets 201, and merging it alters nothing.
+- An undo's `unknown_relays` comes before `no_edits`, and covers every relay that the original change
+  edited, even one with nothing to put back. As in any change, a relay is known by its name, so one
+  that was removed and added again counts as in the study.
 - A step installs one relay's whole setting. Temporary settings are used only if `via` asks for them.
 - Two settings are the same only if their thresholds and rows are. So a row that repeats the delay
   before it makes a setting differ, for a step, a reading or a suggestion, though it trips alike.
 - A relay's temporary setting is the `to` of its `temporary` step. One that `via` leaves at its
   reading has none, so it `differs` while it's read there.
+- Conflicts, inadequate margins and unread relays come before an unknown relay in `via`, and before
+  `unsafe_via`.
 - A `via` that isn't empty counts as one even if it moves no relay, so it gets no `suggested_via`.
 - An order starts from the field readings. So every relay needs a reading before an order is
   proposed, and each relay in an accepted order needs a new one before the next.

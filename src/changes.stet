@@ -28,11 +28,12 @@ data ChangeReply is Json {
   proposed: Stamp,
   closed: Stamp?,
   edits: List<Edit>,
+  undoes: Text??,  // It's null for an ordinary change, and never left out.
 }
 
 fn reply_for(id: Str, change: Change) -> ChangeReply {
-  Change { status, reason, base_revision, proposed, closed, edits } = change
-  ChangeReply { id, status, reason, base_revision, proposed, closed, edits }
+  Change { status, reason, base_revision, proposed, closed, edits, undoes } = change
+  ChangeReply { id, status, reason, base_revision, proposed, closed, edits, undoes: some(undoes) }
 }
 
 // A part that's left out stays as it is.

@@ -16,6 +16,19 @@ test "a change records just what differs from its base, and leaves the book alon
   })
 }
 
+test "an ordinary change's undoes is null, wherever it's shown" with scenarios {
+  with_server(() => {
+    eve = open_north().engineer
+    change = send_change(eve, 1, just("feeder", flat(250)))
+    expect change.json_at("undoes") == "null" and not change.body.contains("closed")
+    expect eve.get("/substations/north/changes").json_at("items.0.undoes") == "null"
+
+    path = "/substations/north/changes/{change.text_at("id")}"
+    expect eve.get(path).json_at("undoes") == "null"
+    expect eve.post("{path}/withdraw", "").json_at("undoes") == "null"
+  })
+}
+
 test "a change needs an engineer, a real revision and relay, and something to do" with scenarios {
   with_server(() => {
     Crew { technician, engineer, .. } = open_north()

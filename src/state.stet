@@ -32,6 +32,7 @@ pub data Change {
   proposed: Stamp,
   status: ChangeStatus = :open,
   closed: Stamp? = none,
+  undoes: Text? = none,  // the id of the change that this one undoes
 }
 
 pub type Changes = store.Table<(Text, Text), Change>

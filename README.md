@@ -12,7 +12,8 @@ questions.
     ADMIN_NAME=ada ADMIN_PASSWORD='a long password' tmp/main
 
 It listens on 127.0.0.1:8080 (`HOST`, `PORT`) and keeps its data in data/ (`DATA`). It opens an
-earlier release's data, but a release from before `via` can't open this one's.
+earlier release's data, but a release from before `via` can't open this one's. Nor can one from
+before `undoes`, once an undo has been saved.
 
 ## An example
 
@@ -114,6 +115,7 @@ what an engineer may. An `admin` only looks after accounts. Here `…` is `/subs
 | `POST …/readings` | technician | Takes some relays' `settings`, and `read_at` (RFC 3339) if they were read earlier |
 | `POST …/changes` | engineer | Proposes `pickup_amps`, `delays` or both, for some relays |
 | `POST …/changes/ID/withdraw` | its author, or a senior | Closes an open change |
+| `POST …/changes/ID/undo` | engineer | Takes a `reason`, and proposes a change that puts back what an accepted one altered |
 | `POST …/plans` | engineer | Merges `changes`, checks them and orders the steps, by way of any `via` |
 | `POST …/plans/ID/accept` | senior | Makes a `ready` plan's settings the next revision |
 | `GET …`, `…/revisions/N` | all | The study and the intended settings, now or earlier |
@@ -171,6 +173,19 @@ whose relay and fault current are already in `findings`.
 
 The service can't know what was installed but not uploaded, so both `unsafe` and `suspected` may be
 false alarms until the readings arrive.
+
+## Undoing a change
+
+`POST …/changes/ID/undo` proposes a new change in the caller's name, whoever wrote ID. For each
+threshold or table that ID edited, it puts back what the book had just before ID was accepted, and
+it leaves out any that the acceptance didn't alter. Its `undoes` is ID, where an ordinary change's is
+null. It's planned, accepted, withdrawn and undone like any other.
+
+It's refused with 409 `not_accepted` if ID is open or withdrawn, 422 `unknown_relays` if one of ID's
+relays has left the study, and 400 `no_edits` if there's nothing to put back.
+
+If a later change has given one of those parts another value, a plan for the undo gets `conflicts`,
+with `changed_in_book`. Undo that change first, or propose the old value against the latest revision.
 
 ## What's proved, and what's tested
 

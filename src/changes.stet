@@ -18,6 +18,7 @@ pub fn add_routes(edit router: http.Router<Text>) {
   router.read("GET /substations/:substation/changes", list)
   router.read("GET /substations/:substation/changes/:id", show)
   router.write("POST /substations/:substation/changes/:id/withdraw", withdraw)
+  router.write("POST /substations/:substation/changes/:id/undo", undo)
 }
 
 data ChangeReply is Json {
@@ -90,7 +91,13 @@ fn edits_from(base: Settings, wanted: Map<Name, NewParts>) -> List<Edit> {
 }
 
 // Saves the change, and returns its id.
-fn add_change(edit state: State, edit tx: Tx, substation: Name, new: NewChange) -> Text {
+fn add_change(
+  edit state: State,
+  edit tx: Tx,
+  substation: Name,
+  new: NewChange,
+  take undoes: Text? = none,
+) -> Text {
   claim if succeeds {
     state.changes.row((substation, result)) is some(change)
       and change.reason == new.reason
@@ -114,6 +121,7 @@ fn add_change(edit state: State, edit tx: Tx, substation: Name, new: NewChange) 
     base_revision: new.base_revision,
     edits,
     proposed: stamp(tx),
+    undoes,
   }
 
   state.changes.insert((substation, id), change)
@@ -172,5 +180,57 @@ fn withdraw(caller: SignedIn<Text>, request: Request, substation: Name, id: Str)
     change.close(:withdrawn, stamp(tx))
     state.changes.put((substation, id), change)
     http.json_of(200, reply_for(id, change))
+  })
+}
+
+// Returns the values that `settings` has for the parts that these edits are of.
+fn edited_parts(settings: Settings, edits: [Edit]) -> Map<Name, NewParts> {
+  var found = Map<Name, NewParts>()
+  for one in edits {
+    edit parts = found.get_or_insert(one.relay, NewParts {})
+    match one.to.part() {
+      :pickup_amps => parts.pickup_amps = settings[one.relay].pickup_amps
+      :delays => parts.delays = settings[one.relay].delays
+    }
+  }
+
+  found
+}
+
+// Saves a change that undoes the one with this id, and returns the new one's id.
+fn add_undo(edit state: State, edit tx: Tx, substation: Name, id: Text, reason: Reason) -> Text {
+  original = error.found(state.changes.get((substation, id)))
+  if original.status is not :accepted {
+    fail error.conflict("The change's status is {original.status}.", code: "not_accepted")
+  }
+
+  relays = Set.of(original.edits.map(one => one.relay)).keys()
+  unknown = state.book(substation).study.unknown_among(relays)
+  if not unknown.is_empty() { fail Refusal.unknown_relays(unknown) }
+
+  // If this were the latest revision, the undo could overwrite an edit that its author hadn't seen.
+  base_revision = state.accepted_in(substation, id) else panic("an accepted change has a revision")
+  before = state.revisions.get((substation, base_revision - 1)) else panic("a plan has a base")
+  settings = edited_parts(before.book.settings, original.edits)
+  add_change(edit state, edit tx, substation, NewChange { base_revision, reason, settings }, id)
+}
+
+data NewUndo is Json { reason: Reason }
+
+fn undo(
+  caller: SignedIn<Text>,
+  request: Request,
+  substation: Name,
+  id: Str,
+  new: NewUndo,
+) -> Response {
+  database.write(request, caller, (state, tx) => {
+    access.permit(tx.role, :propose)
+    added = add_undo(edit state, edit tx, substation, id, new.reason) catch Refusal(refusal) {
+      return refusal.response()
+    }
+
+    change = state.changes.get((substation, added)) else panic("it was just added")
+    http.json_of(201, reply_for(added, change))
   })
 }

@@ -7,8 +7,8 @@ import ./samples { flat, just, pair, pair_study, stepped }
 import ./scene { hire, logged_in, north, with_server }
 import ./study { Relay }
 
-// Takes a substation of this name through a reading, a change and a plan, so that every route has
-// something to work on.
+// Takes a substation of this name through a reading, a change, a plan and an undo, so that every
+// route has something to work on.
 fn set_up(name: Str) -> Customer {
   senior = hire("{name}-senior", :senior)
   engineer = hire("{name}-engineer", :engineer)
@@ -39,6 +39,8 @@ fn set_up(name: Str) -> Customer {
     // The second plan is left ready.
     if fast_ms == 100 {
       expect senior.post("{path}/plans/{plan}/accept", "").status() == 200
+      undo = json.object().put("reason", name).finish()
+      expect engineer.post("{path}/changes/{change}/undo", undo).status() == 201
     }
   }
 

@@ -3,11 +3,11 @@ import ./setting { Millis }
 
 fn book() -> Settings { pair(flat(200), flat(600)) }
 
-fn pickup(relay: Name, from: Amps, to: Amps) -> Edit {
+pub fn pickup(relay: Name, from: Amps, to: Amps) -> Edit {
   Edit { relay, from: :pickup_amps(from), to: :pickup_amps(to) }
 }
 
-fn delay(relay: Name, from: Millis, to: Millis) -> Edit {
+pub fn delay(relay: Name, from: Millis, to: Millis) -> Edit {
   Edit { relay, from: :delays(flat(from).delays), to: :delays(flat(to).delays) }
 }
 

@@ -82,6 +82,11 @@ pub fn new_change(
   send_change(client, base_revision, just(relay, setting)).text_at("id")
 }
 
+pub fn send_undo(client: TestClient, change: Str, reason: Str = "Nuisance trips") -> Reply {
+  body = json.object().put("reason", reason).finish()
+  client.post("/substations/north/changes/{change}/undo", body)
+}
+
 pub fn send_plan(client: TestClient, changes: List<Text>) -> Reply {
   client.post("/substations/north/plans", json.object().put("changes", changes).finish())
 }

@@ -85,6 +85,20 @@ pub fn State.book(self, substation: Str) -> Book {
   revision.book
 }
 
+// Returns the number of the revision whose plan has this change, if there's one.
+pub fn State.accepted_in(self, substation: Str, change: Text) -> Int? {
+  for number in reverse 1..@latest(substation) + 1 {
+    plan = @revisions.read((substation, number), revision => revision.plan)
+      else panic("no number is skipped")
+    id = plan else continue
+    has_change = @proposals.read((substation, id), proposal => proposal.changes.has(change))
+      else panic("no plan is removed")
+    if has_change { return number }
+  }
+
+  none
+}
+
 // Returns the installed settings of the substation's relays, apart from those that are unread.
 pub fn State.installed(self, substation: Str) -> Settings {
   claim if succeeds { terms.is_in_field(self, substation, result) }

@@ -6,7 +6,9 @@ import ./installing {
   short_margin,
 }
 import ./samples { flat, just, pair, pair_study, stepped }
-import ./scene { accept_plan, new_change, send_change, send_plan, send_reading, with_server }
+import ./scene {
+  accept_plan, new_change, send_change, send_plan, send_reading, send_undo, with_server,
+}
 import ./setting { DelayRow, Millis, Setting }
 import ./study { Name, Relay, Settings, Study }
 
@@ -316,5 +318,23 @@ test "a suggested table may have 32 rows, and there's no suggestion if it needs 
     } else {
       expect suggested == "null"
     }
+  })
+}
+
+test "undoing a regrade after its first step takes back just that step" with scenarios {
+  with_server(() => {
+    (sam, regrade) = accept_regrade()
+    read_at(sam, "incomer", curve(900, 500))
+    read_at(sam, "feeder", curve(600, 100))
+
+    plan = send_plan(sam, [send_undo(sam, regrade.text_at("changes.0")).text_at("id")])
+    expect of_steps(plan, "relay") == `"incomer"` and of_steps(plan, "temporary") == "false"
+    expect plan.json_at("steps.0.from") == json.encode(curve(900, 500))
+    expect plan.json_at("steps.0.to") == json.encode(curve(900, 400))
+
+    first = "/substations/north/plans/{regrade.text_at("id")}"
+    expect sam.get(first).text_at("status") == "accepted"
+    expect accept_plan(sam, plan).status() == 200
+    expect sam.get(first).text_at("status") == "superseded"
   })
 }

@@ -108,6 +108,19 @@ pub fn only_closes(earlier: Change, later: Change) -> Bool {
     and later == Change { ..earlier, status: later.status, closed: later.closed }
 }
 
+// If it's an undo, its original is accepted, and edited every part that it edits.
+pub fn may_add_change(before: State, substation: Str, change: Change) -> Bool {
+  id = change.undoes else return true
+  original = before.changes.get((substation, id)) else return false
+  original.status is :accepted
+    and change.edits.all(one => original.edits.any(other => are_of_same_part(one, other)))
+}
+
+fn are_of_same_part(a: Edit, b: Edit) -> Bool {
+  a.relay == b.relay
+    and (a.to, b.to) is (:pickup_amps(_), :pickup_amps(_)) | (:delays(_), :delays(_))
+}
+
 // Whether a revision is being added for a plan that has this change.
 pub inline fn adds_revision_with(
   before: State,

@@ -351,6 +351,22 @@ pub State is saved_state.Stored {
     kept_changes = tx.keeps_rule("a change keeps its edits, and is closed only once", only_closes)
     proved require kept_changes
 
+    are_within = changes.all_changes(before.changes, ((substation, _), was, now) => {
+      was is not none or (now is some(added) and rules.may_add_change(before, substation, added))
+    })
+
+    kept_within = tx.keeps_rule("an undo edits only what an accepted change edited", are_within)
+    proved require kept_within
+
+    only_proposes = changes.all_changes(
+      before.changes,
+      (_, was, now) => was is not none or now?.undoes is none,
+    )
+      or (revisions.all_changes(before.revisions, (_, _, _) => false)
+        and records.all_changes(before.field, (_, _, _) => false))
+    kept_proposes = tx.keeps_rule("a new undo alters neither the book nor the field", only_proposes)
+    proved require kept_proposes
+
     in_revision = changes.all_changes(before.changes, ((substation, id), _, now) => {
       now?.status is not some(:accepted) or rules.adds_revision_with(before, after, substation, id)
     })

@@ -1,6 +1,7 @@
 // These break each rule in `State.rules` on purpose. The routes never do, so nothing else would
 // notice if a rule were weakened.
 import ./book { overtaken_book }
+import ./merge { delay, pickup }
 import ./samples { flat, just, pair, pair_study }
 import ./setting { Millis, Setting }
 import ./study { Relay, Study }
@@ -217,6 +218,7 @@ test "a change starts out open, and closing it alters nothing else" {
     Change { ..withdrawn, reason: "another" },
     Change { ..withdrawn, base_revision: 2 },
     Change { ..withdrawn, edits: [] },
+    Change { ..withdrawn, undoes: "d" },
     Change { ..withdrawn, proposed: Stamp { ..signed(), by: "eve" } },
   ] {
     expect not is_allowed(planned(), :senior, state => state.changes.put(("north", "c"), altered))
@@ -229,6 +231,44 @@ test "a change starts out open, and closing it alters nothing else" {
     :senior,
     state => state.changes.put(("north", "c"), slower_feeder()),
   )
+}
+
+fn with_slower_feeder() -> State {
+  var state = planned()
+  revise(edit state, 300, "p")
+  state
+}
+
+fn put_undo(edit state: State, original: Str, more_edits: List<Edit> = []) {
+  edits = more_edits + [delay("feeder", 300, 200)]
+  undo = Change { reason: "r", base_revision: 2, edits, proposed: signed(), undoes: original }
+  state.changes.put(("north", "u"), undo)
+}
+
+test "an undo is of an accepted change, and edits only what that edited" {
+  expect is_allowed(with_slower_feeder(), :engineer, state => put_undo(edit state, "c"))
+  expect not is_allowed(with_slower_feeder(), :engineer, state => put_undo(edit state, "unknown"))
+  expect not is_allowed(planned(), :engineer, state => put_undo(edit state, "c"))
+
+  extra = each(pickup("feeder", 400, 450), delay("incomer", 600, 700))
+  expect not is_allowed(with_slower_feeder(), :engineer, state => put_undo(edit state, "c", [
+    extra,
+  ]))
+}
+
+test "a new undo is never saved with a revision or a change to the field" {
+  (has_undo, is_revised) = (each(false, true), each(false, true))
+  expect has_undo != is_allowed(with_slower_feeder(), :senior, state => {
+    if has_undo { put_undo(edit state, "c") }
+    if is_revised { revise(edit state, 300, none, 3) } else { read_incomer(edit state, now()) }
+  })
+}
+
+test "a change that's undone stays accepted" {
+  expect not is_allowed(with_slower_feeder(), :senior, state => {
+    put_undo(edit state, "c")
+    close_change(edit state, :withdrawn)
+  })
 }
 
 test "a reading is neither late nor from the future, unless the clock was set back" {

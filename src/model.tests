@@ -15,7 +15,14 @@ type Parts = [Int; 2]  // a threshold and a delay
 
 data ModelEdit { relay: Int, part: Int, from: Int, to: Int }
 data ModelStep { relay: Int, to: Parts }
-data ModelChange { id: Text, edits: List<ModelEdit>, status: Text = "open" }
+
+data ModelChange {
+  id: Text,
+  edits: List<ModelEdit>,
+  status: Text = "open",
+  undoes: Text? = none,
+  accepted_at: Int? = none,  // the position of the revision that accepted it
+}
 
 data ModelPlan {
   id: Text,
@@ -195,6 +202,33 @@ fn Model.withdraw(edit self, client: TestClient, edit rng: random.Rng) -> Text {
   check(reply, "ok")
 }
 
+// Usually it's of an accepted change, however old.
+fn Model.undo(edit self, client: TestClient, edit rng: random.Rng) -> Text {
+  var original = @changes[recent(edit rng, @changes.size)]
+  accepted = @changes.filter(change => change.status == "accepted")
+  if rng.below(4) > 0 and rng.choice(accepted) is some(change) { original = change }
+  reply = client.post("{@path}/changes/{original.id}/undo", `{"reason":"r"}`)
+  at = original.accepted_at else return check(reply, "not_accepted")
+
+  var edits = List<ModelEdit>()
+  for ModelEdit { relay, part, .. } in original.edits {
+    (from, to) = (@revisions[at][relay][part], @revisions[at - 1][relay][part])
+    if from != to { edits.push(ModelEdit { relay, part, from, to }) }
+  }
+
+  if edits.is_empty() { return check(reply, "no_edits") }
+  expect reply.int_at("base_revision") == at + 1 and reply.int_at("edits.size") == edits.size
+  for i, one in edits {
+    value = if one.part == 0 { "pickup_amps" } else { "delays.0.delay_ms" }
+    expect reply.text_at("edits.{i}.relay") == "{one.relay}"
+    expect reply.int_at("edits.{i}.from.{value}") == one.from
+    expect reply.int_at("edits.{i}.to.{value}") == one.to
+  }
+
+  @changes.push(ModelChange { id: reply.text_at("id"), edits, undoes: original.id })
+  if original.undoes is none { "ok" } else { "of an undo" }
+}
+
 // Now and then it has a relay that isn't in the study.
 fn any_via(edit rng: random.Rng) -> List<Parts?> {
   var via: List<Parts?> = [none, none, none]
@@ -300,7 +334,11 @@ fn Model.accept(edit self, client: TestClient, edit rng: random.Rng) -> Text {
 
   @revisions.push(plan.target)
   @last_accepted = plan
-  for at in plan.changes { @changes[at].status = "accepted" }
+  for at in plan.changes {
+    @changes[at].status = "accepted"
+    @changes[at].accepted_at = @revisions.size - 1
+  }
+
   for step in plan.steps { @field[step.relay] = none }
 
   // Whatever the rules for the two lists are, no warning may be lost.
@@ -370,6 +408,7 @@ fn Model.compare(self, client: TestClient) {
   listed = client.get("{@path}/changes?limit=3")
   for at, change in @changes.last_items(3).reversed() {
     expect listed.text_at("items.{at}.status") == change.status
+    expect listed.json_at("items.{at}.undoes") == json.encode(change.undoes)
   }
 }
 
@@ -440,7 +479,7 @@ fn enter(client: TestClient, name: Str, uses_via: Bool) -> Model {
 
 test "the server agrees with a plain model, over 900 requests to two substations" with scenarios {
   set_time_limit(120s)
-  uses_via = each(false, true)
+  (uses_via, uses_undo) = each((false, false), (true, false), (false, true))
   with_server(() => {
     sam = hire("sam", :senior)
     var models = [enter(sam, "north", uses_via), enter(sam, "north-2", uses_via)]
@@ -455,6 +494,7 @@ test "the server agrees with a plain model, over 900 requests to two substations
         11 | 12 => "reading {model.upload(sam, edit rng)}"
         13..=15 => "reading {model.read_one(sam, edit rng)}"
         16 if rng.below(2) == 0 => "study {model.replace_first(sam)}"
+        17 | 18 if uses_undo and not model.changes.is_empty() => "undo {model.undo(sam, edit rng)}"
         else => "change {model.propose(sam, edit rng)}"
       })
 
@@ -501,6 +541,10 @@ test "the server agrees with a plain model, over 900 requests to two substations
 
     if uses_via {
       outcomes += ["plan unknown_relays", "plan unsafe_via", "relay temporary"]
+    }
+
+    if uses_undo {
+      outcomes += ["undo no_edits", "undo not_accepted", "undo of an undo", "undo ok"]
     }
 
     expect seen.keys().sorted() == outcomes.sorted()

@@ -1,6 +1,6 @@
 // Takes the largest substation and batch through the built server, in the shape that's slowest to
 // order, and checks that the result is still there after a kill, and that its warnings are given.
-// Then it regrades every relay, by way of temporary settings.
+// Then it undoes the batch, and regrades every relay by way of temporary settings.
 import exec
 import json
 import settings
@@ -128,6 +128,23 @@ fn check_warnings(api: web.Client, id: Str) {
   if report.at("suspected").json() != known
       or report.at("suspected").items().count() != (relay_count - 1) * fault_count {
     panic("the failures are still suspected")
+  }
+}
+
+fn check_undoing(api: web.Client, changes: [Text]) {
+  undos = changes.map(id => {
+    body = json.object().put("reason", "r".repeat(4000))
+    undo = post(api, "/substations/big/changes/{id}/undo", body)
+    if undo.at("edits").items().count() != 2 * relay_count { panic("every part is put back") }
+    copy undo.at("id").text()
+  })
+
+  all_read = json.object().object("settings", relay_settings(500, 1))
+  _ = post(api, "/substations/big/readings", all_read)
+  plan = post(api, "/substations/big/plans", json.object().put("changes", undos))
+  _ = post(api, "/substations/big/plans/{plan.at("id").text()}/accept", json.object())
+  if get(api, "/substations/big").at("settings").json() != relay_settings(400, 0).finish() {
+    panic("the first settings are back")
   }
 }
 
@@ -266,6 +283,7 @@ fn main() {
   }
 
   check_warnings(api, id)
+  check_undoing(api, changes)
   check_regrade(api)
   check_order_beyond_backups(api)
 

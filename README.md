@@ -215,6 +215,9 @@ Proved of the calculations:
   or one is for a removed relay or would replace a value that its author hadn't seen.
 - A saved change has just the parts that were sent and that differ from its base revision. A saved
   reading is the one that was sent, and a plan has the changes that were asked for.
+- A saved undo is based on the revision that accepted its original. It has just the parts that the
+  original edited and that this revision altered, each with its value in the revision before. Merged
+  into any later book, it replaces only values that are still as that acceptance left them.
 - A late upload's refusal names exactly the relays that it's too old for.
 - A plan is `ready` exactly while its base revision is the latest, its changes are open and the
   field is as it found it. Each other status is shown only when it's true.
@@ -234,6 +237,8 @@ Proved of every route, including any that's added later, and also checked on eve
 - Only a senior adds a revision. A relay's setting differs from one revision to the next only by a
   plan that's up to date, and the new revision then has just that plan's study and settings.
 - A change is marked `accepted` exactly when a revision is added for a plan that has it.
+- An undo is of an accepted change, and edits only thresholds and tables that this change edited.
+  Proposing one alters neither the book, the field nor that change.
 - The field holds each relay's latest reading, until an accepted order includes the relay or a study
   adds it, which makes it unread. Nothing else alters the field. A reading that's dated now counts
   as the latest even if the clock was set back, and any other late one can't be saved.

@@ -6,12 +6,13 @@ import server/http { Request, Response, SignedIn }
 import server/saved_state { Tx }
 import server/verbs { Verbs }
 import ./access
-import ./merge { Edit, Part }
+import ./merge { Edit, Part, has_value, is_made }
 import ./paging
 import ./refusal { Refusal }
 import ./setting { Amps, DelayTable, Setting }
 import ./state { Change, ChangeStatus, Stamp, State, database, stamp }
 import ./study { Name, Settings }
+import ./terms
 
 pub fn add_routes(edit router: http.Router<Text>) {
   router.write("POST /substations/:substation/changes", propose)
@@ -101,6 +102,7 @@ fn add_change(
   claim if succeeds {
     state.changes.row((substation, result)) is some(change)
       and change.reason == new.reason
+      and change.undoes == old undoes
       and change.base_revision == new.base_revision
       and state.revisions.row((substation, new.base_revision)) is some(base)
       and are_as_sent(change.edits, base.book.settings, new.settings)
@@ -183,8 +185,23 @@ fn withdraw(caller: SignedIn<Text>, request: Request, substation: Name, id: Str)
   })
 }
 
+spec fn edits_part(edits: [Edit], relay: Name, part: Part) -> Bool {
+  any one in edits {
+    one.relay == relay and (one.to is :delays(_)) == (part is :delays)
+  }
+}
+
 // Returns the values that `settings` has for the parts that these edits are of.
 fn edited_parts(settings: Settings, edits: [Edit]) -> Map<Name, NewParts> {
+  claim every one in edits { result.has(one.relay) }
+  claim every relay, parts in result {
+    settings.get(relay) is some(setting)
+      and parts.pickup_amps
+        == (if edits_part(edits, relay, :pickup_amps) { some(setting.pickup_amps) } else { none })
+      and parts.delays
+        == (if edits_part(edits, relay, :delays) { some(setting.delays) } else { none })
+  }
+
   var found = Map<Name, NewParts>()
   for one in edits {
     edit parts = found.get_or_insert(one.relay, NewParts {})
@@ -197,8 +214,57 @@ fn edited_parts(settings: Settings, edits: [Edit]) -> Map<Name, NewParts> {
   found
 }
 
+// The edits lead from `after` back to `before`, in just the parts that `original` edited and that
+// differ between the two.
+spec fn puts_back(edits: [Edit], original: [Edit], before: Settings, after: Settings) -> Bool {
+  (every one in edits {
+    edits_part(original, one.relay, one.to.part())
+      and after.get(one.relay) is some(accepted)
+      and has_value(accepted, one.from)
+      and is_made(before, one)
+      and one.from != one.to
+  })
+    and every one in original {
+      before.get(one.relay) is some(was) and after.get(one.relay) is some(now) and match one.to {
+        :pickup_amps(_) =>
+          was.pickup_amps == now.pickup_amps or edits_part(edits, one.relay, :pickup_amps)
+        :delays(_) => was.delays == now.delays or edits_part(edits, one.relay, :delays)
+      }
+    }
+}
+
+// The harm to whoever edited the book later: an undo takes away their value, and not the one that
+// it was meant for.
+pub proof fn undoing_keeps_later_edits(
+  edits: [Edit],
+  original: [Edit],
+  before: Settings,
+  after: Settings,
+  later: Settings,
+) {
+  require puts_back(edits, original, before, after)
+  claim if merge.merge(later, edits) returns merged {
+    every relay, was in later {
+      merged.get(relay) is some(now)
+        and (now.pickup_amps == was.pickup_amps or after.get(relay)?.pickup_amps == was.pickup_amps)
+        and (now.delays == was.delays or after.get(relay)?.delays == was.delays)
+    }
+  }
+}
+
 // Saves a change that undoes the one with this id, and returns the new one's id.
 fn add_undo(edit state: State, edit tx: Tx, substation: Name, id: Text, reason: Reason) -> Text {
+  claim if succeeds {
+    (old state).changes.row((substation, id)) is some(original)
+      and state.changes.row((substation, result)) is some(added)
+      and added.undoes == id
+      and added.reason == reason
+      and terms.accepts_change(old state, substation, added.base_revision, id)
+      and state.revisions.row((substation, added.base_revision - 1)) is some(before)
+      and state.revisions.row((substation, added.base_revision)) is some(after)
+      and puts_back(added.edits, original.edits, before.book.settings, after.book.settings)
+  }
+
   original = error.found(state.changes.get((substation, id)))
   if original.status is not :accepted {
     fail error.conflict("The change's status is {original.status}.", code: "not_accepted")

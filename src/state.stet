@@ -87,6 +87,10 @@ pub fn State.book(self, substation: Str) -> Book {
 
 // Returns the number of the revision whose plan has this change, if there's one.
 pub fn State.accepted_in(self, substation: Str, change: Text) -> Int? {
+  claim if succeeds and result is some(found) {
+    terms.accepts_change(self, substation, found, change)
+  }
+
   for number in reverse 1..@latest(substation) + 1 {
     plan = @revisions.read((substation, number), revision => revision.plan)
       else panic("no number is skipped")

@@ -15,6 +15,14 @@ pub spec fn are_open(state: State, substation: Str, ids: [Text]) -> Bool {
   every id in ids { state.changes.row((substation, id))?.status is some(:open) }
 }
 
+// The revision came from a plan that has this change.
+pub spec fn accepts_change(state: State, substation: Str, number: Int, change: Text) -> Bool {
+  number >= 1
+    and state.revisions.row((substation, number))?.plan is some(id)
+    and state.proposals.row((substation, id)) is some(proposal)
+    and proposal.changes.has(change)
+}
+
 pub spec fn is_in_field(state: State, substation: Str, settings: Settings) -> Bool {
   every name, setting in settings { state.field.row((substation, name))?.installed == setting }
 }

@@ -60,9 +60,9 @@
   has moved on, and its edits are `from` that revision's values.
 - A change may be undone more than once. An undo whose values are already back in the book still
   gets 201, and merging it alters nothing.
-- An undo's `unknown_relays` comes before `no_edits`, and covers every relay that the original change
-  edited, even one with nothing to put back. As in any change, a relay is known by its name, so one
-  that was removed and added again counts as in the study.
+- An undo's `unknown_relays` comes before `no_edits`, and covers every relay that the original
+  change edited, even one with nothing to put back. As in any change, a relay is known by its name,
+  so one that was removed and added again counts as in the study.
 - A step installs one relay's whole setting. Temporary settings are used only if `via` asks for them.
 - Two settings are the same only if their thresholds and rows are. So a row that repeats the delay
   before it makes a setting differ, for a step, a reading or a suggestion, though it trips alike.

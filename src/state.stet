@@ -362,10 +362,9 @@ pub State is saved_state.Stored {
     kept_within = tx.keeps_rule("an undo edits only what an accepted change edited", are_within)
     proved require kept_within
 
-    only_proposes = changes.all_changes(
-      before.changes,
-      (_, was, now) => was is not none or now?.undoes is none,
-    )
+    adds_no_undo =
+      changes.all_changes(before.changes, (_, was, now) => was is not none or now?.undoes is none)
+    only_proposes = adds_no_undo
       or (revisions.all_changes(before.revisions, (_, _, _) => false)
         and records.all_changes(before.field, (_, _, _) => false))
     kept_proposes = tx.keeps_rule("a new undo alters neither the book nor the field", only_proposes)

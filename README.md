@@ -184,46 +184,54 @@ null. It's planned, accepted, withdrawn and undone like any other.
 It's refused with 409 `not_accepted` if ID is open or withdrawn, 422 `unknown_relays` if one of ID's
 relays has left the study, and 400 `no_edits` if there's nothing to put back.
 
-If a later change has given one of those parts another value, a plan for the undo gets `conflicts`,
-with `changed_in_book`. Undo that change first, or propose the old value against the latest revision.
+If a later change has left one of those parts at neither ID's value nor the old one, a plan for the
+undo gets `conflicts`, with `changed_in_book`. Undo that change first, or propose the old value
+against the latest revision.
 
 ## What's proved, and what's tested
 
-All of the proofs take the storage library at its word, and say nothing of a request that panics,
-which saves nothing.
+All of the proofs take the storage library at its word. They say nothing of a request that panics or
+runs out of CPU time, which saves nothing. So on the largest substations, a plan that has a safe
+order may still be refused, with 422 `over_cpu`.
+
+"The check" is the margin check, which looks only at the listed fault currents.
 
 Proved of the calculations:
 - A relay's trip time is that of the table's row for the current, and it doesn't trip under its
   threshold.
 - In settings that pass the check, a relay trips at each of its listed fault currents, and nothing
-  upstream of it trips until the margin has passed. Settings are found unfit for a study exactly
-  when they fail the check or aren't for just its relays, or when a revised study would alter a
-  setting.
+  upstream of it trips until the margin has passed.
+- Settings are found unfit for a study exactly when they fail the check, a relay has no setting, a
+  setting has no relay, or a revised study gives a setting for a relay that has one.
 - The margins that are shown for a book or a plan cover every relay and fault current, with the true
-  times and verdicts. A refusal's findings are just those that fail.
+  times and verdicts. The findings in `inadequate_margins` are just those that fail.
 - The field report shows every relay's intended setting beside what was read. Its findings are
   exactly the comparisons that fail whatever the unread relays are set to, each taken by itself.
-- Its `suspected` are exactly the further ones that fail if each unread relay is as the last
-  accepted plan found it, unless a study has added the relay since.
+- Its `suspected` are exactly the further comparisons that fail if each unread relay is as the last
+  accepted plan found it. A relay that a study has added since then stays unread.
 - When any route proposes or accepts a plan, the check passes after each step, temporary or not, and
   the steps end at the planned settings. No relay has two steps in a leg, no step leaves its relay
-  as it was, and a step's `from` is what's installed just before it. The search gives up only if a
-  relay is unread, `via` has an unknown one, or a leg has no safe order.
+  as it was, and a step's `from` is what the readings and the earlier steps leave in its relay.
+- The search for an order gives up only if a relay is unread, `via` has an unknown one, or a leg has
+  no safe order.
 - A `suggested_via` gives a plan from the same readings to the same settings. That's checked on
   every call, since the server tries a suggestion before it makes it.
 - A merge makes every edit and changes nothing else. It's refused exactly when two edits disagree,
-  or one is for a removed relay or would replace a value that its author hadn't seen.
+  one is for a removed relay, or the book has neither an edit's `from` nor its `to`. Only values are
+  compared, so an edit or an undo can replace a later one that happened to set its `from` again.
 - A saved change has just the parts that were sent and that differ from its base revision. A saved
   reading is the one that was sent, and a plan has the changes that were asked for.
-- A saved undo is based on the revision that accepted its original. It has just the parts that the
-  original edited and that this revision altered, each with its value in the revision before. Merged
-  into any later book, it replaces only values that are still as that acceptance left them.
+- An undo puts back just the thresholds and tables that its original edited and that the acceptance
+  altered. Each goes `from` its value just after that acceptance `to` its value just before. Merged
+  into any later book, the undo replaces no other value.
 - A late upload's refusal names exactly the relays that it's too old for.
 - A plan is `ready` exactly while its base revision is the latest, its changes are open and the
   field is as it found it. Each other status is shown only when it's true.
 - A plan is `accepted` only if the check passes after every remaining step, starting from the latest
-  readings, and `unsafe` only if it doesn't. `unsafe_step` is the first step that fails, and its
-  findings are just the comparisons that fail after it.
+  readings, and `unsafe` only if it doesn't. That doesn't mean that what's installed now passes, even
+  with no steps left, so look at the field report too.
+- `unsafe_step` is the relay of the first step that fails, and the plan's `findings` are just the
+  comparisons that fail after it.
 - A plan's `done`, `steps_left` and `next_step` follow the rules above. `steps_left` is 0 only when
   every relay with a step is read at its planned setting.
 - A relay that isn't as intended is `temporary` exactly when it's read at its temporary setting in
@@ -235,7 +243,8 @@ Proved of every route, including any that's added later, and also checked on eve
 - A saved plan starts from the field's readings, has its base revision's study, and ends at that
   revision's settings with just its changes made.
 - Only a senior adds a revision. A relay's setting differs from one revision to the next only by a
-  plan that's up to date, and the new revision then has just that plan's study and settings.
+  plan that's up to date, and the new revision then has just that plan's study and settings. But a
+  study needs no plan to remove a relay, or to add it again with another setting.
 - A change is marked `accepted` exactly when a revision is added for a plan that has it.
 - An undo is of an accepted change, and edits only thresholds and tables that this change edited.
   Proposing one alters neither the book, the field nor that change.
@@ -244,7 +253,7 @@ Proved of every route, including any that's added later, and also checked on eve
   as the latest even if the clock was set back, and any other late one can't be saved.
 - Saving a reading never changes the intended settings.
 - Revisions, readings and plans are never edited or removed. A change is only closed, and only once.
-- Each of those names who saved it and when, and their role allowed it.
+- Each revision, reading, plan and change names who saved it and when, and their role allowed it.
 
 Proved of a store that starts empty, but not checked at run time (src/terms.stet):
 - Every accepted change has a revision that holds all of its edits.
@@ -252,8 +261,8 @@ Proved of a store that starts empty, but not checked at run time (src/terms.stet
   by just the plan's changes.
 - Every setting that the field shows as installed is in a saved reading.
 - No revision number is skipped, so the book that's shown and planned from is the last revision.
-- After the route for accepting a plan, each relay and fault current that was in the field's
-  `findings` is still in `findings` or `suspected`.
+- Just after a plan is accepted, each relay and fault current that was in the field's `findings` is
+  still in `findings` or `suspected`.
 
 A revision or a plan that an earlier release saved is only proved to keep the margin between each
 relay and its own backup.
@@ -263,9 +272,10 @@ Only tested:
   compares those with a plain model.
 - Reading and writing JSON, and that each handler passes its request to the proved function and
   sends what that returns. The same goes for lists and their pages.
-- That, for a relay which is still unread, what the last accepted plan found is its latest upload,
-  however many studies have followed.
-- Which relays or changes a refusal names, apart from a late upload's, and a conflict's cause.
+- That a plan goes by way of the `via` that was sent. Its steps are proved safe either way.
+- That `suspected` uses each unread relay's latest upload, however many studies have followed.
+- Which relays or changes a refusal names, apart from a late upload's. The same goes for a conflict's
+  cause, and the findings in `unsafe_via`.
 - That `blocked` is for the settings at which the search stopped, and that `suggested_via` follows
   the rule above and isn't null when it would work.
 - Signing in, and looking after accounts. The proofs take a caller's name and role as given.

@@ -80,3 +80,67 @@ README.md or NOTES.md already names the rest, and each could still hurt someone.
    current too.
 9. **An undo reaches a new relay that has an old one's name.** After the feeder was removed and added
    again at the same 450 A, undoing the old feeder's change set the new one to 400 A.
+
+## 2027-01-08, a second review, at 89756cf
+
+One minor bug, which needs the server's clock to be set back. I found no lost data, and no accepted
+setting or proposed step that fails the margin check.
+
+Tried, where the review above didn't look. All but the clock were against the built server.
+- Data from four earlier releases, after a clean stop and after a kill: opening it, going on with its
+  plans, undoing its changes, and going back a release.
+- Eight callers at once proposing, undoing, withdrawing, accepting, reading and revising the study,
+  through 40 kills and stops. Every acknowledged write was there, and each of 3,213 revisions was the
+  one before with just its changes made.
+- A limit on file size in place of a full disk, a full memory limit, and a restart after each.
+- Odd account names and passwords, sessions after a new password or a logout, `ADMIN_NAME` for a
+  disabled or existing account, and one `idempotency-key` across two callers and a restart.
+- 300 revisions of a 200-relay star, pages of 12,000 changes while more arrive, 64 large reads at once,
+  and plans for a 200-relay chain whose field is badly wrong.
+- Times finer than a millisecond, and a clock that's set back.
+
+Bug 1 above didn't recur: its input got 201, and was accepted, nine times of nine. But the plan and
+the acceptance each took up to 1.2 s, so it's still at the limit.
+
+### Bug 3 (minor): once the clock has been set back, a stale upload is taken and clears a failure
+
+Input, in a scene with `move_clock`. It starts from `commission_north()` in src/scene.tests: a margin
+of 300 ms, and a feeder at 200 ms and an incomer at 600 ms, both read at 09:00:00.
+1. At 09:01:10, accept a plan that takes the incomer to 700 ms.
+2. Upload the incomer at 600 ms, with a `read_at` of 09:00:10. It rightly gets 409.
+3. Set the clock back an hour, and upload the incomer at 100 ms with no `read_at`. The field report
+   has two findings.
+4. Put the clock right, and send the upload of step 2 again.
+
+Right answer: 409 `out_of_date` again, with the findings still shown. NOTES.md refuses a reading
+from "before an order or a study that set one was accepted", and the book still dates that 09:01:10.
+
+What it did: 201. The field report shows the incomer installed at 600 ms, with no findings, though
+its newest reading is a failing 100 ms.
+
+### More for the owner to decide
+
+I tried each of these. The numbers go on from the list above. Unless it says otherwise, each has a
+margin of 300 ms, and a feeder at 200 ms (faults of 1,000 and 5,000 A) under an incomer at 500 ms.
+
+10. **A wrongly installed step leaves the plan `accepted`.** Step 1 takes the incomer to 600 ms, but
+    it's set and read at 60 ms. The plan has no `findings`, and README.md tells the technician to go on
+    if it says `accepted`. Only `next_step` staying at 1, and the field report, show the slip. Taking
+    step 2 first, which leaves 200 ms of margin, is `accepted` too.
+11. **Two separate failures in the field can leave no plan at all.** Two feeders, each under its own
+    incomer, are read 10 ms too slow. Every plan is refused, since its first step has to mend both.
+    NOTES.md's remedy of a `via` that slows the backup fails here. It also fails for one shared incomer
+    that has just the margin under a grid relay. Someone has to set a relay with no checked order.
+12. **A study that leaves out a `backup` turns off that relay's margin, with no warning.** The field is
+    optional, so the study gets 200. A plan then took the feeder to 900 ms, and was accepted.
+13. **A tie in `read_at` goes to the later upload.** A reading is corrected, under the same time, to a
+    failing 100 ms. Sending the first file again replaces the correction, and the findings go.
+14. **One unknown relay loses a whole upload.** One with a `spare` relay and the incomer at a failing
+    100 ms got 422, and the field report stayed clear. This is like 5.
+15. **Two studies change a setting with no plan, and clear its failure.** With the feeder read at a
+    failing 450 ms, one study removes it and the next adds it at 100 ms. The field report then shows
+    it `unread`, with nothing in `findings` or `suspected`.
+16. **Any study ends the checking of an order that's being installed,** even one that alters nothing.
+    The plan is `superseded`, and there's no new one until every relay in it has been read.
+17. **Between the listed currents, anything passes.** An incomer at 50 ms from 2,000 to 4,999 A is
+    accepted with every margin `ok`, though it would trip before the feeder throughout that range.

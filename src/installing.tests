@@ -37,13 +37,13 @@ pub fn commission_with(study: Study, settings: Settings) -> TestClient {
 fn commission(settings: Settings) -> TestClient { commission_with(study_for(settings), settings) }
 
 // Has a plan for these settings accepted, and returns it.
-fn accept_settings(sam: TestClient, settings: Settings) -> Reply {
+pub fn accept_settings(sam: TestClient, settings: Settings) -> Reply {
   plan = accept_plan(sam, send_plan(sam, [send_change(sam, 1, settings).text_at("id")]))
   expect plan.text_at("status") == "accepted"
   plan
 }
 
-fn read_relay(client: TestClient, relay: Name, delay_ms: Millis) {
+pub fn read_relay(client: TestClient, relay: Name, delay_ms: Millis) {
   expect send_reading(client, just(relay, flat(delay_ms))).status() == 201
 }
 

@@ -447,7 +447,8 @@ fn Model.compare_order(self, client: TestClient) -> Text {
     expect plan.steps.all(step => @field[step.relay] == plan.target[step.relay])
   }
 
-  var installed = List.filled_by(relay_count, relay => @field[relay] else plan.start[relay])
+  latest = List.filled_by(relay_count, relay => @field[relay] else plan.start[relay])
+  var installed = copy latest
   for at, step in plan.steps {
     if done[at] { continue }
     relay = step.relay
@@ -460,7 +461,14 @@ fn Model.compare_order(self, client: TestClient) -> Text {
     }
   }
 
-  check_no_warning(reply, "accepted")
+  if latest == plan.start or passes(latest, @margin_ms) {
+    return check_no_warning(reply, "accepted")
+  }
+
+  expect reply.text_at("status") == "field_failing" and reply.json_at("unsafe_step") == "null"
+  now = latest.map(parts => some(parts))
+  check_findings(reply, "findings", failing(now, @margin_ms), now)
+  "field_failing"
 }
 
 fn check_no_warning(plan: Reply, status: Str) -> Text {
@@ -520,6 +528,7 @@ test "the server agrees with a plain model, over 900 requests to two substations
       "field known",
       "field suspected",
       "order accepted",
+      "order field_failing",
       "order none",
       "order superseded",
       "order unsafe",

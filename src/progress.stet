@@ -1,4 +1,5 @@
 // How far an accepted plan has got. In this file, `readings` leaves out the relays that are unread.
+import ./margins { keeps_margins }
 import ./plan { Plan, are_steps_of, is_safe }
 import ./steps { Breach, Step, all_pass, first_breach, same_start }
 import ./study { Settings, overlaid }
@@ -113,6 +114,12 @@ pub fn breach_of(plan: Plan, readings: Settings) -> Breach? {
   }
 
   first_breach(plan.target.study, found, steps)
+}
+
+// Some relay isn't as the plan found it, and the check fails with any unread relay as it was found.
+pub spec fn has_slipped(plan: Plan, readings: Settings) -> Bool {
+  (any name, found in plan.start { readings.get(name) is some(latest) and latest != found })
+    and not keeps_margins(plan.target.study, overlaid(plan.start, readings))
 }
 
 spec fn is_first_gap(steps: [Step], readings: Settings, gap: Int) -> Bool {

@@ -260,6 +260,9 @@ pub fn State.plan_status(self, substation: Str, id: Str, proposal: Proposal) -> 
     :field_changed => next_revision is none and not has_same_start
   }
 
+  // The harm to a technician: being told that all is well, after a slip has lost a margin.
+  claim if result is :accepted { not progress.has_slipped(proposal.plan, readings) }
+
   if not @revisions.has((substation, proposal.base_revision)) { panic("no revision is removed") }
 
   next = proposal.base_revision + 1

@@ -19,8 +19,9 @@
 5. Only a senior engineer changes the intended settings, and never by a plan that's out of date.
 6. Nothing that was accepted or read in the field is lost or rewritten, and the record names who did
    each thing.
-7. A plan is shown as `accepted` only if every remaining step passes the margin check from the
-   latest readings, and as `unsafe` only if one fails it.
+7. A plan is shown as `accepted` or `field_failing` only if every remaining step passes the margin
+   check from the latest readings, and as `unsafe` only if one fails it. It's never `accepted` while
+   the latest readings fail the check, unless every relay is as it found them.
 8. Accepting a plan never hides a failing comparison: whatever was in the field report's `findings`
    is still in `findings` or `suspected` afterwards.
 9. A `suggested_via` that's sent back with the same changes gives a plan, if nothing else has
@@ -75,7 +76,7 @@
   proposed, and each relay in an accepted order needs a new one before the next.
 - An accepted order's remaining steps are those that aren't `done`. They're taken in the plan's
   order, and a relay that's been unread since the acceptance starts as the plan found it. The start
-  needn't pass, so a plan with no remaining steps is `accepted`.
+  needn't pass, so a plan with no remaining steps is never `unsafe`.
 - `unsafe_step` names a relay, and doesn't say which of its two steps fails.
 - If the installed settings already fail the check, an order's first step has to mend them all. So
   if two feeders are each 10 ms too slow, a plan needs a first step that slows their backup, which

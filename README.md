@@ -137,7 +137,7 @@ An upload that's too old for some of its relays gets 409 `out_of_date`, whose `r
 
 A plan is `ready`, then `accepted`, and `superseded` once the book moves on again. One that's out of
 date is `book_changed`, `change_withdrawn` or `field_changed`, and accepting it gets 409. So does
-accepting an `unsafe` one.
+accepting one that's `unsafe` or `field_failing`.
 
 A substation may have 200 relays, each with 32 fault currents and 32 delay rows. A plan may merge 20
 changes, and a request's body may be 1 MiB.
@@ -149,9 +149,17 @@ the backup does.
 ## Installing an order
 
 **Upload a reading after each step, and look at the plan before the next.** Go on only if
-`GET …/plans/ID` says `accepted`.
+`GET …/plans/ID` says `accepted`. Otherwise:
+- **`field_failing` with a `next_step`:** what's installed now fails the margin check, as `findings`
+  shows. Take that step at once, setting its relay to the step's `to`, even if you thought it was
+  done. That mends the failure. Upload a reading, and look again.
+- **`field_failing` with no `next_step`:** nothing in this plan will mend it. Tell an engineer at
+  once. They can ask for a plan with no changes, which puts back the book's settings.
+- **`unsafe`:** stop, upload a reading of every relay, and if it's still `unsafe`, ask for a new plan.
+- **`superseded`:** stop, since the book has moved on.
 
-While a plan is `accepted` or `unsafe`, it shows its progress. For every other status these are null.
+While a plan is `accepted`, `field_failing` or `unsafe`, it shows its progress. For every other
+status these are null.
 - A step is `done` while its relay is read at the `to` of that step or of its later one. But if a
   relay ends where it began and is read there, neither of its steps is done until every step before
   its last meets that test.
@@ -164,15 +172,22 @@ another plan or a new study supersedes the plan, that relay `differs`.
 
 Until it's superseded, an accepted plan is checked against the latest readings. If a step that isn't
 done would fail the margin check, its status is `unsafe`. `unsafe_step` is then the relay of the
-first such step, and `findings` has the comparisons that fail after it. For every other status
-they're null and empty. A later reading can make the plan `accepted` again.
+first such step, and `findings` has the comparisons that fail after it.
+
+If it isn't `unsafe`, but the latest readings themselves fail the check, it's `field_failing`, even
+with no steps left. `findings` then has the comparisons that fail now, and `unsafe_step` is null. An
+unread relay is taken to be as the plan found it. While every relay is as the plan found it, the plan
+stays `accepted`, so a repair starts without an alarm.
+
+For every other status, `unsafe_step` is null and `findings` is empty. A later reading can make the
+plan `accepted` again.
 
 Accepting an order makes its relays `unread`. The field report's `suspected` then lists the findings
 that it would give if they were still at their latest readings, with those times. It leaves out any
 whose relay and fault current are already in `findings`.
 
-The service can't know what was installed but not uploaded, so both `unsafe` and `suspected` may be
-false alarms until the readings arrive.
+The service can't know what was installed but not uploaded, so `unsafe`, `field_failing` and
+`suspected` may be false alarms until the readings arrive.
 
 ## Undoing a change
 
@@ -227,9 +242,11 @@ Proved of the calculations:
 - A late upload's refusal names exactly the relays that it's too old for.
 - A plan is `ready` exactly while its base revision is the latest, its changes are open and the
   field is as it found it. Each other status is shown only when it's true.
-- A plan is `accepted` only if the check passes after every remaining step, starting from the latest
-  readings, and `unsafe` only if it doesn't. That doesn't mean that what's installed now passes, even
-  with no steps left, so look at the field report too.
+- A plan is `accepted` or `field_failing` only if the check passes after every remaining step,
+  starting from the latest readings, and `unsafe` only if it doesn't.
+- A plan is never `accepted` while the latest readings fail the check, unless every relay is as it
+  found them. It's `field_failing` only if they fail and some relay isn't, and its `findings` are
+  then just the comparisons that fail.
 - `unsafe_step` is the relay of the first step that fails, and the plan's `findings` are just the
   comparisons that fail after it.
 - A plan's `done`, `steps_left` and `next_step` follow the rules above. `steps_left` is 0 only when

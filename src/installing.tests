@@ -79,6 +79,11 @@ pub fn expect_unsafe(plan: Reply, step: Str, findings: Str) {
   expect plan.text_at("unsafe_step") == step and plan.json_at("findings") == findings
 }
 
+pub fn expect_field_failing(plan: Reply, findings: Str) {
+  expect plan.text_at("status") == "field_failing"
+  expect plan.json_at("unsafe_step") == "null" and plan.json_at("findings") == findings
+}
+
 // A list whose one finding is that the incomer doesn't wait long enough for the feeder.
 pub fn short_margin(feeder_ms: Int, incomer_ms: Int, upstream: Str = "null") -> Text {
   `[{"relay":"feeder","backup":"incomer","fault_amps":1000,`
@@ -110,9 +115,9 @@ test "an accepted order is unsafe for as long as a reading makes it so" with sce
     read_relay(sam, "incomer", 800)
     expect_safe(look_at(sam, plan))
 
-    // With no step left, the failure is the field report's to show.
+    // With no step left, none can be unsafe.
     expect send_reading(sam, pair(flat(500), flat(700))).status() == 201
-    expect_safe(look_at(sam, plan))
+    expect_field_failing(look_at(sam, plan), short_margin(500, 700))
     expect_field(sam, findings: short_margin(500, 700))
   })
 }
@@ -147,7 +152,7 @@ test "a step that's taken too early makes the order unsafe until the next would 
     expect_field(sam, suspected: short_margin(500, 500, `{"relay":"grid","trip_ms":800}`))
 
     read_relay(sam, "grid", 1100)
-    expect_safe(look_at(sam, plan))
+    expect_field_failing(look_at(sam, plan), findings)
     expect_field(sam, suspected: findings)
 
     read_relay(sam, "incomer", 800)

@@ -38,7 +38,7 @@ Summary is Json { writes_null = true }
 
 // Returns the positions of the steps that aren't done, or none unless the plan is being installed.
 fn progress_of(state: State, substation: Str, plan: Plan, status: PlanStatus) -> List<Int>? {
-  if status is not :accepted | :unsafe { return none }
+  if status is not :accepted | :field_failing | :unsafe { return none }
   progress.positions_left(plan, state.readings_for(substation, plan))
 }
 
@@ -51,7 +51,7 @@ data ShownStep { step: format.Flat<Step>, done: Bool? }
 ShownStep is Json { writes_null = true }
 
 // `margins` are those after the last step. If the plan is unsafe, `findings` are the comparisons
-// that fail after `unsafe_step`.
+// that fail after `unsafe_step`. If the field is failing, they're those that fail now.
 data PlanReply {
   summary: format.Flat<Summary>,
   steps: List<ShownStep>,
@@ -75,7 +75,7 @@ fn reply_for(
 
   spec not_done =
     progress.positions_left(proposal.plan, state.readings_for(substation, proposal.plan))
-  claim if status is :accepted | :unsafe {
+  claim if status is :accepted | :field_failing | :unsafe {
     result.summary.value.steps_left == not_done.size
       and every at, shown in result.steps { shown.done == (not not_done.has(at)) }
   } else {
@@ -83,8 +83,9 @@ fn reply_for(
   }
 
   claim match result.next_step {
-    some(number) => status is :accepted and not_done.first() is some(at) and number == at + 1
-    none => status is not :accepted or not_done.is_empty()
+    some(number) =>
+      status is :accepted | :field_failing and not_done.first() is some(at) and number == at + 1
+    none => status is not :accepted | :field_failing or not_done.is_empty()
   }
 
   target = proposal.plan.target
@@ -96,7 +97,7 @@ fn reply_for(
       step: format.Flat(steps[at]),
       done: left.map(positions => not positions.has(at)),
     }),
-    next_step: if status is :accepted and left?.first() is some(at) { at + 1 } else { none },
+    next_step: if status is not :unsafe and left?.first() is some(at) { at + 1 } else { none },
     margins: margins.comparisons(target.study, target.settings),
   }
 }
@@ -108,6 +109,8 @@ fn current_reply(state: State, substation: Str, id: Str, proposal: Proposal) -> 
     state.breach_of(substation, proposal.plan) is some(breach)
       and result.unsafe_step == breach.relay
       and result.findings == margins.findings(proposal.plan.target.study, breach.installed)
+  } else if result.summary.value.status is :field_failing {
+    result.unsafe_step is none and result.findings == state.slips_in(substation, proposal.plan)
   } else {
     result.unsafe_step is none and result.findings.is_empty()
   }
@@ -118,6 +121,8 @@ fn current_reply(state: State, substation: Str, id: Str, proposal: Proposal) -> 
     breach = state.breach_of(substation, proposal.plan) else panic("that's what makes it unsafe")
     reply.unsafe_step = breach.relay
     reply.findings = margins.findings(proposal.plan.target.study, breach.installed)
+  } else if status is :field_failing {
+    reply.findings = state.slips_in(substation, proposal.plan)
   }
 
   reply

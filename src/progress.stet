@@ -1,5 +1,5 @@
 // How far an accepted plan has got. In this file, `readings` leaves out the relays that are unread.
-import ./margins { keeps_margins }
+import ./margins { Comparison, keeps_margins }
 import ./plan { Plan, are_steps_of, is_safe }
 import ./steps { Breach, Step, all_pass, first_breach, same_start }
 import ./study { Settings, overlaid }
@@ -120,6 +120,18 @@ pub fn breach_of(plan: Plan, readings: Settings) -> Breach? {
 pub spec fn has_slipped(plan: Plan, readings: Settings) -> Bool {
   (any name, found in plan.start { readings.get(name) is some(latest) and latest != found })
     and not keeps_margins(plan.target.study, overlaid(plan.start, readings))
+}
+
+// Returns the comparisons that fail now. There are none while every relay is as the plan found it,
+// so that a repair starts without an alarm.
+pub fn slips_in(plan: Plan, readings: Settings) -> List<Comparison> {
+  claim result.is_empty() == not has_slipped(plan, readings)
+  claim if not result.is_empty() {
+    result == margins.findings(plan.target.study, overlaid(plan.start, readings))
+  }
+
+  latest = overlaid(plan.start, readings)
+  if latest == plan.start { [] } else { margins.findings(plan.target.study, latest) }
 }
 
 spec fn is_first_gap(steps: [Step], readings: Settings, gap: Int) -> Bool {

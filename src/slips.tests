@@ -9,7 +9,7 @@ import ./scene { accept_plan, send_plan, study_with_margin, with_server }
 fn commission() -> TestClient { commission_with(pair_study(), pair(flat(200), flat(500))) }
 
 // Expects a finding with these times at each of the feeder's currents.
-fn expect_field_failing(plan: Reply, feeder_ms: Int, incomer_ms: Int) {
+fn expect_slip(plan: Reply, feeder_ms: Int, incomer_ms: Int) {
   expect plan.text_at("status") == "field_failing" and plan.json_at("unsafe_step") == "null"
   expect plan.int_at("findings.size") == 2
   for at, amps in [1000, 5000] {
@@ -25,7 +25,7 @@ test "a step that's set wrongly makes the plan field_failing until the margin is
     plan = accept_settings(sam, pair(flat(300), flat(600)))
     read_relay(sam, "incomer", 60)
     shown = look_at(sam, plan)
-    expect_field_failing(shown, 200, 60)
+    expect_slip(shown, 200, 60)
     expect_progress(shown, "false false", 2, 1)
 
     kill()
@@ -35,7 +35,7 @@ test "a step that's set wrongly makes the plan field_failing until the margin is
     expect again.status() == 409 and again.text_at("error") == "not_ready"
 
     read_relay(sam, "incomer", 450)
-    expect_field_failing(look_at(sam, plan), 200, 450)
+    expect_slip(look_at(sam, plan), 200, 450)
     read_relay(sam, "incomer", 550)
     expect_safe(look_at(sam, plan))
     expect_progress(look_at(sam, plan), "false false", 2, 1)
@@ -51,7 +51,7 @@ test "a step that's taken early is judged with the unread relay as the plan foun
     sam = commission()
     plan = accept_settings(sam, pair(flat(300), flat(600)))
     read_relay(sam, "feeder", 300)
-    expect_field_failing(look_at(sam, plan), 300, 500)
+    expect_slip(look_at(sam, plan), 300, 500)
     expect_progress(look_at(sam, plan), "false true", 1, 1)
   })
 }
@@ -66,7 +66,7 @@ test "unsafe and superseded come before field_failing, which needs no step to be
     expect shown.text_at("status") == "unsafe" and shown.text_at("unsafe_step") == "feeder"
 
     read_relay(sam, "feeder", 150)
-    expect_field_failing(look_at(sam, plan), 150, 100)
+    expect_slip(look_at(sam, plan), 150, 100)
     expect_progress(look_at(sam, plan), "true", 0, none)
 
     expect sam.put("/substations/north/study", study_with_margin(2, 300)).status() == 200
@@ -85,7 +85,7 @@ test "a repair raises no alarm while every relay is as its plan found it" with s
     expect_safe(look_at(sam, plan))
 
     read_relay(sam, "feeder", 440)
-    expect_field_failing(look_at(sam, plan), 440, 500)
+    expect_slip(look_at(sam, plan), 440, 500)
     expect_progress(look_at(sam, plan), "false", 1, 1)
     read_relay(sam, "feeder", 200)
     expect_safe(look_at(sam, plan))

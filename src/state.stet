@@ -5,7 +5,7 @@ import server/store
 import ./access { Role }
 import ./book { Book }
 import ./field { Failures, FieldRecord }
-import ./margins
+import ./margins { Comparison }
 import ./merge { Edit }
 import ./plan { Plan, temporary_setting }
 import ./progress
@@ -233,6 +233,8 @@ pub type PlanStatus =
   | accepted
   // It was accepted, but by the latest readings, a step that remains would fail the check.
   | unsafe
+  // It isn't unsafe, but the latest readings fail the check, and aren't all as it found them.
+  | field_failing
   | superseded  // It was accepted, but the book has moved on, so its order mustn't be followed.
   | book_changed
   | change_withdrawn
@@ -253,6 +255,10 @@ pub fn State.plan_status(self, substation: Str, id: Str, proposal: Proposal) -> 
   claim match result {
     :ready => next_revision is none and has_open_changes and has_same_start
     :accepted => next_revision?.plan == id and not is_overtaken and is_safe_now
+    :field_failing => next_revision?.plan == id
+      and not is_overtaken
+      and is_safe_now
+      and progress.has_slipped(proposal.plan, readings)
     :unsafe => next_revision?.plan == id and not is_overtaken and not is_safe_now
     :superseded => next_revision?.plan == id and is_overtaken
     :book_changed => next_revision is some(other) and other.plan != id
@@ -269,7 +275,8 @@ pub fn State.plan_status(self, substation: Str, id: Str, proposal: Proposal) -> 
   if @revisions.get((substation, next)) is some(revision) {
     if revision.plan != id { return :book_changed }
     if @revisions.has((substation, next + 1)) { return :superseded }
-    return if @breach_of(substation, proposal.plan) is none { :accepted } else { :unsafe }
+    if @breach_of(substation, proposal.plan) is not none { return :unsafe }
+    return if @slips_in(substation, proposal.plan).is_empty() { :accepted } else { :field_failing }
   }
 
   if not @are_open(substation, proposal.changes) { return :change_withdrawn }
@@ -280,6 +287,10 @@ pub fn State.plan_status(self, substation: Str, id: Str, proposal: Proposal) -> 
 // Follows an accepted order from the latest readings, with any unread relay as the plan found it.
 pub fn State.breach_of(self, substation: Str, plan: Plan) -> Breach? {
   progress.breach_of(plan, @readings_for(substation, plan))
+}
+
+pub fn State.slips_in(self, substation: Str, plan: Plan) -> List<Comparison> {
+  progress.slips_in(plan, @readings_for(substation, plan))
 }
 
 fn State.are_open(self, substation: Str, changes: [Text]) -> Bool {

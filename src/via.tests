@@ -2,8 +2,8 @@
 import json
 import server/scenarios { Reply, TestClient, kill, start }
 import ./installing {
-  commission_with, expect_field, expect_progress, expect_safe, expect_unsafe, look_at, of_steps,
-  short_margin,
+  commission_with, expect_field, expect_field_failing, expect_progress, expect_safe, expect_unsafe,
+  look_at, of_steps, short_margin,
 }
 import ./samples { flat, just, pair, pair_study, stepped }
 import ./scene {
@@ -243,7 +243,7 @@ test "a temporary step can be unsafe, and is done if its relay's last is taken e
 
     read_at(sam, "feeder", curve(600, 100))
     read_at(sam, "incomer", curve(800, 500))
-    expect_safe(look_at(sam, plan))
+    expect_field_failing(look_at(sam, plan), short_margin(600, 800))
     expect_progress(look_at(sam, plan), "true false true", 1, 2)
     expect_field(sam, findings: short_margin(600, 800))
   })

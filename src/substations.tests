@@ -1,6 +1,9 @@
 import tasks
-import server/scenarios { kill, start }
+import server/scenarios { Reply, TestClient, kill, start }
+import ./installing { commission_with }
+import ./samples { chain, chain_study, flat, just, pair_study }
 import ./scene { Crew, hire, north, open_north, study_with_margin, with_server }
+import ./study { Relay }
 
 test "a substation is entered once, and survives a crash" with scenarios {
   with_server(() => {
@@ -96,6 +99,80 @@ test "a new study adds and removes relays, but can't change a setting" with scen
     expect revised.int_at("settings.cable.delays.0.delay_ms") == 5
     expect revised.int_at("settings.incomer.delays.0.delay_ms") == 600
     expect not revised.contains("feeder")
+  })
+}
+
+// `more` has any further members of the request, each after a comma.
+fn send_study(sam: TestClient, base_revision: Int, study: Str, more: Str = "") -> Reply {
+  sam.put(
+    "/substations/north/study",
+    "\{\"base_revision\":{base_revision},\"study\":{study}{more}}",
+  )
+}
+
+fn without_backups(take study: Study, relays: [Name]) -> Text {
+  for name in relays { study.relays[name].backup = none }
+  json.encode(study)
+}
+
+fn expect_backup_removed(refusal: Reply, relays: Str) {
+  expect refusal.status() == 422 and refusal.text_at("error") == "backup_removed"
+  expect refusal.json_at("relays") == relays
+}
+
+test "a study takes away a relay's backup only if no_backup names the relay" with scenarios {
+  with_server(() => {
+    sam = open_north().senior
+    var alone = pair_study()
+    alone.relays.swap_remove("incomer")
+    left_out = without_backups(pair_study(), ["feeder"])
+    null = json.encode(pair_study()).replace(`"backup":"incomer"`, `"backup":null`)
+    for study in [left_out, null, without_backups(alone, ["feeder"])] {
+      for more in ["", `,"no_backup":null`, `,"no_backup":["incomer"]`] {
+        expect_backup_removed(send_study(sam, 1, study, more), `["feeder"]`)
+      }
+    }
+
+    expect sam.get("/substations/north").int_at("revision") == 1
+    expect send_study(sam, 1, left_out, `,"no_backup":["feeder"]`).status() == 200
+    expect send_study(sam, 2, left_out).status() == 200
+  })
+}
+
+test "other names in no_backup have no effect, then or later" with scenarios {
+  with_server(() => {
+    sam = open_north().senior
+    study = json.encode(pair_study())
+    expect send_study(sam, 1, study, `,"no_backup":["feeder","spare"]`).json_at("study") == study
+    refusal = send_study(sam, 2, without_backups(pair_study(), ["feeder"]))
+    expect_backup_removed(refusal, `["feeder"]`)
+  })
+}
+
+test "a relay can be given another backup with no list" with scenarios {
+  with_server(() => {
+    var study = pair_study()
+    study.relays["tie"] = Relay { fault_amps: [8000] }
+    study.relays["feeder"].backup = "tie"
+    added = ",\"settings\":{json.encode(just("tie", flat(500)))}"
+    expect send_study(open_north().senior, 1, json.encode(study), added).status() == 200
+  })
+}
+
+test "backup_removed names every such relay, and comes after the other refusals" with scenarios {
+  with_server(() => {
+    sam = commission_with(chain_study(), chain(flat(200), flat(600)))
+    study = without_backups(chain_study(), ["feeder", "incomer"])
+    expect_backup_removed(send_study(sam, 1, study), `["feeder","incomer"]`)
+    expect_backup_removed(send_study(sam, 1, study, `,"no_backup":["feeder"]`), `["incomer"]`)
+
+    expect send_study(sam, 2, study).text_at("error") == "out_of_date"
+    expect send_study(sam, 1, study.replace("1000", "1")).text_at("error") == "inadequate_margins"
+    expect send_study(sam, 1, study.replace("grid", "spare")).text_at("error") == "missing_settings"
+    for (relay, error) in [("grid", "already_set"), ("spare", "unknown_relays")] {
+      added = ",\"settings\":{json.encode(just(relay, flat(500)))}"
+      expect send_study(sam, 1, study, added).text_at("error") == error
+    }
   })
 }
 

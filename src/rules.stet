@@ -26,6 +26,18 @@ pub fn may_add_revision(before: State, substation: Str, number: Int, revision: R
     and starts_from_field(before, substation, proposal)
 }
 
+// A relay that had a backup still has one, unless it's gone or the senior named it. A plan's study
+// is that of its base revision (`may_add_proposal`).
+pub fn keeps_backups(before: State, substation: Str, number: Int, revision: Revision) -> Bool {
+  if number == 1 or revision.plan is not none { return true }
+  previous = before.revisions.get((substation, number - 1)) else return false
+  revision.book.study.relays.all((name, relay) => {
+    relay.backup is not none
+      or previous.book.study.relays.get(name)?.backup is none
+      or revision.no_backup.has(name)
+  })
+}
+
 // The field now shows the reading, which is from no earlier than what it showed before. One that's
 // taken now always counts as the latest, since the clock may have been set back.
 pub fn is_latest_reading(

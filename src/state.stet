@@ -19,8 +19,13 @@ pub data Stamp { by: Text, at: Moment }
 
 pub fn stamp(tx: Tx) -> Stamp { Stamp { by: tx.user_id, at: tx.now } }
 
-// `plan` is the id of the plan that was accepted, or none for a new substation or study.
-pub data Revision { book: Book, accepted: Stamp, plan: Text? = none }
+pub data Revision {
+  book: Book,
+  accepted: Stamp,
+  plan: Text? = none,          // the id of the accepted plan, or none for a new substation or study
+  no_backup: List<Name> = [],  // relays that the senior said may be left without a backup
+}
+
 pub data Reading { settings: Settings, read_at: Moment, uploaded: Stamp }
 
 pub type ChangeStatus = open | accepted | withdrawn
@@ -322,6 +327,13 @@ pub State is saved_state.Stored {
 
     kept_by_plan = tx.keeps_rule("a setting changes only by a plan that's up to date", by_plan)
     proved require kept_by_plan
+
+    have_backups = revisions.all_changes(before.revisions, ((substation, number), _, added) => {
+      added is some(revision) and rules.keeps_backups(before, substation, number, revision)
+    })
+
+    kept_backups = tx.keeps_rule("a study drops a backup only if it's asked to", have_backups)
+    proved require kept_backups
 
     have_margins = revisions.all_changes(before.revisions, (_, _, added) => {
       added is some(revision) and margins.passes(revision.book.study, revision.book.settings)

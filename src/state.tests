@@ -104,6 +104,16 @@ test "a revision has the study of its plan" {
   })
 }
 
+test "a study leaves a relay without its backup only if the senior named that relay" {
+  var study = pair_study()
+  study.relays["feeder"].backup = none
+  book = Book(study, book_with(200).settings)
+  no_backup: List<Name> = each([], ["incomer"], ["feeder"])
+  expect no_backup.has("feeder") == is_allowed(planned(), :senior, state => {
+    state.revisions.put(("north", 2), Revision { book, accepted: signed(), no_backup })
+  })
+}
+
 test "a plan that's out of date can't be the reason for a revision" {
   var moved = planned(), withdrawn = planned(), unread = planned()
   revise(edit moved, 200, none)

@@ -4,6 +4,8 @@
 - **Should an undo replace a later edit of the same threshold or table?** It doesn't, by rule 4,
   since its caller needn't have seen that edit. The undo gets 201, and a plan for it gets
   `changed_in_book` until the later change is undone too, in an earlier plan.
+- **Should a relay that's removed, and later added again with no backup, need `no_backup`?** It
+  doesn't, since a study is compared only with the one before it, and this counts as a new relay.
 
 ## Rules that must always hold
 1. Accepted settings keep the required margin, in whole milliseconds, at every listed fault current,
@@ -30,6 +32,7 @@
 11. Asking for an undo alters neither the book nor the field, and the original change stays
     `accepted`, just as it was.
 12. An undo edits only thresholds and tables that the original change edited.
+13. A relay never goes from having a backup to having none unless a senior asked for that by name.
 
 ## Other rules
 - A delay table is a set of steps. A row's delay applies from its current up to the next row's, and

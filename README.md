@@ -13,7 +13,7 @@ questions.
 
 It listens on 127.0.0.1:8080 (`HOST`, `PORT`) and keeps its data in data/ (`DATA`). It opens an
 earlier release's data, but a release from before `via` can't open this one's. Nor can one from
-before `undoes`, once an undo has been saved.
+before `undoes`, once an undo has been saved, or one from before `no_backup`, once that has been used.
 
 ## An example
 
@@ -111,7 +111,7 @@ what an engineer may. An `admin` only looks after accounts. Here `…` is `/subs
 | `POST /login`, `/logout`, `/password` | all | The last takes `old_password` and `password` |
 | `POST /accounts`, `PATCH /accounts/ID` | admin | Makes an account, or sets someone else's `role` or `disabled` |
 | `POST /substations` | senior | Enters a study and its first settings |
-| `PUT …/study` | senior | Takes `base_revision`, a whole `study`, and `settings` for any new relays |
+| `PUT …/study` | senior | Takes `base_revision`, a whole `study`, `settings` for any new relays, and `no_backup`, a list of any relays that are meant to lose their backups |
 | `POST …/readings` | technician | Takes some relays' `settings`, and `read_at` (RFC 3339) if they were read earlier |
 | `POST …/changes` | engineer | Proposes `pickup_amps`, `delays` or both, for some relays |
 | `POST …/changes/ID/withdraw` | its author, or a senior | Closes an open change |
@@ -131,7 +131,10 @@ An error has `error` and `message`. These get 422, with a list that says what to
 | `inadequate_margins`, `unsafe_via` | `findings`, each a `short_margin`, `relay_does_not_trip`, `backup_does_not_trip` or `upstream_too_quick` |
 | `conflicts` | `conflicts`, each an `edits_disagree`, `changed_in_book` or `relay_removed` |
 | `no_safe_order` | `relays`, with `blocked` and `suggested_via` |
-| `unread_relays`, `unknown_relays`, `missing_settings`, `already_set` | `relays` |
+| `unread_relays`, `unknown_relays`, `missing_settings`, `already_set`, `backup_removed` | `relays` |
+
+A revised study gets `backup_removed` if it keeps a relay that had a backup, gives it none, and doesn't
+list it in `no_backup`. That comes after every other refusal. Other names in the list have no effect.
 
 An upload that's too old for some of its relays gets 409 `out_of_date`, whose `relays` names them.
 
@@ -218,6 +221,8 @@ Proved of the calculations:
   upstream of it trips until the margin has passed.
 - Settings are found unfit for a study exactly when they fail the check, a relay has no setting, a
   setting has no relay, or a revised study gives a setting for a relay that has one.
+- Otherwise a revised study is refused exactly when it takes a relay from having a backup to
+  having none, and `no_backup` doesn't name that relay. The refusal names just those relays.
 - The margins that are shown for a book or a plan cover every relay and fault current, with the true
   times and verdicts. The findings in `inadequate_margins` are just those that fail.
 - The field report shows every relay's intended setting beside what was read. Its findings are
@@ -262,6 +267,8 @@ Proved of every route, including any that's added later, and also checked on eve
 - Only a senior adds a revision. A relay's setting differs from one revision to the next only by a
   plan that's up to date, and the new revision then has just that plan's study and settings. But a
   study needs no plan to remove a relay, or to add it again with another setting.
+- A revised study takes a relay from having a backup to having none only if the revision records that
+  the senior named it. That the record is of the request's `no_backup` is only tested.
 - A change is marked `accepted` exactly when a revision is added for a plan that has it.
 - An undo is of an accepted change, and edits only thresholds and tables that this change edited.
   Proposing one alters neither the book, the field nor that change.

@@ -39,11 +39,22 @@ pub fn Book.new(take study: Study, take settings: Settings) -> Book {
   Book { study, settings }
 }
 
-// Returns the book under a new study. `added` has the settings of the relays that are new in it.
-pub fn Book.with_study(self, study: Study, added: Settings) -> Book {
+// Returns the book under a new study. `added` has the settings of the relays that are new in it,
+// and `no_backup` has the relays that may lose their backups.
+pub fn Book.with_study(self, study: Study, added: Settings, no_backup: [Name] = []) -> Book {
+  spec is_fit = suits(study, @settings_under(study, added))
+    and every name, _ in added { not @settings.has(name) }
   claim succeeds
-    == (suits(study, @settings_under(study, added))
-      and every name, _ in added { not @settings.has(name) })
+    == (is_fit and every name: Name {
+      if loses_backup(@study, study, name) { no_backup.has(name) }
+    })
+
+  claim if fails Refusal.backup_removed(relays) {
+    is_fit and every name: Name {
+      relays.has(name) == (loses_backup(@study, study, name) and not no_backup.has(name))
+    }
+  }
+
   claim if succeeds { identical(result.study, study) }
   claim if succeeds {
     every name, setting in added {
@@ -65,7 +76,20 @@ pub fn Book.with_study(self, study: Study, added: Settings) -> Book {
   already_set = added.keys().filter(name => @settings.has(name))
   if not already_set.is_empty() { fail Refusal.already_set(already_set) }
 
-  Book(study, @settings_under(study, added))
+  revised = Book(study, @settings_under(study, added))
+  dropped = study.relays.keys().filter(name => {
+    @study.has_backup(name) and not study.has_backup(name) and not no_backup.has(name)
+  })
+
+  if not dropped.is_empty() { fail Refusal.backup_removed(dropped) }
+  revised
+}
+
+spec fn loses_backup(before: Study, after: Study, name: Name) -> Bool {
+  before.relays.get(name) is some(was)
+    and after.relays.get(name) is some(now)
+    and was.backup is not none
+    and now.backup is none
 }
 
 // Returns the settings of the relays that stay in the study, together with those that are added.

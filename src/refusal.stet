@@ -11,6 +11,7 @@ pub type Refusal =
   | missing_settings(List<Name>)
   | already_set(List<Name>)
   | inadequate_margins(List<Comparison>)
+  | backup_removed(List<Name>)
   | conflicts(List<ConflictReport>)
   | unread_relays(List<Name>)
   | unsafe_via(List<Comparison>)
@@ -52,6 +53,11 @@ fn Refusal.report(self) -> Report {
       error: "inadequate_margins",
       message: "The settings fail the margin check.",
       findings,
+    }
+    :backup_removed(relays) => Report {
+      error: "backup_removed",
+      message: "These relays would lose their backups. If that's meant, list them in no_backup.",
+      relays,
     }
     :conflicts(conflicts) => Report {
       error: "conflicts",

@@ -47,6 +47,8 @@ pub fn Study.unknown_among(self, names: [Name]) -> List<Name> {
   names.filter(name => not @relays.has(name))
 }
 
+pub fn Study.has_backup(self, name: Name) -> Bool { @relays.get(name)?.backup is not none }
+
 // The relay that's reached by going from one to its backup this many times.
 pub spec fn steps_up(study: Study, name: Name, steps: Int) -> Name? {
   if steps <= 0 { return name }

@@ -95,8 +95,14 @@ fn show_margins(_: SignedIn<Text>, request: Request, substation: Name) -> Margin
   database.read(request, state => margins_reply(state, substation))
 }
 
-// `settings` are for the relays that the study adds.
-data NewStudy is Json { base_revision: Int, study: Study, settings: Settings = Map() }
+// `settings` are for the relays that the study adds, and `no_backup` has those that are meant to
+// lose their backups.
+data NewStudy is Json {
+  base_revision: Int,
+  study: Study,
+  settings: Settings = Map(),
+  no_backup: List<Name>? = none,
+}
 
 fn revise_study(
   caller: SignedIn<Text>,
@@ -112,8 +118,12 @@ fn revise_study(
     }
 
     current = state.book(substation)
-    book = current.with_study(new.study, new.settings) catch refusal { return refusal.response() }
-    revision = Revision { book, accepted: stamp(tx) }
+    no_backup = Set.of(new.no_backup else []).keys().filter(name => current.study.has_backup(name))
+    book = current.with_study(new.study, new.settings, no_backup) catch refusal {
+      return refusal.response()
+    }
+
+    revision = Revision { book, accepted: stamp(tx), no_backup }
     state.revisions.insert((substation, latest + 1), revision)
     state.await_readings(substation, new.settings.keys(), tx.now)
     http.json_of(200, reply_for(substation, latest + 1, revision))

@@ -17,13 +17,13 @@ fn speeding_up() -> List<Edit> { [delay("feeder", 300, 200), delay("incomer", 60
 fn commission() -> TestClient { commission_with(pair_study(), at_first()) }
 
 // Reads every relay as intended, and then asks for a plan.
-fn read_and_plan(sam: TestClient, changes: List<Text>) -> Reply {
+pub fn read_and_plan(sam: TestClient, changes: List<Text>) -> Reply {
   reading = "\{\"settings\":{sam.get("/substations/north").json_at("settings")}}"
   expect sam.post("/substations/north/readings", reading).status() == 201
   send_plan(sam, changes)
 }
 
-fn accept_changes(sam: TestClient, changes: List<Text>) {
+pub fn accept_changes(sam: TestClient, changes: List<Text>) {
   expect accept_plan(sam, read_and_plan(sam, changes)).status() == 200
 }
 
@@ -57,7 +57,7 @@ fn expect_book(client: TestClient, revision: Int, settings: Settings) {
   expect book.int_at("revision") == revision and book.json_at("settings") == json.encode(settings)
 }
 
-fn remove_feeder(sam: TestClient, base_revision: Int) {
+pub fn remove_feeder(sam: TestClient, base_revision: Int) {
   var study = pair_study()
   study.relays.swap_remove("feeder")
   body = json.object().put("base_revision", base_revision).put("study", study)

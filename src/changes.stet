@@ -6,7 +6,7 @@ import server/http { Request, Response, SignedIn }
 import server/saved_state { Tx }
 import server/verbs { Verbs }
 import ./access
-import ./merge { Edit, Part, has_value, is_made }
+import ./merge { Edit, edits_part, has_value, is_made }
 import ./paging
 import ./refusal { Refusal }
 import ./setting { Amps, DelayTable, Setting }
@@ -183,12 +183,6 @@ fn withdraw(caller: SignedIn<Text>, request: Request, substation: Name, id: Str)
     state.changes.put((substation, id), change)
     http.json_of(200, reply_for(id, change))
   })
-}
-
-spec fn edits_part(edits: [Edit], relay: Name, part: Part) -> Bool {
-  any one in edits {
-    one.relay == relay and (one.to is :delays(_)) == (part is :delays)
-  }
 }
 
 // Returns the values that `settings` has for the parts that these edits are of.

@@ -6,6 +6,9 @@ import ./study { Name, Settings }
 
 pub type Part = pickup_amps | delays
 
+// One relay's threshold or table.
+pub data Slot { relay: Name, part: Part }
+
 // The value of one part of a setting.
 pub type Value = pickup_amps(Amps) | delays(DelayTable)
 
@@ -32,6 +35,8 @@ fn Value.write_to(self, edit setting: Setting) {
 
 // `from` is the value that the edit's author saw.
 pub data Edit is Json { relay: Name, from: Value, to: Value } where from.part() == to.part()
+
+pub fn Edit.slot(self) -> Slot { Slot { relay: @relay, part: @to.part() } }
 
 pub type Cause = relay_removed | changed_in_book | edits_disagree
 pub data Conflict is Json { relay: Name, part: Part, cause: Cause }
@@ -113,6 +118,12 @@ pub spec fn agree(edits: [Edit]) -> Bool {
         else => true
       }
     }
+  }
+}
+
+pub spec fn edits_part(edits: [Edit], relay: Name, part: Part) -> Bool {
+  any one in edits {
+    one.relay == relay and (one.to is :delays(_)) == (part is :delays)
   }
 }
 

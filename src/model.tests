@@ -18,6 +18,7 @@ data ModelStep { relay: Int, to: Parts }
 
 data ModelChange {
   id: Text,
+  base: Int,  // the position of its base revision
   edits: List<ModelEdit>,
   status: Text = "open",
   undoes: Text? = none,
@@ -38,6 +39,7 @@ data Model {
   uses_via: Bool,
   margin_ms: Int = 300,
   revisions: List<List<Parts>>,
+  dates: List<List<Parts>>,  // for each revision, the positions of those that its values date from
   field: List<Parts?> = [none, none, none],
   last_read: List<Parts?> = [none, none, none],
   without_first: Set<Int> = Set(),  // the positions of the revisions that lack relay 0
@@ -135,6 +137,13 @@ fn check(reply: Reply, outcome: Str) -> Text {
 
 fn Model.book(self) -> List<Parts> { @revisions[@revisions.size - 1] }
 
+fn Model.book_dates(self) -> List<Parts> { @dates[@dates.size - 1] }
+
+fn Model.repeat_book(edit self) {
+  @revisions.push(@book())
+  @dates.push(@book_dates())
+}
+
 fn Model.upload(edit self, client: TestClient, edit rng: random.Rng) -> Text {
   var found = @book().map(parts => some(parts))
   relay = rng.below(relay_count)
@@ -176,10 +185,20 @@ fn Model.send_reading(edit self, client: TestClient, found: [Parts?]) -> Text {
 // Sends back a whole recent revision, with a few parts drawn afresh.
 fn Model.propose(edit self, client: TestClient, edit rng: random.Rng) -> Text {
   at = recent(edit rng, @revisions.size)
-  var sent = copy @revisions[at], edits = List<ModelEdit>()
+  var sent = copy @revisions[at]
   for relay in 0..relay_count {
     for part in 0..2 {
       if rng.below(4) == 0 { sent[relay][part] = any_value(edit rng, relay, part) }
+    }
+  }
+
+  @send_change(client, at, sent)
+}
+
+fn Model.send_change(edit self, client: TestClient, at: Int, sent: [Parts]) -> Text {
+  var edits = List<ModelEdit>()
+  for relay in 0..relay_count {
+    for part in 0..2 {
       (from, to) = (@revisions[at][relay][part], sent[relay][part])
       if from != to { edits.push(ModelEdit { relay, part, from, to }) }
     }
@@ -190,7 +209,7 @@ fn Model.propose(edit self, client: TestClient, edit rng: random.Rng) -> Text {
   reply = client.post("{@path}/changes", body.put("settings", settings).finish())
   if @without_first.has(at) { return check(reply, "unknown_relays") }
   if edits.is_empty() { return check(reply, "no_edits") }
-  @changes.push(ModelChange { id: reply.text_at("id"), edits })
+  @changes.push(ModelChange { id: reply.text_at("id"), base: at, edits })
   check(reply, "ok")
 }
 
@@ -225,7 +244,7 @@ fn Model.undo(edit self, client: TestClient, edit rng: random.Rng) -> Text {
     expect reply.int_at("edits.{i}.to.{value}") == one.to
   }
 
-  @changes.push(ModelChange { id: reply.text_at("id"), edits, undoes: original.id })
+  @changes.push(ModelChange { id: reply.text_at("id"), base: at, edits, undoes: original.id })
   if original.undoes is none { "ok" } else { "of an undo" }
 }
 
@@ -244,6 +263,10 @@ fn any_via(edit rng: random.Rng) -> List<Parts?> {
 
 fn Model.plan(edit self, client: TestClient, edit rng: random.Rng) -> Text {
   changes = List.filled_by(1 + rng.below(2), _ => recent(edit rng, @changes.size))
+  @send_plan(client, changes, edit rng)
+}
+
+fn Model.send_plan(edit self, client: TestClient, changes: [Int], edit rng: random.Rng) -> Text {
   var body = json.object().put("changes", changes.map(at => copy @changes[at].id))
   via: List<Parts?> = if @uses_via { any_via(edit rng) } else { [none, none, none] }
   if @uses_via { body = body.put("via", settings_of(via)) }
@@ -258,6 +281,15 @@ fn Model.plan(edit self, client: TestClient, edit rng: random.Rng) -> Text {
       edits.any(other => (other.relay, other.part) == (one.relay, one.part) and other.to != one.to)
     if is_stale or is_disputed { return check(reply, "conflicts") }
     target[one.relay][one.part] = one.to
+  }
+
+  for at in changes {
+    for ModelEdit { relay, part, to, .. } in @changes[at].edits {
+      if @book_dates()[relay][part] > @changes[at].base and @book()[relay][part] != to {
+        expect reply.contains("changed_in_book")
+        return "{check(reply, "conflicts")} by date"
+      }
+    }
   }
 
   if not passes(target, @margin_ms) { return check(reply, "inadequate_margins") }
@@ -323,6 +355,25 @@ fn listed_relays(reply: Reply, list: Str) -> List<Text> {
   List.filled_by(reply.int_at("{list}.size"), at => reply.text_at("{list}.{at}.relay"))
 }
 
+fn Model.dates_after(self, plan: ModelPlan) -> List<Parts> {
+  var dates = @book_dates()
+  for relay in 0..relay_count {
+    for part in 0..2 {
+      if plan.target[relay][part] == @book()[relay][part] { continue }
+      editors = plan.changes
+        .map(at => copy @changes[at])
+        .filter(change => change.edits.any(one => (one.relay, one.part) == (relay, part)))
+      dates[relay][part] = if editors.all(change => change.undoes is not none) {
+        editors.map(undo => @dates[undo.base - 1][relay][part]).max() else panic("it was edited")
+      } else {
+        @revisions.size
+      }
+    }
+  }
+
+  dates
+}
+
 fn Model.accept(edit self, client: TestClient, edit rng: random.Rng) -> Text {
   plan = @plans[recent(edit rng, @plans.size)]
   warned_of = listed_relays(client.get("{@path}/field"), "findings")
@@ -332,6 +383,7 @@ fn Model.accept(edit self, client: TestClient, edit rng: random.Rng) -> Text {
     and @field == plan.start.map(parts => some(parts))
   if not is_ready { return check(reply, "not_ready") }
 
+  @dates.push(@dates_after(plan))
   @revisions.push(plan.target)
   @last_accepted = plan
   for at in plan.changes {
@@ -355,7 +407,7 @@ fn Model.revise_study(edit self, client: TestClient, edit rng: random.Rng) -> Te
   reply = client.put("{@path}/study", body.finish())
   if not passes(@book(), margin_ms) { return check(reply, "inadequate_margins") }
   @margin_ms = margin_ms
-  @revisions.push(@book())
+  @repeat_book()
   check(reply, "ok")
 }
 
@@ -366,11 +418,12 @@ fn Model.replace_first(edit self, client: TestClient) -> Text {
   removed = json.object().put("base_revision", @revisions.size).put("study", smaller)
   expect client.put("{@path}/study", removed.finish()).status() == 200
   @without_first.add(@revisions.size)
-  @revisions.push(@book())
+  @repeat_book()
 
   added = json.object().put("base_revision", @revisions.size).put("study", study_of(@margin_ms))
   body = added.put("settings", settings_of([@book()[0]])).finish()
-  @revisions.push(@book())
+  @repeat_book()
+  @dates[@dates.size - 1][0] = [@dates.size - 1; 2]
   @field[0] = none
   @last_read[0] = none
   check(client.put("{@path}/study", body), "ok")
@@ -482,7 +535,7 @@ fn enter(client: TestClient, name: Str, uses_via: Bool) -> Model {
   body = json.object().put("name", name).put("study", study_of(300))
   settings = settings_of(book.map(parts => some(parts)))
   expect client.post("/substations", body.put("settings", settings).finish()).status() == 201
-  Model { path: "/substations/{name}", uses_via, revisions: [book] }
+  Model { path: "/substations/{name}", uses_via, revisions: [book], dates: [book.map(_ => [0, 0])] }
 }
 
 test "the server agrees with a plain model, over 900 requests to two substations" with scenarios {
@@ -534,6 +587,7 @@ test "the server agrees with a plain model, over 900 requests to two substations
       "order unsafe",
       "plan closed",
       "plan conflicts",
+      "plan conflicts by date",
       "plan inadequate_margins",
       "plan no_safe_order",
       "plan ok",
@@ -557,5 +611,55 @@ test "the server agrees with a plain model, over 900 requests to two substations
     }
 
     expect seen.keys().sorted() == outcomes.sorted()
+  })
+}
+
+// Swaps relay 0's delay or threshold, in a recent revision, for the other of two values.
+fn Model.propose_swap(edit self, client: TestClient, edit rng: random.Rng) -> Text {
+  at = recent(edit rng, @revisions.size)
+  var sent = copy @revisions[at]
+  if rng.below(4) == 0 { sent[0][0] = 1700 - sent[0][0] } else { sent[0][1] = 100 - sent[0][1] }
+  @send_change(client, at, sent)
+}
+
+// Plans one or two of the latest open changes, and has them accepted if they can be.
+fn Model.merge_open(edit self, client: TestClient, edit rng: random.Rng) -> Text {
+  open = List.filled_by(@changes.size, at => at).filter(at => @changes[at].status == "open")
+  changes = List.filled_by(1 + rng.below(2), _ => open[recent(edit rng, open.size)])
+  _ = @send_reading(client, @book().map(parts => some(parts)))
+  @plans.clear()
+  outcome = @send_plan(client, changes, edit rng)
+  if outcome != "ok" { return outcome }
+
+  has_come_back = changes.any(at => @changes[at].edits.any(one => {
+    @book()[one.relay][one.part] == one.from
+      and @revisions[@changes[at].base..].any(book => book[one.relay][one.part] != one.from)
+  }))
+
+  expect @accept(client, edit rng) == "ok"
+  if has_come_back { "ok after an undo" } else { "ok" }
+}
+
+test "the server agrees with the model where the same values keep coming back" with scenarios {
+  set_time_limit(120s)
+  with_server(() => {
+    sam = hire("sam", :senior)
+    var rng = random.new(2), seen = Map<Text, Int>()
+    for history in 0..30 {
+      var model = enter(sam, "north-{history}", false)
+      for _ in 0..30 {
+        match rng.below(20) {
+          0..=8 if model.changes.any(change => change.status == "open") =>
+            seen.increment(model.merge_open(sam, edit rng))
+          9..=14 if not model.changes.is_empty() => _ = model.undo(sam, edit rng)
+          15 if rng.below(2) == 0 => _ = model.replace_first(sam)
+          else => _ = model.propose_swap(sam, edit rng)
+        }
+      }
+
+      model.compare(sam)
+    }
+
+    for outcome in ["ok", "ok after an undo", "conflicts by date"] { expect seen[outcome] >= 10 }
   })
 }

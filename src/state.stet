@@ -428,6 +428,7 @@ pub State is saved_state.Stored {
     // Tests that break a rule on purpose skip these proofs, but package.stet lets no route do that.
     if not tx.skips_proof {
       proved require terms.uses_only_safe_plans(before, after)
+      proved require terms.proposes_no_overwrite(before, after)
       proved require if terms.skips_no_revision(before) { terms.skips_no_revision(after) }
       proved require if terms.has_sound_plans(before) { terms.has_sound_plans(after) }
       proved require if terms.has_sound_revisions(before) { terms.has_sound_revisions(after) }

@@ -1,4 +1,5 @@
 // The terms that claims about the stored data are written in. None of this is run.
+import ./dates { History }
 import ./field
 import ./margins { mentions }
 import ./merge { Edit, is_informed, is_made }
@@ -113,6 +114,15 @@ pub spec fn uses_only_safe_plans(before: State, after: State) -> Bool {
         before.proposals.row((key.0, id)) is some(proposal) and is_safe(proposal.plan)
       }
     }
+}
+
+// No plan that this write proposes replaces an edit that its changes' authors hadn't seen.
+pub spec fn proposes_no_overwrite(before: State, after: State) -> Bool {
+  every key: (Text, Text) {
+    if before.proposals.row(key) is none and after.proposals.row(key) is some(proposal) {
+      dates.replaces_only_seen(History { state: before, substation: key.0 }, proposal)
+    }
+  }
 }
 
 // The rules in `State.rules` are about one write each. The rest of this file says what they add up

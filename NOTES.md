@@ -1,9 +1,6 @@
 # Notes
 
 ## Open questions
-- **Should an undo replace a later edit of the same threshold or table?** It doesn't, by rule 4,
-  since its caller needn't have seen that edit. The undo gets 201, and a plan for it gets
-  `changed_in_book` until the later change is undone too, in an earlier plan.
 - **Should a relay that's removed, and later added again with no backup, need `no_backup`?** It
   doesn't, since a study is compared only with the one before it, and this counts as a new relay.
 
@@ -16,8 +13,9 @@
    book.
 3. A field reading never changes the intended settings or a saved order, and a difference between
    a reading and the intended setting is shown.
-4. A merge never loses an engineer's edit, or overwrites one that they hadn't seen. It makes no
-   edit that nobody sent, and a change is accepted only into a revision that holds its edits.
+4. A merge never loses an engineer's edit, or overwrites a standing edit that its author hadn't
+   seen. It makes no edit that nobody sent, and a change is accepted only into a revision that holds
+   its edits.
 5. Only a senior engineer changes the intended settings, and never by a plan that's out of date.
 6. Nothing that was accepted or read in the field is lost or rewritten, and the record names who did
    each thing.
@@ -62,11 +60,15 @@
 - A change can't be edited. Withdraw it and propose another.
 - An undo's `base_revision` is the revision that accepted the original change, however far the book
   has moved on, and its edits are `from` that revision's values.
+- A value that an undo puts back has the date that it had just before the original change was
+  accepted. If several undos in one plan put it back, it has the latest of those dates. If an
+  ordinary change in that plan makes the same edit, it dates from the plan's revision.
 - A change may be undone more than once. An undo whose values are already back in the book still
   gets 201, and merging it alters nothing.
 - An undo's `unknown_relays` comes before `no_edits`, and covers every relay that the original
   change edited, even one with nothing to put back. As in any change, a relay is known by its name,
-  so one that was removed and added again counts as in the study.
+  so one that was removed and added again counts as in the study. But its settings date from when
+  it was added, so an earlier change's undo can't alter them.
 - A step installs one relay's whole setting. Temporary settings are used only if `via` asks for them.
 - Two settings are the same only if their thresholds and rows are. So a row that repeats the delay
   before it makes a setting differ, for a step, a reading or a suggestion, though it trips alike.

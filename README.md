@@ -192,6 +192,18 @@ whose relay and fault current are already in `findings`.
 The service can't know what was installed but not uploaded, so `unsafe`, `field_failing` and
 `suspected` may be false alarms until the readings arrive.
 
+## When the book has moved on
+
+A threshold or table in the book *dates from* the revision that last altered it or added its relay.
+But one that undos alone put back keeps the date that it had before.
+
+A plan gets `conflicts`, with `changed_in_book`, if the book's value for one of its edits isn't that
+edit's `from`, or dates from after its change's `base_revision`. An edit whose `to` is already in the
+book never gets that. To replace the newer value, propose the change again from the latest revision.
+
+Dates are worked out from the saved history, whichever release saved it. A plan that's already made
+isn't checked against them again.
+
 ## Undoing a change
 
 `POST …/changes/ID/undo` proposes a new change in the caller's name, whoever wrote ID. For each
@@ -202,9 +214,12 @@ null. It's planned, accepted, withdrawn and undone like any other.
 It's refused with 409 `not_accepted` if ID is open or withdrawn, 422 `unknown_relays` if one of ID's
 relays has left the study, and 400 `no_edits` if there's nothing to put back.
 
-If a later change has left one of those parts at neither ID's value nor the old one, a plan for the
-undo gets `conflicts`, with `changed_in_book`. Undo that change first, or propose the old value
+An undo never replaces a later edit that still stands, even one that set ID's value again. A plan for
+it gets `changed_in_book`. Undo the later change first, in an earlier plan, or propose the old value
 against the latest revision.
+
+Undoing one of two changes that made the same edit can take it from both, and both stay `accepted`.
+A change that finds its edit already in the book alters nothing, so it gives the value no new date.
 
 ## What's proved, and what's tested
 
@@ -232,13 +247,17 @@ Proved of the calculations:
 - When any route proposes or accepts a plan, the check passes after each step, temporary or not, and
   the steps end at the planned settings. No relay has two steps in a leg, no step leaves its relay
   as it was, and a step's `from` is what the readings and the earlier steps leave in its relay.
+- When any route proposes a plan, whatever an edit replaces dates from no later than that edit's base
+  revision.
 - The search for an order gives up only if a relay is unread, `via` has an unknown one, or a leg has
   no safe order.
 - A `suggested_via` gives a plan from the same readings to the same settings. That's checked on
   every call, since the server tries a suggestion before it makes it.
 - A merge makes every edit and changes nothing else. It's refused exactly when two edits disagree,
-  one is for a removed relay, or the book has neither an edit's `from` nor its `to`. Only values are
-  compared, so an edit or an undo can replace a later one that happened to set its `from` again.
+  one is for a removed relay, or an edit would replace a value that isn't its `from` or that dates from
+  after its base revision.
+- Once an ordinary change alters a threshold or table, that dates from no earlier, until an undo
+  takes it back to before that change.
 - A saved change has just the parts that were sent and that differ from its base revision. A saved
   reading is the one that was sent, and a plan has the changes that were asked for.
 - An undo puts back just the thresholds and tables that its original edited and that the acceptance

@@ -235,9 +235,10 @@ pub proof fn undoing_keeps_later_edits(
   before: Settings,
   after: Settings,
   later: Settings,
+  outdated: Set<Edit>,
 ) {
   require puts_back(edits, original, before, after)
-  claim if merge.merge(later, edits) returns merged {
+  claim if merge.merge(later, edits, outdated) returns merged {
     every relay, was in later {
       merged.get(relay) is some(now)
         and (now.pickup_amps == was.pickup_amps or after.get(relay)?.pickup_amps == was.pickup_amps)

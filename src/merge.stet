@@ -42,9 +42,10 @@ pub type Cause = relay_removed | changed_in_book | edits_disagree
 pub data Conflict is Json { relay: Name, part: Part, cause: Cause }
 pub data Conflicts { found: List<Conflict> }
 
-// Returns `current` with all of the edits made, or fails with their conflicts.
-pub fn merge(current: Settings, edits: [Edit]) -> Settings {
-  claim succeeds == (are_informed(current, edits) and agree(edits))
+// Returns `current` with all of the edits made, or fails with their conflicts. An edit is
+// `outdated` if the value in `current` is newer than the one that its author saw.
+pub fn merge(current: Settings, edits: [Edit], outdated: Set<Edit>) -> Settings {
+  claim succeeds == (are_informed(current, edits, outdated) and agree(edits))
 
   // No edit is lost.
   claim if succeeds {
@@ -55,7 +56,7 @@ pub fn merge(current: Settings, edits: [Edit]) -> Settings {
   claim if succeeds { differs_only_by(result, current, edits) }
 
   merged = overwritten(current, edits)
-  found = edits.filter_map(one => conflict(current, merged, one))
+  found = edits.filter_map(one => conflict(current, merged, one, outdated.has(one)))
   if not found.is_empty() { fail Conflicts { found } }
   merged
 }
@@ -79,10 +80,11 @@ fn overwritten(current: Settings, edits: [Edit]) -> Settings {
   merged
 }
 
-fn conflict(current: Settings, merged: Settings, one: Edit) -> Conflict? {
+fn conflict(current: Settings, merged: Settings, one: Edit, is_outdated: Bool) -> Conflict? {
   cause: Cause = match current.get(one.relay) {
     none => :relay_removed
-    some(setting) if not one.from.is_in(setting) and not one.to.is_in(setting) => :changed_in_book
+    some(setting) if (is_outdated or not one.from.is_in(setting)) and not one.to.is_in(setting) =>
+      :changed_in_book
     some(_) if not one.to.is_in(merged[one.relay]) => :edits_disagree
     some(_) => return none
   }
@@ -105,8 +107,10 @@ pub spec fn is_informed(current: Settings, one: Edit) -> Bool {
     and (has_value(setting, one.from) or has_value(setting, one.to))
 }
 
-pub spec fn are_informed(current: Settings, edits: [Edit]) -> Bool {
-  every one in edits { is_informed(current, one) }
+pub spec fn are_informed(current: Settings, edits: [Edit], outdated: Set<Edit>) -> Bool {
+  every one in edits {
+    is_informed(current, one) and if outdated.has(one) { is_made(current, one) }
+  }
 }
 
 pub spec fn agree(edits: [Edit]) -> Bool {

@@ -12,13 +12,13 @@ pub fn delay(relay: Name, from: Millis, to: Millis) -> Edit {
 }
 
 fn causes(edits: [Edit]) -> List<Cause> {
-  _ = merge(book(), edits) catch conflicts { return conflicts.found.map(one => one.cause) }
+  _ = merge(book(), edits, Set()) catch conflicts { return conflicts.found.map(one => one.cause) }
   []
 }
 
 test "edits of different relays, and of different parts of one, are all made" {
   edits = [pickup("feeder", 400, 500), delay("feeder", 200, 250), delay("incomer", 600, 700)]
-  expect merge(book(), edits) == pair(flat(250, 500), flat(700))
+  expect merge(book(), edits, Set()) == pair(flat(250, 500), flat(700))
 }
 
 test "two edits of the same part merge only if they agree" {
@@ -37,7 +37,7 @@ test "an edit of a value that has since changed conflicts, unless it's already m
 type Choice = Int where 0 <= it <= 1
 
 fn outcome(edits: [Edit]) -> Settings? {
-  merge(book(), edits) catch _ { return none }
+  merge(book(), edits, Set()) catch _ { return none }
 }
 
 test "the order of the edits makes no difference" (choices: List<(Bool, Bool, Choice)>) {

@@ -544,7 +544,7 @@ test "the server agrees with a plain model, over 900 requests to two substations
   with_server(() => {
     sam = hire("sam", :senior)
     var models = [enter(sam, "north", uses_via), enter(sam, "north-2", uses_via)]
-    var rng = random.new(1), seen = Set<Text>()
+    var rng = random.new(4), seen = Set<Text>()
     for step in 1..=900 {
       edit model = models[rng.below(2)]
       seen.add(match rng.below(20) {

@@ -7,6 +7,7 @@ import server/saved_state { Tx }
 import server/verbs { Verbs }
 import ./access
 import ./book { Book }
+import ./dates { History }
 import ./margins { Comparison, is_full_report }
 import ./merge { Conflict, Edit, differs_only_by, is_informed, is_made }
 import ./paging
@@ -168,7 +169,13 @@ fn edits_in(batch: Batch) -> List<Edit> {
   batch.values().flat_map(change => change.edits)
 }
 
-fn plan_for(current: Book, batch: Batch, take installed: Settings, via: Settings) -> Plan {
+fn plan_for(
+  current: Book,
+  batch: Batch,
+  outdated: Set<Edit>,
+  take installed: Settings,
+  via: Settings,
+) -> Plan {
   claim if succeeds { is_safe(result) }
   claim if succeeds {
     identical(result.start, old installed) and identical(result.target.study, current.study)
@@ -177,7 +184,9 @@ fn plan_for(current: Book, batch: Batch, take installed: Settings, via: Settings
   claim if succeeds {
     every _, change in batch {
       every one in change.edits {
-        is_made(result.target.settings, one) and is_informed(current.settings, one)
+        is_made(result.target.settings, one)
+          and is_informed(current.settings, one)
+          and if outdated.has(one) { is_made(current.settings, one) }
       }
     }
   }
@@ -186,7 +195,7 @@ fn plan_for(current: Book, batch: Batch, take installed: Settings, via: Settings
     differs_only_by(result.target.settings, current.settings, edits_in(batch))
   }
 
-  merged = merge.merge(current.settings, edits_in(batch)) catch conflicts {
+  merged = merge.merge(current.settings, edits_in(batch), outdated) catch conflicts {
     fail Refusal.conflicts(Set.of(conflicts.found).map(conflict => report_for(conflict, batch)))
   }
 
@@ -228,12 +237,18 @@ fn proposal_for(
   claim if succeeds { terms.are_open(state, substation, result.changes) }
   claim if succeeds { terms.is_in_field(state, substation, result.plan.start) }
   claim if succeeds { terms.is_merge(state, substation, result) }
+  claim if succeeds {
+    dates.replaces_only_seen(History { state, substation }, result)
+  }
+
   claim if succeeds { is_safe(result.plan) }
 
   current = state.book(substation)
   batch = open_changes(state, substation, ids)
-  plan = plan_for(current, batch, state.installed(substation), via)
-  Proposal { plan, base_revision: state.latest(substation), changes: batch.keys(), proposed }
+  base_revision = state.latest(substation)
+  outdated = History { state, substation }.outdated_edits(base_revision, batch)
+  plan = plan_for(current, batch, outdated, state.installed(substation), via)
+  Proposal { plan, base_revision, changes: batch.keys(), proposed }
 }
 
 fn propose(caller: SignedIn<Text>, request: Request, substation: Name, new: NewPlan) -> Response {

@@ -1,9 +1,11 @@
-import server/scenarios { TestClient, wait }
+import random
+import server/scenarios { TestClient, kill, move_clock, start, wait }
 import ./samples { flat, just, pair, pair_study }
 import ./scene {
   Crew, accept_plan, commission_north, logged_in, new_change, open_north, send_plan, send_reading,
   with_server,
 }
+import ./undoing { remove_feeder }
 
 fn installed_delay(client: TestClient, relay: Str) -> Int {
   client.get("/substations/north/field").int_at("relays.{relay}.installed.delays.0.delay_ms")
@@ -158,5 +160,95 @@ test "whatever the relays' news, an upload is refused for exactly those where it
         }
       }
     }
+  })
+}
+
+fn order_slower_incomer(sam: TestClient) {
+  expect accept_plan(sam, send_plan(sam, [new_change(sam, "incomer", flat(700))])).status() == 200
+}
+
+fn expect_too_old(client: TestClient, read_at: Moment) {
+  late = send_reading(client, just("incomer", flat(500)), read_at)
+  expect late.status() == 409 and late.text_at("error") == "out_of_date"
+}
+
+test "a refused upload is still refused after a reading made while the clock was set back"
+    with scenarios {
+  with_server(() => {
+    sam = commission_north().senior
+    stale = Clock.now() + 10s
+    wait(70s)
+    order_slower_incomer(sam)
+    expect_too_old(sam, stale)
+
+    move_clock(-1h)
+    failing = send_reading(sam, just("incomer", flat(100)))
+    report = sam.get("/substations/north/field")
+    expect failing.status() == 201 and report.int_at("findings.size") == 2
+    expect report.text_at("relays.incomer.as_of") == failing.text_at("read_at")
+
+    move_clock(1h)
+    expect_too_old(sam, stale)
+    kill()
+    start([])
+    expect_too_old(sam, stale)
+    expect sam.get("/substations/north/field").body == report.body
+  })
+}
+
+test "an order that's accepted while the clock is set back lets in no older upload" with scenarios {
+  with_server(() => {
+    sam = commission_north().senior
+    move_clock(-1h)
+    order_slower_incomer(sam)
+    move_clock(1h)
+    expect_too_old(sam, Clock.now() - 30m)
+  })
+}
+
+// Has the feeder read, and perhaps then ordered to be set or replaced. Returns the time of that.
+fn any_news_of_feeder(sam: TestClient, edit rng: random.Rng) -> Moment {
+  book = sam.get("/substations/north")
+  latest = book.int_at("revision")
+  if rng.below(3) == 0 {
+    remove_feeder(sam, latest)
+    added = json.object().put("base_revision", latest + 1).put("study", pair_study())
+    body = added.put("settings", just("feeder", flat(200))).finish()
+    return json.decode<Moment>(sam.put("/substations/north/study", body).json_at("accepted.at"))
+  }
+
+  reading = send_reading(sam, pair(flat(200), flat(600)))
+  expect installed_delay(sam, "feeder") == 200
+  if rng.below(2) == 0 { return json.decode<Moment>(reading.json_at("read_at")) }
+
+  plan = send_plan(sam, [new_change(sam, "feeder", flat(200, 400 + latest), latest)])
+  expect accept_plan(sam, plan).status() == 200
+  json.decode<Moment>(sam.get("/substations/north").json_at("accepted.at"))
+}
+
+test "however the clock moves, an upload is refused exactly if it's older than any earlier news"
+    with scenarios {
+  with_server(() => {
+    sam = open_north().senior
+    var rng = random.new(1), offset = 0s, statuses = Set<Int>()
+    var newest = any_news_of_feeder(sam, edit rng)
+    for _ in 0..200 {
+      next_offset = 10m * (rng.below(7) - 3)
+      move_clock(next_offset - offset)
+      offset = next_offset
+      wait(1m)
+      if rng.below(2) == 0 {
+        newest = max(newest, any_news_of_feeder(sam, edit rng))
+        continue
+      }
+
+      read_at = newest + 1ms * (rng.below(3) - 1)
+      expected = if read_at > Clock.now() { 400 } else if read_at < newest { 409 } else { 201 }
+      expect send_reading(sam, just("feeder", flat(250)), read_at).status() == expected
+      if expected == 201 { newest = read_at }
+      statuses.add(expected)
+    }
+
+    expect statuses.size == 3
   })
 }

@@ -114,6 +114,13 @@ pub inline fn has_source(
   }
 }
 
+// The earliest `read_at` that a relay accepts is the latest time that any of its news has had.
+pub fn keeps_cutoff(was: FieldRecord?, now: FieldRecord) -> Bool {
+  cutoff_of(now) == if was is some(earlier) { max(cutoff_of(earlier), now.as_of) } else { now.as_of }
+}
+
+fn cutoff_of(record: FieldRecord) -> Moment { record.as_of }
+
 pub fn only_closes(earlier: Change, later: Change) -> Bool {
   earlier.status is :open
     and later.status is not :open

@@ -372,6 +372,13 @@ pub State is saved_state.Stored {
     kept_source = tx.keeps_rule("only a reading or a revision alters the field", has_source)
     proved require kept_source
 
+    go_forward = records.all_changes(before.field, (_, was, now) => {
+      now is some(record) and rules.keeps_cutoff(was, record)
+    })
+
+    kept_forward = tx.keeps_rule("a relay's earliest read_at never moves back", go_forward)
+    proved require kept_forward
+
     only_closes = changes.all_changes(before.changes, (_, was, now) => match (was, now) {
       (none, some(added)) => added.status is :open and added.closed is none
       (some(earlier), some(later)) => rules.only_closes(earlier, later)

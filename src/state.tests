@@ -295,6 +295,13 @@ test "a reading is neither late nor from the future, unless the clock was set ba
   expect is_allowed(ahead, :technician, state => read_incomer(edit state, now()))
 }
 
+test "neither a reading nor an order moves a relay's cutoff back" {
+  var ahead = planned()
+  for name, setting in book_with(200).settings { put_record(edit ahead, name, setting, now() + 1h) }
+  expect not is_allowed(ahead, :senior, state => read_incomer(edit state, now()))
+  expect not is_allowed(ahead, :senior, state => revise(edit state, 300, "p"))
+}
+
 test "the field shows each new reading, and nothing else" {
   expect not is_allowed(
     planned(),

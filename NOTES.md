@@ -31,6 +31,7 @@
     `accepted`, just as it was.
 12. An undo edits only thresholds and tables that the original change edited.
 13. A relay never goes from having a backup to having none unless a senior asked for that by name.
+14. The earliest `read_at` that a relay accepts never moves back, whatever the clock does.
 
 ## Other rules
 - A delay table is a set of steps. A row's delay applies from its current up to the next row's, and
@@ -96,9 +97,9 @@
   A relay that a study added has no reading until it's next read, even if an earlier relay had its
   name.
 - A reading never expires. A relay's latest is trusted even if it's years old.
-- A reading is refused if its `read_at` is in the future, or is before the latest reading of one of
-  its relays, or before an order or a study that set one was accepted. It may be from before the
-  substation was entered.
+- A reading is refused if its `read_at` is in the future, or is before any reading of one of its
+  relays, or before an order or a study that set one was accepted. It may be from before the
+  substation was entered. If an earlier release let that limit move back, it goes on from there.
 - An upload that's too old for any one of its relays is refused whole, and isn't kept as history.
 - A request that repeats an `idempotency-key` gets a copy of its first reply. So a repeated
   acceptance says `accepted`, with no step done, whatever has been read since.

@@ -192,6 +192,21 @@ whose relay and fault current are already in `findings`.
 The service can't know what was installed but not uploaded, so `unsafe`, `field_failing` and
 `suspected` may be false alarms until the readings arrive.
 
+## If the server's clock is wrong
+
+The earliest `read_at` that a relay accepts is the latest time given to any of its readings, or to an
+order or a study that made it unread. It never moves back, so it can be after the field report's
+`as_of`. An upload with no `read_at` always counts as the latest. But a wrong clock can still do this:
+- While it's behind, a true `read_at` may get 400 for being in the future.
+- An acceptance, or an upload with no `read_at`, is dated too early while it's behind. So an upload
+  that was really read before that, but after the relay's earlier news, can still get 201. It then
+  replaces the newer reading, and can clear a failure.
+- Whatever is dated while it's ahead makes its relays refuse every true `read_at` with 409, until that
+  date comes, even once the clock is right. Uploads with no `read_at` still work.
+- The wrong times stay in the record.
+
+So after putting the clock right, read the relays again, and upload that with no `read_at`.
+
 ## When the book has moved on
 
 A threshold or table in the book *dates from* the revision that last altered it or added its relay.
@@ -294,6 +309,7 @@ Proved of every route, including any that's added later, and also checked on eve
 - The field holds each relay's latest reading, until an accepted order includes the relay or a study
   adds it, which makes it unread. Nothing else alters the field. A reading that's dated now counts
   as the latest even if the clock was set back, and any other late one can't be saved.
+- The earliest `read_at` that a relay accepts never moves back.
 - Saving a reading never changes the intended settings.
 - Revisions, readings and plans are never edited or removed. A change is only closed, and only once.
 - Each revision, reading, plan and change names who saved it and when, and their role allowed it.

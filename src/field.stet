@@ -7,7 +7,20 @@ import ./upstream { is_beyond_backup }
 
 // The latest news of one relay. `installed` is none if its setting may have changed at any time
 // from `as_of` on, and nobody has read it since.
-pub data FieldRecord { installed: Setting?, as_of: Moment }
+pub data FieldRecord {
+  installed: Setting?,
+  as_of: Moment,
+  // The cutoff from earlier news, if that's after `as_of` because the clock was set back.
+  held_cutoff: Moment? = none,
+}
+
+// The earliest `read_at` that the relay accepts.
+pub fn FieldRecord.cutoff(self) -> Moment { @held_cutoff else @as_of }
+
+pub fn record_after(earlier: FieldRecord?, take installed: Setting?, as_of: Moment) -> FieldRecord {
+  cutoff = earlier?.cutoff() else as_of
+  FieldRecord { installed, as_of, held_cutoff: if cutoff > as_of { cutoff } else { none } }
+}
 
 pub type FieldStatus = as_intended | temporary | differs | unread
 pub FieldStatus is Json

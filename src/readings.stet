@@ -65,7 +65,7 @@ fn add_reading(edit state: State, edit tx: Tx, substation: Name, new: NewReading
 
 fn check_in_time(state: State, substation: Str, settings: Settings, read_at: Moment) {
   claim succeeds == every name, _ in settings {
-    if state.field.row((substation, name)) is some(known) { known.as_of <= read_at }
+    if state.field.row((substation, name)) is some(known) { known.cutoff() <= read_at }
   }
 
   claim if fails Refusal.out_of_date(relays, _) {
@@ -73,15 +73,15 @@ fn check_in_time(state: State, substation: Str, settings: Settings, read_at: Mom
       relays.has(name)
         == (settings.has(name)
           and state.field.row((substation, name)) is some(known)
-          and read_at < known.as_of)
+          and read_at < known.cutoff())
     }
   }
 
   var late = List<Name>(), needed = read_at
   for name, _ in settings {
-    if state.field.get((substation, name)) is some(known) and read_at < known.as_of {
+    if state.field.get((substation, name)) is some(known) and read_at < known.cutoff() {
       late.push(name)
-      needed = max(needed, known.as_of)
+      needed = max(needed, known.cutoff())
     }
   }
 
@@ -96,14 +96,15 @@ fn show_in_field(
 ) {
   claim every key: (Text, Text) {
     if key.0 == substation and settings.get(key.1) is some(setting) {
-      records.row(key) == FieldRecord { installed: setting, as_of: read_at }
+      records.row(key) == field.record_after((old records).row(key), setting, read_at)
     } else {
       records.row(key) == (old records).row(key)
     }
   }
 
   for name, setting in settings {
-    records.put((substation, name), FieldRecord { installed: setting, as_of: read_at })
+    earlier = records.get((substation, name))
+    records.put((substation, name), field.record_after(earlier, setting, read_at))
   }
 }
 

@@ -49,7 +49,8 @@ pub fn is_latest_reading(
 ) -> Bool {
   reading.read_at <= now and reading.settings.all((relay, setting) => {
     record = after.field.get((substation, relay)) else return false
-    is_late = before.field.get((substation, relay)) is some(known) and reading.read_at < known.as_of
+    is_late =
+      before.field.get((substation, relay)) is some(known) and reading.read_at < cutoff_of(known)
     record.installed == setting
       and record.as_of == reading.read_at
       and (not is_late or reading.read_at == now)
@@ -116,10 +117,11 @@ pub inline fn has_source(
 
 // The earliest `read_at` that a relay accepts is the latest time that any of its news has had.
 pub fn keeps_cutoff(was: FieldRecord?, now: FieldRecord) -> Bool {
-  cutoff_of(now) == if was is some(earlier) { max(cutoff_of(earlier), now.as_of) } else { now.as_of }
+  cutoff_of(now)
+    == if was is some(earlier) { max(cutoff_of(earlier), now.as_of) } else { now.as_of }
 }
 
-fn cutoff_of(record: FieldRecord) -> Moment { record.as_of }
+fn cutoff_of(record: FieldRecord) -> Moment { record.held_cutoff else record.as_of }
 
 pub fn only_closes(earlier: Change, later: Change) -> Bool {
   earlier.status is :open

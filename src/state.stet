@@ -222,14 +222,14 @@ pub fn State.await_readings(edit self, substation: Str, relays: [Name], now: Mom
   claim identical(self, State { ..old self, field: @field })
   claim every key: (Text, Text) {
     if key.0 == substation and relays.any(name => name == key.1) {
-      @field.row(key) == FieldRecord { installed: none, as_of: now }
+      @field.row(key) == field.record_after((old @field).row(key), none, now)
     } else {
       identical(@field.row(key), (old @field).row(key))
     }
   }
 
   for name in relays {
-    @field.put((substation, name), FieldRecord { installed: none, as_of: now })
+    @field.put((substation, name), field.record_after(@field.get((substation, name)), none, now))
   }
 }
 

@@ -292,14 +292,32 @@ test "a reading is neither late nor from the future, unless the clock was set ba
 
   var ahead = planned()
   put_record(edit ahead, "incomer", flat(600), now() + 1h)
-  expect is_allowed(ahead, :technician, state => read_incomer(edit state, now()))
+  expect is_allowed(ahead, :technician, state => read_while_behind(edit state, now()))
+
+  // A dated one is judged by the cutoff, and not by the time of the last reading.
+  var behind = planned()
+  hold_cutoff(edit behind)
+  expect not is_allowed(behind, :technician, state => read_while_behind(edit state, now() - 1ms))
+}
+
+fn hold_cutoff(edit state: State) {
+  expect state.field.update(("north", "incomer"), record => record.held_cutoff = now() + 1h)
+}
+
+fn read_while_behind(edit state: State, read_at: Moment) {
+  read_incomer(edit state, read_at)
+  hold_cutoff(edit state)
 }
 
 test "neither a reading nor an order moves a relay's cutoff back" {
   var ahead = planned()
   for name, setting in book_with(200).settings { put_record(edit ahead, name, setting, now() + 1h) }
   expect not is_allowed(ahead, :senior, state => read_incomer(edit state, now()))
-  expect not is_allowed(ahead, :senior, state => revise(edit state, 300, "p"))
+  expect is_allowed(ahead, :senior, state => revise(edit state, 300, "p"))
+  expect not is_allowed(ahead, :senior, state => {
+    revise(edit state, 300, "p")
+    put_record(edit state, "feeder", none, now())
+  })
 }
 
 test "the field shows each new reading, and nothing else" {

@@ -1,6 +1,6 @@
 // Takes the largest substation and batch through the built server, in the shape that's slowest to
 // order, and checks that the result is still there after a kill, and that its warnings are given.
-// Then it undoes the batch, and regrades every relay by way of temporary settings.
+// Then it undoes the batch, regrades every relay by way of temporary settings, and times plans.
 import exec
 import json
 import settings
@@ -152,11 +152,11 @@ fn check_undoing(api: web.Client, changes: [Text]) {
 fn prepare(
   api: web.Client,
   name: Str,
-  bands: Int,
+  its_study: json.Writer,
   present: json.Writer,
   planned: json.Writer,
 ) -> json.Writer {
-  substation = json.object().put("name", name).object("study", study(bands))
+  substation = json.object().put("name", name).object("study", its_study)
   _ = post(api, "/substations", substation.object("settings", present))
   _ = post(api, "/substations/{name}/readings", json.object().object("settings", present))
   body = json.object().put("base_revision", 1).put("reason", "r").object("settings", planned)
@@ -165,7 +165,7 @@ fn prepare(
 }
 
 fn check_regrade(api: web.Client) {
-  wanted = prepare(api, "regrade", 1, relay_settings(400, 1), relay_settings(400, 0, 1))
+  wanted = prepare(api, "regrade", study(), relay_settings(400, 1), relay_settings(400, 0, 1))
   request = web.Request { method: "POST", body: :json((copy wanted).finish()) }
   :response(reply) = api.send("/substations/regrade/plans", request) else panic("there's no reply")
   refusal = json.parse(reply.body)
@@ -232,10 +232,110 @@ fn banded_settings(extra_ms: Int) -> json.Writer {
 
 // No backup rules out a step here, so the search can't take its usual short cut.
 fn check_order_beyond_backups(api: web.Client) {
-  wanted = prepare(api, "banded", 3, banded_settings(1), banded_settings(0))
+  wanted = prepare(api, "banded", study(3), banded_settings(1), banded_settings(0))
   if post(api, "/substations/banded/plans", wanted).at("steps").items().count() != relay_count {
     panic("every relay has a step")
   }
+}
+
+// In this ring, each relay has its own band of faults, and is quick only there and in the next.
+fn ring_faults(number: Int) -> List<Int> {
+  List.filled_by(fault_count, i => 1000 * (number + 1) + i)
+}
+
+fn ring_delays(number: Int, extra_ms: Int) -> List<Row> {
+  from = 1000 * (number + 1)
+  filled_up([
+    Row { from_amps: 0, delay_ms: 9000 },
+    Row { from_amps: from, delay_ms: 100 },
+    Row { from_amps: from + 31, delay_ms: 100 + extra_ms },
+    Row { from_amps: from + 1000, delay_ms: 400 },
+    Row { from_amps: from + 1031, delay_ms: 400 + extra_ms },
+    Row { from_amps: from + 2000, delay_ms: 9000 },
+  ])
+}
+
+// Adds rows that alter no trip time, until the table is full.
+fn filled_up(take delays: List<Row>) -> List<Row> {
+  var from_amps = 0
+  while delays.size < row_count {
+    from_amps += 7001
+    at = delays.partition_point(row => row.from_amps <= from_amps)
+    if delays[at - 1].from_amps < from_amps {
+      delays.insert(at, Row { ..delays[at - 1], from_amps })
+    }
+  }
+
+  delays
+}
+
+// A substation, and a plan that gives each of its relays three values of `extra_ms` in turn.
+data Shape {
+  name: Text,
+  faults: fn(Int) -> List<Int>,
+  delays: fn(Int, Int) -> List<Row>,
+  backup_count: Int = relay_count,  // how many relays are backed up by the next
+  extra_ms: [Int; 3] = [0, 1, 2],
+}
+
+fn Shape.study(self) -> json.Writer {
+  var relays = json.object()
+  for number in 0..relay_count {
+    backup: Text? = if number < @backup_count {
+      relay_name((number + 1) % relay_count)
+    } else {
+      none
+    }
+
+    relay = json.object().put("backup", backup).put("fault_amps", @faults(number))
+    relays = relays.object(relay_name(number), relay)
+  }
+
+  json.object().put("margin_ms", 300).object("relays", relays)
+}
+
+fn Shape.settings(self, stage: Int) -> json.Writer {
+  var all = json.object()
+  for number in reverse 0..relay_count {
+    setting = json.object().put("pickup_amps", 400).put("delays", @delays(number, @extra_ms[stage]))
+    all = all.object(relay_name(number), setting)
+  }
+
+  all
+}
+
+// Returns how long the server takes to make, accept and show the shape's plan.
+fn time_plan(api: web.Client, name: Str, shape: Shape) -> Duration {
+  wanted = prepare(api, name, shape.study(), shape.settings(0), shape.settings(2))
+  body = wanted.object("via", shape.settings(1)).finish()
+
+  began = Clock.monotonic()
+  _ = api.request("/substations/{name}/plans", web.Request { method: "POST", body: :json(body) })
+  id = copy get(api, "/substations/{name}/plans").at("items").item(0).at("id").text()
+  _ = api.request("/substations/{name}/plans/{id}/accept", web.Request { method: "POST" })
+  shown = api.request("/substations/{name}/plans/{id}", web.Request { method: "GET" })
+  taken = Clock.monotonic() - began
+
+  plan = json.parse(shown.body)
+  if plan.at("status").text() != "accepted" or plan.at("steps_left").int() != 2 * relay_count {
+    panic("every relay has two safe steps")
+  }
+
+  taken
+}
+
+// A write gets about 1 s of CPU time, so a plan that passes here could still be refused on a slower
+// machine. To judge that on any machine, this times it against the same plan with no backups, which
+// has as much to read, save and send, but nothing to compare. It tries again in case of other load.
+fn check_time_to_spare(api: web.Client, shape: Shape) {
+  for attempt in 0..4 {
+    plain = time_plan(api, "{shape.name}-plain-{attempt}", Shape { ..shape, backup_count: 0 })
+    taken = time_plan(api, "{shape.name}-{attempt}", shape)
+    Console.print("{shape.name}: {taken}, against {plain} with no backups")
+    if taken <= plain * 5 { return }
+  }
+
+  panic("comparing relays takes too long")
 }
 
 fn main() {
@@ -286,6 +386,7 @@ fn main() {
   check_undoing(api, changes)
   check_regrade(api)
   check_order_beyond_backups(api)
+  check_time_to_spare(api, Shape { name: "ring", faults: ring_faults, delays: ring_delays })
 
   if exec.stop(server, :term, 10s) is not :exited(0) { panic("the server didn't stop cleanly") }
 }

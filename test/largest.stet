@@ -245,14 +245,14 @@ fn ring_faults(number: Int) -> List<Int> {
 
 fn ring_delays(number: Int, extra_ms: Int) -> List<Row> {
   from = 1000 * (number + 1)
-  filled_up([
+  [
     Row { from_amps: 0, delay_ms: 9000 },
     Row { from_amps: from, delay_ms: 100 },
     Row { from_amps: from + 31, delay_ms: 100 + extra_ms },
     Row { from_amps: from + 1000, delay_ms: 400 },
     Row { from_amps: from + 1031, delay_ms: 400 + extra_ms },
     Row { from_amps: from + 2000, delay_ms: 9000 },
-  ])
+  ]
 }
 
 // Adds rows that alter no trip time, until the table is full.
@@ -267,6 +267,38 @@ fn filled_up(take delays: List<Row>) -> List<Row> {
   }
 
   delays
+}
+
+// The same ring, but a relay's faults are in no order, and most are in other rows of each table.
+fn scattered_faults(number: Int) -> List<Int> {
+  List.filled_by(fault_count, i => 300_000 * (5 * (31 - i) % 14) + 1000 * (number + 1) + i)
+}
+
+fn scattered_delays(number: Int, extra_ms: Int) -> List<Row> {
+  var delays = ring_delays(number, extra_ms)
+  for band in 1..14 {
+    from_amps = 300_000 * band + 1000 * (number + 1)
+    delays += [
+      Row { from_amps, delay_ms: 100 },
+      Row { from_amps: from_amps + 1000, delay_ms: 9000 },
+    ]
+  }
+
+  delays
+}
+
+// In this chain, no two of a relay's faults share a row, and every margin is exact.
+fn spread_faults(number: Int) -> List<Int> {
+  List.filled_by(fault_count, i => 1000 * (13 * i % row_count) + 500 + number)
+}
+
+fn spread_delays(number: Int, extra_ms: Int) -> List<Row> {
+  List.filled_by(row_count, row => Row {
+    from_amps: 1000 * row,
+    delay_ms: 100_000 * (7 * row % row_count)
+      + 300 * number
+      + if row == row_count - 1 { extra_ms } else { 0 },
+  })
 }
 
 // A substation, and a plan that gives each of its relays three values of `extra_ms` in turn.
@@ -297,7 +329,9 @@ fn Shape.study(self) -> json.Writer {
 fn Shape.settings(self, stage: Int) -> json.Writer {
   var all = json.object()
   for number in reverse 0..relay_count {
-    setting = json.object().put("pickup_amps", 400).put("delays", @delays(number, @extra_ms[stage]))
+    setting = json.object()
+      .put("pickup_amps", 400)
+      .put("delays", filled_up(@delays(number, @extra_ms[stage])))
     all = all.object(relay_name(number), setting)
   }
 
@@ -336,6 +370,23 @@ fn check_time_to_spare(api: web.Client, shape: Shape) {
   }
 
   panic("comparing relays takes too long")
+}
+
+// Each shape is slowed and sped up, so that the search meets its relays in the wrong order once.
+fn check_hardest_plans(api: web.Client) {
+  for shape in [
+    Shape { name: "ring", faults: ring_faults, delays: ring_delays },
+    Shape { name: "scattered", faults: scattered_faults, delays: scattered_delays },
+    Shape {
+      name: "spread",
+      faults: spread_faults,
+      delays: spread_delays,
+      backup_count: relay_count - 1,
+    },
+  ] {
+    check_time_to_spare(api, shape)
+    check_time_to_spare(api, Shape { ..shape, name: "{shape.name}-faster", extra_ms: [2, 1, 0] })
+  }
 }
 
 fn main() {
@@ -386,7 +437,7 @@ fn main() {
   check_undoing(api, changes)
   check_regrade(api)
   check_order_beyond_backups(api)
-  check_time_to_spare(api, Shape { name: "ring", faults: ring_faults, delays: ring_delays })
+  check_hardest_plans(api)
 
   if exec.stop(server, :term, 10s) is not :exited(0) { panic("the server didn't stop cleanly") }
 }

@@ -239,8 +239,8 @@ A change that finds its edit already in the book alters nothing, so it gives the
 ## What's proved, and what's tested
 
 All of the proofs take the storage library at its word. They say nothing of a request that panics or
-runs out of CPU time, which saves nothing. So on the largest substations, a plan that has a safe
-order may still be refused, with 422 `over_cpu`.
+runs out of CPU time, which saves nothing. A write gets about 1 s before it's refused with 422
+`over_cpu`, and the hardest plans that we know of take about 0.2 s.
 
 "The check" is the margin check, which looks only at the listed fault currents.
 
@@ -339,4 +339,5 @@ Only tested:
   the rule above and isn't null when it would work.
 - Signing in, and looking after accounts. The proofs take a caller's name and role as given.
 - Crashes, disk faults, and people who act at the same time.
-- The largest substation and batch, which test/largest.stet sends to the built server.
+- The largest substation and batch, which test/largest.stet sends to the built server. It also times
+  the hardest plans.

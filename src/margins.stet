@@ -130,12 +130,6 @@ fn Pair.verdict(self, amps: Amps, beyond: Trip? = none) -> Verdict {
   :ok
 }
 
-fn Pair.passes(self) -> Bool {
-  claim result == clears_first(@relay, @margin_ms, @nearest, @backup)
-
-  @relay.fault_amps.all(amps => @verdict(amps) is :ok)
-}
-
 fn Pair.compare(self, name: Name, amps: FaultAmps, beyond: Trip?) -> Comparison {
   (relay_ms, backup_ms) = (@nearest?.trip_ms(amps), @backup?.trip_ms(amps))
   Comparison {
@@ -160,10 +154,8 @@ pub fn comparisons(study: Study, settings: Settings) -> List<Comparison> {
   var found = List<Comparison>()
   for name, relay in study.relays {
     both = pair_for(study, settings, name, relay)
-    beyond = upstream.beyond_backup(study, name)
-    for amps in relay.fault_amps {
-      found.push(both.compare(name, amps, upstream.first_trip(settings, beyond, amps)))
-    }
+    beyond = upstream.first_trips(study, settings, name)
+    for amps in relay.fault_amps { found.push(both.compare(name, amps, beyond[amps])) }
   }
 
   found
@@ -182,38 +174,76 @@ pub fn findings(study: Study, settings: Settings) -> List<Comparison> {
 pub fn passes(study: Study, settings: Settings) -> Bool {
   claim result == keeps_margins(study, settings)
 
-  backups_pass(study, settings)
-    and upstream.overtaken(study, upstream.paths_of(study), settings).is_empty()
+  failing_relays(study, upstream.paths_of(study), settings).is_empty()
+}
+
+spec fn is_backed_up(study: Study, settings: Settings, name: Name, relay: Relay) -> Bool {
+  backup = if relay.backup is some(next) { settings.get(next) } else { none }
+  clears_first(relay, study.margin_ms, settings.get(name), backup)
 }
 
 // Each of this relay's own faults is cleared as the check requires.
-spec fn is_protected(study: Study, settings: Settings, name: Name, relay: Relay) -> Bool {
-  backup = if relay.backup is some(next) { settings.get(next) } else { none }
-  clears_first(relay, study.margin_ms, settings.get(name), backup)
-    and upstream.stays_ahead_of_all(study, settings, name)
+pub spec fn is_protected(study: Study, settings: Settings, name: Name, relay: Relay) -> Bool {
+  is_backed_up(study, settings, name, relay) and upstream.stays_ahead_of_all(study, settings, name)
+}
+
+// Returns the relays that have a finding.
+pub fn failing_relays(study: Study, paths: Paths, settings: Settings) -> List<Name> {
+  proved require are_paths_of(study, paths)
+  claim every name, relay in study.relays {
+    result.has(name) == not is_protected(study, settings, name, relay)
+  }
+
+  claim result.is_empty() == keeps_margins(study, settings)
+
+  var found = List<Name>()
+  for name, _ in study.relays {
+    if not backup_passes(study, paths, settings, name)
+        or not upstream.is_ahead_of_all(study, paths, settings, name) {
+      found.push(name)
+    }
+  }
+
+  found
+}
+
+// Any comparison that fails is with the changed relay, or is one of a failing relay's own.
+spec fn others_are_protected(
+  study: Study,
+  settings: Settings,
+  changed: Name,
+  failing: [Name],
+) -> Bool {
+  others_stay_ahead(study, settings, changed, failing) and every name, relay in study.relays {
+    name == changed
+      or relay.backup == changed
+      or failing.has(name)
+      or is_backed_up(study, settings, name, relay)
+  }
 }
 
 // Returns a relay that has a finding, if any has. It's quicker than `passes`, for settings in which
-// just one relay has changed since `overtaken` was worked out.
+// just one relay has changed since `failing` was worked out.
 pub fn failing_relay(
   study: Study,
   paths: Paths,
   settings: Settings,
   changed: Name,
-  overtaken: [Name],
+  failing: [Name],
 ) -> Name? {
   proved require are_paths_of(study, paths)
-  proved require others_stay_ahead(study, settings, changed, overtaken)
+  proved require others_are_protected(study, settings, changed, failing)
   claim (result is none) == keeps_margins(study, settings)
   claim if result is some(name) {
     study.relays.get(name) is some(relay) and not is_protected(study, settings, name, relay)
   }
 
   for name, relay in study.relays {
-    if not pair_for(study, settings, name, relay).passes() { return name }
+    may_fail = name == changed or relay.backup == changed or failing.has(name)
+    if may_fail and not backup_passes(study, paths, settings, name) { return name }
   }
 
-  upstream.find_overtaken(study, paths, settings, changed, overtaken)
+  upstream.find_overtaken(study, paths, settings, changed, failing)
 }
 
 pub spec fn is_finding(shown: Comparison, study: Study, settings: Settings) -> Bool {
@@ -228,39 +258,50 @@ pub fn any_finding(
   paths: Paths,
   settings: Settings,
   changed: Name,
-  overtaken: [Name],
+  failing: [Name],
 ) -> Comparison? {
   proved require are_paths_of(study, paths)
-  proved require others_stay_ahead(study, settings, changed, overtaken)
+  proved require others_are_protected(study, settings, changed, failing)
   claim (result is none) == keeps_margins(study, settings)
   claim if result is some(shown) { is_finding(shown, study, settings) }
 
-  name = try failing_relay(study, paths, settings, changed, overtaken)
+  name = try failing_relay(study, paths, settings, changed, failing)
   relay = study.relays[name]
   both = pair_for(study, settings, name, relay)
+  beyond = upstream.first_trips(study, settings, name)
 
-  // Looking beyond the backup is slow, so start with any current at which the backup itself fails.
+  // Prefer a current at which the backup itself fails.
   for amps in relay.fault_amps.sorted_by(amps => both.verdict(amps) is :ok) {
-    comparison = both.compare(name, amps, upstream.first_trip(settings, paths[name], amps))
+    comparison = both.compare(name, amps, beyond[amps])
     if comparison.verdict is not :ok { return comparison }
   }
 
   none
 }
 
-fn backups_pass(study: Study, settings: Settings) -> Bool {
-  claim result == keeps_backup_margins(study, settings)
+// Compares one relay with just its own backup.
+fn backup_passes(study: Study, paths: Paths, settings: Settings, name: Name) -> Bool {
+  proved require are_paths_of(study, paths)
+  claim result
+    == if study.relays.get(name) is some(relay) { is_backed_up(study, settings, name, relay) }
 
-  study.relays.all((name, relay) => pair_for(study, settings, name, relay).passes())
+  relay = study.relays.get(name) else return true
+  faults = paths[name].fault_amps
+  nearest = settings.get(name) else return false
+  if faults.any(amps => amps < nearest.pickup_amps) { return false }
+
+  backup = settings.get(relay.backup else return true) else return false
+  faults.all(amps => amps >= backup.pickup_amps)
+    and upstream.keeps_gap(faults, study.margin_ms, nearest, backup)
 }
 
 // Compares one relay with just its backup and those that it backs up, which is a quick way to rule
 // out a change to it.
-pub fn backups_pass_around(study: Study, settings: Settings, changed: Name) -> Bool {
+pub fn backups_pass_around(study: Study, paths: Paths, settings: Settings, changed: Name) -> Bool {
+  proved require are_paths_of(study, paths)
   claim if keeps_backup_margins(study, settings) { result }
 
-  study.relays.all((name, relay) => {
-    is_involved = name == changed or relay.backup == changed
-    not is_involved or pair_for(study, settings, name, relay).passes()
-  })
+  path = paths.get(changed) else return true
+  backup_passes(study, paths, settings, changed)
+    and path.backs_up.all(name => backup_passes(study, paths, settings, name))
 }

@@ -1,11 +1,9 @@
 // Looks for an order of installing settings, one relay at a time, that passes the margin check
 // after every step.
-import ./margins { Comparison, clears_first, is_finding, keeps_margins }
+import ./margins { Comparison, clears_first, is_finding, is_protected, keeps_margins }
 import ./setting { Setting }
 import ./study { Name, Settings, Study }
-import ./upstream {
-  Paths, are_paths_of, keeps_upstream_margins, is_beyond_backup, stays_ahead, stays_ahead_of_all,
-}
+import ./upstream { Paths, are_paths_of, keeps_upstream_margins, is_beyond_backup, stays_ahead }
 
 // What a relay has installed once those in `done` have been given their target settings.
 pub spec fn setting_after(start: Settings, target: Settings, done: [Name], name: Name) -> Setting? {
@@ -85,7 +83,7 @@ pub fn find_order(study: Study, start: Settings, target: Settings) -> List<Name>
   var installed = start, order = List<Name>(), suspects = Suspects()
   var waiting = target.keys().filter(name => start[name] != target[name])
   paths = upstream.paths_of(study)
-  var overtaken = upstream.overtaken(study, paths, start)
+  var failing = margins.failing_relays(study, paths, start)
   while not waiting.is_empty() {
     invariant every name: Name {
       installed.get(name) == setting_after(start, target, order, name)
@@ -106,7 +104,7 @@ pub fn find_order(study: Study, start: Settings, target: Settings) -> List<Name>
     }
 
     spec before = installed
-    at = install_one(study, paths, edit installed, overtaken, target, waiting, edit suspects) else {
+    at = install_one(study, paths, edit installed, failing, target, waiting, edit suspects) else {
       prove every name in waiting { not is_safe_after(study, start, target, order + [name]) } by {
         same_step(study, before, target, [name], start, order + [name])
       }
@@ -119,11 +117,11 @@ pub fn find_order(study: Study, start: Settings, target: Settings) -> List<Name>
         }
       }
 
-      fail Stuck { blocked: why_blocked(study, paths, installed, overtaken, target, waiting) }
+      fail Stuck { blocked: why_blocked(study, paths, installed, failing, target, waiting) }
     }
 
     order.push(waiting.remove(at))
-    overtaken.clear()
+    failing.clear()
     proof same_check(study, installed, start, target, order)
   }
 
@@ -135,19 +133,19 @@ pub fn find_order(study: Study, start: Settings, target: Settings) -> List<Name>
 type Suspects = Map<Name, List<Name>>
 
 // Installs the first waiting relay after which the check passes, and returns its position. The step
-// has to mend any relays that are `overtaken`, which only the field's own settings can have.
+// has to mend any relays that are `failing`, which only the field's own settings can have.
 fn install_one(
   study: Study,
   paths: Paths,
   edit installed: Settings,
-  overtaken: [Name],
+  failing: [Name],
   target: Settings,
   waiting: [Name],
   edit suspects: Suspects,
 ) -> Size? {
   proved require are_paths_of(study, paths)
-  proved require every name, _ in study.relays {
-    overtaken.has(name) or stays_ahead_of_all(study, installed, name)
+  proved require every name, relay in study.relays {
+    failing.has(name) or is_protected(study, installed, name, relay)
   }
 
   require every name in waiting { target.has(name) and installed.has(name) }
@@ -170,12 +168,11 @@ fn install_one(
 
     previous = replace(edit installed[name], target[name])
     proof same_check(study, installed, old installed, target, [name])
-    if margins.backups_pass_around(study, installed, name) {
-      edit others = suspects.get_or_insert(name, [])
-      if not upstream.clashes(study, paths, installed, name, edit others) {
-        if margins.failing_relay(study, paths, installed, name, overtaken) is none { return at }
-        others = waiting
-      }
+    edit others = suspects.get_or_insert(name, [])
+    if not upstream.clashes(study, paths, installed, name, edit others)
+        and margins.backups_pass_around(study, paths, installed, name) {
+      if margins.failing_relay(study, paths, installed, name, failing) is none { return at }
+      others = waiting
     }
 
     installed[name] = previous
@@ -203,13 +200,13 @@ fn why_blocked(
   study: Study,
   paths: Paths,
   installed: Settings,
-  overtaken: [Name],
+  failing: [Name],
   target: Settings,
   waiting: [Name],
 ) -> Blocked {
   proved require are_paths_of(study, paths)
-  proved require every name, _ in study.relays {
-    overtaken.has(name) or stays_ahead_of_all(study, installed, name)
+  proved require every name, relay in study.relays {
+    failing.has(name) or is_protected(study, installed, name, relay)
   }
 
   require every name in waiting { target.has(name) and installed.has(name) }
@@ -225,7 +222,7 @@ fn why_blocked(
 
     previous = replace(edit tried[name], target[name])
     proof same_check(study, tried, installed, target, [name])
-    if margins.any_finding(study, paths, tried, name, overtaken) is some(finding) {
+    if margins.any_finding(study, paths, tried, name, failing) is some(finding) {
       blocked[name] = finding
     }
 

@@ -33,6 +33,24 @@ pub fn Setting.trip_ms(self, amps: Amps) -> Millis? {
   @delay_at(amps)
 }
 
+// Like `trip_ms`, but it looks on from `row`, which it leaves at the row for this current. So a
+// rising list of currents takes one walk down the table, in place of a search for each.
+pub inline fn Setting.trip_ms_from(self, edit row: Size, amps: Amps) -> Millis? {
+  require row < @delays.size
+  claim row < @delays.size and result == @trip_ms(amps)
+  claim if result is not none { row_covers(@delays, row, amps) }
+
+  if amps < @pickup_amps { return none }
+  if amps < @delays[row].from_amps { row = 0 }
+  while row + 1 < @delays.size and @delays[row + 1].from_amps <= amps { row += 1 }
+  @delays[row].delay_ms
+}
+
+// Returns the highest current that this row applies to.
+pub fn Setting.row_end(self, row: Size) -> Int {
+  if @delays.get(row + 1) is some(next) { next.from_amps - 1 } else { Int.max_value() }
+}
+
 fn Setting.delay_at(self, amps: Amps) -> Millis {
   rows_reached = @delays.partition_point(row => row.from_amps <= amps)
   @delays[rows_reached - 1].delay_ms

@@ -45,17 +45,20 @@ pub fn first_breach(study: Study, found: Settings, steps: [Step]) -> Breach? {
 
   var installed = found
   paths = upstream.paths_of(study)
-  var overtaken = upstream.overtaken(study, paths, found)
+  var failing = margins.failing_relays(study, paths, found)
   for at, step in steps {
     invariant are_left_by(found, steps[..at], installed)
     invariant all_pass(study, found, steps[..at])
+    invariant every name, relay in study.relays {
+      failing.has(name) or margins.is_protected(study, installed, name, relay)
+    }
 
     installed[step.relay] = step.to
-    if margins.failing_relay(study, paths, installed, step.relay, overtaken) is not none {
+    if margins.failing_relay(study, paths, installed, step.relay, failing) is not none {
       return Breach { relay: step.relay, installed }
     }
 
-    overtaken.clear()
+    failing.clear()
   }
 
   none

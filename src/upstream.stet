@@ -1,7 +1,7 @@
 // A fault's current also flows through the relays beyond the nearest one's backup. Their own
 // comparisons are made at other currents, so those don't show that they'll wait for it.
 import ./setting { Amps, Millis, Setting }
-import ./study { Name, Relay, Settings, Study, is_upstream, steps_up }
+import ./study { FaultAmps, Name, Relay, Settings, Study, is_upstream, steps_up }
 
 pub spec fn is_beyond_backup(study: Study, name: Name, other: Name) -> Bool {
   opaque
@@ -61,7 +61,8 @@ pub fn beyond_backup(study: Study, name: Name) -> Set<Name> {
   }
 
   backup = study.relays.get(name)?.backup
-  passed.filter(other => other != name and backup != other)
+  passed.retain(other => other != name and backup != other)
+  passed
 }
 
 // Following backups never leads out of a set that holds each of its relays' backups.
@@ -119,35 +120,37 @@ pub spec fn is_first_trip(
     }
 }
 
-// Returns the first of these relays to trip at this current.
-pub fn first_trip(settings: Settings, relays: Set<Name>, amps: Amps) -> Trip? {
-  claim if result is some(trip) {
-    relays.has(trip.relay) and settings.get(trip.relay)?.trip_ms(amps) == trip.trip_ms
-  }
+// What the check needs to know of one relay's place in the study. A search keeps these, as it
+// checks many settings. The faults are in rising order, which is quickest for `trip_ms_from`.
+pub data Path { fault_amps: List<FaultAmps>, beyond: Set<Name>, backs_up: List<Name> }
+pub type Paths = Map<Name, Path>
 
-  claim every relay in relays {
-    if settings.get(relay)?.trip_ms(amps) is some(ms) {
-      result is some(trip) and trip.trip_ms <= ms
+spec fn is_path_of(study: Study, name: Name, path: Path) -> Bool {
+  study.relays.get(name) is some(relay)
+    and (every amps: FaultAmps { path.fault_amps.has(amps) == relay.fault_amps.has(amps) })
+    and every other: Name {
+      path.beyond.has(other) == is_beyond_backup(study, name, other)
     }
-  }
-
-  var first: Trip? = none
-  for relay in relays {
-    trip_ms = settings.get(relay)?.trip_ms(amps) else continue
-    if first is some(trip) and trip.trip_ms <= trip_ms { continue }
-    first = Trip { relay, trip_ms }
-  }
-
-  first
 }
-
-// The relays beyond each one's backup. A search keeps this, as it checks many settings.
-pub type Paths = Map<Name, Set<Name>>
 
 pub spec fn are_paths_of(study: Study, paths: Paths) -> Bool {
   every name, _ in study.relays {
-    paths.get(name) is some(beyond)
-      and every other: Name { beyond.has(other) == is_beyond_backup(study, name, other) }
+    paths.get(name) is some(path) and is_path_of(study, name, path)
+  }
+}
+
+fn path_of(study: Study, name: Name) -> Path {
+  require study.relays.has(name)
+  claim is_path_of(study, name, result)
+
+  Path {
+    fault_amps: study.relays[name].fault_amps.sorted(),
+    beyond: beyond_backup(study, name),
+    backs_up: study.relays.filter_map((other, relay) => if relay.backup == name {
+      copy other
+    } else {
+      none
+    }),
   }
 }
 
@@ -155,77 +158,164 @@ pub fn paths_of(study: Study) -> Paths {
   claim are_paths_of(study, result)
 
   var paths = Paths()
-  for name, _ in study.relays { paths[name] = beyond_backup(study, name) }
+  for name, _ in study.relays { paths[name] = path_of(study, name) }
   paths
 }
 
-fn is_ahead(study: Study, settings: Settings, name: Name, other: Name) -> Bool {
-  proved require study.relays.has(name)
-  claim result
-    == stays_ahead(study.relays[name], study.margin_ms, settings.get(name), settings.get(other))
+// Returns the first to trip of the relays beyond this one's backup, for each of its faults.
+pub fn first_trips(study: Study, settings: Settings, name: Name) -> Map<FaultAmps, Trip?> {
+  require study.relays.has(name)
+  claim every amps in study.relays[name].fault_amps {
+    result.get(amps) is some(first) and is_first_trip(first, study, settings, name, amps)
+  }
 
-  nearest = settings.get(name) else return true
-  further = settings.get(other) else return true
-  study.relays[name].fault_amps.all(amps => match (nearest.trip_ms(amps), further.trip_ms(amps)) {
-    (some(nearest_ms), some(other_ms)) => other_ms - nearest_ms >= study.margin_ms
-    else => true
-  })
+  path = path_of(study, name)
+  var quickest: List<Quickest?> = List.filled(path.fault_amps.size, none)
+  for relay in path.beyond {
+    invariant quickest.size == path.fault_amps.size
+    invariant every at, amps in path.fault_amps {
+      if quickest[at] is some(found) {
+        path.beyond.has(found.relay) and settings.get(found.relay)?.trip_ms(amps) == found.trip_ms
+      }
+    }
+
+    invariant every at, amps in path.fault_amps {
+      every other in path.beyond {
+        if not _rest.has(other) and settings.get(other)?.trip_ms(amps) is some(ms) {
+          quickest[at] is some(found) and found.trip_ms <= ms
+        }
+      }
+    }
+
+    if settings.get(relay) is some(setting) {
+      keep_quicker(edit quickest, path.fault_amps, relay, setting)
+    }
+  }
+
+  var trips = Map<FaultAmps, Trip?>()
+  for at, amps in path.fault_amps {
+    invariant every done in path.fault_amps[..at] {
+      trips.get(done) is some(first) and is_first_trip(first, study, settings, name, done)
+    }
+
+    trip = quickest[at].map(found => Trip { relay: found.relay, trip_ms: found.trip_ms })
+    prove is_first_trip(trip, study, settings, name, amps)
+    trips[amps] = trip
+  }
+
+  trips
 }
 
-fn is_ahead_of_all(study: Study, paths: Paths, settings: Settings, name: Name) -> Bool {
+// A Trip that borrows its name, since most are soon replaced.
+data Quickest { relay: read Name, trip_ms: Millis }
+
+fn keep_quicker(
+  edit quickest: List<Quickest?>,
+  fault_amps: [FaultAmps],
+  relay: Name,
+  setting: Setting,
+) {
+  from relay
+  require quickest.size == fault_amps.size
+  claim quickest.size == fault_amps.size and every at, amps in fault_amps {
+    if setting.trip_ms(amps) is some(ms)
+        and not ((old quickest)[at] is some(was) and was.trip_ms <= ms) {
+      quickest[at] is some(now) and now.relay == relay and now.trip_ms == ms
+    } else {
+      identical(quickest[at], (old quickest)[at])
+    }
+  }
+
+  var row: Size = 0
+  for at, amps in fault_amps {
+    trip_ms = setting.trip_ms_from(edit row, amps) else continue
+    if quickest[at] is some(found) and found.trip_ms <= trip_ms { continue }
+    quickest[at] = Quickest { relay, trip_ms }
+  }
+}
+
+spec fn has_gap(amps: Amps, margin_ms: Int, nearest: Setting, further: Setting) -> Bool {
+  if nearest.trip_ms(amps) is some(nearest_ms) and further.trip_ms(amps) is some(further_ms) {
+    nearest_ms + margin_ms <= further_ms
+  }
+}
+
+// Whether `further` is at least the margin later at each of these currents where both trip.
+pub fn keeps_gap(
+  fault_amps: [FaultAmps],
+  margin_ms: Int,
+  nearest: Setting,
+  further: Setting,
+) -> Bool {
+  claim result == every amps in fault_amps { has_gap(amps, margin_ms, nearest, further) }
+
+  var nearest_row: Size = 0, further_row: Size = 0, at: Size = 0
+  while at < fault_amps.size {
+    invariant every i in 0..at { has_gap(fault_amps[i], margin_ms, nearest, further) }
+
+    amps = fault_amps[at]
+    at += 1
+    nearest_ms = nearest.trip_ms_from(edit nearest_row, amps) else continue
+    further_ms = further.trip_ms_from(edit further_row, amps) else continue
+    if further_ms - nearest_ms < margin_ms { return false }
+
+    // Higher currents in the same two rows have the same times.
+    same_to = min(nearest.row_end(nearest_row), further.row_end(further_row))
+    while at < fault_amps.size and amps <= fault_amps[at] <= same_to {
+      invariant every i in 0..at { has_gap(fault_amps[i], margin_ms, nearest, further) }
+
+      prove nearest.trip_ms(fault_amps[at]) == nearest_ms
+        and further.trip_ms(fault_amps[at]) == further_ms
+      at += 1
+    }
+  }
+
+  true
+}
+
+pub fn is_ahead_of_all(study: Study, paths: Paths, settings: Settings, name: Name) -> Bool {
   proved require are_paths_of(study, paths)
   claim result == stays_ahead_of_all(study, settings, name)
 
-  not study.relays.has(name) or paths[name].all(other => is_ahead(study, settings, name, other))
+  if not study.relays.has(name) { return true }
+  nearest = settings.get(name) else return true
+  path = paths[name]
+  path.beyond.all(other => {
+    further = settings.get(other) else return true
+    keeps_gap(path.fault_amps, study.margin_ms, nearest, further)
+  })
 }
 
-// Returns the relays that something beyond their backup doesn't wait for.
-pub fn overtaken(study: Study, paths: Paths, settings: Settings) -> List<Name> {
-  proved require are_paths_of(study, paths)
-  claim every name, _ in study.relays {
-    result.has(name) or stays_ahead_of_all(study, settings, name)
-  }
-
-  claim if keeps_upstream_margins(study, settings) { result.is_empty() }
-
-  var found = List<Name>()
-  for name, _ in study.relays {
-    if not is_ahead_of_all(study, paths, settings, name) { found.push(name) }
-  }
-
-  found
-}
-
-// Any comparison beyond a backup that fails is with the changed relay, or is an overtaken relay's.
+// Any comparison beyond a backup that fails is with the changed relay, or is a failing relay's.
 pub spec fn others_stay_ahead(
   study: Study,
   settings: Settings,
   changed: Name,
-  overtaken: [Name],
+  failing: [Name],
 ) -> Bool {
   every name, relay in study.relays {
     every other: Name {
       if is_beyond_backup(study, name, other)
           and name != changed
           and other != changed
-          and not overtaken.has(name) {
+          and not failing.has(name) {
         stays_ahead(relay, study.margin_ms, settings.get(name), settings.get(other))
       }
     }
   }
 }
 
-// Looks for an overtaken relay, in settings that passed apart from those in `overtaken` until one
+// Looks for an overtaken relay, in settings that passed apart from those in `failing` until one
 // was changed. On a long chain, making every comparison again for each step would take seconds.
 pub fn find_overtaken(
   study: Study,
   paths: Paths,
   settings: Settings,
   changed: Name,
-  overtaken: [Name],
+  failing: [Name],
 ) -> Name? {
   proved require are_paths_of(study, paths)
-  proved require others_stay_ahead(study, settings, changed, overtaken)
+  proved require others_stay_ahead(study, settings, changed, failing)
   claim match result {
     some(name) => not stays_ahead_of_all(study, settings, name)
     none => keeps_upstream_margins(study, settings)
@@ -236,7 +326,7 @@ pub fn find_overtaken(
     if is_overtaken_by(study, paths, settings, name, changed) { return name }
   }
 
-  overtaken.first_where(name => not is_ahead_of_all(study, paths, settings, name))
+  failing.first_where(name => not is_ahead_of_all(study, paths, settings, name))
 }
 
 // Whether the changed relay overtakes one of the suspects, or is overtaken by one. It drops each
@@ -270,5 +360,18 @@ fn is_overtaken_by(
   name: Name,
   other: Name,
 ) -> Bool {
-  study.relays.has(name) and paths[name].has(other) and not is_ahead(study, settings, name, other)
+  proved require are_paths_of(study, paths)
+  claim result
+    == (study.relays.get(name) is some(relay)
+      and is_beyond_backup(study, name, other)
+      and not stays_ahead(relay, study.margin_ms, settings.get(name), settings.get(other)))
+
+  if not study.relays.has(name) { return false }
+  path = paths[name]
+
+  // The paths are too large to stay in the processor's cache, so the lookup in one comes last.
+  settings.get(name) is some(nearest)
+    and settings.get(other) is some(further)
+    and not keeps_gap(path.fault_amps, study.margin_ms, nearest, further)
+    and path.beyond.has(other)
 }

@@ -86,7 +86,9 @@
 - `unsafe_step` names a relay, and doesn't say which of its two steps fails.
 - If the installed settings already fail the check, an order's first step has to mend them all. So
   if two feeders are each 10 ms too slow, a plan needs a first step that slows their backup, which
-  `via` can give it.
+  `via` can give it if that backup has room under its own.
+- Separate failures in the field may leave no plan, even with `via`, since no one step mends them
+  all. Someone then has to set a relay without a checked order, and upload its reading.
 - An order also restores any relay that differs from the book, and a plan with no changes does only
   that. To keep what was found in the field, propose it as a change.
 - The field's `findings` are the comparisons that each fail whatever the unread relays are set to.
@@ -100,9 +102,14 @@
 - A reading is refused if its `read_at` is in the future, or is before any reading of one of its
   relays, or before an order or a study that set one was accepted. It may be from before the
   substation was entered. If an earlier release let that limit move back, it goes on from there.
+- A tie in `read_at` goes to the later upload. So sending a file again replaces a correction that has
+  the same `read_at`.
 - An upload that's too old for any one of its relays is refused whole, and isn't kept as history.
-- A request that repeats an `idempotency-key` gets a copy of its first reply. So a repeated
-  acceptance says `accepted`, with no step done, whatever has been read since.
+- A request that repeats an `idempotency-key` within a day gets a copy of its first reply. So a
+  repeated acceptance says `accepted`, with no step done, whatever has been read since. But if the
+  first reply was very large (over about 1 MB), or made an account, the repeat gets 409
+  `already_done`. Nothing is done twice, and the lists show what was saved.
+- An unknown page cursor in `from` gives the first page, and no error.
 - A senior engineer may accept their own change. The book records who did each.
 - An admin is in effect trusted with the settings, since they can make a senior's account and know
   its password.

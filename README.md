@@ -13,7 +13,8 @@ questions.
 
 It listens on 127.0.0.1:8080 (`HOST`, `PORT`) and keeps its data in data/ (`DATA`). It opens an
 earlier release's data, but a release from before `via` can't open this one's. Nor can one from
-before `undoes`, once an undo has been saved, or one from before `no_backup`, once that has been used.
+before `undoes`, once an undo has been saved. Nor can one from before `no_backup`, once that has been
+used, or a relay has been read or made unread with the clock set back.
 
 ## An example
 

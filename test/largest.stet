@@ -122,6 +122,11 @@ fn check_warnings(api: web.Client, id: Str) {
   _ = post(api, "/substations/big/readings", all_read)
   read_instant(api, 1)
   known = get(api, "/substations/big/field").at("findings").json()
+  slipped = get(api, "/substations/big/plans/{id}")
+  if slipped.at("status").text() != "field_failing" or slipped.at("findings").json() != known {
+    panic("the field is failing")
+  }
+
   repair = post(api, "/substations/big/plans", json.object().put("changes", List<Text>()))
   _ = post(api, "/substations/big/plans/{repair.at("id").text()}/accept", json.object())
   report = get(api, "/substations/big/field")

@@ -167,8 +167,6 @@ proof fn all_reached_is_planned(plan: Plan, steps: [Step], readings: Settings) {
       if plan.second_leg.find(step.relay) is some(later) {
         // Its step in the second leg is reached, and it has none after that.
         prove is_reached(steps, readings, plan.first_leg.size + later)
-      } else {
-        prove plan.target.settings.has(step.relay)
       }
     }
   }

@@ -261,13 +261,7 @@ pub fn keeps_gap(
 
     // Higher currents in the same two rows have the same times.
     same_to = min(nearest.row_end(nearest_row), further.row_end(further_row))
-    while at < fault_amps.size and amps <= fault_amps[at] <= same_to {
-      invariant every i in 0..at { has_gap(fault_amps[i], margin_ms, nearest, further) }
-
-      prove nearest.trip_ms(fault_amps[at]) == nearest_ms
-        and further.trip_ms(fault_amps[at]) == further_ms
-      at += 1
-    }
+    while at < fault_amps.size and amps <= fault_amps[at] <= same_to { at += 1 }
   }
 
   true

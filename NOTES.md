@@ -64,6 +64,8 @@
 - A value that an undo puts back has the date that it had just before the original change was
   accepted. If several undos in one plan put it back, it has the latest of those dates. If an
   ordinary change in that plan makes the same edit, it dates from the plan's revision.
+- Undoing an undo gives the original change's values their first date back, so another undo of that
+  change can then merge.
 - A change may be undone more than once. An undo whose values are already back in the book still
   gets 201, and merging it alters nothing.
 - An undo's `unknown_relays` comes before `no_edits`, and covers every relay that the original

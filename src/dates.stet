@@ -232,6 +232,7 @@ spec fn goes_back_to(
   }
 }
 
+// `is_no_newer` for one revision, in terms of the dates in those before it.
 proof fn next_date(
   history: History,
   slot: Slot,

@@ -1,9 +1,5 @@
 # Notes
 
-## Open questions
-- **Should a relay that's removed, and later added again with no backup, need `no_backup`?** It
-  doesn't, since a study is compared only with the one before it, and this counts as a new relay.
-
 ## Rules that must always hold
 1. Accepted settings keep the required margin, in whole milliseconds, at every listed fault current,
    between the nearest relay and each one upstream that trips.
@@ -49,6 +45,7 @@
 - A relay beyond the backup needn't trip for the fault, but if it does, it keeps the margin behind
   the nearest relay.
 - Backups may form a ring, if the margins hold.
+- A relay that's removed and later added again is new, so it needs no `no_backup`.
 - A new substation or study is refused if the settings fail it. Mend the settings by a plan first.
 - A book that an earlier release saved may show `upstream_too_quick` in its margins, and then its
   next plan has to mend that. Such a release's plan may be shown as `ready` though it fails the

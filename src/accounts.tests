@@ -107,3 +107,14 @@ test "of two admins who remove each other at once, just one is left" with scenar
     }
   })
 }
+
+test "a repeated request for an account is refused, and makes no second one" with scenarios {
+  with_server(() => {
+    ada = logged_in("ada")
+    keyed = ada.with_header("idempotency-key", "k")
+    expect keyed.post("/accounts", new_account("tom", :technician)).status() == 201
+    again = keyed.post("/accounts", new_account("tom", :technician))
+    expect again.status() == 409 and again.text_at("error") == "already_done"
+    expect ada.get("/accounts").body.count(`"name":"tom"`) == 1
+  })
+}

@@ -1,7 +1,8 @@
 // Edits whose `from` is in the book again, after it has had other values.
 import json
 import server/scenarios { TestClient, kill, start }
-import ./samples { flat, just, pair_study }
+import ./installing { commission_with }
+import ./samples { flat, just, pair, pair_study }
 import ./scene { new_change, open_north, send_undo, study_with_margin, with_server }
 import ./setting { Setting }
 import ./undoing { accept_changes, read_and_plan, remove_feeder }
@@ -129,5 +130,55 @@ test "a value that two undos put back together has the later of their dates" wit
     accept_changes(sam, [new_undo(sam, undo_of_slower), new_undo(sam, redo_of_quicker)])
     expect_changed_in_book(sam, [left_open])
     expect_ready(sam, new_change(sam, "feeder", flat(100), 3))
+  })
+}
+
+test "a second undo merges once the first has been undone" with scenarios {
+  with_server(() => {
+    sam = commission_with(pair_study(), pair(flat(200), flat(500)))
+    quicker = set_feeder(sam, flat(150))
+    (first, second) = (new_undo(sam, quicker), new_undo(sam, quicker))
+    accept_changes(sam, [first])
+    _ = accept_undo(sam, first)
+    expect feeder_ms(sam) == 150
+
+    expect_ready(sam, second)
+    accept_changes(sam, [second])
+    expect feeder_ms(sam) == 200
+  })
+}
+
+test "undoing one of two changes that made the same edit takes it from both" with scenarios {
+  with_server(() => {
+    sam = commission_with(pair_study(), pair(flat(200), flat(500)))
+    changes = List.filled_by(2, _ => new_change(sam, "feeder", flat(150)))
+    for change in changes { accept_changes(sam, [change]) }
+
+    _ = accept_undo(sam, changes[0])
+    expect feeder_ms(sam) == 200
+    for change in changes {
+      expect sam.get("/substations/north/changes/{change}").text_at("status") == "accepted"
+    }
+  })
+}
+
+test "a change conflicts once its relay is removed, and still does when it's added again"
+    with scenarios {
+  with_server(() => {
+    sam = commission_with(pair_study(), pair(flat(200), flat(500)))
+    change = new_change(sam, "feeder", flat(150))
+    remove_feeder(sam, 1)
+    refusal = read_and_plan(sam, [change])
+    expect refusal.status() == 422 and refusal.text_at("error") == "conflicts"
+    expect refusal.json_at("conflicts")
+      == `[{"relay":"feeder","part":"delays","cause":"relay_removed","changes":["` + change + `"]}]`
+
+    // It's a new relay, so it needs no `no_backup`.
+    var study = pair_study()
+    study.relays["feeder"].backup = none
+    added = json.object().put("base_revision", 2).put("study", study)
+    body = added.put("settings", just("feeder", flat(200))).finish()
+    expect sam.put("/substations/north/study", body).status() == 200
+    expect_changed_in_book(sam, [change])
   })
 }

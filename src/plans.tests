@@ -1,6 +1,7 @@
 import tasks
 import server/scenarios { Reply, wait }
-import ./samples { chain, chain_study, flat, just, pair }
+import ./installing { commission_with }
+import ./samples { chain, chain_study, flat, just, pair, pair_study }
 import ./scene {
   Crew, accept_plan, commission_north, hire, new_change, north, open_north, send_plan, send_reading,
   study_with_margin, with_server,
@@ -88,6 +89,17 @@ test "a plan needs an engineer, and open changes to its own substation" with sce
 
     _ = engineer.post("/substations/north/changes/{change}/withdraw", "")
     expect send_plan(engineer, [change]).text_at("error") == "closed"
+  })
+}
+
+test "a plan may list 20 changes, and one that's repeated is merged once" with scenarios {
+  with_server(() => {
+    sam = commission_with(pair_study(), pair(flat(200), flat(500)))
+    change = new_change(sam, "feeder", flat(150))
+    plan = send_plan(sam, List.filled(20, change))
+    expect plan.status() == 201 and plan.int_at("steps.size") == 1
+    expect plan.json_at("changes") == json.encode([change])
+    expect send_plan(sam, List.filled(21, change)).status() == 400
   })
 }
 

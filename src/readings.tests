@@ -252,3 +252,18 @@ test "however the clock moves, an upload is refused exactly if it's older than a
     expect statuses.size == 3
   })
 }
+
+test "readings are listed newest first, and an unknown cursor gives the first page" with scenarios {
+  with_server(() => {
+    tom = open_north().technician
+    sent = [200, 210, 220].map(ms => send_reading(tom, just("feeder", flat(ms))).body)
+    path = "/substations/north/readings"
+    first = tom.get("{path}?limit=2")
+    expect first.json_at("items") == "[{sent[2]},{sent[1]}]"
+    last = tom.get("{path}?limit=2&from={first.text_at("next")}")
+    expect last.json_at("items") == "[{sent[0]}]" and last.json_at("next") == "null"
+
+    expect tom.get("{path}?limit=2&from=zz").body == first.body
+    expect [0, 200, 201].map(limit => tom.get("{path}?limit={limit}").status()) == [400, 200, 400]
+  })
+}

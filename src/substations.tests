@@ -1,8 +1,8 @@
 import tasks
 import server/scenarios { Reply, TestClient, kill, start }
 import ./installing { commission_with }
-import ./samples { chain, chain_study, flat, just, pair_study }
-import ./scene { Crew, hire, north, open_north, study_with_margin, with_server }
+import ./samples { chain, chain_study, flat, just, pair, pair_study, stepped }
+import ./scene { Crew, hire, north, open_north, send_reading, study_with_margin, with_server }
 import ./study { Relay }
 
 test "a substation is entered once, and survives a crash" with scenarios {
@@ -184,5 +184,61 @@ test "of two studies that are sent at once, only one is saved" with scenarios {
     }))
 
     expect statuses.sorted() == [200, 409]
+  })
+}
+
+test "fault currents are compared as they're listed, even out of order or twice" with scenarios {
+  with_server(() => {
+    var study = pair_study()
+    study.relays["feeder"].fault_amps = [5000, 1000, 5000]
+    sam = commission_with(study, pair(flat(200), flat(500)))
+    shown = comparisons_in(sam.get("/substations/north/margins"), "margins")
+    expect shown.map(each => Int(each.fault_amps)) == [5000, 1000, 5000, 8000]
+
+    expect send_reading(sam, pair(flat(200), flat(499))).status() == 201
+    findings = comparisons_in(sam.get("/substations/north/field"), "findings")
+    expect findings.map(each => Int(each.fault_amps)) == [5000, 1000, 5000]
+    expect findings.all(each => each.verdict is :short_margin)
+  })
+}
+
+fn comparisons_in(reply: Reply, list: Str) -> List<margins.Comparison> {
+  json.decode<List<margins.Comparison>>(reply.json_at(list))
+}
+
+test "a relay that's its own backup has no margin" with scenarios {
+  with_server(() => {
+    var study = pair_study()
+    study.relays["feeder"] = Relay { backup: "feeder", fault_amps: [1000] }
+    study.relays.swap_remove("incomer")
+    body = json.object().put("name", "north").put("study", study)
+    refusal = hire("sam", :senior)
+      .post("/substations", body.put("settings", just("feeder", flat(200))).finish())
+    expect refusal.status() == 422 and refusal.text_at("error") == "inadequate_margins"
+    expect comparisons_in(refusal, "findings")
+        .map(each => (each.verdict, each.relay_ms, each.backup_ms))
+      == [(:short_margin, some(200), some(200))]
+  })
+}
+
+test "upstream is the quickest relay beyond the backup, or the nearest of those that tie"
+    with scenarios {
+  (top_ms, upstream) =
+    each((800, `{"relay":"grid","trip_ms":800}`), (799, `{"relay":"top","trip_ms":799}`))
+  with_server(() => {
+    var relays = Map<Name, Relay>(), settings = Settings()
+    relays["top"] = Relay { fault_amps: [9000] }
+    relays["grid"] = Relay { backup: "top", fault_amps: [9000] }
+    relays["incomer"] = Relay { backup: "grid", fault_amps: [8000] }
+    relays["feeder"] = Relay { backup: "incomer", fault_amps: [1000] }
+    settings["top"] = stepped(top_ms, 8000, 1100)
+    settings["grid"] = flat(800)
+    settings["incomer"] = flat(500)
+    settings["feeder"] = flat(200)
+
+    sam = commission_with(Study { margin_ms: 300, relays }, settings)
+    report = sam.get("/substations/north/margins")
+    expect report.text_at("margins.3.relay") == "feeder"
+    expect report.json_at("margins.3.upstream") == upstream
   })
 }

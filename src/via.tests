@@ -84,6 +84,26 @@ test "a regrade that has no direct order goes by way of a slower incomer" with s
   })
 }
 
+test "a blocked step shows a failure with the backup, in preference to one beyond it"
+    with scenarios {
+  with_server(() => {
+    var study = pair_study(), intended = pair(flat(400), curve(900, 700))
+    study.relays["incomer"].backup = "grid"
+    study.relays["grid"] = Relay { fault_amps: [9000] }
+    intended["grid"] = flat(1000)
+    sam = commission_with(study, intended)
+    read_at(sam, "feeder", flat(200))
+    read_at(sam, "incomer", curve(900, 450))
+    read_at(sam, "grid", curve(450, 1000))
+
+    refusal = send_plan(sam, [])
+    expect_blocked(refusal, "feeder", "feeder", 5000, [400, 450])
+    expect_blocked(refusal, "grid", "feeder", 5000, [200, 450])
+    expect ["relay", "verdict", "fault_amps"].map(name => refusal.json_at("blocked.incomer.{name}"))
+      == [`"feeder"`, `"upstream_too_quick"`, "1000"]
+  })
+}
+
 test "an order is followed until its temporary setting is gone" with scenarios {
   with_server(() => {
     (sam, plan) = accept_regrade()

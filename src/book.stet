@@ -1,6 +1,7 @@
 // A study together with settings that pass its margin check. Only this module can make one, so
 // nothing else can be stored as a substation's intended settings.
 import server/store
+import ./margin_report
 import ./margins { keeps_backup_margins, keeps_margins }
 import ./refusal { Refusal }
 import ./study { Name, Settings, Study, is_upstream }
@@ -20,7 +21,7 @@ pub spec fn suits(study: Study, settings: Settings) -> Bool {
 pub fn Book.new(take study: Study, take settings: Settings) -> Book {
   claim succeeds == suits(old study, old settings)
   claim if fails Refusal.inadequate_margins(found) {
-    found == margins.findings(old study, old settings)
+    found == margin_report.findings(old study, old settings)
   }
 
   claim if succeeds {
@@ -33,7 +34,7 @@ pub fn Book.new(take study: Study, take settings: Settings) -> Book {
   unset = study.relays.keys().filter(name => not settings.has(name))
   if not unset.is_empty() { fail Refusal.missing_settings(unset) }
 
-  findings = margins.findings(study, settings)
+  findings = margin_report.findings(study, settings)
   if not findings.is_empty() { fail Refusal.inadequate_margins(findings) }
 
   Book { study, settings }

@@ -1,6 +1,6 @@
 // What's known about the setting that's actually installed in a relay.
 import json { Json }
-import ./margins { Comparison, Verdict, has_true_times, mentions }
+import ./margin_report { Comparison, Times, has_true_times, mentions }
 import ./setting { DelayRow, Millis, Setting }
 import ./study { FaultAmps, Name, Relay, Settings, Study }
 import ./upstream { is_beyond_backup }
@@ -95,35 +95,24 @@ pub fn known_findings(study: Study, installed: Settings) -> List<Comparison> {
     }
   }
 
-  margins.comparisons(study, installed)
-    .map(each => Comparison { ..each, verdict: best_verdict(each, study.margin_ms, installed) })
+  margin_report.comparisons(study, installed)
+    .map(each => Comparison {
+      ..each,
+      verdict: best_times(each, installed).verdict(study.margin_ms),
+    })
     .filter(each => each.verdict is not :ok)
 }
 
 // Gives an unread relay the benefit of the doubt: it trips at once if it's the nearest, as late as
 // can be if it's the backup, and not at all if it's further upstream.
-fn best_verdict(comparison: Comparison, required_ms: Int, installed: Settings) -> Verdict {
-  relay_ms = if installed.has(comparison.relay) {
-    comparison.relay_ms else return :relay_does_not_trip
-  } else {
-    0
+fn best_times(shown: Comparison, installed: Settings) -> Times {
+  is_backup_unread = shown.backup is some(backup) and not installed.has(backup)
+  Times {
+    relay_ms: if installed.has(shown.relay) { shown.relay_ms } else { 0 },
+    has_backup: shown.backup is not none,
+    backup_ms: if is_backup_unread { Int.max_value() } else { shown.backup_ms },
+    upstream_ms: shown.upstream?.trip_ms,
   }
-
-  if comparison.backup is some(backup) {
-    backup_ms = if installed.has(backup) {
-      comparison.backup_ms else return :backup_does_not_trip
-    } else {
-      Int.max_value()
-    }
-
-    if backup_ms - relay_ms < required_ms { return :short_margin }
-  }
-
-  if comparison.upstream is some(first) and first.trip_ms - relay_ms < required_ms {
-    return :upstream_too_quick
-  }
-
-  :ok
 }
 
 // The relay and its backup could have settings that agree with their readings, if they have any,

@@ -1,4 +1,4 @@
-import ./margins { Verdict }
+import ./margin_report { Verdict }
 import ./samples { chain_study, flat, just, pair, pair_study }
 import ./setting { Setting }
 

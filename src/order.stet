@@ -1,6 +1,7 @@
 // Looks for an order of installing settings, one relay at a time, that passes the margin check
 // after every step.
-import ./margins { Comparison, clears_first, is_finding, is_protected, keeps_margins }
+import ./margin_report { Comparison, is_finding }
+import ./margins { clears_first, is_protected, keeps_margins }
 import ./setting { Setting }
 import ./study { Name, Settings, Study }
 import ./upstream { Paths, are_paths_of, keeps_upstream_margins, is_beyond_backup, stays_ahead }

@@ -1,6 +1,7 @@
 // A new book, with a safe order of getting there from the settings that are installed.
 import server/store
 import ./book { Book }
+import ./margin_report
 import ./margins { keeps_margins }
 import ./order {
   find_order, has_no_needless_step, is_backed_up_after, is_safe_order, reaches_target, ends_safely,
@@ -133,7 +134,7 @@ fn plan_through(start: Settings, waypoint: Settings, target: Book) -> Plan {
     return Plan { start, target, second_leg: find_order(target.study, start, target.settings) }
   }
 
-  findings = margins.findings(target.study, waypoint)
+  findings = margin_report.findings(target.study, waypoint)
   if not findings.is_empty() {
     prove every order: List<Name> { not is_safe_order(target.study, start, waypoint, order) } by {
       ends_safely(target.study, start, waypoint, order)

@@ -8,7 +8,7 @@ import server/verbs { Verbs }
 import ./access
 import ./book { Book }
 import ./dates { History }
-import ./margins { Comparison, is_full_report }
+import ./margin_report { Comparison, is_full_report }
 import ./merge { Conflict, Edit, differs_only_by, is_informed, is_made }
 import ./paging
 import ./plan { Plan, is_safe }
@@ -99,7 +99,7 @@ fn reply_for(
       done: left.map(positions => not positions.has(at)),
     }),
     next_step: if status is not :unsafe and left?.first() is some(at) { at + 1 } else { none },
-    margins: margins.comparisons(target.study, target.settings),
+    margins: margin_report.comparisons(target.study, target.settings),
   }
 }
 
@@ -109,7 +109,7 @@ fn current_reply(state: State, substation: Str, id: Str, proposal: Proposal) -> 
   claim if result.summary.value.status is :unsafe {
     state.breach_of(substation, proposal.plan) is some(breach)
       and result.unsafe_step == breach.relay
-      and result.findings == margins.findings(proposal.plan.target.study, breach.installed)
+      and result.findings == margin_report.findings(proposal.plan.target.study, breach.installed)
   } else if result.summary.value.status is :field_failing {
     result.unsafe_step is none and result.findings == state.slips_in(substation, proposal.plan)
   } else {
@@ -121,7 +121,7 @@ fn current_reply(state: State, substation: Str, id: Str, proposal: Proposal) -> 
   if status is :unsafe {
     breach = state.breach_of(substation, proposal.plan) else panic("that's what makes it unsafe")
     reply.unsafe_step = breach.relay
-    reply.findings = margins.findings(proposal.plan.target.study, breach.installed)
+    reply.findings = margin_report.findings(proposal.plan.target.study, breach.installed)
   } else if status is :field_failing {
     reply.findings = state.slips_in(substation, proposal.plan)
   }

@@ -1,5 +1,6 @@
 // How far an accepted plan has got. In this file, `readings` leaves out the relays that are unread.
-import ./margins { Comparison, keeps_margins }
+import ./margin_report { Comparison }
+import ./margins { keeps_margins }
 import ./plan { Plan, are_steps_of, is_safe }
 import ./steps { Breach, Step, all_pass, first_breach, same_start }
 import ./study { Settings, overlaid }
@@ -127,11 +128,11 @@ pub spec fn has_slipped(plan: Plan, readings: Settings) -> Bool {
 pub fn slips_in(plan: Plan, readings: Settings) -> List<Comparison> {
   claim result.is_empty() == not has_slipped(plan, readings)
   claim if not result.is_empty() {
-    result == margins.findings(plan.target.study, overlaid(plan.start, readings))
+    result == margin_report.findings(plan.target.study, overlaid(plan.start, readings))
   }
 
   latest = overlaid(plan.start, readings)
-  if latest == plan.start { [] } else { margins.findings(plan.target.study, latest) }
+  if latest == plan.start { [] } else { margin_report.findings(plan.target.study, latest) }
 }
 
 spec fn is_first_gap(steps: [Step], readings: Settings, gap: Int) -> Bool {

@@ -7,7 +7,7 @@ import server/store
 import server/verbs { Verbs }
 import ./access
 import ./field { Failures, FieldRecord, FieldStatus }
-import ./margins { Comparison }
+import ./margin_report { Comparison }
 import ./paging
 import ./refusal { Refusal }
 import ./setting { Setting }

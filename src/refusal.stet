@@ -1,7 +1,7 @@
 // The refusals that come with a report, so that an engineer can see what to mend.
 import json { Json }
 import server/http { Response }
-import ./margins { Comparison }
+import ./margin_report { Comparison }
 import ./merge { Cause, Part }
 import ./order { Blocked }
 import ./study { Name, Settings }

@@ -5,7 +5,8 @@ import server/store
 import ./access { Role }
 import ./book { Book }
 import ./field { Failures, FieldRecord }
-import ./margins { Comparison }
+import ./margin_report { Comparison }
+import ./margins
 import ./merge { Edit }
 import ./plan { Plan, temporary_setting }
 import ./progress

@@ -8,7 +8,7 @@ import ./book { Book }
 import ./state { Revision, Stamp, State, database, stamp }
 import ./study { Name, Settings, Study }
 import ./paging
-import ./margins
+import ./margin_report { Comparison, is_full_report }
 
 pub fn add_routes(edit router: http.Router<Text>) {
   router.write("POST /substations", create)
@@ -73,21 +73,21 @@ fn show_revision(_: SignedIn<Text>, substation: Name, number: Int) -> RevisionRe
   reply_for(substation, number, error.found(database.state().revisions.get((substation, number))))
 }
 
-data MarginsReply is Json { revision: Int, required_ms: Int, margins: List<margins.Comparison> }
+data MarginsReply is Json { revision: Int, required_ms: Int, margins: List<Comparison> }
 
 fn margins_reply(state: State, substation: Str) -> MarginsReply {
   claim if succeeds {
     state.revisions.row((substation, result.revision))?.book is some(book)
       and result.revision == state.latest(substation)
       and result.required_ms == book.study.margin_ms
-      and margins.is_full_report(result.margins, book.study, book.settings)
+      and is_full_report(result.margins, book.study, book.settings)
   }
 
   book = state.book(substation)
   MarginsReply {
     revision: state.latest(substation),
     required_ms: book.study.margin_ms,
-    margins: margins.comparisons(book.study, book.settings),
+    margins: margin_report.comparisons(book.study, book.settings),
   }
 }
 

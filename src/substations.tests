@@ -202,8 +202,8 @@ test "fault currents are compared as they're listed, even out of order or twice"
   })
 }
 
-fn comparisons_in(reply: Reply, list: Str) -> List<margins.Comparison> {
-  json.decode<List<margins.Comparison>>(reply.json_at(list))
+fn comparisons_in(reply: Reply, list: Str) -> List<Comparison> {
+  json.decode<List<Comparison>>(reply.json_at(list))
 }
 
 test "a relay that's its own backup has no margin" with scenarios {

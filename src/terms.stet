@@ -1,7 +1,7 @@
 // The terms that claims about the stored data are written in. None of this is run.
 import ./dates { History }
 import ./field
-import ./margins { mentions }
+import ./margin_report { mentions }
 import ./merge { Edit, is_informed, is_made }
 import ./plan { is_safe }
 import ./setting { Setting }

@@ -99,27 +99,6 @@ proof fn same_steps_up(a: Study, b: Study, name: Name, steps: Int) {
   if steps > 0 { same_steps_up(a, b, name, steps - 1) }
 }
 
-pub data Trip { relay: Name, trip_ms: Millis }
-
-// The trip is that of the quickest relay beyond the backup, or none if none of them trips.
-pub spec fn is_first_trip(
-  first: Trip?,
-  study: Study,
-  settings: Settings,
-  name: Name,
-  amps: Amps,
-) -> Bool {
-  (if first is some(trip) {
-    is_beyond_backup(study, name, trip.relay)
-      and settings.get(trip.relay)?.trip_ms(amps) == trip.trip_ms
-  })
-    and every other: Name {
-      if is_beyond_backup(study, name, other) and settings.get(other)?.trip_ms(amps) is some(ms) {
-        first is some(trip) and trip.trip_ms <= ms
-      }
-    }
-}
-
 // What the check needs to know of one relay's place in the study. A search keeps these, as it
 // checks many settings. The faults are in rising order, which is quickest for `trip_ms_from`.
 pub data Path { fault_amps: List<FaultAmps>, beyond: Set<Name>, backs_up: List<Name> }
@@ -160,78 +139,6 @@ pub fn paths_of(study: Study) -> Paths {
   var paths = Paths()
   for name, _ in study.relays { paths[name] = path_of(study, name) }
   paths
-}
-
-// Returns the first to trip of the relays beyond this one's backup, for each of its faults.
-pub fn first_trips(study: Study, settings: Settings, name: Name) -> Map<FaultAmps, Trip?> {
-  require study.relays.has(name)
-  claim every amps in study.relays[name].fault_amps {
-    result.get(amps) is some(first) and is_first_trip(first, study, settings, name, amps)
-  }
-
-  path = path_of(study, name)
-  var quickest: List<Quickest?> = List.filled(path.fault_amps.size, none)
-  for relay in path.beyond {
-    invariant quickest.size == path.fault_amps.size
-    invariant every at, amps in path.fault_amps {
-      if quickest[at] is some(found) {
-        path.beyond.has(found.relay) and settings.get(found.relay)?.trip_ms(amps) == found.trip_ms
-      }
-    }
-
-    invariant every at, amps in path.fault_amps {
-      every other in path.beyond {
-        if not _rest.has(other) and settings.get(other)?.trip_ms(amps) is some(ms) {
-          quickest[at] is some(found) and found.trip_ms <= ms
-        }
-      }
-    }
-
-    if settings.get(relay) is some(setting) {
-      keep_quicker(edit quickest, path.fault_amps, relay, setting)
-    }
-  }
-
-  var trips = Map<FaultAmps, Trip?>()
-  for at, amps in path.fault_amps {
-    invariant every done in path.fault_amps[..at] {
-      trips.get(done) is some(first) and is_first_trip(first, study, settings, name, done)
-    }
-
-    trip = quickest[at].map(found => Trip { relay: found.relay, trip_ms: found.trip_ms })
-    prove is_first_trip(trip, study, settings, name, amps)
-    trips[amps] = trip
-  }
-
-  trips
-}
-
-// A Trip that borrows its name, since most are soon replaced.
-data Quickest { relay: read Name, trip_ms: Millis }
-
-fn keep_quicker(
-  edit quickest: List<Quickest?>,
-  fault_amps: [FaultAmps],
-  relay: Name,
-  setting: Setting,
-) {
-  from relay
-  require quickest.size == fault_amps.size
-  claim quickest.size == fault_amps.size and every at, amps in fault_amps {
-    if setting.trip_ms(amps) is some(ms)
-        and not ((old quickest)[at] is some(was) and was.trip_ms <= ms) {
-      quickest[at] is some(now) and now.relay == relay and now.trip_ms == ms
-    } else {
-      identical(quickest[at], (old quickest)[at])
-    }
-  }
-
-  var row: Size = 0
-  for at, amps in fault_amps {
-    trip_ms = setting.trip_ms_from(edit row, amps) else continue
-    if quickest[at] is some(found) and found.trip_ms <= trip_ms { continue }
-    quickest[at] = Quickest { relay, trip_ms }
-  }
 }
 
 spec fn has_gap(amps: Amps, margin_ms: Int, nearest: Setting, further: Setting) -> Bool {

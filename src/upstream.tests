@@ -2,6 +2,7 @@
 // included. The relays have different fault currents, so margins don't add up along a chain.
 import random
 import ./book { Book }
+import ./margin_report
 import ./margins
 import ./order
 import ./plan { Plan }
@@ -105,7 +106,7 @@ test "settings pass only if the nearest relay is ahead of all those upstream" {
     curves = graded_curves(edit rng, places) else continue
     expected = model_passes(places, curves)
     expect margins.passes(study_of(places), settings_of(curves)) == expected
-    expect margins.findings(study_of(places), settings_of(curves)).is_empty() == expected
+    expect margin_report.findings(study_of(places), settings_of(curves)).is_empty() == expected
     if expected { passed += 1 } else { failed += 1 }
   }
 
@@ -115,13 +116,13 @@ test "settings pass only if the nearest relay is ahead of all those upstream" {
 // Takes every safe step, from the other end than the search does. Each relay that's left has to be
 // blocked by a comparison that its step would fail.
 fn check_blocked(places: [Place], installed: [Curve], target: [Curve], blocked: order.Blocked) {
-  var failures = Map<Name, List<margins.Comparison>>()
+  var failures = Map<Name, List<margin_report.Comparison>>()
   for relay in reverse 0..relay_count {
     if installed[relay] == target[relay] { continue }
     var next = copy installed
     next[relay] = target[relay]
     if model_passes(places, next) { return check_blocked(places, next, target, blocked) }
-    failures["{relay}"] = margins.findings(study_of(places), settings_of(next))
+    failures["{relay}"] = margin_report.findings(study_of(places), settings_of(next))
   }
 
   expect blocked.size == failures.size

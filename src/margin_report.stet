@@ -74,8 +74,8 @@ fn compare_relay(study: Study, settings: Settings, name: Name) -> List<Compariso
     == is_protected(study, settings, name, study.relays[name])
 
   relay = study.relays[name]
-  nearest = settings.get(name)
-  backup = if relay.backup is some(next) { settings.get(next) } else { none }
+  nearest: read Setting? = settings.get(name)
+  backup = relay.backup_setting(settings)
   beyond = first_trips(study, settings, name)
   relay.fault_amps.map(amps => {
     first = beyond[amps]

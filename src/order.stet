@@ -1,10 +1,13 @@
 // Looks for an order of installing settings, one relay at a time, that passes the margin check
 // after every step.
 import ./margin_report { Comparison, is_finding }
-import ./margins { clears_first, is_protected, keeps_margins }
+import ./margins {
+  Check, clears_first, is_protected, keeps_margins, keeps_upstream_margins, stays_ahead,
+}
 import ./setting { Setting }
+import ./shortcuts
 import ./study { Name, Settings, Study }
-import ./upstream { Paths, are_paths_of, keeps_upstream_margins, is_beyond_backup, stays_ahead }
+import ./upstream { is_beyond_backup }
 
 // What a relay has installed once those in `done` have been given their target settings.
 pub spec fn setting_after(start: Settings, target: Settings, done: [Name], name: Name) -> Setting? {
@@ -83,8 +86,8 @@ pub fn find_order(study: Study, start: Settings, target: Settings) -> List<Name>
 
   var installed = start, order = List<Name>(), suspects = Suspects()
   var waiting = target.keys().filter(name => start[name] != target[name])
-  paths = upstream.paths_of(study)
-  var failing = margins.failing_relays(study, paths, start)
+  check = Check(study)
+  var failing = check.unprotected_relays(start)
   while not waiting.is_empty() {
     invariant every name: Name {
       installed.get(name) == setting_after(start, target, order, name)
@@ -105,7 +108,7 @@ pub fn find_order(study: Study, start: Settings, target: Settings) -> List<Name>
     }
 
     spec before = installed
-    at = install_one(study, paths, edit installed, failing, target, waiting, edit suspects) else {
+    at = install_one(check, edit installed, failing, target, waiting, edit suspects) else {
       prove every name in waiting { not is_safe_after(study, start, target, order + [name]) } by {
         same_step(study, before, target, [name], start, order + [name])
       }
@@ -118,7 +121,7 @@ pub fn find_order(study: Study, start: Settings, target: Settings) -> List<Name>
         }
       }
 
-      fail Stuck { blocked: why_blocked(study, paths, installed, failing, target, waiting) }
+      fail Stuck { blocked: why_blocked(check, installed, failing, target, waiting) }
     }
 
     order.push(waiting.remove(at))
@@ -136,43 +139,42 @@ type Suspects = Map<Name, List<Name>>
 // Installs the first waiting relay after which the check passes, and returns its position. The step
 // has to mend any relays that are `failing`, which only the field's own settings can have.
 fn install_one(
-  study: Study,
-  paths: Paths,
+  check: Check,
   edit installed: Settings,
   failing: [Name],
   target: Settings,
   waiting: [Name],
   edit suspects: Suspects,
 ) -> Size? {
-  proved require are_paths_of(study, paths)
-  proved require every name, relay in study.relays {
-    failing.has(name) or is_protected(study, installed, name, relay)
+  proved require every name, relay in check.study.relays {
+    failing.has(name) or is_protected(check.study, installed, name, relay)
   }
 
   require every name in waiting { target.has(name) and installed.has(name) }
   claim if result is some(at) {
-    at < waiting.size and keeps_margins(study, installed) and every name: Name {
+    at < waiting.size and keeps_margins(check.study, installed) and every name: Name {
       installed.get(name) == setting_after(old installed, target, [waiting[at]], name)
     }
   }
 
   claim if result is none {
-    installed == old installed
-      and every name in waiting { not is_safe_after(study, old installed, target, [name]) }
+    installed == old installed and every name in waiting {
+      not is_safe_after(check.study, old installed, target, [name])
+    }
   }
 
   for at, name in waiting {
     invariant installed == old installed
     invariant every i in 0..at {
-      not is_safe_after(study, old installed, target, [waiting[i]])
+      not is_safe_after(check.study, old installed, target, [waiting[i]])
     }
 
     previous = replace(edit installed[name], target[name])
-    proof same_check(study, installed, old installed, target, [name])
+    proof same_check(check.study, installed, old installed, target, [name])
     edit others = suspects.get_or_insert(name, [])
-    if not upstream.clashes(study, paths, installed, name, edit others)
-        and margins.backups_pass_around(study, paths, installed, name) {
-      if margins.failing_relay(study, paths, installed, name, failing) is none { return at }
+    if not shortcuts.clashes(check, installed, name, edit others)
+        and shortcuts.backups_pass_around(check, installed, name) {
+      if shortcuts.failing_relay(check, installed, name, failing) is none { return at }
       others = waiting
     }
 
@@ -198,32 +200,31 @@ spec fn blocks(
 }
 
 fn why_blocked(
-  study: Study,
-  paths: Paths,
+  check: Check,
   installed: Settings,
   failing: [Name],
   target: Settings,
   waiting: [Name],
 ) -> Blocked {
-  proved require are_paths_of(study, paths)
-  proved require every name, relay in study.relays {
-    failing.has(name) or is_protected(study, installed, name, relay)
+  proved require every name, relay in check.study.relays {
+    failing.has(name) or is_protected(check.study, installed, name, relay)
   }
 
   require every name in waiting { target.has(name) and installed.has(name) }
   claim every name: Name {
-    result.has(name) == (waiting.has(name) and not is_safe_after(study, installed, target, [name]))
+    result.has(name)
+      == (waiting.has(name) and not is_safe_after(check.study, installed, target, [name]))
   }
 
-  claim every name, shown in result { blocks(study, installed, target, name, shown) }
+  claim every name, shown in result { blocks(check.study, installed, target, name, shown) }
 
   var blocked = Blocked(), tried = copy installed
   for name in waiting {
     invariant tried == installed
 
     previous = replace(edit tried[name], target[name])
-    proof same_check(study, tried, installed, target, [name])
-    if margins.any_finding(study, paths, tried, name, failing) is some(finding) {
+    proof same_check(check.study, tried, installed, target, [name])
+    if shortcuts.any_finding(check, tried, name, failing) is some(finding) {
       blocked[name] = finding
     }
 

@@ -1,8 +1,8 @@
 // Follows a list of steps, from settings that needn't be those that they were found for.
-import ./margins { keeps_margins }
+import ./margins { Check, keeps_margins }
 import ./setting { Setting }
 import ./study { Name, Settings, Study }
-import ./upstream
+import ./shortcuts
 
 // A step is `temporary` if its `to` isn't the relay's planned setting.
 pub data Step { relay: Name, from: Setting, to: Setting, temporary: Bool }
@@ -44,8 +44,8 @@ pub fn first_breach(study: Study, found: Settings, steps: [Step]) -> Breach? {
   }
 
   var installed = found
-  paths = upstream.paths_of(study)
-  var failing = margins.failing_relays(study, paths, found)
+  check = Check(study)
+  var failing = check.unprotected_relays(found)
   for at, step in steps {
     invariant are_left_by(found, steps[..at], installed)
     invariant all_pass(study, found, steps[..at])
@@ -54,7 +54,7 @@ pub fn first_breach(study: Study, found: Settings, steps: [Step]) -> Breach? {
     }
 
     installed[step.relay] = step.to
-    if margins.failing_relay(study, paths, installed, step.relay, failing) is not none {
+    if shortcuts.failing_relay(check, installed, step.relay, failing) is not none {
       return Breach { relay: step.relay, installed }
     }
 

@@ -30,6 +30,8 @@ pub data Study is Json { margin_ms: Margin, relays: Relays }
 // Settings by the name of their relay.
 pub type Settings = Map<Name, Setting>
 
+pub fn Relay.backup_setting(self, settings: Settings) -> read Setting? { settings.get(try @backup) }
+
 // Returns `base`, with each setting replaced by that relay's in `newer`, if it has one.
 pub fn overlaid(base: Settings, newer: Settings) -> Settings {
   claim every name: Name {

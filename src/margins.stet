@@ -83,7 +83,7 @@ pub type Check { pub readonly study: read Study, paths: Map<Name, Path> }
 
 // One relay's faults, in rising order since that's quickest for `keeps_gap`, and the relays that
 // their current flows through beyond its backup.
-data Path { fault_amps: List<FaultAmps>, beyond: Set<Name>, backs_up: List<Name> }
+data Path { fault_amps: List<FaultAmps>, beyond: Set<Name> }
 
 spec fn is_path_of(study: Study, name: Name, path: Path) -> Bool {
   study.relays.get(name) is some(relay)
@@ -105,18 +105,8 @@ fn path_of(study: Study, name: Name) -> Path {
   require study.relays.has(name)
   claim is_path_of(study, name, result)
 
-  Path {
-    fault_amps: study.relays[name].fault_amps.sorted(),
-    beyond: beyond_backup(study, name),
-    backs_up: study.relays.filter_map((other, relay) => if relay.backup == name {
-      copy other
-    } else {
-      none
-    }),
-  }
+  Path { fault_amps: study.relays[name].fault_amps.sorted(), beyond: beyond_backup(study, name) }
 }
-
-pub fn Check.backed_up_by(self, name: Name) -> [Name] { @paths[name].backs_up }
 
 // The whole check. Returns the relays that have a finding.
 pub fn Check.unprotected_relays(self, settings: Settings) -> List<Name> {

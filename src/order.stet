@@ -1,11 +1,10 @@
 // Looks for an order of installing settings, one relay at a time, that passes the margin check
 // after every step.
 import ./margin_report { Comparison, is_finding }
-import ./margins {
-  Check, clears_first, is_protected, keeps_margins, keeps_upstream_margins, stays_ahead,
-}
+import ./margins { clears_first, keeps_margins, keeps_upstream_margins, stays_ahead }
+import ./rehearsal { Rehearsal, after_step }
 import ./setting { Setting }
-import ./shortcuts
+import ./shortcuts { Shortcuts }
 import ./study { Name, Settings, Study }
 import ./upstream { is_beyond_backup }
 
@@ -84,13 +83,12 @@ pub fn find_order(study: Study, start: Settings, target: Settings) -> List<Name>
     every other: List<Name> { not is_safe_order(study, start, target, other) }
   }
 
-  var installed = start, order = List<Name>(), suspects = Suspects()
+  var rehearsal = Rehearsal(study, start), shortcuts = Shortcuts(study), order = List<Name>()
   var waiting = target.keys().filter(name => start[name] != target[name])
-  check = Check(study)
-  var failing = check.unprotected_relays(start)
   while not waiting.is_empty() {
+    invariant identical(rehearsal.check.study, study)
     invariant every name: Name {
-      installed.get(name) == setting_after(start, target, order, name)
+      rehearsal.installed.get(name) == setting_after(start, target, order, name)
     }
 
     invariant every name in waiting {
@@ -107,8 +105,8 @@ pub fn find_order(study: Study, start: Settings, target: Settings) -> List<Name>
       order.has(name) or waiting.has(name) or start.get(name) == setting
     }
 
-    spec before = installed
-    at = install_one(check, edit installed, failing, target, waiting, edit suspects) else {
+    spec before = rehearsal.installed
+    at = install_one(edit rehearsal, edit shortcuts, target, waiting) else {
       prove every name in waiting { not is_safe_after(study, start, target, order + [name]) } by {
         same_step(study, before, target, [name], start, order + [name])
       }
@@ -121,64 +119,48 @@ pub fn find_order(study: Study, start: Settings, target: Settings) -> List<Name>
         }
       }
 
-      fail Stuck { blocked: why_blocked(check, installed, failing, target, waiting) }
+      fail Stuck { blocked: why_blocked(edit rehearsal, target, waiting) }
     }
 
     order.push(waiting.remove(at))
-    failing.clear()
-    proof same_check(study, installed, start, target, order)
+    proof same_check(study, rehearsal.installed, start, target, order)
   }
 
   order
 }
 
-// For each relay whose step has failed the whole check, the others that may still hold it up.
-// Without these, trying it again after every step would take seconds on a long chain.
-type Suspects = Map<Name, List<Name>>
-
-// Installs the first waiting relay after which the check passes, and returns its position. The step
-// has to mend any relays that are `failing`, which only the field's own settings can have.
+// Installs the first waiting relay after which the check passes, and returns its position.
 fn install_one(
-  check: Check,
-  edit installed: Settings,
-  failing: [Name],
+  edit rehearsal: Rehearsal,
+  edit shortcuts: Shortcuts,
   target: Settings,
   waiting: [Name],
-  edit suspects: Suspects,
 ) -> Size? {
-  proved require every name, relay in check.study.relays {
-    failing.has(name) or is_protected(check.study, installed, name, relay)
-  }
+  require every name in waiting { target.has(name) and rehearsal.installed.has(name) }
 
-  require every name in waiting { target.has(name) and installed.has(name) }
+  spec study = (old rehearsal).check.study
+  spec before = (old rehearsal).installed
+  claim identical(rehearsal.check.study, study)
   claim if result is some(at) {
-    at < waiting.size and keeps_margins(check.study, installed) and every name: Name {
-      installed.get(name) == setting_after(old installed, target, [waiting[at]], name)
+    at < waiting.size and keeps_margins(study, rehearsal.installed) and every name: Name {
+      rehearsal.installed.get(name) == setting_after(before, target, [waiting[at]], name)
     }
   }
 
   claim if result is none {
-    installed == old installed and every name in waiting {
-      not is_safe_after(check.study, old installed, target, [name])
-    }
+    rehearsal.installed == before
+      and every name in waiting { not is_safe_after(study, before, target, [name]) }
   }
 
   for at, name in waiting {
-    invariant installed == old installed
-    invariant every i in 0..at {
-      not is_safe_after(check.study, old installed, target, [waiting[i]])
-    }
+    invariant identical(rehearsal.check.study, study) and rehearsal.installed == before
+    invariant every i in 0..at { not is_safe_after(study, before, target, [waiting[i]]) }
 
-    previous = replace(edit installed[name], target[name])
-    proof same_check(check.study, installed, old installed, target, [name])
-    edit others = suspects.get_or_insert(name, [])
-    if not shortcuts.clashes(check, installed, name, edit others)
-        and shortcuts.backups_pass_around(check, installed, name) {
-      if shortcuts.failing_relay(check, installed, name, failing) is none { return at }
-      others = waiting
-    }
-
-    installed[name] = previous
+    setting = target[name]
+    proof same_check(study, after_step(rehearsal.installed, name, setting), before, target, [name])
+    if shortcuts.rule_out(rehearsal, name, setting) { continue }
+    if rehearsal.try_step(name, setting) { return at }
+    shortcuts.note_failure(name, waiting)
   }
 
   none
@@ -199,36 +181,29 @@ spec fn blocks(
   }
 }
 
-fn why_blocked(
-  check: Check,
-  installed: Settings,
-  failing: [Name],
-  target: Settings,
-  waiting: [Name],
-) -> Blocked {
-  proved require every name, relay in check.study.relays {
-    failing.has(name) or is_protected(check.study, installed, name, relay)
-  }
+fn why_blocked(edit rehearsal: Rehearsal, target: Settings, waiting: [Name]) -> Blocked {
+  require every name in waiting { target.has(name) and rehearsal.installed.has(name) }
 
-  require every name in waiting { target.has(name) and installed.has(name) }
+  spec study = (old rehearsal).check.study
+  spec installed = (old rehearsal).installed
   claim every name: Name {
-    result.has(name)
-      == (waiting.has(name) and not is_safe_after(check.study, installed, target, [name]))
+    result.has(name) == (waiting.has(name) and not is_safe_after(study, installed, target, [name]))
   }
 
-  claim every name, shown in result { blocks(check.study, installed, target, name, shown) }
+  claim every name, shown in result { blocks(study, installed, target, name, shown) }
 
-  var blocked = Blocked(), tried = copy installed
+  var blocked = Blocked()
   for name in waiting {
-    invariant tried == installed
+    invariant identical(rehearsal.check.study, study) and rehearsal.installed == installed
 
-    previous = replace(edit tried[name], target[name])
-    proof same_check(check.study, tried, installed, target, [name])
-    if shortcuts.any_finding(check, tried, name, failing) is some(finding) {
-      blocked[name] = finding
-    }
-
-    tried[name] = previous
+    proof same_check(
+      study,
+      after_step(rehearsal.installed, name, target[name]),
+      installed,
+      target,
+      [name],
+    )
+    if rehearsal.finding_after(name, target[name]) is some(finding) { blocked[name] = finding }
   }
 
   blocked

@@ -1,8 +1,8 @@
 // Follows a list of steps, from settings that needn't be those that they were found for.
-import ./margins { Check, keeps_margins }
+import ./margins { keeps_margins }
+import ./rehearsal { Rehearsal, after_step }
 import ./setting { Setting }
 import ./study { Name, Settings, Study }
-import ./shortcuts
 
 // A step is `temporary` if its `to` isn't the relay's planned setting.
 pub data Step { relay: Name, from: Setting, to: Setting, temporary: Bool }
@@ -43,22 +43,18 @@ pub fn first_breach(study: Study, found: Settings, steps: [Step]) -> Breach? {
     }
   }
 
-  var installed = found
-  check = Check(study)
-  var failing = check.unprotected_relays(found)
+  var rehearsal = Rehearsal(study, found)
   for at, step in steps {
-    invariant are_left_by(found, steps[..at], installed)
+    invariant identical(rehearsal.check.study, study)
+    invariant are_left_by(found, steps[..at], rehearsal.installed)
     invariant all_pass(study, found, steps[..at])
-    invariant every name, relay in study.relays {
-      failing.has(name) or margins.is_protected(study, installed, name, relay)
-    }
 
-    installed[step.relay] = step.to
-    if shortcuts.failing_relay(check, installed, step.relay, failing) is not none {
+    if not rehearsal.try_step(step.relay, step.to) {
+      installed = after_step(rehearsal.installed, step.relay, step.to)
+      prove are_left_by(found, steps[..at + 1], installed)
+      prove not passes_after(study, found, steps[..at + 1])
       return Breach { relay: step.relay, installed }
     }
-
-    failing.clear()
   }
 
   none

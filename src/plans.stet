@@ -16,6 +16,7 @@ import ./progress
 import ./refusal { ConflictReport, Refusal }
 import ./state { Change, Changes, PlanStatus, Proposal, Revision, Stamp, State, database, stamp }
 import ./steps { Step }
+import ./stored_field { await_readings, current_readings, current_readings_among }
 import ./study { Name, Settings }
 import ./terms
 
@@ -40,7 +41,7 @@ Summary is Json { writes_null = true }
 // Returns the positions of the steps that aren't done, or none unless the plan is being installed.
 fn progress_of(state: State, substation: Str, plan: Plan, status: PlanStatus) -> List<Int>? {
   if status is not :accepted | :field_failing | :unsafe { return none }
-  progress.positions_left(plan, state.readings_for(substation, plan))
+  progress.positions_left(plan, current_readings_among(state, substation, plan.start))
 }
 
 fn summary_for(id: Str, proposal: Proposal, status: PlanStatus, left: List<Int>?) -> Summary {
@@ -74,8 +75,10 @@ fn reply_for(
   claim result.steps.map(shown => shown.step.value) == proposal.plan.steps()
   claim is_full_report(result.margins, proposal.plan.target.study, proposal.plan.target.settings)
 
-  spec not_done =
-    progress.positions_left(proposal.plan, state.readings_for(substation, proposal.plan))
+  spec not_done = progress.positions_left(
+    proposal.plan,
+    current_readings_among(state, substation, proposal.plan.start),
+  )
   claim if status is :accepted | :field_failing | :unsafe {
     result.summary.value.steps_left == not_done.size
       and every at, shown in result.steps { shown.done == (not not_done.has(at)) }
@@ -247,7 +250,7 @@ fn proposal_for(
   batch = open_changes(state, substation, ids)
   base_revision = state.latest(substation)
   outdated = History { state, substation }.outdated_edits(base_revision, batch)
-  plan = plan_for(current, batch, outdated, state.installed(substation), via)
+  plan = plan_for(current, batch, outdated, current_readings(state, substation), via)
   Proposal { plan, base_revision, changes: batch.keys(), proposed }
 }
 
@@ -347,8 +350,8 @@ fn add_revision(edit state: State, tx: Tx, substation: Name, id: Str, proposal: 
   revision = Revision { book: proposal.plan.target, accepted: stamp(tx), plan: id }
   state.revisions.insert((substation, proposal.base_revision + 1), revision)
   accept_changes(edit state.changes, substation, proposal.changes, revision.accepted)
-  state.await_readings(substation, proposal.plan.order(), tx.now)
-  prove if state.readings_for(substation, proposal.plan) returns readings {
+  await_readings(edit state.field, substation, proposal.plan.order(), tx.now)
+  prove if current_readings_among(state, substation, proposal.plan.start) returns readings {
     progress.is_unstarted(proposal.plan, readings)
   }
 }

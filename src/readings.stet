@@ -3,15 +3,15 @@ import error
 import json { Json }
 import server/http { Request, Response, SignedIn }
 import server/saved_state { Tx }
-import server/store
 import server/verbs { Verbs }
 import ./access
-import ./field { Failures, FieldRecord, FieldStatus }
+import ./field { Failures, FieldStatus }
 import ./margin_report { Comparison }
 import ./paging
 import ./refusal { Refusal }
 import ./setting { Setting }
 import ./state { Reading, Stamp, State, database, stamp }
+import ./stored_field { current_readings, record_reading, temporary_settings }
 import ./study { Name, Settings }
 
 pub fn add_routes(edit router: http.Router<Text>) {
@@ -51,7 +51,7 @@ fn add_reading(edit state: State, edit tx: Tx, substation: Name, new: NewReading
 
   // A reading with no time is the newest, even if the server's clock has been set back.
   if new.read_at is not none { check_in_time(state, substation, new.settings, read_at) }
-  show_in_field(edit state.field, substation, new.settings, read_at)
+  record_reading(edit state.field, substation, new.settings, read_at)
 
   id = tx.new_id()
   state.readings.insert((substation, id), Reading {
@@ -86,26 +86,6 @@ fn check_in_time(state: State, substation: Str, settings: Settings, read_at: Mom
   }
 
   if not late.is_empty() { fail Refusal.out_of_date(late, needed) }
-}
-
-fn show_in_field(
-  edit records: store.Table<(Text, Text), FieldRecord>,
-  substation: Str,
-  settings: Settings,
-  read_at: Moment,
-) {
-  claim every key: (Text, Text) {
-    if key.0 == substation and settings.get(key.1) is some(setting) {
-      records.row(key) == field.record_after((old records).row(key), setting, read_at)
-    } else {
-      records.row(key) == (old records).row(key)
-    }
-  }
-
-  for name, setting in settings {
-    earlier = records.get((substation, name))
-    records.put((substation, name), field.record_after(earlier, setting, read_at))
-  }
 }
 
 fn upload(caller: SignedIn<Text>, request: Request, substation: Name, new: NewReading) -> Response {
@@ -150,21 +130,26 @@ fn field_reply(state: State, substation: Str) -> FieldReply {
       result.relays.get(name) is some(shown)
         and shown.intended == intended
         and shown.installed == state.field.row((substation, name))?.installed
-        and shown.status
-          == field.status(intended, state.temporary_settings(substation).get(name), shown.installed)
+        and shown.status == field.status(
+          intended,
+          temporary_settings(state, substation).get(name),
+          shown.installed,
+        )
     }
   }
 
   claim if succeeds {
     result.findings
-      == field.known_findings(state.book(substation).study, state.installed(substation))
+      == field.known_findings(state.book(substation).study, current_readings(state, substation))
   }
 
-  claim if succeeds { result.suspected == state.failures(substation).suspected }
+  claim if succeeds {
+    result.suspected == stored_field.failures(state, substation).suspected
+  }
 
   var relays = Map<Name, RelayInField>()
   book = state.book(substation)
-  temporary = state.temporary_settings(substation)
+  temporary = temporary_settings(state, substation)
   for name, intended in book.settings {
     record = state.field.get((substation, name))
     relays[name] = RelayInField {
@@ -175,7 +160,7 @@ fn field_reply(state: State, substation: Str) -> FieldReply {
     }
   }
 
-  Failures { findings, suspected } = state.failures(substation)
+  Failures { findings, suspected } = stored_field.failures(state, substation)
   FieldReply { revision: state.latest(substation), relays, findings, suspected }
 }
 

@@ -6,14 +6,15 @@ import server/saved_state { Tx }
 import server/store
 import ./access { Role }
 import ./book { Book }
-import ./field { Failures, FieldRecord }
+import ./field { FieldRecord }
 import ./margin_report { Comparison }
 import ./margins
 import ./merge { Edit }
-import ./plan { Plan, temporary_setting }
+import ./plan { Plan }
 import ./progress
 import ./rules
 import ./steps { Breach, all_pass }
+import ./stored_field { current_readings_among }
 import ./study { Name, Settings, overlaid }
 import ./terms
 
@@ -30,6 +31,8 @@ pub data Revision {
 }
 
 pub data Reading { settings: Settings, read_at: Moment, uploaded: Stamp }
+
+pub type FieldRecords = store.Table<(Text, Text), FieldRecord>
 
 pub type ChangeStatus = open | accepted | withdrawn
 
@@ -111,131 +114,6 @@ pub fn State.accepted_in(self, substation: Str, change: Text) -> Int? {
   none
 }
 
-// Returns the installed settings of the substation's relays, apart from those that are unread.
-pub fn State.installed(self, substation: Str) -> Settings {
-  claim if succeeds { terms.is_in_field(self, substation, result) }
-  claim if succeeds {
-    every name, _ in @book(substation).settings {
-      result.get(name) == @field.row((substation, name))?.installed
-    }
-  }
-
-  claim if succeeds {
-    every name, _ in result { @book(substation).settings.has(name) }
-  }
-
-  var installed = Settings()
-  for name in @book(substation).settings.keys() {
-    if @field.get((substation, name))?.installed is some(setting) { installed[name] = setting }
-  }
-
-  installed
-}
-
-// Like `installed`, but a relay that an order made unread is at its latest reading. That's the last
-// accepted plan's start, since a plan is accepted only while every relay is read as it found it.
-pub fn State.latest_readings(self, substation: Str) -> Settings {
-  claim if succeeds {
-    every name: Name {
-      result.get(name)
-        == (@installed(substation).get(name)
-          else terms.start_of_last_order(self, substation, @latest(substation), name))
-    }
-  }
-
-  var readings = @installed(substation), number = @latest(substation)
-  var unread = @book(substation).settings.keys().filter(name => not readings.has(name))
-  while number >= 1 and not unread.is_empty() {
-    invariant every name in unread { not readings.has(name) }
-    invariant every name: Name {
-      if not readings.has(name) {
-        terms.start_of_last_order(self, substation, @latest(substation), name)
-          == if unread.has(name) {
-            terms.start_of_last_order(self, substation, number, name)
-          } else {
-            none
-          }
-      }
-    }
-
-    // A relay that's missing here was added by a later study, so no earlier reading is of it.
-    revision = @revisions.get((substation, number)) else panic("no number is skipped")
-    unread.retain(name => revision.book.settings.has(name))
-    if revision.plan is some(id) {
-      proposal = @proposals.get((substation, id)) else panic("no plan is removed")
-      for name, setting in proposal.plan.start {
-        invariant every other: Name {
-          readings.get(other)
-            == if unread.has(other) and not _rest.has(other) {
-              proposal.plan.start.get(other)
-            } else {
-              @installed(substation).get(other)
-            }
-        }
-
-        if unread.has(name) { readings[name] = setting }
-      }
-
-      break
-    }
-
-    number -= 1
-  }
-
-  readings
-}
-
-// Returns the temporary settings of the plan that's accepted or unsafe, if there's one.
-pub fn State.temporary_settings(self, substation: Str) -> Settings {
-  claim if succeeds {
-    match @revisions.row((substation, @latest(substation)))?.plan {
-      some(id) => @proposals.row((substation, id)) is some(proposal)
-        and every name: Name { result.get(name) == temporary_setting(proposal.plan, name) }
-      none => result.is_empty()
-    }
-  }
-
-  revision = @revisions.get((substation, @latest(substation))) else panic("no number is skipped")
-  id = revision.plan else return Settings()
-  proposal = @proposals.get((substation, id)) else panic("no plan is removed")
-  proposal.plan.temporary_settings()
-}
-
-pub fn State.failures(self, substation: Str) -> Failures {
-  field.failures(@book(substation).study, @installed(substation), @latest_readings(substation))
-}
-
-// Returns the installed settings of a plan's relays, apart from those that are unread.
-pub fn State.readings_for(self, substation: Str, plan: Plan) -> Settings {
-  claim every name: Name {
-    result.get(name)
-      == if plan.start.has(name) { @field.row((substation, name))?.installed } else { none }
-  }
-
-  var readings = Settings()
-  for name, _ in plan.start {
-    if @field.get((substation, name))?.installed is some(setting) { readings[name] = setting }
-  }
-
-  readings
-}
-
-// Marks relays as unread, because they're about to be set and earlier readings can't be trusted.
-pub fn State.await_readings(edit self, substation: Str, relays: [Name], now: Moment) {
-  claim identical(self, State { ..old self, field: @field })
-  claim every key: (Text, Text) {
-    if key.0 == substation and relays.any(name => name == key.1) {
-      @field.row(key) == field.record_after((old @field).row(key), none, now)
-    } else {
-      identical(@field.row(key), (old @field).row(key))
-    }
-  }
-
-  for name in relays {
-    @field.put((substation, name), field.record_after(@field.get((substation, name)), none, now))
-  }
-}
-
 pub type PlanStatus =
   | ready
   | accepted
@@ -254,7 +132,7 @@ pub fn State.plan_status(self, substation: Str, id: Str, proposal: Proposal) -> 
   spec is_overtaken = @revisions.row((substation, proposal.base_revision + 2)) is not none
   spec has_open_changes = terms.are_open(self, substation, proposal.changes)
   spec has_same_start = terms.is_in_field(self, substation, proposal.plan.start)
-  spec readings = @readings_for(substation, proposal.plan)
+  spec readings = current_readings_among(self, substation, proposal.plan.start)
   spec is_safe_now = all_pass(
     proposal.plan.target.study,
     overlaid(proposal.plan.start, readings),
@@ -294,11 +172,11 @@ pub fn State.plan_status(self, substation: Str, id: Str, proposal: Proposal) -> 
 
 // Follows an accepted order from the latest readings, with any unread relay as the plan found it.
 pub fn State.breach_of(self, substation: Str, plan: Plan) -> Breach? {
-  progress.breach_of(plan, @readings_for(substation, plan))
+  progress.breach_of(plan, current_readings_among(self, substation, plan.start))
 }
 
 pub fn State.slips_in(self, substation: Str, plan: Plan) -> List<Comparison> {
-  progress.slips_in(plan, @readings_for(substation, plan))
+  progress.slips_in(plan, current_readings_among(self, substation, plan.start))
 }
 
 fn State.are_open(self, substation: Str, changes: [Text]) -> Bool {

@@ -4,6 +4,7 @@ import ./book { overtaken_book }
 import ./merge { delay, pickup }
 import ./samples { flat, just, pair, pair_study }
 import ./setting { Millis, Setting }
+import ./stored_field { await_readings }
 import ./study { Relay, Study }
 
 fn now() -> Moment { Moment.epoch() + 9h }
@@ -65,7 +66,7 @@ fn revise(edit state: State, feeder_ms: Millis, plan: Text?, number: Int = 2) {
   put_revision(edit state, feeder_ms, plan, number)
   if plan is not none {
     close_change(edit state, :accepted)
-    state.await_readings("north", ["feeder"], now())
+    await_readings(edit state.field, "north", ["feeder"], now())
   }
 }
 
@@ -122,7 +123,7 @@ test "a plan that's out of date can't be the reason for a revision" {
   expect withdrawn.changes.update(("north", "c"), change => change.close(:withdrawn, signed()))
   expect not is_allowed(withdrawn, :senior, state => revise(edit state, 300, "p"))
 
-  unread.await_readings("north", ["incomer"], now())
+  await_readings(edit unread.field, "north", ["incomer"], now())
   expect not is_allowed(unread, :senior, state => revise(edit state, 300, "p"))
 }
 
@@ -198,7 +199,7 @@ test "a change is accepted together with a revision for its plan, and never othe
   expect not is_allowed(planned(), :senior, state => put_revision(edit state, 300, "p"))
   expect not is_allowed(planned(), :senior, state => {
     put_revision(edit state, 300, "p")
-    state.await_readings("north", ["feeder"], now())
+    await_readings(edit state.field, "north", ["feeder"], now())
   })
 
   expect not is_allowed(planned(), :senior, state => close_change(edit state, :accepted))

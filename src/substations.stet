@@ -6,6 +6,7 @@ import server/verbs { Verbs }
 import ./access
 import ./book { Book }
 import ./state { Revision, Stamp, State, database, stamp }
+import ./stored_field { await_readings }
 import ./study { Name, Settings, Study }
 import ./paging
 import ./margin_report { Comparison, is_full_report }
@@ -125,7 +126,7 @@ fn revise_study(
 
     revision = Revision { book, accepted: stamp(tx), no_backup }
     state.revisions.insert((substation, latest + 1), revision)
-    state.await_readings(substation, new.settings.keys(), tx.now)
+    await_readings(edit state.field, substation, new.settings.keys(), tx.now)
     http.json_of(200, reply_for(substation, latest + 1, revision))
   })
 }

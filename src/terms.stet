@@ -6,6 +6,7 @@ import ./merge { Edit, is_informed, is_made }
 import ./plan { is_safe }
 import ./setting { Setting }
 import ./state { Changes, Proposal, State }
+import ./stored_field { current_readings, last_known_readings }
 import ./study { Name, Settings }
 
 pub spec fn edits_of(changes: Changes, substation: Str, id: Text) -> [Edit] {
@@ -229,8 +230,8 @@ pub spec fn forgets_no_reading(before: State, after: State, substation: Str, bas
 // The harm to anyone who reads the field report: a failure goes from it, with nothing mended.
 pub proof fn accepting_hides_no_failure(before: State, after: State, substation: Text, base: Int) {
   require forgets_no_reading(before, after, substation, base)
-  claim if before.failures(substation) returns was {
-    if after.failures(substation) returns now {
+  claim if stored_field.failures(before, substation) returns was {
+    if stored_field.failures(after, substation) returns now {
       every shown in was.findings {
         mentions(now.findings, shown.relay, shown.fault_amps)
           or mentions(now.suspected, shown.relay, shown.fault_amps)
@@ -239,23 +240,23 @@ pub proof fn accepting_hides_no_failure(before: State, after: State, substation:
   }
 
   if before.book(substation) returns was
-      and before.installed(substation) returns found
+      and current_readings(before, substation) returns found
       and after.book(substation) returns now
-      and after.installed(substation) returns installed
-      and after.latest_readings(substation) returns latest {
+      and current_readings(after, substation) returns installed
+      and last_known_readings(after, substation) returns latest {
     prove after.latest(substation) == base + 1
     prove every name: Name { found.get(name) == latest.get(name) }
     field.same_failures(was.study, found, now.study, latest)
     if latest == installed { field.same_failures(was.study, found, now.study, installed) }
-    prove if after.failures(substation) returns report {
+    prove if stored_field.failures(after, substation) returns report {
       identical(report, field.failures(now.study, installed, latest))
     }
 
-    prove if before.failures(substation) returns earlier {
+    prove if stored_field.failures(before, substation) returns earlier {
       earlier.findings == field.known_findings(was.study, found)
     }
 
-    prove if after.failures(substation) returns report
+    prove if stored_field.failures(after, substation) returns report
         and field.known_findings(now.study, latest) returns later {
       every shown in later {
         mentions(report.findings, shown.relay, shown.fault_amps) or report.suspected.has(shown)

@@ -14,7 +14,8 @@ import ./paging
 import ./plan { Plan, is_safe }
 import ./progress
 import ./refusal { ConflictReport, Refusal }
-import ./state { Change, Changes, PlanStatus, Proposal, Revision, Stamp, State, database, stamp }
+import ./standing { PlanStatus, Standing, standing_of }
+import ./state { Change, Changes, Proposal, Revision, Stamp, State, database, stamp }
 import ./steps { Step }
 import ./stored_field { await_readings, current_readings, current_readings_among }
 import ./study { Name, Settings }
@@ -108,25 +109,27 @@ fn reply_for(
 
 // Returns the plan as it stands now.
 fn current_reply(state: State, substation: Str, id: Str, proposal: Proposal) -> PlanReply {
-  claim result.summary.value.status == state.plan_status(substation, id, proposal)
+  spec readings = current_readings_among(state, substation, proposal.plan.start)
+  claim result.summary.value.status == standing_of(state, substation, id, proposal).status
   claim if result.summary.value.status is :unsafe {
-    state.breach_of(substation, proposal.plan) is some(breach)
+    progress.breach_of(proposal.plan, readings) is some(breach)
       and result.unsafe_step == breach.relay
       and result.findings == margin_report.findings(proposal.plan.target.study, breach.installed)
   } else if result.summary.value.status is :field_failing {
-    result.unsafe_step is none and result.findings == state.slips_in(substation, proposal.plan)
+    result.unsafe_step is none and result.findings == progress.slips_in(proposal.plan, readings)
   } else {
     result.unsafe_step is none and result.findings.is_empty()
   }
 
-  status = state.plan_status(substation, id, proposal)
+  Standing { status, warning } = standing_of(state, substation, id, proposal)
   var reply = reply_for(state, substation, id, proposal, status)
-  if status is :unsafe {
-    breach = state.breach_of(substation, proposal.plan) else panic("that's what makes it unsafe")
-    reply.unsafe_step = breach.relay
-    reply.findings = margin_report.findings(proposal.plan.target.study, breach.installed)
-  } else if status is :field_failing {
-    reply.findings = state.slips_in(substation, proposal.plan)
+  match take warning {
+    some(:breach(breach)) => {
+      reply.unsafe_step = breach.relay
+      reply.findings = margin_report.findings(proposal.plan.target.study, breach.installed)
+    }
+    some(:slips(slips)) => reply.findings = slips
+    none => {}
   }
 
   reply
@@ -278,7 +281,7 @@ fn list(
     state.check_exists(substation)
     rows = state.proposals.all().under(substation).reversed()
     paging.reply(rows.page(wanted.from, wanted.limit, ((_, id), proposal) => {
-      status = state.plan_status(substation, id, proposal)
+      status = standing_of(state, substation, id, proposal).status
       summary_for(id, proposal, status, progress_of(state, substation, proposal.plan, status))
     }))
   })
@@ -319,8 +322,8 @@ fn add_revision(edit state: State, tx: Tx, substation: Name, id: Str, proposal: 
   proved require identical(state.proposals.row((substation, id)), some(proposal))
 
   // So the reply needn't check the order again, which would keep other writers waiting.
-  claim if state.plan_status(substation, id, proposal) returns shown {
-    if succeeds and terms.skips_no_revision(old state) { shown is :accepted }
+  claim if standing_of(state, substation, id, proposal) returns shown {
+    if succeeds and terms.skips_no_revision(old state) { shown.status is :accepted }
   }
 
   // So no failure goes from the field report (`terms.accepting_hides_no_failure`).
@@ -337,7 +340,7 @@ fn add_revision(edit state: State, tx: Tx, substation: Name, id: Str, proposal: 
     terms.has_every_accepted_change(state)
   }
 
-  status = state.plan_status(substation, id, proposal)
+  status = standing_of(state, substation, id, proposal).status
   if status is not :ready {
     fail error.conflict("The plan's status is {status}.", code: "not_ready")
   }

@@ -7,15 +7,11 @@ import server/store
 import ./access { Role }
 import ./book { Book }
 import ./field { FieldRecord }
-import ./margin_report { Comparison }
 import ./margins
 import ./merge { Edit }
 import ./plan { Plan }
-import ./progress
 import ./rules
-import ./steps { Breach, all_pass }
-import ./stored_field { current_readings_among }
-import ./study { Name, Settings, overlaid }
+import ./study { Name, Settings }
 import ./terms
 
 // Who did something, by their account's id, and when.
@@ -112,77 +108,4 @@ pub fn State.accepted_in(self, substation: Str, change: Text) -> Int? {
   }
 
   none
-}
-
-pub type PlanStatus =
-  | ready
-  | accepted
-  // It was accepted, but by the latest readings, a step that remains would fail the check.
-  | unsafe
-  // It isn't unsafe, but the latest readings fail the check, and aren't all as it found them.
-  | field_failing
-  | superseded  // It was accepted, but the book has moved on, so its order mustn't be followed.
-  | book_changed
-  | change_withdrawn
-  | field_changed
-
-// A plan is ready to be accepted only while all that it was worked out from still stands.
-pub fn State.plan_status(self, substation: Str, id: Str, proposal: Proposal) -> PlanStatus {
-  spec next_revision = @revisions.row((substation, proposal.base_revision + 1))
-  spec is_overtaken = @revisions.row((substation, proposal.base_revision + 2)) is not none
-  spec has_open_changes = terms.are_open(self, substation, proposal.changes)
-  spec has_same_start = terms.is_in_field(self, substation, proposal.plan.start)
-  spec readings = current_readings_among(self, substation, proposal.plan.start)
-  spec is_safe_now = all_pass(
-    proposal.plan.target.study,
-    overlaid(proposal.plan.start, readings),
-    progress.remaining_steps(proposal.plan, readings),
-  )
-  claim match result {
-    :ready => next_revision is none and has_open_changes and has_same_start
-    :accepted => next_revision?.plan == id and not is_overtaken and is_safe_now
-    :field_failing => next_revision?.plan == id
-      and not is_overtaken
-      and is_safe_now
-      and progress.has_slipped(proposal.plan, readings)
-    :unsafe => next_revision?.plan == id and not is_overtaken and not is_safe_now
-    :superseded => next_revision?.plan == id and is_overtaken
-    :book_changed => next_revision is some(other) and other.plan != id
-    :change_withdrawn => next_revision is none and not has_open_changes
-    :field_changed => next_revision is none and not has_same_start
-  }
-
-  // The harm to a technician: being told that all is well, after a slip has lost a margin.
-  claim if result is :accepted { not progress.has_slipped(proposal.plan, readings) }
-
-  if not @revisions.has((substation, proposal.base_revision)) { panic("no revision is removed") }
-
-  next = proposal.base_revision + 1
-  if @revisions.get((substation, next)) is some(revision) {
-    if revision.plan != id { return :book_changed }
-    if @revisions.has((substation, next + 1)) { return :superseded }
-    if @breach_of(substation, proposal.plan) is not none { return :unsafe }
-    return if @slips_in(substation, proposal.plan).is_empty() { :accepted } else { :field_failing }
-  }
-
-  if not @are_open(substation, proposal.changes) { return :change_withdrawn }
-  if not @is_installed(substation, proposal.plan.start) { return :field_changed }
-  :ready
-}
-
-// Follows an accepted order from the latest readings, with any unread relay as the plan found it.
-pub fn State.breach_of(self, substation: Str, plan: Plan) -> Breach? {
-  progress.breach_of(plan, current_readings_among(self, substation, plan.start))
-}
-
-pub fn State.slips_in(self, substation: Str, plan: Plan) -> List<Comparison> {
-  progress.slips_in(plan, current_readings_among(self, substation, plan.start))
-}
-
-fn State.are_open(self, substation: Str, changes: [Text]) -> Bool {
-  changes.all(id => @changes.get((substation, id))?.status is some(:open))
-}
-
-fn State.is_installed(self, substation: Str, settings: Settings) -> Bool {
-  settings.all((name, setting) => @field.get((substation, name))?.installed == setting)
 }

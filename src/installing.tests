@@ -2,8 +2,12 @@
 import json
 import server/scenarios { Reply, TestClient, kill, start }
 import ./samples { flat, just, pair, stepped }
-import ./scene { accept_plan, hire, new_change, send_change, send_plan, send_reading, with_server }
-import ./setting { Millis, Setting }
+import ./scene {
+  accept_plan, accept_settings, commission_with, expect_field, expect_field_failing,
+  expect_progress, expect_safe, expect_unsafe, look_at, new_change, read_relay, send_plan,
+  send_reading, short_margin, with_server,
+}
+import ./setting { Setting }
 import ./study { Name, Relay, Settings, Study }
 
 // A feeder that's backed by an incomer, and that by a grid relay if these settings have one.
@@ -25,71 +29,7 @@ fn chain_of(feeder: Setting, incomer: Setting, grid: Setting) -> Settings {
   settings
 }
 
-// Enters "north" with every relay read as intended, and returns its senior engineer.
-pub fn commission_with(study: Study, settings: Settings) -> TestClient {
-  sam = hire("sam", :senior)
-  body = json.object().put("name", "north").put("study", study)
-  expect sam.post("/substations", body.put("settings", settings).finish()).status() == 201
-  expect send_reading(sam, settings).status() == 201
-  sam
-}
-
 fn commission(settings: Settings) -> TestClient { commission_with(study_for(settings), settings) }
-
-// Has a plan for these settings accepted, and returns it.
-pub fn accept_settings(sam: TestClient, settings: Settings) -> Reply {
-  plan = accept_plan(sam, send_plan(sam, [send_change(sam, 1, settings).text_at("id")]))
-  expect plan.text_at("status") == "accepted"
-  plan
-}
-
-pub fn read_relay(client: TestClient, relay: Name, delay_ms: Millis) {
-  expect send_reading(client, just(relay, flat(delay_ms))).status() == 201
-}
-
-// Fetches the latest plan again. The list has to give it the same status and count of steps.
-pub fn look_at(client: TestClient, plan: Reply) -> Reply {
-  shown = client.get("/substations/north/plans/{plan.text_at("id")}")
-  listed = client.get("/substations/north/plans")
-  for name in ["status", "steps_left"] {
-    expect listed.json_at("items.0.{name}") == shown.json_at(name)
-  }
-
-  shown
-}
-
-// One field of each step, as JSON.
-pub fn of_steps(plan: Reply, name: Str) -> Text {
-  List.filled_by(plan.int_at("steps.size"), at => plan.json_at("steps.{at}.{name}")).join(" ")
-}
-
-pub fn expect_progress(plan: Reply, done: Str, steps_left: Int?, next_step: Int?) {
-  expect of_steps(plan, "done") == done
-  expect plan.json_at("steps_left") == json.encode(steps_left)
-  expect plan.json_at("next_step") == json.encode(next_step)
-}
-
-pub fn expect_safe(plan: Reply, status: Str = "accepted") {
-  expect plan.text_at("status") == status
-  expect plan.json_at("unsafe_step") == "null" and plan.json_at("findings") == "[]"
-}
-
-pub fn expect_unsafe(plan: Reply, step: Str, findings: Str) {
-  expect plan.text_at("status") == "unsafe"
-  expect plan.text_at("unsafe_step") == step and plan.json_at("findings") == findings
-}
-
-pub fn expect_field_failing(plan: Reply, findings: Str) {
-  expect plan.text_at("status") == "field_failing"
-  expect plan.json_at("unsafe_step") == "null" and plan.json_at("findings") == findings
-}
-
-// A list whose one finding is that the incomer doesn't wait long enough for the feeder.
-pub fn short_margin(feeder_ms: Int, incomer_ms: Int, upstream: Str = "null") -> Text {
-  `[{"relay":"feeder","backup":"incomer","fault_amps":1000,`
-    + "\"relay_ms\":{feeder_ms},\"backup_ms\":{incomer_ms},\"margin_ms\":{incomer_ms - feeder_ms},"
-    + "\"upstream\":{upstream},\"verdict\":\"short_margin\"}]"
-}
 
 test "an accepted order is unsafe for as long as a reading makes it so" with scenarios {
   with_server(() => {
@@ -219,11 +159,6 @@ test "an order is unsafe if a step would let a relay beyond the backup trip too 
       + `"verdict":"upstream_too_quick"}]`
     expect_unsafe(look_at(sam, plan), "feeder", findings)
   })
-}
-
-pub fn expect_field(client: TestClient, findings: Str = "[]", suspected: Str = "[]") {
-  report = client.get("/substations/north/field")
-  expect report.json_at("findings") == findings and report.json_at("suspected") == suspected
 }
 
 // The feeder is found 100 ms too slow, and an order to restore it is accepted.

@@ -1,15 +1,6 @@
-import ./samples { flat, pair }
-import ./setting { Millis }
+import ./samples { delay, flat, pair, pickup }
 
 fn book() -> Settings { pair(flat(200), flat(600)) }
-
-pub fn pickup(relay: Name, from: Amps, to: Amps) -> Edit {
-  Edit { relay, from: :pickup_amps(from), to: :pickup_amps(to) }
-}
-
-pub fn delay(relay: Name, from: Millis, to: Millis) -> Edit {
-  Edit { relay, from: :delays(flat(from).delays), to: :delays(flat(to).delays) }
-}
 
 fn causes(edits: [Edit]) -> List<Cause> {
   _ = merge(book(), edits, Set()) catch conflicts { return conflicts.found.map(one => one.cause) }

@@ -1,11 +1,12 @@
 // Edits whose `from` is in the book again, after it has had other values.
 import json
 import server/scenarios { TestClient, kill, start }
-import ./installing { commission_with }
 import ./samples { flat, just, pair, pair_study }
-import ./scene { new_change, open_north, send_undo, study_with_margin, with_server }
+import ./scene {
+  accept_changes, commission_with, new_change, open_north, read_and_plan, remove_feeder, send_undo,
+  study_with_margin, with_server,
+}
 import ./setting { Setting }
-import ./undoing { accept_changes, read_and_plan, remove_feeder }
 
 // Has a change to the latest revision accepted, and returns its id.
 fn set_feeder(sam: TestClient, setting: Setting) -> Text {

@@ -1,10 +1,9 @@
 import tasks
 import server/scenarios { Reply, wait }
-import ./installing { commission_with }
 import ./samples { chain, chain_study, flat, just, pair, pair_study }
 import ./scene {
-  Crew, accept_plan, commission_north, hire, new_change, north, open_north, send_plan, send_reading,
-  study_with_margin, with_server,
+  Crew, accept_plan, commission_north, commission_with, hire, new_change, north, open_north,
+  send_plan, send_reading, study_with_margin, with_server,
 }
 
 fn order_of(plan: Reply) -> List<Text> {

@@ -2,10 +2,9 @@ import random
 import server/scenarios { TestClient, kill, move_clock, start, wait }
 import ./samples { flat, just, pair, pair_study }
 import ./scene {
-  Crew, accept_plan, commission_north, logged_in, new_change, open_north, send_plan, send_reading,
-  with_server,
+  Crew, accept_plan, commission_north, logged_in, new_change, open_north, remove_feeder, send_plan,
+  send_reading, with_server,
 }
-import ./undoing { remove_feeder }
 
 fn installed_delay(client: TestClient, relay: Str) -> Int {
   client.get("/substations/north/field").int_at("relays.{relay}.installed.delays.0.delay_ms")

@@ -1,4 +1,5 @@
-// Small studies and settings for tests.
+// Small studies, settings and edits for tests.
+import ./merge { Edit }
 import ./setting { Amps, DelayRow, Millis, Setting }
 import ./study { Name, Relay, Settings, Study }
 
@@ -55,4 +56,12 @@ pub fn chain(feeder: Setting, grid: Setting) -> Settings {
   var settings = pair(feeder, stepped(1300, 4000, 300))
   settings["grid"] = grid
   settings
+}
+
+pub fn pickup(relay: Name, from: Amps, to: Amps) -> Edit {
+  Edit { relay, from: :pickup_amps(from), to: :pickup_amps(to) }
+}
+
+pub fn delay(relay: Name, from: Millis, to: Millis) -> Edit {
+  Edit { relay, from: :delays(flat(from).delays), to: :delays(flat(to).delays) }
 }

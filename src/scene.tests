@@ -4,7 +4,7 @@ import server/scenarios { Reply, TestClient, anonymous, as_user }
 import ./access { Role }
 import ./main
 import ./samples { flat, just, pair, pair_study }
-import ./setting { Setting }
+import ./setting { Millis, Setting }
 import ./study { Margin, Name, Settings, Study }
 
 pub fn with_server(scene: fn()) {
@@ -93,4 +93,91 @@ pub fn send_plan(client: TestClient, changes: List<Text>) -> Reply {
 
 pub fn accept_plan(client: TestClient, plan: Reply) -> Reply {
   client.post("/substations/north/plans/{plan.text_at("id")}/accept", "")
+}
+
+// Enters "north" with every relay read as intended, and returns its senior engineer.
+pub fn commission_with(study: Study, settings: Settings) -> TestClient {
+  sam = hire("sam", :senior)
+  body = json.object().put("name", "north").put("study", study)
+  expect sam.post("/substations", body.put("settings", settings).finish()).status() == 201
+  expect send_reading(sam, settings).status() == 201
+  sam
+}
+
+// Has a plan for these settings accepted, and returns it.
+pub fn accept_settings(sam: TestClient, settings: Settings) -> Reply {
+  plan = accept_plan(sam, send_plan(sam, [send_change(sam, 1, settings).text_at("id")]))
+  expect plan.text_at("status") == "accepted"
+  plan
+}
+
+pub fn read_relay(client: TestClient, relay: Name, delay_ms: Millis) {
+  expect send_reading(client, just(relay, flat(delay_ms))).status() == 201
+}
+
+// Reads every relay as intended, and then asks for a plan.
+pub fn read_and_plan(sam: TestClient, changes: List<Text>) -> Reply {
+  reading = "\{\"settings\":{sam.get("/substations/north").json_at("settings")}}"
+  expect sam.post("/substations/north/readings", reading).status() == 201
+  send_plan(sam, changes)
+}
+
+pub fn accept_changes(sam: TestClient, changes: List<Text>) {
+  expect accept_plan(sam, read_and_plan(sam, changes)).status() == 200
+}
+
+pub fn remove_feeder(sam: TestClient, base_revision: Int) {
+  var study = pair_study()
+  study.relays.swap_remove("feeder")
+  body = json.object().put("base_revision", base_revision).put("study", study)
+  expect sam.put("/substations/north/study", body.finish()).status() == 200
+}
+
+// Fetches the latest plan again. The list has to give it the same status and count of steps.
+pub fn look_at(client: TestClient, plan: Reply) -> Reply {
+  shown = client.get("/substations/north/plans/{plan.text_at("id")}")
+  listed = client.get("/substations/north/plans")
+  for name in ["status", "steps_left"] {
+    expect listed.json_at("items.0.{name}") == shown.json_at(name)
+  }
+
+  shown
+}
+
+// One field of each step, as JSON.
+pub fn of_steps(plan: Reply, name: Str) -> Text {
+  List.filled_by(plan.int_at("steps.size"), at => plan.json_at("steps.{at}.{name}")).join(" ")
+}
+
+pub fn expect_progress(plan: Reply, done: Str, steps_left: Int?, next_step: Int?) {
+  expect of_steps(plan, "done") == done
+  expect plan.json_at("steps_left") == json.encode(steps_left)
+  expect plan.json_at("next_step") == json.encode(next_step)
+}
+
+pub fn expect_safe(plan: Reply, status: Str = "accepted") {
+  expect plan.text_at("status") == status
+  expect plan.json_at("unsafe_step") == "null" and plan.json_at("findings") == "[]"
+}
+
+pub fn expect_unsafe(plan: Reply, step: Str, findings: Str) {
+  expect plan.text_at("status") == "unsafe"
+  expect plan.text_at("unsafe_step") == step and plan.json_at("findings") == findings
+}
+
+pub fn expect_field_failing(plan: Reply, findings: Str) {
+  expect plan.text_at("status") == "field_failing"
+  expect plan.json_at("unsafe_step") == "null" and plan.json_at("findings") == findings
+}
+
+pub fn expect_field(client: TestClient, findings: Str = "[]", suspected: Str = "[]") {
+  report = client.get("/substations/north/field")
+  expect report.json_at("findings") == findings and report.json_at("suspected") == suspected
+}
+
+// A list whose one finding is that the incomer doesn't wait long enough for the feeder.
+pub fn short_margin(feeder_ms: Int, incomer_ms: Int, upstream: Str = "null") -> Text {
+  `[{"relay":"feeder","backup":"incomer","fault_amps":1000,`
+    + "\"relay_ms\":{feeder_ms},\"backup_ms\":{incomer_ms},\"margin_ms\":{incomer_ms - feeder_ms},"
+    + "\"upstream\":{upstream},\"verdict\":\"short_margin\"}]"
 }

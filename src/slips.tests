@@ -1,10 +1,10 @@
 // What an accepted plan says when a slip leaves the field failing the margin check.
 import server/scenarios { Reply, TestClient, kill, start }
-import ./installing {
-  accept_settings, commission_with, expect_progress, expect_safe, look_at, read_relay,
-}
 import ./samples { flat, just, pair, pair_study }
-import ./scene { accept_plan, send_plan, study_with_margin, with_server }
+import ./scene {
+  accept_plan, accept_settings, commission_with, expect_progress, expect_safe, look_at, read_relay,
+  send_plan, study_with_margin, with_server,
+}
 
 fn commission() -> TestClient { commission_with(pair_study(), pair(flat(200), flat(500))) }
 

@@ -1,8 +1,7 @@
 // These break each rule in `State.rules` on purpose. The routes never do, so nothing else would
 // notice if a rule were weakened.
 import ./book { overtaken_book }
-import ./merge { delay, pickup }
-import ./samples { flat, just, pair, pair_study }
+import ./samples { delay, flat, just, pair, pair_study, pickup }
 import ./setting { Millis, Setting }
 import ./stored_field { await_readings }
 import ./study { Relay, Study }

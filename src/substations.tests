@@ -1,8 +1,9 @@
 import tasks
 import server/scenarios { Reply, TestClient, kill, start }
-import ./installing { commission_with }
 import ./samples { chain, chain_study, flat, just, pair, pair_study, stepped }
-import ./scene { Crew, hire, north, open_north, send_reading, study_with_margin, with_server }
+import ./scene {
+  Crew, commission_with, hire, north, open_north, send_reading, study_with_margin, with_server,
+}
 import ./study { Relay }
 
 test "a substation is entered once, and survives a crash" with scenarios {

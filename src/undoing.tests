@@ -2,12 +2,11 @@
 import json
 import tasks
 import server/scenarios { Reply, TestClient, kill, start }
-import ./installing { commission_with, look_at, of_steps }
-import ./merge { Edit, delay, pickup }
-import ./samples { flat, just, pair, pair_study }
+import ./merge { Edit }
+import ./samples { delay, flat, just, pair, pair_study, pickup }
 import ./scene {
-  accept_plan, hire, logged_in, new_account, new_change, north, send_change, send_plan, send_undo,
-  with_server,
+  accept_changes, accept_plan, commission_with, hire, logged_in, look_at, new_account, new_change,
+  north, of_steps, read_and_plan, remove_feeder, send_change, send_plan, send_undo, with_server,
 }
 import ./study { Settings }
 
@@ -15,17 +14,6 @@ fn at_first() -> Settings { pair(flat(200), flat(500, 800)) }
 fn slowed() -> Settings { pair(flat(300), flat(600, 800)) }
 fn speeding_up() -> List<Edit> { [delay("feeder", 300, 200), delay("incomer", 600, 500)] }
 fn commission() -> TestClient { commission_with(pair_study(), at_first()) }
-
-// Reads every relay as intended, and then asks for a plan.
-pub fn read_and_plan(sam: TestClient, changes: List<Text>) -> Reply {
-  reading = "\{\"settings\":{sam.get("/substations/north").json_at("settings")}}"
-  expect sam.post("/substations/north/readings", reading).status() == 201
-  send_plan(sam, changes)
-}
-
-pub fn accept_changes(sam: TestClient, changes: List<Text>) {
-  expect accept_plan(sam, read_and_plan(sam, changes)).status() == 200
-}
 
 // Has a change that slows both relays accepted as revision 2, and returns its id.
 fn accept_slowing() -> (TestClient, Text) {
@@ -55,13 +43,6 @@ fn expect_refused(client: TestClient, change: Str, status: Int, error: Str) -> R
 fn expect_book(client: TestClient, revision: Int, settings: Settings) {
   book = client.get("/substations/north")
   expect book.int_at("revision") == revision and book.json_at("settings") == json.encode(settings)
-}
-
-pub fn remove_feeder(sam: TestClient, base_revision: Int) {
-  var study = pair_study()
-  study.relays.swap_remove("feeder")
-  body = json.object().put("base_revision", base_revision).put("study", study)
-  expect sam.put("/substations/north/study", body.finish()).status() == 200
 }
 
 test "another engineer's undo brings the old settings back, once it's accepted" with scenarios {

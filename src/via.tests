@@ -1,13 +1,11 @@
 // Orders that go by way of temporary settings, from the request to the last reading.
 import json
 import server/scenarios { Reply, TestClient, kill, start }
-import ./installing {
-  commission_with, expect_field, expect_field_failing, expect_progress, expect_safe, expect_unsafe,
-  look_at, of_steps, short_margin,
-}
 import ./samples { flat, just, pair, pair_study, stepped }
 import ./scene {
-  accept_plan, new_change, send_change, send_plan, send_reading, send_undo, with_server,
+  accept_plan, commission_with, expect_field, expect_field_failing, expect_progress, expect_safe,
+  expect_unsafe, look_at, new_change, of_steps, send_change, send_plan, send_reading, send_undo,
+  short_margin, with_server,
 }
 import ./setting { DelayRow, Millis, Setting }
 import ./study { Name, Relay, Settings, Study }

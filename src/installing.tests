@@ -1,39 +1,16 @@
 // What a technician is told between the acceptance of an order and the last of its readings.
 import json
 import server/scenarios { Reply, TestClient, kill, start }
-import ./samples { flat, just, pair, stepped }
+import ./samples { chain_of, chain_study, flat, just, pair, pair_study, stepped }
 import ./scene {
-  accept_plan, accept_settings, commission_with, expect_field, expect_field_failing,
-  expect_progress, expect_safe, expect_unsafe, look_at, new_change, read_relay, send_plan,
-  send_reading, short_margin, with_server,
+  accept_plan, accept_settings, add_feeder, commission, expect_field, expect_field_failing,
+  expect_progress, expect_safe, expect_unsafe, look_at, new_change, read_relay, remove_feeder,
+  send_plan, send_reading, send_study, short_margin, with_server,
 }
-import ./setting { Setting }
-import ./study { Name, Relay, Settings, Study }
-
-// A feeder that's backed by an incomer, and that by a grid relay if these settings have one.
-fn study_for(settings: Settings) -> Study {
-  var relays = Map<Name, Relay>()
-  relays["feeder"] = Relay { backup: "incomer", fault_amps: [1000] }
-  relays["incomer"] = Relay { fault_amps: [8000] }
-  if settings.has("grid") {
-    relays["incomer"].backup = "grid"
-    relays["grid"] = Relay { fault_amps: [20_000] }
-  }
-
-  Study { margin_ms: 300, relays }
-}
-
-fn chain_of(feeder: Setting, incomer: Setting, grid: Setting) -> Settings {
-  var settings = pair(feeder, incomer)
-  settings["grid"] = grid
-  settings
-}
-
-fn commission(settings: Settings) -> TestClient { commission_with(study_for(settings), settings) }
 
 test "an accepted order is unsafe for as long as a reading makes it so" with scenarios {
   with_server(() => {
-    sam = commission(pair(flat(200), flat(900)))
+    sam = commission(pair(flat(200), flat(900)), pair_study([1000])).senior
     plan = accept_settings(sam, just("feeder", flat(500)))
     read_relay(sam, "incomer", 700)
     expect_unsafe(look_at(sam, plan), "feeder", short_margin(500, 700))
@@ -64,19 +41,17 @@ test "an accepted order is unsafe for as long as a reading makes it so" with sce
 
 test "a superseded plan isn't shown as unsafe" with scenarios {
   with_server(() => {
-    settings = pair(flat(200), flat(900))
-    sam = commission(settings)
+    sam = commission(pair(flat(200), flat(900)), pair_study([1000])).senior
     plan = accept_settings(sam, just("feeder", flat(500)))
     read_relay(sam, "incomer", 700)
-    revised = json.object().put("base_revision", 2).put("study", study_for(settings)).finish()
-    expect sam.put("/substations/north/study", revised).status() == 200
+    expect send_study(sam, 2, pair_study([1000])).status() == 200
     expect_safe(look_at(sam, plan), "superseded")
   })
 }
 
 // Has every relay of a chain slowed by 300 ms, which has to start with the grid relay.
 fn slow_the_chain() -> (TestClient, Reply) {
-  sam = commission(chain_of(flat(200), flat(500), flat(800)))
+  sam = commission(chain_of(flat(200), flat(500), flat(800)), chain_study()).senior
   plan = accept_settings(sam, chain_of(flat(500), flat(800), flat(1100)))
   expect List.filled_by(3, at => plan.text_at("steps.{at}.relay")) == ["grid", "incomer", "feeder"]
   (sam, plan)
@@ -138,7 +113,7 @@ test "a plan shows its progress while it's accepted or unsafe, and a reading can
 
 test "a repeated acceptance gets its first reply, whatever has been read since" with scenarios {
   with_server(() => {
-    sam = commission(pair(flat(200), flat(900)))
+    sam = commission(pair(flat(200), flat(900)), pair_study([1000])).senior
     plan = send_plan(sam, [new_change(sam, "feeder", flat(500))])
     keyed = sam.with_header("idempotency-key", "k")
     first = accept_plan(keyed, plan)
@@ -151,7 +126,7 @@ test "a repeated acceptance gets its first reply, whatever has been read since" 
 test "an order is unsafe if a step would let a relay beyond the backup trip too soon"
     with scenarios {
   with_server(() => {
-    sam = commission(chain_of(flat(200), stepped(900, 4000, 300), flat(1300)))
+    sam = commission(chain_of(flat(200), stepped(900, 4000, 300), flat(1300)), chain_study()).senior
     plan = accept_settings(sam, just("feeder", flat(500)))
     read_relay(sam, "grid", 700)
     findings = `[{"relay":"feeder","backup":"incomer","fault_amps":1000,"relay_ms":500,`
@@ -163,7 +138,7 @@ test "an order is unsafe if a step would let a relay beyond the backup trip too 
 
 // The feeder is found 100 ms too slow, and an order to restore it is accepted.
 fn order_a_repair() -> (TestClient, Reply) {
-  sam = commission(pair(flat(200), flat(900)))
+  sam = commission(pair(flat(200), flat(900)), pair_study([1000])).senior
   read_relay(sam, "feeder", 700)
   expect_field(sam, findings: short_margin(700, 900))
   plan = accept_plan(sam, send_plan(sam, []))
@@ -179,9 +154,7 @@ test "a known failure is suspected until its relay is read again" with scenarios
     expect report.json_at("relays.feeder.installed") == "null"
     expect_field(sam, suspected: short_margin(700, 900))
 
-    study = Study { ..study_for(pair(flat(200), flat(900))), margin_ms: 250 }
-    revised = json.object().put("base_revision", 2).put("study", study).finish()
-    expect sam.put("/substations/north/study", revised).status() == 200
+    expect send_study(sam, 2, pair_study([1000], margin_ms: 250)).status() == 200
     expect_safe(look_at(sam, plan), "superseded")
     kill()
     start([])
@@ -197,16 +170,10 @@ test "a known failure is suspected until its relay is read again" with scenarios
 test "nothing is suspected of a relay because an earlier one had its name" with scenarios {
   with_server(() => {
     (sam, _) = order_a_repair()
-    study = study_for(pair(flat(200), flat(900)))
-    var smaller = copy study
-    smaller.relays.swap_remove("feeder")
-    removed = json.object().put("base_revision", 2).put("study", smaller).finish()
-    expect sam.put("/substations/north/study", removed).status() == 200
+    remove_feeder(sam, 2)
     expect_field(sam)
 
-    body = json.object().put("base_revision", 3).put("study", study)
-    added = body.put("settings", just("feeder", flat(200))).finish()
-    expect sam.put("/substations/north/study", added).status() == 200
+    add_feeder(sam, 3, flat(200), pair_study([1000]))
     expect_field(sam)
   })
 }

@@ -1,10 +1,9 @@
 // Edits whose `from` is in the book again, after it has had other values.
-import json
 import server/scenarios { TestClient, kill, start }
-import ./samples { flat, just, pair, pair_study }
+import ./samples { flat, pair, pair_study }
 import ./scene {
-  accept_changes, commission_with, new_change, open_north, read_and_plan, remove_feeder, send_undo,
-  study_with_margin, with_server,
+  accept_changes, add_feeder, commission, new_change, open_north, read_and_plan, remove_feeder,
+  send_study, send_undo, with_server,
 }
 import ./setting { Setting }
 
@@ -100,9 +99,7 @@ test "an undo doesn't reach a relay that was added again since" with scenarios {
     sam = open_north().senior
     raised = set_feeder(sam, flat(200, 450))
     remove_feeder(sam, 2)
-    added = json.object().put("base_revision", 3).put("study", pair_study())
-    body = added.put("settings", just("feeder", flat(200, 450))).finish()
-    expect sam.put("/substations/north/study", body).status() == 200
+    add_feeder(sam, 3, flat(200, 450))
     expect_changed_in_book(sam, [new_undo(sam, raised)], "pickup_amps")
   })
 }
@@ -113,7 +110,7 @@ test "neither a study nor a change that finds its edit made gives a value a new 
     sam = open_north().senior
     first = set_feeder(sam, flat(150))
     accept_changes(sam, [new_change(sam, "feeder", flat(150))])
-    expect sam.put("/substations/north/study", study_with_margin(3, 350)).status() == 200
+    expect send_study(sam, 3, pair_study(margin_ms: 350)).status() == 200
     _ = accept_undo(sam, first)
     expect feeder_ms(sam) == 200
   })
@@ -136,7 +133,7 @@ test "a value that two undos put back together has the later of their dates" wit
 
 test "a second undo merges once the first has been undone" with scenarios {
   with_server(() => {
-    sam = commission_with(pair_study(), pair(flat(200), flat(500)))
+    sam = commission(pair(flat(200), flat(500))).senior
     quicker = set_feeder(sam, flat(150))
     (first, second) = (new_undo(sam, quicker), new_undo(sam, quicker))
     accept_changes(sam, [first])
@@ -151,7 +148,7 @@ test "a second undo merges once the first has been undone" with scenarios {
 
 test "undoing one of two changes that made the same edit takes it from both" with scenarios {
   with_server(() => {
-    sam = commission_with(pair_study(), pair(flat(200), flat(500)))
+    sam = commission(pair(flat(200), flat(500))).senior
     changes = List.filled_by(2, _ => new_change(sam, "feeder", flat(150)))
     for change in changes { accept_changes(sam, [change]) }
 
@@ -166,7 +163,7 @@ test "undoing one of two changes that made the same edit takes it from both" wit
 test "a change conflicts once its relay is removed, and still does when it's added again"
     with scenarios {
   with_server(() => {
-    sam = commission_with(pair_study(), pair(flat(200), flat(500)))
+    sam = commission(pair(flat(200), flat(500))).senior
     change = new_change(sam, "feeder", flat(150))
     remove_feeder(sam, 1)
     refusal = read_and_plan(sam, [change])
@@ -177,9 +174,7 @@ test "a change conflicts once its relay is removed, and still does when it's add
     // It's a new relay, so it needs no `no_backup`.
     var study = pair_study()
     study.relays["feeder"].backup = none
-    added = json.object().put("base_revision", 2).put("study", study)
-    body = added.put("settings", just("feeder", flat(200))).finish()
-    expect sam.put("/substations/north/study", body).status() == 200
+    add_feeder(sam, 2, flat(200), study)
     expect_changed_in_book(sam, [change])
   })
 }

@@ -2,8 +2,8 @@ import tasks
 import server/scenarios { Reply, wait }
 import ./samples { chain, chain_study, flat, just, pair, pair_study }
 import ./scene {
-  Crew, accept_plan, commission_north, commission_with, hire, new_change, north, open_north,
-  send_plan, send_reading, study_with_margin, with_server,
+  Crew, accept_plan, commission, hire, new_change, north, open_north, send_plan, send_reading,
+  send_study, with_server,
 }
 
 fn order_of(plan: Reply) -> List<Text> {
@@ -12,7 +12,7 @@ fn order_of(plan: Reply) -> List<Text> {
 
 test "a change that fails alone passes with another engineer's, in a safe order" with scenarios {
   with_server(() => {
-    (eve, eli) = (commission_north().engineer, hire("eli", :engineer))
+    (eve, eli) = (commission().engineer, hire("eli", :engineer))
     feeder = new_change(eve, "feeder", flat(500))
     incomer = new_change(eli, "incomer", flat(850))
     expect send_plan(eve, [feeder]).text_at("error") == "inadequate_margins"
@@ -31,7 +31,7 @@ test "a change that fails alone passes with another engineer's, in a safe order"
 
 test "two changes that each pass are reported if they fail together" with scenarios {
   with_server(() => {
-    eve = commission_north().engineer
+    eve = commission().engineer
     feeder = new_change(eve, "feeder", flat(300))
     incomer = new_change(eve, "incomer", flat(500))
     expect send_plan(eve, [feeder]).status() == 201 and send_plan(eve, [incomer]).status() == 201
@@ -43,7 +43,7 @@ test "two changes that each pass are reported if they fail together" with scenar
 
 test "a conflict is reported once, with the changes that are part of it" with scenarios {
   with_server(() => {
-    eve = commission_north().engineer
+    eve = commission().engineer
     delays = [250, 260, 270].map(ms => new_change(eve, "feeder", flat(ms)))
     threshold = new_change(eve, "feeder", flat(200, 500))
     expected = ConflictReport {
@@ -78,7 +78,7 @@ test "an order starts from what's in the field, and not from the book" with scen
 
 test "a plan needs an engineer, and open changes to its own substation" with scenarios {
   with_server(() => {
-    Crew { technician, engineer, senior } = commission_north()
+    Crew { technician, engineer, senior } = commission()
     change = new_change(engineer, "feeder", flat(300))
     expect send_plan(technician, [change]).status() == 403
 
@@ -93,7 +93,7 @@ test "a plan needs an engineer, and open changes to its own substation" with sce
 
 test "a plan may list 20 changes, and one that's repeated is merged once" with scenarios {
   with_server(() => {
-    sam = commission_with(pair_study(), pair(flat(200), flat(500)))
+    sam = commission(pair(flat(200), flat(500))).senior
     change = new_change(sam, "feeder", flat(150))
     plan = send_plan(sam, List.filled(20, change))
     expect plan.status() == 201 and plan.int_at("steps.size") == 1
@@ -108,7 +108,7 @@ fn status_of(plan: Reply, crew: Crew) -> Text {
 
 test "only a senior accepts a plan, which then becomes the book" with scenarios {
   with_server(() => {
-    Crew { technician, engineer, senior } = commission_north()
+    Crew { technician, engineer, senior } = commission()
     change = new_change(engineer, "feeder", flat(300))
     plan = send_plan(engineer, [change])
     for person in [technician, engineer] { expect accept_plan(person, plan).status() == 403 }
@@ -124,7 +124,7 @@ test "only a senior accepts a plan, which then becomes the book" with scenarios 
 
 test "a plan can't be accepted once the field, a change or the book has moved" with scenarios {
   with_server(() => {
-    crew = commission_north()
+    crew = commission()
     change = new_change(crew.engineer, "feeder", flat(300))
     plan = send_plan(crew.engineer, [change])
 
@@ -138,7 +138,7 @@ test "a plan can't be accepted once the field, a change or the book has moved" w
     if expected == "change_withdrawn" {
       _ = crew.engineer.post("/substations/north/changes/{change}/withdraw", "")
     } else {
-      _ = crew.senior.put("/substations/north/study", study_with_margin(1, 400))
+      _ = send_study(crew.senior, 1, pair_study(margin_ms: 400))
     }
 
     expect status_of(plan, crew) == expected and accept_plan(crew.senior, plan).status() == 409
@@ -147,7 +147,7 @@ test "a plan can't be accepted once the field, a change or the book has moved" w
 
 test "after a plan is accepted, the next waits for a new reading of its relays" with scenarios {
   with_server(() => {
-    crew = commission_north()
+    crew = commission()
     first = send_plan(crew.engineer, [new_change(crew.engineer, "incomer", flat(900))])
     earlier = Clock.now()
     wait(1h)
@@ -168,7 +168,7 @@ test "after a plan is accepted, the next waits for a new reading of its relays" 
 
 test "a change to an old revision merges, unless it would overwrite an edit" with scenarios {
   with_server(() => {
-    Crew { technician, engineer, senior } = commission_north()
+    Crew { technician, engineer, senior } = commission()
     _ = accept_plan(senior, send_plan(engineer, [new_change(engineer, "feeder", flat(250))]))
     _ = send_reading(technician, just("feeder", flat(250)))
 
@@ -181,7 +181,7 @@ test "a change to an old revision merges, unless it would overwrite an edit" wit
 
 test "of two plans that are unsafe together and accepted at once, only one is" with scenarios {
   with_server(() => {
-    Crew { engineer, senior, .. } = commission_north()
+    Crew { engineer, senior, .. } = commission()
     seniors = [senior, hire("sue", :senior)]
     changes = [
       new_change(engineer, "feeder", flat(300)),
@@ -197,7 +197,7 @@ test "of two plans that are unsafe together and accepted at once, only one is" w
 
 test "a change that's withdrawn as its plan is accepted ends up one or the other" with scenarios {
   with_server(() => {
-    Crew { engineer, senior, .. } = commission_north()
+    Crew { engineer, senior, .. } = commission()
     change = new_change(engineer, "feeder", flat(300))
     path = "/substations/north/changes/{change}"
     plan = send_plan(engineer, [change])
@@ -218,7 +218,7 @@ test "a change that's withdrawn as its plan is accepted ends up one or the other
 
 test "a reading that arrives as a plan is accepted is never lost" with scenarios {
   with_server(() => {
-    Crew { technician, engineer, senior } = commission_north()
+    Crew { technician, engineer, senior } = commission()
     plan = send_plan(engineer, [new_change(engineer, "feeder", flat(300))])
     statuses = simulate(only: [], () => tasks.map_index(2, i => {
       if i == 0 {
@@ -238,7 +238,7 @@ test "a reading that arrives as a plan is accepted is never lost" with scenarios
 
 test "whatever fails, a plan is accepted wholly or not at all, and only once" with scenarios {
   with_server(() => {
-    Crew { engineer, senior, .. } = commission_north()
+    Crew { engineer, senior, .. } = commission()
     change = new_change(engineer, "feeder", flat(300))
     plan = send_plan(engineer, [change])
     keyed = senior.with_header("idempotency-key", "k")
@@ -259,11 +259,7 @@ test "whatever fails, a plan is accepted wholly or not at all, and only once" wi
 
 test "a change can't let a relay further upstream trip before the nearest one" with scenarios {
   with_server(() => {
-    sam = hire("sam", :senior)
-    settings = chain(flat(1000), flat(600, 2000))
-    body = json.object().put("name", "north").put("study", chain_study()).put("settings", settings)
-    expect sam.post("/substations", body.finish()).status() == 201
-    expect send_reading(sam, settings).status() == 201
+    sam = commission(chain(flat(1000), flat(600, 2000)), chain_study()).senior
 
     // The grid relay would now see the feeder's 1,000 A fault, and trip 400 ms before it.
     plan = send_plan(sam, [new_change(sam, "grid", flat(600, 800))])

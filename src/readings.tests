@@ -1,9 +1,9 @@
 import random
 import server/scenarios { TestClient, kill, move_clock, start, wait }
-import ./samples { flat, just, pair, pair_study }
+import ./samples { flat, just, pair }
 import ./scene {
-  Crew, accept_plan, commission_north, logged_in, new_change, open_north, remove_feeder, send_plan,
-  send_reading, with_server,
+  Crew, accept_plan, add_feeder, commission, logged_in, new_change, open_north, remove_feeder,
+  send_plan, send_reading, with_server,
 }
 
 fn installed_delay(client: TestClient, relay: Str) -> Int {
@@ -82,14 +82,9 @@ test "a reading is refused if it's empty, of an unknown relay or from an admin" 
 
 test "a relay that's removed and added again needs a new reading" with scenarios {
   with_server(() => {
-    sam = commission_north().senior
-    removed =
-      `{"base_revision":1,"study":{"margin_ms":300,"relays":{"incomer":{"fault_amps":[8000]}}}}`
-    expect sam.put("/substations/north/study", removed).status() == 200
-
-    body = json.object().put("base_revision", 2).put("study", pair_study())
-    added = body.put("settings", just("feeder", flat(200))).finish()
-    expect sam.put("/substations/north/study", added).status() == 200
+    sam = commission().senior
+    remove_feeder(sam, 1)
+    add_feeder(sam, 2, flat(200))
 
     report = sam.get("/substations/north/field")
     expect report.text_at("relays.feeder.status") == "unread"
@@ -174,7 +169,7 @@ fn expect_too_old(client: TestClient, read_at: Moment) {
 test "a refused upload is still refused after a reading made while the clock was set back"
     with scenarios {
   with_server(() => {
-    sam = commission_north().senior
+    sam = commission().senior
     stale = Clock.now() + 10s
     wait(70s)
     order_slower_incomer(sam)
@@ -197,7 +192,7 @@ test "a refused upload is still refused after a reading made while the clock was
 
 test "an order that's accepted while the clock is set back lets in no older upload" with scenarios {
   with_server(() => {
-    sam = commission_north().senior
+    sam = commission().senior
     move_clock(-1h)
     order_slower_incomer(sam)
     move_clock(1h)
@@ -211,9 +206,8 @@ fn any_news_of_feeder(sam: TestClient, edit rng: random.Rng) -> Moment {
   latest = book.int_at("revision")
   if rng.below(3) == 0 {
     remove_feeder(sam, latest)
-    added = json.object().put("base_revision", latest + 1).put("study", pair_study())
-    body = added.put("settings", just("feeder", flat(200))).finish()
-    return json.decode<Moment>(sam.put("/substations/north/study", body).json_at("accepted.at"))
+    add_feeder(sam, latest + 1, flat(200))
+    return last_revised(sam)
   }
 
   reading = send_reading(sam, pair(flat(200), flat(600)))
@@ -222,7 +216,11 @@ fn any_news_of_feeder(sam: TestClient, edit rng: random.Rng) -> Moment {
 
   plan = send_plan(sam, [new_change(sam, "feeder", flat(200, 400 + latest), latest)])
   expect accept_plan(sam, plan).status() == 200
-  json.decode<Moment>(sam.get("/substations/north").json_at("accepted.at"))
+  last_revised(sam)
+}
+
+fn last_revised(client: TestClient) -> Moment {
+  json.decode<Moment>(client.get("/substations/north").json_at("accepted.at"))
 }
 
 test "however the clock moves, an upload is refused exactly if it's older than any earlier news"

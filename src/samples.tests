@@ -1,7 +1,7 @@
 // Small studies, settings and edits for tests.
 import ./merge { Edit }
 import ./setting { Amps, DelayRow, Millis, Setting }
-import ./study { Name, Relay, Settings, Study }
+import ./study { Faults, Margin, Name, Relay, Settings, Study }
 
 // A setting with the same delay at every current.
 pub fn flat(delay_ms: Millis, pickup_amps: Amps = 400) -> Setting {
@@ -20,11 +20,11 @@ pub fn stepped(low_ms: Millis, from_amps: Amps, high_ms: Millis) -> Setting {
 }
 
 // A feeder and the incomer that backs it up.
-pub fn pair_study() -> Study {
+pub fn pair_study(feeder_amps: Faults = [1000, 5000], margin_ms: Margin = 300) -> Study {
   var relays = Map<Name, Relay>()
-  relays["feeder"] = Relay { backup: "incomer", fault_amps: [1000, 5000] }
+  relays["feeder"] = Relay { backup: "incomer", fault_amps: feeder_amps }
   relays["incomer"] = Relay { fault_amps: [8000] }
-  Study { margin_ms: 300, relays }
+  Study { margin_ms, relays }
 }
 
 pub fn pair(feeder: Setting, incomer: Setting) -> Settings {
@@ -40,22 +40,24 @@ pub fn just(name: Name, setting: Setting) -> Settings {
   settings
 }
 
-// A feeder, the incomer that backs it up, and the grid relay that backs that up. Faults are larger
-// nearer the grid.
-pub fn chain_study() -> Study {
-  var relays = Map<Name, Relay>()
-  relays["feeder"] = Relay { backup: "incomer", fault_amps: [1000] }
-  relays["incomer"] = Relay { backup: "grid", fault_amps: [8000] }
-  relays["grid"] = Relay { fault_amps: [9000] }
-  Study { margin_ms: 300, relays }
+// The same pair, and the grid relay that backs up the incomer. Faults are larger nearer the grid.
+pub fn chain_study(feeder_amps: Faults = [1000]) -> Study {
+  var study = pair_study(feeder_amps)
+  study.relays["incomer"].backup = "grid"
+  study.relays["grid"] = Relay { fault_amps: [9000] }
+  study
+}
+
+pub fn chain_of(feeder: Setting, incomer: Setting, grid: Setting) -> Settings {
+  var settings = pair(feeder, incomer)
+  settings["grid"] = grid
+  settings
 }
 
 // The incomer is slow at the feeder's fault and quick at its own, so it leaves room for a grid
 // relay that's quicker than the feeder.
 pub fn chain(feeder: Setting, grid: Setting) -> Settings {
-  var settings = pair(feeder, stepped(1300, 4000, 300))
-  settings["grid"] = grid
-  settings
+  chain_of(feeder, stepped(1300, 4000, 300), grid)
 }
 
 pub fn pickup(relay: Name, from: Amps, to: Amps) -> Edit {

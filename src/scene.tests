@@ -5,7 +5,7 @@ import ./access { Role }
 import ./main
 import ./samples { flat, just, pair, pair_study }
 import ./setting { Millis, Setting }
-import ./study { Margin, Name, Settings, Study }
+import ./study { Name, Settings, Study }
 
 pub fn with_server(scene: fn()) {
   scenarios.run(main.main, settings: ["ADMIN_NAME=ada", "ADMIN_PASSWORD=ada password"], scene)
@@ -42,17 +42,55 @@ pub const north = """
 
 pub data Crew { technician: TestClient, engineer: TestClient, senior: TestClient }
 
-// Hires one person in each role, and enters the substation "north".
-pub fn open_north() -> Crew {
+// Hires one person in each role, and enters the substation "north", with every relay unread.
+pub fn open_north(
+  settings: Settings = pair(flat(200), flat(600)),
+  study: Study = pair_study(),
+) -> Crew {
   senior = hire("sam", :senior)
-  expect senior.post("/substations", north).status() == 201
+  expect send_substation(senior, settings, study).status() == 201
   Crew { technician: hire("tom", :technician), engineer: hire("eve", :engineer), senior }
 }
 
-// The body of a request that keeps north's relays, and requires this margin.
-pub fn study_with_margin(base_revision: Int, margin_ms: Margin) -> Text {
-  study = Study { ..pair_study(), margin_ms }
-  json.object().put("base_revision", base_revision).put("study", study).finish()
+// Like `open_north`, and every relay has been read and found as intended.
+pub fn commission(
+  settings: Settings = pair(flat(200), flat(600)),
+  study: Study = pair_study(),
+) -> Crew {
+  crew = open_north(settings, study)
+  expect send_reading(crew.technician, settings).status() == 201
+  crew
+}
+
+pub fn send_substation(client: TestClient, settings: Settings, study: Study) -> Reply {
+  body = json.object().put("name", "north").put("study", study).put("settings", settings)
+  client.post("/substations", body.finish())
+}
+
+pub fn send_study(
+  client: TestClient,
+  base_revision: Int,
+  study: Study,
+  added: Settings = Map(),
+) -> Reply {
+  var body = json.object().put("base_revision", base_revision).put("study", study)
+  if not added.is_empty() { body = body.put("settings", added) }
+  client.put("/substations/north/study", body.finish())
+}
+
+pub fn remove_feeder(sam: TestClient, base_revision: Int) {
+  var study = pair_study()
+  study.relays.swap_remove("feeder")
+  expect send_study(sam, base_revision, study).status() == 200
+}
+
+pub fn add_feeder(
+  sam: TestClient,
+  base_revision: Int,
+  setting: Setting,
+  study: Study = pair_study(),
+) {
+  expect send_study(sam, base_revision, study, just("feeder", setting)).status() == 200
 }
 
 pub fn send_reading(client: TestClient, settings: Settings, read_at: Moment? = none) -> Reply {
@@ -63,13 +101,6 @@ pub fn send_reading(client: TestClient, settings: Settings, read_at: Moment? = n
 pub fn send_change(client: TestClient, base_revision: Int, settings: Settings) -> Reply {
   body = json.object().put("base_revision", base_revision).put("reason", "A new motor")
   client.post("/substations/north/changes", body.put("settings", settings).finish())
-}
-
-// Like `open_north`, and both relays have been read and found as intended.
-pub fn commission_north() -> Crew {
-  crew = open_north()
-  expect send_reading(crew.technician, pair(flat(200), flat(600))).status() == 201
-  crew
 }
 
 // Proposes a change to one relay, and returns its id.
@@ -95,15 +126,6 @@ pub fn accept_plan(client: TestClient, plan: Reply) -> Reply {
   client.post("/substations/north/plans/{plan.text_at("id")}/accept", "")
 }
 
-// Enters "north" with every relay read as intended, and returns its senior engineer.
-pub fn commission_with(study: Study, settings: Settings) -> TestClient {
-  sam = hire("sam", :senior)
-  body = json.object().put("name", "north").put("study", study)
-  expect sam.post("/substations", body.put("settings", settings).finish()).status() == 201
-  expect send_reading(sam, settings).status() == 201
-  sam
-}
-
 // Has a plan for these settings accepted, and returns it.
 pub fn accept_settings(sam: TestClient, settings: Settings) -> Reply {
   plan = accept_plan(sam, send_plan(sam, [send_change(sam, 1, settings).text_at("id")]))
@@ -124,13 +146,6 @@ pub fn read_and_plan(sam: TestClient, changes: List<Text>) -> Reply {
 
 pub fn accept_changes(sam: TestClient, changes: List<Text>) {
   expect accept_plan(sam, read_and_plan(sam, changes)).status() == 200
-}
-
-pub fn remove_feeder(sam: TestClient, base_revision: Int) {
-  var study = pair_study()
-  study.relays.swap_remove("feeder")
-  body = json.object().put("base_revision", base_revision).put("study", study)
-  expect sam.put("/substations/north/study", body.finish()).status() == 200
 }
 
 // Fetches the latest plan again. The list has to give it the same status and count of steps.

@@ -2,11 +2,9 @@
 import server/scenarios { Reply, TestClient, kill, start }
 import ./samples { flat, just, pair, pair_study }
 import ./scene {
-  accept_plan, accept_settings, commission_with, expect_progress, expect_safe, look_at, read_relay,
-  send_plan, study_with_margin, with_server,
+  accept_plan, accept_settings, commission, expect_progress, expect_safe, look_at, read_relay,
+  send_plan, send_study, with_server,
 }
-
-fn commission() -> TestClient { commission_with(pair_study(), pair(flat(200), flat(500))) }
 
 // Expects a finding with these times at each of the feeder's currents.
 fn expect_slip(plan: Reply, feeder_ms: Int, incomer_ms: Int) {
@@ -21,7 +19,7 @@ fn expect_slip(plan: Reply, feeder_ms: Int, incomer_ms: Int) {
 test "a step that's set wrongly makes the plan field_failing until the margin is back"
     with scenarios {
   with_server(() => {
-    sam = commission()
+    sam = commission(pair(flat(200), flat(500))).senior
     plan = accept_settings(sam, pair(flat(300), flat(600)))
     read_relay(sam, "incomer", 60)
     shown = look_at(sam, plan)
@@ -48,7 +46,7 @@ test "a step that's set wrongly makes the plan field_failing until the margin is
 test "a step that's taken early is judged with the unread relay as the plan found it"
     with scenarios {
   with_server(() => {
-    sam = commission()
+    sam = commission(pair(flat(200), flat(500))).senior
     plan = accept_settings(sam, pair(flat(300), flat(600)))
     read_relay(sam, "feeder", 300)
     expect_slip(look_at(sam, plan), 300, 500)
@@ -59,7 +57,7 @@ test "a step that's taken early is judged with the unread relay as the plan foun
 test "unsafe and superseded come before field_failing, which needs no step to be left"
     with scenarios {
   with_server(() => {
-    sam = commission()
+    sam = commission(pair(flat(200), flat(500))).senior
     plan = accept_settings(sam, just("feeder", flat(150)))
     read_relay(sam, "incomer", 100)
     shown = look_at(sam, plan)
@@ -69,14 +67,14 @@ test "unsafe and superseded come before field_failing, which needs no step to be
     expect_slip(look_at(sam, plan), 150, 100)
     expect_progress(look_at(sam, plan), "true", 0, none)
 
-    expect sam.put("/substations/north/study", study_with_margin(2, 300)).status() == 200
+    expect send_study(sam, 2, pair_study()).status() == 200
     expect_safe(look_at(sam, plan), "superseded")
   })
 }
 
 test "a repair raises no alarm while every relay is as its plan found it" with scenarios {
   with_server(() => {
-    sam = commission()
+    sam = commission(pair(flat(200), flat(500))).senior
     read_relay(sam, "feeder", 450)
     plan = accept_plan(sam, send_plan(sam, []))
     expect_safe(plan)

@@ -2,7 +2,7 @@ import tasks
 import server/scenarios { Reply, TestClient, kill, start }
 import ./samples { chain, chain_study, flat, just, pair, pair_study, stepped }
 import ./scene {
-  Crew, commission_with, hire, north, open_north, send_reading, study_with_margin, with_server,
+  Crew, commission, hire, north, open_north, send_reading, send_study, send_substation, with_server,
 }
 import ./study { Relay }
 
@@ -60,7 +60,7 @@ test "anyone on the staff can read the substations and their margins" with scena
   with_server(() => {
     Crew { technician, senior, .. } = open_north()
     expect senior.post("/substations", north.replace("north", "north-2")).status() == 201
-    expect senior.put("/substations/north/study", study_with_margin(1, 350)).status() == 200
+    expect send_study(senior, 1, pair_study(margin_ms: 350)).status() == 200
 
     first = technician.get("/substations?limit=1")
     expect first.json_at("items") == `[{"name":"north","revision":2}]`
@@ -77,9 +77,9 @@ test "anyone on the staff can read the substations and their margins" with scena
 test "a new study is refused unless the settings pass it, and the old one is kept" with scenarios {
   with_server(() => {
     sam = open_north().senior
-    too_strict = sam.put("/substations/north/study", study_with_margin(1, 401))
+    too_strict = send_study(sam, 1, pair_study(margin_ms: 401))
     expect too_strict.text_at("error") == "inadequate_margins"
-    expect sam.put("/substations/north/study", study_with_margin(1, 400)).int_at("revision") == 2
+    expect send_study(sam, 1, pair_study(margin_ms: 400)).int_at("revision") == 2
     expect sam.get("/substations/north").int_at("study.margin_ms") == 400
     expect sam.get("/substations/north/revisions/1").int_at("study.margin_ms") == 300
     expect sam.get("/substations/north/revisions/3").status() == 404
@@ -104,7 +104,7 @@ test "a new study adds and removes relays, but can't change a setting" with scen
 }
 
 // `more` has any further members of the request, each after a comma.
-fn send_study(sam: TestClient, base_revision: Int, study: Str, more: Str = "") -> Reply {
+fn send_raw_study(sam: TestClient, base_revision: Int, study: Str, more: Str = "") -> Reply {
   sam.put(
     "/substations/north/study",
     "\{\"base_revision\":{base_revision},\"study\":{study}{more}}",
@@ -130,13 +130,13 @@ test "a study takes away a relay's backup only if no_backup names the relay" wit
     null = json.encode(pair_study()).replace(`"backup":"incomer"`, `"backup":null`)
     for study in [left_out, null, without_backups(alone, ["feeder"])] {
       for more in ["", `,"no_backup":null`, `,"no_backup":["incomer"]`] {
-        expect_backup_removed(send_study(sam, 1, study, more), `["feeder"]`)
+        expect_backup_removed(send_raw_study(sam, 1, study, more), `["feeder"]`)
       }
     }
 
     expect sam.get("/substations/north").int_at("revision") == 1
-    expect send_study(sam, 1, left_out, `,"no_backup":["feeder"]`).status() == 200
-    expect send_study(sam, 2, left_out).status() == 200
+    expect send_raw_study(sam, 1, left_out, `,"no_backup":["feeder"]`).status() == 200
+    expect send_raw_study(sam, 2, left_out).status() == 200
   })
 }
 
@@ -144,8 +144,9 @@ test "other names in no_backup have no effect, then or later" with scenarios {
   with_server(() => {
     sam = open_north().senior
     study = json.encode(pair_study())
-    expect send_study(sam, 1, study, `,"no_backup":["feeder","spare"]`).json_at("study") == study
-    refusal = send_study(sam, 2, without_backups(pair_study(), ["feeder"]))
+    expect send_raw_study(sam, 1, study, `,"no_backup":["feeder","spare"]`).json_at("study")
+      == study
+    refusal = send_raw_study(sam, 2, without_backups(pair_study(), ["feeder"]))
     expect_backup_removed(refusal, `["feeder"]`)
   })
 }
@@ -156,23 +157,25 @@ test "a relay can be given another backup with no list" with scenarios {
     study.relays["tie"] = Relay { fault_amps: [8000] }
     study.relays["feeder"].backup = "tie"
     added = ",\"settings\":{json.encode(just("tie", flat(500)))}"
-    expect send_study(open_north().senior, 1, json.encode(study), added).status() == 200
+    expect send_raw_study(open_north().senior, 1, json.encode(study), added).status() == 200
   })
 }
 
 test "backup_removed names every such relay, and comes after the other refusals" with scenarios {
   with_server(() => {
-    sam = commission_with(chain_study(), chain(flat(200), flat(600)))
+    sam = commission(chain(flat(200), flat(600)), chain_study()).senior
     study = without_backups(chain_study(), ["feeder", "incomer"])
-    expect_backup_removed(send_study(sam, 1, study), `["feeder","incomer"]`)
-    expect_backup_removed(send_study(sam, 1, study, `,"no_backup":["feeder"]`), `["incomer"]`)
+    expect_backup_removed(send_raw_study(sam, 1, study), `["feeder","incomer"]`)
+    expect_backup_removed(send_raw_study(sam, 1, study, `,"no_backup":["feeder"]`), `["incomer"]`)
 
-    expect send_study(sam, 2, study).text_at("error") == "out_of_date"
-    expect send_study(sam, 1, study.replace("1000", "1")).text_at("error") == "inadequate_margins"
-    expect send_study(sam, 1, study.replace("grid", "spare")).text_at("error") == "missing_settings"
+    expect send_raw_study(sam, 2, study).text_at("error") == "out_of_date"
+    expect send_raw_study(sam, 1, study.replace("1000", "1")).text_at("error")
+      == "inadequate_margins"
+    expect send_raw_study(sam, 1, study.replace("grid", "spare")).text_at("error")
+      == "missing_settings"
     for (relay, error) in [("grid", "already_set"), ("spare", "unknown_relays")] {
       added = ",\"settings\":{json.encode(just(relay, flat(500)))}"
-      expect send_study(sam, 1, study, added).text_at("error") == error
+      expect send_raw_study(sam, 1, study, added).text_at("error") == error
     }
   })
 }
@@ -181,7 +184,7 @@ test "of two studies that are sent at once, only one is saved" with scenarios {
   with_server(() => {
     seniors = [open_north().senior, hire("sue", :senior)]
     statuses = simulate(only: [], () => tasks.map_index(2, i => {
-      seniors[i].put("/substations/north/study", study_with_margin(1, 350 + i)).status()
+      send_study(seniors[i], 1, pair_study(margin_ms: 350 + i)).status()
     }))
 
     expect statuses.sorted() == [200, 409]
@@ -190,9 +193,7 @@ test "of two studies that are sent at once, only one is saved" with scenarios {
 
 test "fault currents are compared as they're listed, even out of order or twice" with scenarios {
   with_server(() => {
-    var study = pair_study()
-    study.relays["feeder"].fault_amps = [5000, 1000, 5000]
-    sam = commission_with(study, pair(flat(200), flat(500)))
+    sam = commission(pair(flat(200), flat(500)), pair_study([5000, 1000, 5000])).senior
     shown = comparisons_in(sam.get("/substations/north/margins"), "margins")
     expect shown.map(each => Int(each.fault_amps)) == [5000, 1000, 5000, 8000]
 
@@ -212,9 +213,7 @@ test "a relay that's its own backup has no margin" with scenarios {
     var study = pair_study()
     study.relays["feeder"] = Relay { backup: "feeder", fault_amps: [1000] }
     study.relays.swap_remove("incomer")
-    body = json.object().put("name", "north").put("study", study)
-    refusal = hire("sam", :senior)
-      .post("/substations", body.put("settings", just("feeder", flat(200))).finish())
+    refusal = send_substation(hire("sam", :senior), just("feeder", flat(200)), study)
     expect refusal.status() == 422 and refusal.text_at("error") == "inadequate_margins"
     expect comparisons_in(refusal, "findings")
         .map(each => (each.verdict, each.relay_ms, each.backup_ms))
@@ -237,7 +236,7 @@ test "upstream is the quickest relay beyond the backup, or the nearest of those 
     settings["incomer"] = flat(500)
     settings["feeder"] = flat(200)
 
-    sam = commission_with(Study { margin_ms: 300, relays }, settings)
+    sam = commission(settings, Study { margin_ms: 300, relays }).senior
     report = sam.get("/substations/north/margins")
     expect report.text_at("margins.3.relay") == "feeder"
     expect report.json_at("margins.3.upstream") == upstream

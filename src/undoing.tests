@@ -3,21 +3,21 @@ import json
 import tasks
 import server/scenarios { Reply, TestClient, kill, start }
 import ./merge { Edit }
-import ./samples { delay, flat, just, pair, pair_study, pickup }
+import ./samples { delay, flat, pair, pickup }
 import ./scene {
-  accept_changes, accept_plan, commission_with, hire, logged_in, look_at, new_account, new_change,
-  north, of_steps, read_and_plan, remove_feeder, send_change, send_plan, send_undo, with_server,
+  Crew, accept_changes, accept_plan, add_feeder, commission, hire, logged_in, look_at, new_account,
+  new_change, north, of_steps, read_and_plan, remove_feeder, send_change, send_plan, send_undo,
+  with_server,
 }
 import ./study { Settings }
 
 fn at_first() -> Settings { pair(flat(200), flat(500, 800)) }
 fn slowed() -> Settings { pair(flat(300), flat(600, 800)) }
 fn speeding_up() -> List<Edit> { [delay("feeder", 300, 200), delay("incomer", 600, 500)] }
-fn commission() -> TestClient { commission_with(pair_study(), at_first()) }
 
 // Has a change that slows both relays accepted as revision 2, and returns its id.
 fn accept_slowing() -> (TestClient, Text) {
-  sam = commission()
+  sam = commission(at_first()).senior
   slowing = send_change(sam, 1, slowed()).text_at("id")
   accept_changes(sam, [slowing])
   (sam, slowing)
@@ -51,8 +51,8 @@ test "another engineer's undo brings the old settings back, once it's accepted" 
     paths = ["", "/field", "/changes/{slowing}"].map(rest => "/substations/north{rest}")
     shown = paths.map(path => sam.get(path).body)
 
-    account = logged_in("ada").post("/accounts", new_account("eve", :engineer))
-    undo = send_undo(logged_in("eve"), slowing, "Too slow for the cable")
+    account = logged_in("ada").post("/accounts", new_account("eli", :engineer))
+    undo = send_undo(logged_in("eli"), slowing, "Too slow for the cable")
     expect undo.status() == 201 and undo.text_at("status") == "open"
     expect undo.text_at("reason") == "Too slow for the cable"
     expect undo.text_at("proposed.by") == account.text_at("id")
@@ -81,11 +81,11 @@ test "an undo can be undone in turn, and that can be withdrawn" with scenarios {
     undo = expect_undo(sam, slowing, speeding_up())
     accept_changes(sam, [undo])
 
-    eve = hire("eve", :engineer)
-    redo = expect_undo(eve, undo, [delay("feeder", 200, 300), delay("incomer", 500, 600)])
+    eli = hire("eli", :engineer)
+    redo = expect_undo(eli, undo, [delay("feeder", 200, 300), delay("incomer", 500, 600)])
     plan = read_and_plan(sam, [redo])
     expect of_steps(plan, "relay") == `"incomer" "feeder"`
-    expect eve.post("/substations/north/changes/{redo}/withdraw", "").text_at("undoes") == undo
+    expect eli.post("/substations/north/changes/{redo}/withdraw", "").text_at("undoes") == undo
     expect look_at(sam, plan).text_at("status") == "change_withdrawn"
   })
 }
@@ -127,7 +127,7 @@ test "a second undo of the same change alters nothing more" with scenarios {
 
 test "changes that were accepted in one plan are undone one by one" with scenarios {
   with_server(() => {
-    sam = commission()
+    sam = commission(at_first()).senior
     feeder = new_change(sam, "feeder", flat(300))
     incomer = new_change(sam, "incomer", flat(600, 800))
     accept_changes(sam, [feeder, incomer])
@@ -149,7 +149,7 @@ test "changes that were accepted in one plan are undone one by one" with scenari
 
 test "only an accepted change can be undone" with scenarios {
   with_server(() => {
-    sam = commission()
+    sam = commission(at_first()).senior
     slowing = send_change(sam, 1, slowed()).text_at("id")
     _ = read_and_plan(sam, [slowing])
     _ = expect_refused(sam, slowing, 409, "not_accepted")
@@ -162,7 +162,7 @@ test "only an accepted change can be undone" with scenarios {
 test "an undo needs an engineer, just a reason, and the change's own substation" with scenarios {
   with_server(() => {
     (sam, slowing) = accept_slowing()
-    _ = expect_refused(hire("tom", :technician), slowing, 403, "wrong_role")
+    _ = expect_refused(hire("tia", :technician), slowing, 403, "wrong_role")
     _ = expect_refused(logged_in("ada"), slowing, 403, "wrong_role")
     for size in [0, 4001] {
       expect send_undo(sam, slowing, "r".repeat(size)).status() == 400
@@ -186,7 +186,7 @@ test "an undo needs an engineer, just a reason, and the change's own substation"
 
 test "an undo leaves out the parts that the acceptance didn't alter" with scenarios {
   with_server(() => {
-    sam = commission()
+    sam = commission(at_first()).senior
     changes = [800, 800, 900].map(amps => new_change(sam, "incomer", flat(600, amps)))
     for change in changes { accept_changes(sam, [change]) }
 
@@ -202,16 +202,14 @@ test "a change can't be undone while one of its relays is out of the study" with
     remove_feeder(sam, 2)
     expect expect_refused(sam, slowing, 422, "unknown_relays").json_at("relays") == `["feeder"]`
 
-    added = json.object().put("base_revision", 3).put("study", pair_study())
-    body = added.put("settings", just("feeder", flat(300))).finish()
-    expect sam.put("/substations/north/study", body).status() == 200
+    add_feeder(sam, 3, flat(300))
     _ = expect_undo(sam, slowing, speeding_up())
   })
 }
 
 test "a removed relay is named once, even if it has nothing to put back" with scenarios {
   with_server(() => {
-    sam = commission()
+    sam = commission(at_first()).senior
     changes = List.filled_by(2, _ => new_change(sam, "feeder", flat(100, 450)))
     for change in changes { accept_changes(sam, [change]) }
 
@@ -222,7 +220,7 @@ test "a removed relay is named once, even if it has nothing to put back" with sc
 
 test "an undo that's asked for as its change is accepted is whole, or isn't saved" with scenarios {
   with_server(() => {
-    (sam, eve) = (commission(), hire("eve", :engineer))
+    Crew { senior: sam, engineer: eve, .. } = commission(at_first())
     slowing = send_change(sam, 1, slowed()).text_at("id")
     plan = send_plan(sam, [slowing])
     statuses = simulate(only: [], () => tasks.map_index(2, i => {

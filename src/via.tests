@@ -1,9 +1,9 @@
 // Orders that go by way of temporary settings, from the request to the last reading.
 import json
 import server/scenarios { Reply, TestClient, kill, start }
-import ./samples { flat, just, pair, pair_study, stepped }
+import ./samples { chain_of, chain_study, flat, just, pair, stepped }
 import ./scene {
-  accept_plan, commission_with, expect_field, expect_field_failing, expect_progress, expect_safe,
+  accept_plan, commission, expect_field, expect_field_failing, expect_progress, expect_safe,
   expect_unsafe, look_at, new_change, of_steps, send_change, send_plan, send_reading, send_undo,
   short_margin, with_server,
 }
@@ -17,7 +17,7 @@ fn slow_incomer() -> Settings { just("incomer", curve(900, 500)) }
 
 // Enters the pair and proposes its regrade, in which neither relay can go first.
 fn propose_regrade() -> (TestClient, List<Text>) {
-  sam = commission_with(pair_study(), present())
+  sam = commission(present()).senior
   (sam, [send_change(sam, 1, regraded()).text_at("id")])
 }
 
@@ -85,11 +85,8 @@ test "a regrade that has no direct order goes by way of a slower incomer" with s
 test "a blocked step shows a failure with the backup, in preference to one beyond it"
     with scenarios {
   with_server(() => {
-    var study = pair_study(), intended = pair(flat(400), curve(900, 700))
-    study.relays["incomer"].backup = "grid"
-    study.relays["grid"] = Relay { fault_amps: [9000] }
-    intended["grid"] = flat(1000)
-    sam = commission_with(study, intended)
+    intended = chain_of(flat(400), curve(900, 700), flat(1000))
+    sam = commission(intended, chain_study([1000, 5000])).senior
     read_at(sam, "feeder", flat(200))
     read_at(sam, "incomer", curve(900, 450))
     read_at(sam, "grid", curve(450, 1000))
@@ -191,7 +188,7 @@ test "conflicts, inadequate margins and unread relays come before a bad via" wit
 
 test "a relay has no step in a leg if it's already there, even if the field fails" with scenarios {
   with_server(() => {
-    sam = commission_with(pair_study(), pair(flat(200), flat(600)))
+    sam = commission(pair(flat(200), flat(600))).senior
     read_at(sam, "feeder", flat(400))
     direct = send_plan(sam, [])
     expect of_steps(direct, "temporary") == "false"
@@ -218,7 +215,7 @@ fn find_two_slow_feeders() -> TestClient {
 
   relays["incomer"] = Relay { fault_amps: [8000] }
   settings["incomer"] = flat(500)
-  sam = commission_with(Study { margin_ms: 300, relays }, settings)
+  sam = commission(settings, Study { margin_ms: 300, relays }).senior
   for name in ["east", "west"] { read_at(sam, name, flat(210)) }
   sam
 }
@@ -288,16 +285,14 @@ test "a new plan can start from a temporary setting, and supersedes the old one"
 test "a suggestion has the higher threshold, and the planned setting of a relay that isn't stuck"
     with scenarios {
   with_server(() => {
-    var study = pair_study(), settings = present(), planned = regraded(), via = slow_incomer()
-    study.relays["incomer"].backup = "grid"
-    study.relays["grid"] = Relay { fault_amps: [20_000] }
+    var settings = present(), planned = regraded(), via = slow_incomer()
     settings["grid"] = curve(1200, 700)
     planned["grid"] = curve(1200, 800)
     planned["incomer"].pickup_amps = 600
     via["grid"] = curve(1200, 800)
     via["incomer"].pickup_amps = 600
 
-    sam = commission_with(study, settings)
+    sam = commission(settings, chain_study([1000, 5000])).senior
     change = send_change(sam, 1, planned).text_at("id")
     refusal = send_plan(sam, [change])
     expect refusal.json_at("relays") == `["feeder","incomer"]`
@@ -326,7 +321,7 @@ test "a suggested table may have 32 rows, and there's no suggestion if it needs 
     planned["incomer"].delays =
       planned["incomer"].delays + falling_rows(extra_rows, 9000, 1000, 499)
 
-    sam = commission_with(pair_study(), settings)
+    sam = commission(settings).senior
     change = send_change(sam, 1, planned).text_at("id")
     suggested = send_plan(sam, [change]).json_at("suggested_via")
     if extra_rows == 15 {

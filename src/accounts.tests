@@ -1,6 +1,6 @@
 import tasks
 import server/scenarios { TestClient, anonymous }
-import ./scene { hire, logged_in, new_account, north, try_login, with_server }
+import ./scene { expect_refused, hire, logged_in, new_account, north, try_login, with_server }
 
 fn account_path(client: TestClient, name: Str) -> Text {
   accounts = client.get("/accounts")
@@ -114,7 +114,7 @@ test "a repeated request for an account is refused, and makes no second one" wit
     keyed = ada.with_header("idempotency-key", "k")
     expect keyed.post("/accounts", new_account("tom", :technician)).status() == 201
     again = keyed.post("/accounts", new_account("tom", :technician))
-    expect again.status() == 409 and again.text_at("error") == "already_done"
+    expect_refused(again, 409, "already_done")
     expect ada.get("/accounts").body.count(`"name":"tom"`) == 1
   })
 }

@@ -2,8 +2,8 @@
 import server/scenarios { TestClient, kill, start }
 import ./samples { flat, pair, pair_study }
 import ./scene {
-  accept_changes, add_feeder, commission, new_change, open_north, read_and_plan, remove_feeder,
-  send_study, send_undo, with_server,
+  accept_changes, add_feeder, commission, expect_refused, new_change, open_north, read_and_plan,
+  remove_feeder, send_study, send_undo, with_server,
 }
 import ./setting { Setting }
 
@@ -32,7 +32,7 @@ fn expect_ready(sam: TestClient, change: Text) {
 
 fn expect_changed_in_book(sam: TestClient, changes: List<Text>, part: Str = "delays") {
   refusal = read_and_plan(sam, changes)
-  expect refusal.status() == 422 and refusal.text_at("error") == "conflicts"
+  expect_refused(refusal, 422, "conflicts")
   expect refusal.int_at("conflicts.size") == 1
   expect ["relay", "part", "cause"].map(name => refusal.text_at("conflicts.0.{name}"))
     == ["feeder", part, "changed_in_book"]
@@ -167,7 +167,7 @@ test "a change conflicts once its relay is removed, and still does when it's add
     change = new_change(sam, "feeder", flat(150))
     remove_feeder(sam, 1)
     refusal = read_and_plan(sam, [change])
-    expect refusal.status() == 422 and refusal.text_at("error") == "conflicts"
+    expect_refused(refusal, 422, "conflicts")
     expect refusal.json_at("conflicts")
       == `[{"relay":"feeder","part":"delays","cause":"relay_removed","changes":["` + change + `"]}]`
 

@@ -2,12 +2,8 @@ import tasks
 import server/scenarios { Reply, wait }
 import ./samples { chain, chain_study, flat, just, pair, pair_study }
 import ./scene {
-  Crew, accept_plan, commission, hire, new_change, north, open_north, send_plan, send_reading,
-  send_study, with_server,
-}
-
-fn order_of(plan: Reply) -> List<Text> {
-  List.filled_by(plan.int_at("steps.size"), i => plan.text_at("steps.{i}.relay"))
+  Crew, accept_plan, commission, expect_refused, hire, new_change, north, of_steps, open_north,
+  send_plan, send_reading, send_study, with_server,
 }
 
 test "a change that fails alone passes with another engineer's, in a safe order" with scenarios {
@@ -18,7 +14,7 @@ test "a change that fails alone passes with another engineer's, in a safe order"
     expect send_plan(eve, [feeder]).text_at("error") == "inadequate_margins"
 
     plan = send_plan(eve, [feeder, incomer])
-    expect plan.status() == 201 and order_of(plan) == ["incomer", "feeder"]
+    expect plan.status() == 201 and of_steps(plan, "relay") == `"incomer" "feeder"`
     expect plan.json_at("steps.0.from") == json.encode(flat(600))
     expect plan.json_at("steps.0.to") == json.encode(flat(850))
     expect plan.int_at("margins.0.margin_ms") == 350
@@ -68,8 +64,8 @@ test "an order starts from what's in the field, and not from the book" with scen
     expect unread.text_at("error") == "unread_relays" and unread.json_at("relays") == `["incomer"]`
 
     _ = send_reading(technician, just("incomer", flat(500)))
-    expect order_of(send_plan(engineer, [change])) == ["incomer", "feeder"]
-    expect order_of(send_plan(engineer, [])) == ["incomer"]
+    expect of_steps(send_plan(engineer, [change]), "relay") == `"incomer" "feeder"`
+    expect of_steps(send_plan(engineer, []), "relay") == `"incomer"`
 
     _ = send_reading(technician, pair(flat(400), flat(500)))
     expect send_plan(engineer, [change]).text_at("error") == "no_safe_order"
@@ -160,7 +156,7 @@ test "after a plan is accepted, the next waits for a new reading of its relays" 
     // Nobody has installed the first plan, so the feeder has to wait for the incomer.
     _ = send_reading(crew.technician, just("incomer", flat(600)))
     second = send_plan(crew.engineer, [change])
-    expect order_of(second) == ["incomer", "feeder"]
+    expect of_steps(second, "relay") == `"incomer" "feeder"`
     expect accept_plan(crew.senior, second).status() == 200
     expect status_of(first, crew) == "superseded"
   })
@@ -263,7 +259,7 @@ test "a change can't let a relay further upstream trip before the nearest one" w
 
     // The grid relay would now see the feeder's 1,000 A fault, and trip 400 ms before it.
     plan = send_plan(sam, [new_change(sam, "grid", flat(600, 800))])
-    expect plan.status() == 422 and plan.text_at("error") == "inadequate_margins"
+    expect_refused(plan, 422, "inadequate_margins")
     expect plan.text_at("findings.0.verdict") == "upstream_too_quick"
     expect plan.json_at("findings.0.upstream") == `{"relay":"grid","trip_ms":600}`
   })

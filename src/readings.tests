@@ -2,8 +2,8 @@ import random
 import server/scenarios { TestClient, kill, move_clock, start, wait }
 import ./samples { flat, just, pair }
 import ./scene {
-  Crew, accept_plan, add_feeder, commission, logged_in, new_change, open_north, remove_feeder,
-  send_plan, send_reading, with_server,
+  Crew, accept_plan, add_feeder, commission, expect_refused, logged_in, new_change, open_north,
+  read_as_intended, remove_feeder, send_plan, send_reading, with_server,
 }
 
 fn installed_delay(client: TestClient, relay: Str) -> Int {
@@ -101,7 +101,7 @@ test "a late upload names just the relays that it's too old for" with scenarios 
 
     an_hour_ago = Clock.now() - 1h
     late = send_reading(tom, pair(flat(250), flat(800)), an_hour_ago)
-    expect late.status() == 409 and late.text_at("error") == "out_of_date"
+    expect_refused(late, 409, "out_of_date")
     expect late.json_at("relays") == `["incomer"]`
     expect tom.get("/substations/north/field").body == before
     expect tom.get("/substations/north/readings").int_at("items.size") == 2
@@ -116,7 +116,7 @@ type News = read_earlier | read_then | read_later | ordered_later
 // Gives the relays this news around a moment that it returns.
 fn bring_about(sam: TestClient, news: Map<Name, News>) -> Moment {
   book = sam.get("/substations/north")
-  _ = sam.post("/substations/north/readings", "\{\"settings\":{book.json_at("settings")}}")
+  read_as_intended(sam)
   wait(1m)
   moment = Clock.now()
   wait(1m)
@@ -163,7 +163,7 @@ fn order_slower_incomer(sam: TestClient) {
 
 fn expect_too_old(client: TestClient, read_at: Moment) {
   late = send_reading(client, just("incomer", flat(500)), read_at)
-  expect late.status() == 409 and late.text_at("error") == "out_of_date"
+  expect_refused(late, 409, "out_of_date")
 }
 
 test "a refused upload is still refused after a reading made while the clock was set back"

@@ -4,7 +4,7 @@ import server/scenarios { Reply, TestClient, anonymous, as_user }
 import ./access { Role }
 import ./main
 import ./samples { flat, just, pair, pair_study }
-import ./setting { Millis, Setting }
+import ./setting { Setting }
 import ./study { Name, Settings, Study }
 
 pub fn with_server(scene: fn()) {
@@ -133,14 +133,17 @@ pub fn accept_settings(sam: TestClient, settings: Settings) -> Reply {
   plan
 }
 
-pub fn read_relay(client: TestClient, relay: Name, delay_ms: Millis) {
-  expect send_reading(client, just(relay, flat(delay_ms))).status() == 201
+pub fn read_relay(client: TestClient, relay: Name, setting: Setting) {
+  expect send_reading(client, just(relay, setting)).status() == 201
 }
 
-// Reads every relay as intended, and then asks for a plan.
+pub fn read_as_intended(client: TestClient) {
+  intended = json.decode<Settings>(client.get("/substations/north").json_at("settings"))
+  expect send_reading(client, intended).status() == 201
+}
+
 pub fn read_and_plan(sam: TestClient, changes: List<Text>) -> Reply {
-  reading = "\{\"settings\":{sam.get("/substations/north").json_at("settings")}}"
-  expect sam.post("/substations/north/readings", reading).status() == 201
+  read_as_intended(sam)
   send_plan(sam, changes)
 }
 
@@ -162,6 +165,10 @@ pub fn look_at(client: TestClient, plan: Reply) -> Reply {
 // One field of each step, as JSON.
 pub fn of_steps(plan: Reply, name: Str) -> Text {
   List.filled_by(plan.int_at("steps.size"), at => plan.json_at("steps.{at}.{name}")).join(" ")
+}
+
+pub fn expect_refused(reply: Reply, status: Int, error: Str) {
+  expect reply.status() == status and reply.text_at("error") == error
 }
 
 pub fn expect_progress(plan: Reply, done: Str, steps_left: Int?, next_step: Int?) {
@@ -190,9 +197,18 @@ pub fn expect_field(client: TestClient, findings: Str = "[]", suspected: Str = "
   expect report.json_at("findings") == findings and report.json_at("suspected") == suspected
 }
 
-// A list whose one finding is that the incomer doesn't wait long enough for the feeder.
-pub fn short_margin(feeder_ms: Int, incomer_ms: Int, upstream: Str = "null") -> Text {
-  `[{"relay":"feeder","backup":"incomer","fault_amps":1000,`
-    + "\"relay_ms\":{feeder_ms},\"backup_ms\":{incomer_ms},\"margin_ms\":{incomer_ms - feeder_ms},"
-    + "\"upstream\":{upstream},\"verdict\":\"short_margin\"}]"
+// The findings if the incomer doesn't wait long enough for the feeder, at each of these currents.
+pub fn short_margin(
+  feeder_ms: Int,
+  incomer_ms: Int,
+  upstream: Str = "null",
+  at_amps: List<Int> = [1000],
+) -> Text {
+  findings = at_amps.map(amps => {
+    "\{\"relay\":\"feeder\",\"backup\":\"incomer\",\"fault_amps\":{amps},"
+      + "\"relay_ms\":{feeder_ms},\"backup_ms\":{incomer_ms},\"margin_ms\":{incomer_ms - feeder_ms},"
+      + "\"upstream\":{upstream},\"verdict\":\"short_margin\"}"
+  })
+
+  "[{findings.join(",")}]"
 }

@@ -2,18 +2,8 @@
 import server/scenarios { Reply, TestClient, kill, start }
 import ./samples { flat, just, pair, pair_study }
 import ./scene {
-  accept_plan, accept_settings, commission, expect_progress, expect_safe, look_at, read_relay,
-  send_plan, send_study, with_server,
-}
-
-// Expects a finding with these times at each of the feeder's currents.
-fn expect_slip(plan: Reply, feeder_ms: Int, incomer_ms: Int) {
-  expect plan.text_at("status") == "field_failing" and plan.json_at("unsafe_step") == "null"
-  expect plan.int_at("findings.size") == 2
-  for at, amps in [1000, 5000] {
-    shown = ["fault_amps", "relay_ms", "backup_ms"].map(name => plan.int_at("findings.{at}.{name}"))
-    expect shown == [amps, feeder_ms, incomer_ms]
-  }
+  accept_plan, accept_settings, commission, expect_field_failing, expect_progress, expect_refused,
+  expect_safe, look_at, read_relay, send_plan, send_study, short_margin, with_server,
 }
 
 test "a step that's set wrongly makes the plan field_failing until the margin is back"
@@ -21,23 +11,23 @@ test "a step that's set wrongly makes the plan field_failing until the margin is
   with_server(() => {
     sam = commission(pair(flat(200), flat(500))).senior
     plan = accept_settings(sam, pair(flat(300), flat(600)))
-    read_relay(sam, "incomer", 60)
+    read_relay(sam, "incomer", flat(60))
     shown = look_at(sam, plan)
-    expect_slip(shown, 200, 60)
+    expect_field_failing(shown, short_margin(200, 60, at_amps: [1000, 5000]))
     expect_progress(shown, "false false", 2, 1)
 
     kill()
     start([])
     expect look_at(sam, plan).body == shown.body
     again = accept_plan(sam, plan)
-    expect again.status() == 409 and again.text_at("error") == "not_ready"
+    expect_refused(again, 409, "not_ready")
 
-    read_relay(sam, "incomer", 450)
-    expect_slip(look_at(sam, plan), 200, 450)
-    read_relay(sam, "incomer", 550)
+    read_relay(sam, "incomer", flat(450))
+    expect_field_failing(look_at(sam, plan), short_margin(200, 450, at_amps: [1000, 5000]))
+    read_relay(sam, "incomer", flat(550))
     expect_safe(look_at(sam, plan))
     expect_progress(look_at(sam, plan), "false false", 2, 1)
-    read_relay(sam, "incomer", 600)
+    read_relay(sam, "incomer", flat(600))
     expect_safe(look_at(sam, plan))
     expect_progress(look_at(sam, plan), "true false", 1, 2)
   })
@@ -48,8 +38,8 @@ test "a step that's taken early is judged with the unread relay as the plan foun
   with_server(() => {
     sam = commission(pair(flat(200), flat(500))).senior
     plan = accept_settings(sam, pair(flat(300), flat(600)))
-    read_relay(sam, "feeder", 300)
-    expect_slip(look_at(sam, plan), 300, 500)
+    read_relay(sam, "feeder", flat(300))
+    expect_field_failing(look_at(sam, plan), short_margin(300, 500, at_amps: [1000, 5000]))
     expect_progress(look_at(sam, plan), "false true", 1, 1)
   })
 }
@@ -59,12 +49,12 @@ test "unsafe and superseded come before field_failing, which needs no step to be
   with_server(() => {
     sam = commission(pair(flat(200), flat(500))).senior
     plan = accept_settings(sam, just("feeder", flat(150)))
-    read_relay(sam, "incomer", 100)
+    read_relay(sam, "incomer", flat(100))
     shown = look_at(sam, plan)
     expect shown.text_at("status") == "unsafe" and shown.text_at("unsafe_step") == "feeder"
 
-    read_relay(sam, "feeder", 150)
-    expect_slip(look_at(sam, plan), 150, 100)
+    read_relay(sam, "feeder", flat(150))
+    expect_field_failing(look_at(sam, plan), short_margin(150, 100, at_amps: [1000, 5000]))
     expect_progress(look_at(sam, plan), "true", 0, none)
 
     expect send_study(sam, 2, pair_study()).status() == 200
@@ -75,17 +65,17 @@ test "unsafe and superseded come before field_failing, which needs no step to be
 test "a repair raises no alarm while every relay is as its plan found it" with scenarios {
   with_server(() => {
     sam = commission(pair(flat(200), flat(500))).senior
-    read_relay(sam, "feeder", 450)
+    read_relay(sam, "feeder", flat(450))
     plan = accept_plan(sam, send_plan(sam, []))
     expect_safe(plan)
     expect_safe(look_at(sam, plan))
-    read_relay(sam, "feeder", 450)
+    read_relay(sam, "feeder", flat(450))
     expect_safe(look_at(sam, plan))
 
-    read_relay(sam, "feeder", 440)
-    expect_slip(look_at(sam, plan), 440, 500)
+    read_relay(sam, "feeder", flat(440))
+    expect_field_failing(look_at(sam, plan), short_margin(440, 500, at_amps: [1000, 5000]))
     expect_progress(look_at(sam, plan), "false", 1, 1)
-    read_relay(sam, "feeder", 200)
+    read_relay(sam, "feeder", flat(200))
     expect_safe(look_at(sam, plan))
     expect_progress(look_at(sam, plan), "true", 0, none)
   })

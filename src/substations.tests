@@ -2,7 +2,8 @@ import tasks
 import server/scenarios { Reply, TestClient, kill, start }
 import ./samples { chain, chain_study, flat, just, pair, pair_study, stepped }
 import ./scene {
-  Crew, commission, hire, north, open_north, send_reading, send_study, send_substation, with_server,
+  Crew, commission, expect_refused, hire, north, open_north, send_reading, send_study,
+  send_substation, with_server,
 }
 import ./study { Relay }
 
@@ -42,7 +43,7 @@ test "a substation whose settings don't suit its study is refused with a report"
   with_server(() => {
     sam = hire("sam", :senior)
     slow = sam.post("/substations", north.replace(`"delay_ms":200`, `"delay_ms":301`))
-    expect slow.status() == 422 and slow.text_at("error") == "inadequate_margins"
+    expect_refused(slow, 422, "inadequate_margins")
     expect slow.int_at("findings.size") == 2 and slow.int_at("findings.0.margin_ms") == 299
 
     misspelled = sam.post("/substations", north.replace(`"backup":"incomer"`, `"backup":"Incomer"`))
@@ -117,7 +118,7 @@ fn without_backups(take study: Study, relays: [Name]) -> Text {
 }
 
 fn expect_backup_removed(refusal: Reply, relays: Str) {
-  expect refusal.status() == 422 and refusal.text_at("error") == "backup_removed"
+  expect_refused(refusal, 422, "backup_removed")
   expect refusal.json_at("relays") == relays
 }
 
@@ -214,7 +215,7 @@ test "a relay that's its own backup has no margin" with scenarios {
     study.relays["feeder"] = Relay { backup: "feeder", fault_amps: [1000] }
     study.relays.swap_remove("incomer")
     refusal = send_substation(hire("sam", :senior), just("feeder", flat(200)), study)
-    expect refusal.status() == 422 and refusal.text_at("error") == "inadequate_margins"
+    expect_refused(refusal, 422, "inadequate_margins")
     expect comparisons_in(refusal, "findings")
         .map(each => (each.verdict, each.relay_ms, each.backup_ms))
       == [(:short_margin, some(200), some(200))]

@@ -5,9 +5,9 @@ import server/scenarios { Reply, TestClient, kill, start }
 import ./merge { Edit }
 import ./samples { delay, flat, pair, pickup }
 import ./scene {
-  Crew, accept_changes, accept_plan, add_feeder, commission, hire, logged_in, look_at, new_account,
-  new_change, north, of_steps, read_and_plan, remove_feeder, send_change, send_plan, send_undo,
-  with_server,
+  Crew, accept_changes, accept_plan, add_feeder, commission, expect_refused, hire, logged_in,
+  look_at, new_account, new_change, north, of_steps, read_and_plan, remove_feeder, send_change,
+  send_plan, send_undo, with_server,
 }
 import ./study { Settings }
 
@@ -32,10 +32,10 @@ fn expect_undo(client: TestClient, change: Str, edits: List<Edit>) -> Text {
 }
 
 // Expects an undo to be refused, and the list of changes to stay as it was.
-fn expect_refused(client: TestClient, change: Str, status: Int, error: Str) -> Reply {
+fn expect_no_undo(client: TestClient, change: Str, status: Int, error: Str) -> Reply {
   listed = client.get("/substations/north/changes").body
   refusal = send_undo(client, change)
-  expect refusal.status() == status and refusal.text_at("error") == error
+  expect_refused(refusal, status, error)
   expect client.get("/substations/north/changes").body == listed
   refusal
 }
@@ -134,7 +134,7 @@ test "changes that were accepted in one plan are undone one by one" with scenari
 
     undo = expect_undo(sam, incomer, [delay("incomer", 600, 500)])
     alone = read_and_plan(sam, [undo])
-    expect alone.status() == 422 and alone.text_at("error") == "inadequate_margins"
+    expect_refused(alone, 422, "inadequate_margins")
     expect alone.int_at("findings.size") == 2
     for at, amps in [1000, 5000] {
       shown =
@@ -152,18 +152,18 @@ test "only an accepted change can be undone" with scenarios {
     sam = commission(at_first()).senior
     slowing = send_change(sam, 1, slowed()).text_at("id")
     _ = read_and_plan(sam, [slowing])
-    _ = expect_refused(sam, slowing, 409, "not_accepted")
+    _ = expect_no_undo(sam, slowing, 409, "not_accepted")
     expect sam.post("/substations/north/changes/{slowing}/withdraw", "").status() == 200
-    _ = expect_refused(sam, slowing, 409, "not_accepted")
-    _ = expect_refused(sam, "unknown", 404, "not_found")
+    _ = expect_no_undo(sam, slowing, 409, "not_accepted")
+    _ = expect_no_undo(sam, "unknown", 404, "not_found")
   })
 }
 
 test "an undo needs an engineer, just a reason, and the change's own substation" with scenarios {
   with_server(() => {
     (sam, slowing) = accept_slowing()
-    _ = expect_refused(hire("tia", :technician), slowing, 403, "wrong_role")
-    _ = expect_refused(logged_in("ada"), slowing, 403, "wrong_role")
+    _ = expect_no_undo(hire("tia", :technician), slowing, 403, "wrong_role")
+    _ = expect_no_undo(logged_in("ada"), slowing, 403, "wrong_role")
     for size in [0, 4001] {
       expect send_undo(sam, slowing, "r".repeat(size)).status() == 400
     }
@@ -191,7 +191,7 @@ test "an undo leaves out the parts that the acceptance didn't alter" with scenar
     for change in changes { accept_changes(sam, [change]) }
 
     _ = expect_undo(sam, changes[0], [delay("incomer", 600, 500)])
-    _ = expect_refused(sam, changes[1], 400, "no_edits")
+    _ = expect_no_undo(sam, changes[1], 400, "no_edits")
     _ = expect_undo(sam, changes[2], [pickup("incomer", 900, 800)])
   })
 }
@@ -200,7 +200,7 @@ test "a change can't be undone while one of its relays is out of the study" with
   with_server(() => {
     (sam, slowing) = accept_slowing()
     remove_feeder(sam, 2)
-    expect expect_refused(sam, slowing, 422, "unknown_relays").json_at("relays") == `["feeder"]`
+    expect expect_no_undo(sam, slowing, 422, "unknown_relays").json_at("relays") == `["feeder"]`
 
     add_feeder(sam, 3, flat(300))
     _ = expect_undo(sam, slowing, speeding_up())
@@ -214,7 +214,7 @@ test "a removed relay is named once, even if it has nothing to put back" with sc
     for change in changes { accept_changes(sam, [change]) }
 
     remove_feeder(sam, 3)
-    expect expect_refused(sam, changes[1], 422, "unknown_relays").json_at("relays") == `["feeder"]`
+    expect expect_no_undo(sam, changes[1], 422, "unknown_relays").json_at("relays") == `["feeder"]`
   })
 }
 

@@ -3,9 +3,9 @@ import json
 import server/scenarios { Reply, TestClient, kill, start }
 import ./samples { chain_of, chain_study, flat, just, pair, stepped }
 import ./scene {
-  accept_plan, commission, expect_field, expect_field_failing, expect_progress, expect_safe,
-  expect_unsafe, look_at, new_change, of_steps, send_change, send_plan, send_reading, send_undo,
-  short_margin, with_server,
+  accept_plan, commission, expect_field, expect_field_failing, expect_progress, expect_refused,
+  expect_safe, expect_unsafe, look_at, new_change, of_steps, read_relay, send_change, send_plan,
+  send_reading, send_undo, short_margin, with_server,
 }
 import ./setting { DelayRow, Millis, Setting }
 import ./study { Name, Relay, Settings, Study }
@@ -31,21 +31,13 @@ fn accept_regrade() -> (TestClient, Reply) {
   (sam, accept_plan(sam, send_via(sam, changes, slow_incomer())))
 }
 
-fn read_at(client: TestClient, relay: Name, setting: Setting) {
-  expect send_reading(client, just(relay, setting)).status() == 201
-}
-
 fn status_in_field(client: TestClient, relay: Name) -> Text {
   client.get("/substations/north/field").text_at("relays.{relay}.status")
 }
 
-fn expect_refused(reply: Reply, error: Str) {
-  expect reply.status() == 422 and reply.text_at("error") == error
-}
-
 // Expects the relay's step to leave `nearest` too little margin, at this current and these times.
 fn expect_blocked(refusal: Reply, relay: Name, nearest: Name, amps: Int, times: [Int; 2]) {
-  expect_refused(refusal, "no_safe_order")
+  expect_refused(refusal, 422, "no_safe_order")
   at = "blocked.{relay}"
   expect refusal.text_at("{at}.verdict") == "short_margin"
   expect refusal.text_at("{at}.relay") == nearest and refusal.int_at("{at}.fault_amps") == amps
@@ -87,9 +79,9 @@ test "a blocked step shows a failure with the backup, in preference to one beyon
   with_server(() => {
     intended = chain_of(flat(400), curve(900, 700), flat(1000))
     sam = commission(intended, chain_study([1000, 5000])).senior
-    read_at(sam, "feeder", flat(200))
-    read_at(sam, "incomer", curve(900, 450))
-    read_at(sam, "grid", curve(450, 1000))
+    read_relay(sam, "feeder", flat(200))
+    read_relay(sam, "incomer", curve(900, 450))
+    read_relay(sam, "grid", curve(450, 1000))
 
     refusal = send_plan(sam, [])
     expect_blocked(refusal, "feeder", "feeder", 5000, [400, 450])
@@ -114,7 +106,7 @@ test "an order is followed until its temporary setting is gone" with scenarios {
     ]
 
     for (relay, setting, done, steps_left, next_step) in stages {
-      read_at(sam, relay, setting)
+      read_relay(sam, relay, setting)
       shown = look_at(sam, plan)
       expect_progress(shown, done, steps_left, next_step)
       expect_safe(shown)
@@ -132,17 +124,17 @@ test "a relay is temporary only at that setting, and only once its plan is accep
   with_server(() => {
     (sam, changes) = propose_regrade()
     plan = send_via(sam, changes, slow_incomer())
-    read_at(sam, "incomer", curve(900, 500))
+    read_relay(sam, "incomer", curve(900, 500))
     expect status_in_field(sam, "incomer") == "differs"
-    read_at(sam, "incomer", curve(900, 400))
+    read_relay(sam, "incomer", curve(900, 400))
     expect accept_plan(sam, plan).status() == 200
 
     for (high_ms, status) in [(400, "differs"), (501, "differs"), (500, "temporary")] {
-      read_at(sam, "incomer", curve(900, high_ms))
+      read_relay(sam, "incomer", curve(900, high_ms))
       expect status_in_field(sam, "incomer") == status
     }
 
-    read_at(sam, "feeder", curve(900, 500))
+    read_relay(sam, "feeder", curve(900, 500))
     kill()
     start([])
     expect status_in_field(sam, "incomer") == "temporary"
@@ -157,7 +149,7 @@ test "a via is refused if it's unsafe, doesn't help or names an unknown relay" w
   with_server(() => {
     (sam, changes) = propose_regrade()
     too_quick = send_via(sam, changes, just("incomer", curve(899, 500)))
-    expect_refused(too_quick, "unsafe_via")
+    expect_refused(too_quick, 422, "unsafe_via")
     expect too_quick.json_at("findings") == short_margin(600, 899)
 
     second_leg = send_via(sam, changes, just("incomer", curve(900, 499)))
@@ -169,7 +161,7 @@ test "a via is refused if it's unsafe, doesn't help or names an unknown relay" w
     expect_blocked(first_leg, "feeder", "feeder", 5000, [300, 400])
 
     spare = send_via(sam, changes, just("spare", flat(900)))
-    expect_refused(spare, "unknown_relays")
+    expect_refused(spare, 422, "unknown_relays")
     expect spare.json_at("relays") == `["spare"]`
     expect sam.get("/substations/north/plans").int_at("items.size") == 0
   })
@@ -180,16 +172,16 @@ test "conflicts, inadequate margins and unread relays come before a bad via" wit
   with_server(() => {
     (sam, _) = accept_regrade()
     changes = [700, 800].map(ms => new_change(sam, "feeder", flat(ms), 2))
-    expect_refused(send_via(sam, changes, via), "conflicts")
-    expect_refused(send_via(sam, [changes[0]], via), "inadequate_margins")
-    expect_refused(send_via(sam, [], via), "unread_relays")
+    expect_refused(send_via(sam, changes, via), 422, "conflicts")
+    expect_refused(send_via(sam, [changes[0]], via), 422, "inadequate_margins")
+    expect_refused(send_via(sam, [], via), 422, "unread_relays")
   })
 }
 
 test "a relay has no step in a leg if it's already there, even if the field fails" with scenarios {
   with_server(() => {
     sam = commission(pair(flat(200), flat(600))).senior
-    read_at(sam, "feeder", flat(400))
+    read_relay(sam, "feeder", flat(400))
     direct = send_plan(sam, [])
     expect of_steps(direct, "temporary") == "false"
 
@@ -216,7 +208,7 @@ fn find_two_slow_feeders() -> TestClient {
   relays["incomer"] = Relay { fault_amps: [8000] }
   settings["incomer"] = flat(500)
   sam = commission(settings, Study { margin_ms: 300, relays }).senior
-  for name in ["east", "west"] { read_at(sam, name, flat(210)) }
+  for name in ["east", "west"] { read_relay(sam, name, flat(210)) }
   sam
 }
 
@@ -235,15 +227,15 @@ test "a relay that ends where it began isn't done until the steps between are" w
     expect [0, 1].map(at => report.text_at("suspected.{at}.relay")) == ["east", "west"]
     expect report.text_at("relays.incomer.status") == "unread"
 
-    read_at(sam, "incomer", flat(500))
+    read_relay(sam, "incomer", flat(500))
     expect_progress(look_at(sam, plan), "false false false false", 4, 1)
-    read_at(sam, "incomer", flat(510))
-    for name in ["east", "west"] { read_at(sam, name, flat(200)) }
+    read_relay(sam, "incomer", flat(510))
+    for name in ["east", "west"] { read_relay(sam, name, flat(200)) }
     expect_progress(look_at(sam, plan), "true true true false", 1, 4)
-    read_at(sam, "incomer", flat(500))
+    read_relay(sam, "incomer", flat(500))
     expect_progress(look_at(sam, plan), "true true true true", 0, none)
 
-    read_at(sam, "west", flat(210))
+    read_relay(sam, "west", flat(210))
     expect_progress(look_at(sam, plan), "false true false false", 3, 1)
   })
 }
@@ -252,12 +244,12 @@ test "a temporary step can be unsafe, and is done if its relay's last is taken e
     with scenarios {
   with_server(() => {
     (sam, plan) = accept_regrade()
-    read_at(sam, "feeder", curve(601, 100))
+    read_relay(sam, "feeder", curve(601, 100))
     expect_unsafe(look_at(sam, plan), "incomer", short_margin(601, 900))
     expect_progress(look_at(sam, plan), "false false false", 3, none)
 
-    read_at(sam, "feeder", curve(600, 100))
-    read_at(sam, "incomer", curve(800, 500))
+    read_relay(sam, "feeder", curve(600, 100))
+    read_relay(sam, "incomer", curve(800, 500))
     expect_field_failing(look_at(sam, plan), short_margin(600, 800))
     expect_progress(look_at(sam, plan), "true false true", 1, 2)
     expect_field(sam, findings: short_margin(600, 800))
@@ -267,8 +259,8 @@ test "a temporary step can be unsafe, and is done if its relay's last is taken e
 test "a new plan can start from a temporary setting, and supersedes the old one" with scenarios {
   with_server(() => {
     (sam, first) = accept_regrade()
-    read_at(sam, "incomer", curve(900, 500))
-    read_at(sam, "feeder", curve(600, 100))
+    read_relay(sam, "incomer", curve(900, 500))
+    read_relay(sam, "feeder", curve(600, 100))
     second = send_plan(sam, [])
     expect of_steps(second, "relay") == `"feeder" "incomer"`
     expect of_steps(second, "temporary") == "false false"
@@ -277,7 +269,7 @@ test "a new plan can start from a temporary setting, and supersedes the old one"
     superseded = sam.get("/substations/north/plans/{first.text_at("id")}")
     expect_safe(superseded, "superseded")
     expect_progress(superseded, "null null null", none, none)
-    read_at(sam, "incomer", curve(900, 500))
+    read_relay(sam, "incomer", curve(900, 500))
     expect status_in_field(sam, "incomer") == "differs"
   })
 }
@@ -337,8 +329,8 @@ test "a suggested table may have 32 rows, and there's no suggestion if it needs 
 test "undoing a regrade after its first step takes back just that step" with scenarios {
   with_server(() => {
     (sam, regrade) = accept_regrade()
-    read_at(sam, "incomer", curve(900, 500))
-    read_at(sam, "feeder", curve(600, 100))
+    read_relay(sam, "incomer", curve(900, 500))
+    read_relay(sam, "feeder", curve(600, 100))
 
     plan = send_plan(sam, [send_undo(sam, regrade.text_at("changes.0")).text_at("id")])
     expect of_steps(plan, "relay") == `"incomer"` and of_steps(plan, "temporary") == "false"

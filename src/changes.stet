@@ -6,7 +6,7 @@ import server/http { Request, Response, SignedIn }
 import server/saved_state { Tx }
 import server/verbs { Verbs }
 import ./access
-import ./merge { Edit, edits_part, has_value, is_made }
+import ./merge { Edit, Slot, edits_slot, has_value, is_made }
 import ./paging
 import ./refusal { Refusal }
 import ./setting { Amps, DelayTable, Setting }
@@ -191,9 +191,17 @@ fn edited_parts(settings: Settings, edits: [Edit]) -> Map<Name, NewParts> {
   claim every relay, parts in result {
     settings.get(relay) is some(setting)
       and parts.pickup_amps
-        == (if edits_part(edits, relay, :pickup_amps) { some(setting.pickup_amps) } else { none })
+        == (if edits_slot(edits, Slot { relay, part: :pickup_amps }) {
+          some(setting.pickup_amps)
+        } else {
+          none
+        })
       and parts.delays
-        == (if edits_part(edits, relay, :delays) { some(setting.delays) } else { none })
+        == (if edits_slot(edits, Slot { relay, part: :delays }) {
+          some(setting.delays)
+        } else {
+          none
+        })
   }
 
   var found = Map<Name, NewParts>()
@@ -212,7 +220,7 @@ fn edited_parts(settings: Settings, edits: [Edit]) -> Map<Name, NewParts> {
 // differ between the two.
 spec fn puts_back(edits: [Edit], original: [Edit], before: Settings, after: Settings) -> Bool {
   (every one in edits {
-    edits_part(original, one.relay, one.to.part())
+    edits_slot(original, one.slot())
       and after.get(one.relay) is some(accepted)
       and has_value(accepted, one.from)
       and is_made(before, one)
@@ -220,9 +228,8 @@ spec fn puts_back(edits: [Edit], original: [Edit], before: Settings, after: Sett
   })
     and every one in original {
       before.get(one.relay) is some(was) and after.get(one.relay) is some(now) and match one.to {
-        :pickup_amps(_) =>
-          was.pickup_amps == now.pickup_amps or edits_part(edits, one.relay, :pickup_amps)
-        :delays(_) => was.delays == now.delays or edits_part(edits, one.relay, :delays)
+        :pickup_amps(_) => was.pickup_amps == now.pickup_amps or edits_slot(edits, one.slot())
+        :delays(_) => was.delays == now.delays or edits_slot(edits, one.slot())
       }
     }
 }

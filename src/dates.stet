@@ -1,6 +1,6 @@
 // The revision that a threshold or table in the book dates from. An edit's author has seen the
 // book's value only if it's no newer than their base revision, however alike the two look.
-import ./merge { Edit, Slot, edits_part, is_made }
+import ./merge { Edit, Slot, edits_slot, is_made }
 import ./state { Change, Proposal, Revision, State }
 import ./study { Settings }
 
@@ -54,7 +54,7 @@ pub fn History.outdated_edits(self, latest: Int, changes: Map<Text, Change>) -> 
 }
 
 fn slots_of(edits: [Edit]) -> Set<Slot> {
-  claim every slot: Slot { result.has(slot) == edits_part(edits, slot.relay, slot.part) }
+  claim every slot: Slot { result.has(slot) == edits_slot(edits, slot) }
   claim every one in edits { result.has(one.slot()) }
 
   Set.of(edits.map(one => one.slot()))
@@ -153,9 +153,7 @@ fn History.accepted_in(self, number: Int) -> Map<Text, Accepted> {
     invariant every other, found in accepted {
       @state.changes.row((@substation, other)) is some(change)
         and found.undoes_revision == change.undoes.map(_ => change.base_revision)
-        and every slot: Slot {
-          found.slots.has(slot) == edits_part(change.edits, slot.relay, slot.part)
-        }
+        and every slot: Slot { found.slots.has(slot) == edits_slot(change.edits, slot) }
     }
 
     accepted[id] = @state.changes.read((@substation, id), change => Accepted {
@@ -276,7 +274,7 @@ spec fn editor(history: History, number: Int, slot: Slot, id: Text) -> Change? {
   proposal = state.proposals.row((substation, plan)) else return none
   if not proposal.changes.has(id) { return none }
   change = state.changes.row((substation, id)) else return none
-  if edits_part(change.edits, slot.relay, slot.part) { change } else { none }
+  if edits_slot(change.edits, slot) { change } else { none }
 }
 
 // This part's value in revision `number` dates from revision `seen` or earlier. One that undos

@@ -38,8 +38,10 @@ pub data Edit is Json { relay: Name, from: Value, to: Value } where from.part() 
 
 pub fn Edit.slot(self) -> Slot { Slot { relay: @relay, part: @to.part() } }
 
+pub fn Edit.is_of(self, slot: Slot) -> Bool { @relay == slot.relay and @to.part() == slot.part }
+
 pub type Cause = relay_removed | changed_in_book | edits_disagree
-pub data Conflict is Json { relay: Name, part: Part, cause: Cause }
+pub data Conflict { slot: Slot, cause: Cause }
 pub data Conflicts { found: List<Conflict> }
 
 // Returns `current` with all of the edits made, or fails with their conflicts. An edit is
@@ -89,7 +91,7 @@ fn conflict(current: Settings, merged: Settings, one: Edit, is_outdated: Bool) -
     some(_) => return none
   }
 
-  Conflict { relay: one.relay, part: one.to.part(), cause }
+  Conflict { slot: one.slot(), cause }
 }
 
 // The definitions below are for claims, and call none of the code above.
@@ -125,9 +127,9 @@ pub spec fn agree(edits: [Edit]) -> Bool {
   }
 }
 
-pub spec fn edits_part(edits: [Edit], relay: Name, part: Part) -> Bool {
+pub spec fn edits_slot(edits: [Edit], slot: Slot) -> Bool {
   any one in edits {
-    one.relay == relay and (one.to is :delays(_)) == (part is :delays)
+    one.relay == slot.relay and (one.to is :delays(_)) == (slot.part is :delays)
   }
 }
 

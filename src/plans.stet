@@ -209,16 +209,12 @@ fn plan_for(
 }
 
 fn report_for(conflict: Conflict, batch: Batch) -> ConflictReport {
-  Conflict { relay, part, cause } = conflict
+  Conflict { slot, cause } = conflict
   changes = batch.filter_map((id, change) => {
-    if change.edits.any(one => one.relay == relay and one.to.part() == part) {
-      copy id
-    } else {
-      none
-    }
+    if change.edits.any(one => one.is_of(slot)) { copy id } else { none }
   })
 
-  ConflictReport { relay, part, cause, changes }
+  ConflictReport { slot: format.Flat(slot), cause, changes }
 }
 
 const max_batch = 20

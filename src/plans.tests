@@ -43,8 +43,7 @@ test "a conflict is reported once, with the changes that are part of it" with sc
     delays = [250, 260, 270].map(ms => new_change(eve, "feeder", flat(ms)))
     threshold = new_change(eve, "feeder", flat(200, 500))
     expected = ConflictReport {
-      relay: "feeder",
-      part: :delays,
+      slot: format.Flat(merge.Slot { relay: "feeder", part: :delays }),
       cause: :edits_disagree,
       changes: delays,
     }

@@ -1,8 +1,9 @@
 // The refusals that come with a report, so that an engineer can see what to mend.
+import format
 import json { Json }
 import server/http { Response }
 import ./margin_report { Comparison }
-import ./merge { Cause, Part }
+import ./merge { Cause, Slot }
 import ./order { Blocked }
 import ./study { Name, Settings }
 
@@ -18,8 +19,8 @@ pub type Refusal =
   | no_safe_order(blocked: Blocked, suggested_via: Settings?)
   | out_of_date(relays: List<Name>, needed: Moment)
 
-// `changes` are the ids of those in the batch that edit this part.
-pub data ConflictReport is Json { relay: Name, part: Part, cause: Cause, changes: List<Text> }
+// `changes` are the ids of those in the batch that edit this slot.
+pub data ConflictReport is Json { slot: format.Flat<Slot>, cause: Cause, changes: List<Text> }
 
 // The server's usual error, with the list that explains it.
 data Report is Json {

@@ -23,6 +23,8 @@ pub type Plan {
   pub readonly second_leg: List<Name>,
 }
   // As with a Book, this is what every saved plan meets. A new one is safe in full (`Plan.new`).
+  // These don't use `waypoint_of`, since rewording them would make earlier releases refuse the
+  // data.
   // allow(slow-guard): a study has at most 200 relays, and plans are only read from the store.
   claim is_leg(@target.study, @start, @waypoint else @start, @first_leg)
   // allow(slow-guard): the same goes for this leg.
@@ -30,6 +32,12 @@ pub type Plan {
   claim moves_only_planned(@start, @waypoint else @start, @target.settings)
 
 pub Plan is store.Row { second_leg as "order" }
+
+// Returns every relay's setting once the first leg is done, even if that has no steps.
+fn Plan.between_legs(self) -> read Settings { @waypoint else @start }
+
+// The same for claims, which mustn't share a slip with the code.
+spec fn waypoint_of(plan: Plan) -> Settings { plan.waypoint else plan.start }
 
 spec fn is_leg(study: Study, from: Settings, to: Settings, order: [Name]) -> Bool {
   (every count in 1..=order.size { is_backed_up_after(study, from, to, order[..count]) })
@@ -57,7 +65,7 @@ pub spec fn can_reach(installed: Settings, waypoint: Settings, target: Book) -> 
 // The whole check passes after each step, and for the planned settings.
 pub spec fn is_safe(plan: Plan) -> Bool {
   opaque
-  waypoint = plan.waypoint else plan.start
+  waypoint = waypoint_of(plan)
   keeps_margins(plan.target.study, plan.target.settings)
     and is_safe_order(plan.target.study, plan.start, waypoint, plan.first_leg)
     and is_safe_order(plan.target.study, waypoint, plan.target.settings, plan.second_leg)
@@ -73,9 +81,7 @@ pub fn Plan.new(take installed: Settings, take target: Book, via: Settings = Map
     identical(result.start, old installed) and identical(result.target, old target)
   }
 
-  claim if succeeds {
-    (result.waypoint else result.start) == overlaid(old installed, via)
-  }
+  claim if succeeds { waypoint_of(result) == overlaid(old installed, via) }
 
   // By the first claim, a suggestion that's sent back gives a plan.
   claim if fails Refusal.no_safe_order(_, some(suggested)) {
@@ -153,8 +159,8 @@ pub fn Plan.still_passes(self) -> Bool {
   claim if result { is_safe(self) }
 
   if not margins.passes(@target.study, @target.settings) { return false }
-  again = plan_through(@start, @waypoint else @start, @target) catch _ { return false }
-  proof same_order(@target.study, @start, @waypoint else @start, @target.settings, @second_leg)
+  again = plan_through(@start, @between_legs(), @target) catch _ { return false }
+  proof same_order(@target.study, @start, waypoint_of(self), @target.settings, @second_leg)
   again.first_leg == @first_leg and again.second_leg == @second_leg
 }
 
@@ -181,7 +187,7 @@ pub spec fn temporary_setting(plan: Plan, name: Name) -> Setting? {
 
 // The first leg's steps lead to the waypoint, and the second's from there to the planned settings.
 pub spec fn are_steps_of(plan: Plan, steps: [Step]) -> Bool {
-  waypoint = plan.waypoint else plan.start
+  waypoint = waypoint_of(plan)
   steps.size == plan.first_leg.size + plan.second_leg.size and every at, step in steps {
     if at < plan.first_leg.size {
       step.relay == plan.first_leg[at]
@@ -210,7 +216,7 @@ pub fn Plan.steps(self) -> List<Step> {
   claim if is_safe(self) { all_pass(@target.study, @start, result) }
   claim every name, planned in @target.settings { left_by(@start, result, name) == planned }
 
-  waypoint = @waypoint else @start
+  waypoint = @between_legs()
   steps = @first_leg.map(relay => @step(relay, @start, waypoint))
     + @second_leg.map(relay => @step(relay, waypoint, @target.settings))
   proof follows_legs(self, steps)
@@ -251,7 +257,7 @@ proof fn step_passes(plan: Plan, steps: [Step], count: Int) {
   claim passes_after(plan.target.study, plan.start, steps[..count])
 
   spec study = plan.target.study
-  spec waypoint = plan.waypoint else plan.start
+  spec waypoint = waypoint_of(plan)
   prove every settings: Settings {
     if are_left_by(plan.start, steps[..count], settings) { keeps_margins(study, settings) }
   } by {
@@ -271,7 +277,7 @@ proof fn step_passes(plan: Plan, steps: [Step], count: Int) {
 
 // What a relay has installed after this many of the plan's steps.
 spec fn setting_at(plan: Plan, count: Int, name: Name) -> Setting? {
-  waypoint = plan.waypoint else plan.start
+  waypoint = waypoint_of(plan)
   later = count - plan.first_leg.size
   if count < 0 or later > plan.second_leg.size { return none }
   if later <= 0 {

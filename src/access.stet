@@ -16,7 +16,12 @@ pub fn Role.from_number(number: Int) -> Role? {
   Role.all.first_where(role => role.number == number)
 }
 
-pub type Action = upload_readings | propose | accept | reject
+pub type Action =
+  | upload_readings
+  | propose  // This covers changes, undos and plans, and withdrawing one's own change.
+  | withdraw_any_change
+  | accept_plan
+  | enter_study  // This covers a new substation's study, and a revised one.
 
 // An admin looks after accounts, and has no say in settings.
 table allows(role: Role, action: Action) -> Bool {

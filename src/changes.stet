@@ -174,7 +174,8 @@ fn show(_: SignedIn<Text>, substation: Name, id: Str) -> ChangeReply {
 fn withdraw(caller: SignedIn<Text>, request: Request, substation: Name, id: Str) -> Response {
   database.write(request, caller, (state, tx) => {
     var change = error.found(state.changes.get((substation, id)))
-    access.permit(tx.role, if change.proposed.by == tx.user_id { :propose } else { :reject })
+    is_own = change.proposed.by == tx.user_id
+    access.permit(tx.role, if is_own { :propose } else { :withdraw_any_change })
     if change.status is not :open {
       fail error.conflict("It's already {change.status}.", code: "closed")
     }
@@ -277,7 +278,8 @@ fn add_undo(edit state: State, edit tx: Tx, substation: Name, id: Text, reason: 
   if not unknown.is_empty() { fail Refusal.unknown_relays(unknown) }
 
   // If this were the latest revision, the undo could overwrite an edit that its author hadn't seen.
-  base_revision = state.accepted_in(substation, id) else panic("an accepted change has a revision")
+  base_revision =
+    state.revision_accepting(substation, id) else panic("an accepted change has a revision")
   before = state.revisions.get((substation, base_revision - 1)) else panic("a plan has a base")
   settings = edited_parts(before.book.settings, original.edits)
   add_change(edit state, edit tx, substation, NewChange { base_revision, reason, settings }, id)

@@ -86,7 +86,7 @@ fn History.timelines(self, slots: Set<Slot>, first: Int, latest: Int) -> Map<Slo
     }
 
     number = previous + 1
-    (altered, accepted) = (@altered_in(number, slots), @accepted_in(number))
+    (altered, accepted) = (@altered_in(number, slots), @changes_accepted_in(number))
     for slot in slots {
       invariant every other in slots {
         timelines.get(other) is some(dates)
@@ -137,7 +137,7 @@ fn is_same(before: Settings, after: Settings, slot: Slot) -> Bool {
 // What an accepted change edited, and for an undo, the revision that accepted its original.
 data Accepted { slots: Set<Slot>, undoes_revision: Int? }
 
-fn History.accepted_in(self, number: Int) -> Map<Text, Accepted> {
+fn History.changes_accepted_in(self, number: Int) -> Map<Text, Accepted> {
   require number >= 1
   claim are_accepted_in(self, number, result)
 

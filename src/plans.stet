@@ -357,7 +357,7 @@ fn add_revision(edit state: State, tx: Tx, substation: Name, id: Str, proposal: 
 
 fn accept(caller: SignedIn<Text>, request: Request, substation: Name, id: Str) -> Response {
   database.write(request, caller, (state, tx) => {
-    access.permit(tx.role, :accept)
+    access.permit(tx.role, :accept_plan)
     proposal = error.found(state.proposals.get((substation, id)))
     add_revision(edit state, tx, substation, id, proposal)
     http.json_of(200, reply_for(state, substation, id, proposal, :accepted))

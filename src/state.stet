@@ -93,7 +93,7 @@ pub fn State.book(self, substation: Str) -> Book {
 }
 
 // Returns the number of the revision whose plan has this change, if there's one.
-pub fn State.accepted_in(self, substation: Str, change: Text) -> Int? {
+pub fn State.revision_accepting(self, substation: Str, change: Text) -> Int? {
   claim if succeeds and result is some(found) {
     terms.accepts_change(self, substation, found, change)
   }

@@ -44,7 +44,7 @@ data NewSubstation is Json { name: Name, study: Study, settings: Settings }
 
 fn create(caller: SignedIn<Text>, request: Request, new: NewSubstation) -> Response {
   database.write(request, caller, (state, tx) => {
-    access.permit(tx.role, :accept)
+    access.permit(tx.role, :enter_study)
     if state.revisions.has((new.name, 1)) {
       fail error.conflict("A substation already has that name.", code: "taken")
     }
@@ -112,7 +112,7 @@ fn revise_study(
   new: NewStudy,
 ) -> Response {
   database.write(request, caller, (state, tx) => {
-    access.permit(tx.role, :accept)
+    access.permit(tx.role, :enter_study)
     latest = state.latest(substation)
     if new.base_revision != latest {
       fail error.conflict("The book is now at revision {latest}.", code: "out_of_date")

@@ -124,7 +124,8 @@ fn unknown_relays(study: Study, settings: Settings) -> List<Name> {
 }
 
 // The harm that the margin is there to prevent: a backup never cuts off its whole area by tripping
-// before the nearest relay, or with it.
+// before the nearest relay, or with it. This holds of every Book, even one that an earlier release
+// saved and that fails today's check.
 pub proof fn backup_never_trips_first(book: Book) {
   claim every name, relay in book.study.relays {
     every amps in relay.fault_amps {
@@ -136,7 +137,8 @@ pub proof fn backup_never_trips_first(book: Book) {
   }
 }
 
-// The same harm, for every relay that the fault's current flows through.
+// The same harm, for every relay that the fault's current flows through. This needs the whole check
+// to pass, so unlike `backup_never_trips_first`, it may not cover an earlier release's book.
 pub proof fn nothing_upstream_trips_first(study: Study, settings: Settings, other: Name) {
   require suits(study, settings)
   claim every name, relay in study.relays {

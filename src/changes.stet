@@ -235,9 +235,10 @@ spec fn puts_back(edits: [Edit], original: [Edit], before: Settings, after: Sett
     }
 }
 
-// The harm to whoever edited the book later: an undo takes away their value, and not the one that
-// it was meant for.
-pub proof fn undoing_keeps_later_edits(
+// Merged into any later book, an undo replaces only values that equal those its original left. So a
+// later edit to a different value is kept, whatever the dates say. One that set the same value
+// again is kept only by its date, which is what `dates.standing_edit_is_newer` adds.
+pub proof fn undo_replaces_only_equal_values(
   edits: [Edit],
   original: [Edit],
   before: Settings,

@@ -309,7 +309,9 @@ pub spec fn replaces_only_seen(history: History, proposal: Proposal) -> Bool {
 
 // The harm to an engineer: losing an edit, which nobody has undone, to someone who hadn't seen it.
 // Here an ordinary change altered the part in revision `edited`, and no undo of that part has since
-// gone back so far. Then it's too new for any change to an earlier revision.
+// gone back so far. Then it's too new for any change to an earlier revision, so by
+// `replaces_only_seen`, no such change or undo replaces it. That holds even if it set the very
+// value that an undo expects, which `changes.undo_replaces_only_equal_values` doesn't cover.
 pub proof fn standing_edit_is_newer(
   history: History,
   slot: Slot,

@@ -47,7 +47,7 @@ pub data Conflicts { found: List<Conflict> }
 // Returns `current` with all of the edits made, or fails with their conflicts. An edit is
 // `outdated` if the value in `current` is newer than the one that its author saw.
 pub fn merge(current: Settings, edits: [Edit], outdated: Set<Edit>) -> Settings {
-  claim succeeds == (are_informed(current, edits, outdated) and agree(edits))
+  claim succeeds == (fit_the_book(current, edits, outdated) and agree(edits))
 
   // No edit is lost.
   claim if succeeds {
@@ -103,15 +103,17 @@ pub spec fn has_value(setting: Setting, value: Value) -> Bool {
   }
 }
 
-// The edit replaces the value that its author saw, unless the book already has their new one.
-pub spec fn is_informed(current: Settings, one: Edit) -> Bool {
+// The book has the edit's `from`, or already has its `to`. This only compares values, so it holds
+// even if someone has since set the `from` again. Dates tell those apart (dates.stet).
+pub spec fn finds_from_or_to(current: Settings, one: Edit) -> Bool {
   current.get(one.relay) is some(setting)
     and (has_value(setting, one.from) or has_value(setting, one.to))
 }
 
-pub spec fn are_informed(current: Settings, edits: [Edit], outdated: Set<Edit>) -> Bool {
+// No edit conflicts with the book, by its value or by its date.
+spec fn fit_the_book(current: Settings, edits: [Edit], outdated: Set<Edit>) -> Bool {
   every one in edits {
-    is_informed(current, one) and if outdated.has(one) { is_made(current, one) }
+    finds_from_or_to(current, one) and if outdated.has(one) { is_made(current, one) }
   }
 }
 

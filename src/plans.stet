@@ -9,7 +9,7 @@ import ./access
 import ./book { Book }
 import ./dates { History }
 import ./margin_report { Comparison, is_full_report }
-import ./merge { Conflict, Edit, differs_only_by, is_informed, is_made }
+import ./merge { Conflict, Edit, differs_only_by, finds_from_or_to, is_made }
 import ./paging
 import ./plan { Plan, is_safe }
 import ./progress
@@ -191,7 +191,7 @@ fn plan_for(
     every _, change in batch {
       every one in change.edits {
         is_made(result.target.settings, one)
-          and is_informed(current.settings, one)
+          and finds_from_or_to(current.settings, one)
           and if outdated.has(one) { is_made(current.settings, one) }
       }
     }

@@ -180,7 +180,8 @@ pub fn may_add_proposal(before: State, substation: Str, proposal: Proposal) -> B
     and makes_nothing_else(before, substation, proposal, base.book.settings)
 }
 
-// It also replaces no value that an edit's author hadn't seen.
+// Each edit also finds its `from` or its `to` in `base`. How old that value is isn't checked here,
+// but is proved (`terms.proposes_no_overwrite`).
 fn makes_every_edit(state: State, substation: Str, proposal: Proposal, base: Settings) -> Bool {
   claim result == terms.loses_no_edit(
     state.changes, substation, proposal.changes, base, proposal.plan.target.settings,

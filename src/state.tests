@@ -179,7 +179,7 @@ test "a plan has its changes' edits and no others" {
   expect not may_plan(planned(), ["c"], Book(pair_study(), extra))
 }
 
-test "a plan can't overwrite a value that an edit's author hadn't seen" {
+test "a plan can't replace a value that isn't its edit's from" {
   var moved = planned()
   revise(edit moved, 250, none, 1)
   expect not may_plan(moved, ["c"], book_with(300))

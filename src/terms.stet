@@ -2,7 +2,7 @@
 import ./dates { History }
 import ./field
 import ./margin_report { mentions }
-import ./merge { Edit, is_informed, is_made }
+import ./merge { Edit, finds_from_or_to, is_made }
 import ./plan { is_safe }
 import ./setting { Setting }
 import ./state { Changes, Proposal, State }
@@ -53,7 +53,8 @@ pub spec fn is_latest(state: State, substation: Str, number: Int) -> Bool {
   }
 }
 
-// All of these changes' edits are made, and none replaced a value that its author hadn't seen.
+// All of these changes' edits are made, and each found its `from` or its `to` in `base`. That the
+// value was one that its author had seen is a matter of dates (`proposes_no_overwrite`).
 pub spec fn loses_no_edit(
   changes: Changes,
   substation: Str,
@@ -63,7 +64,7 @@ pub spec fn loses_no_edit(
 ) -> Bool {
   every id in ids {
     every one in edits_of(changes, substation, id) {
-      is_made(target, one) and is_informed(base, one)
+      is_made(target, one) and finds_from_or_to(base, one)
     }
   }
 }

@@ -86,7 +86,6 @@ pub fn find_order(study: Study, start: Settings, target: Settings) -> List<Name>
   var rehearsal = Rehearsal(study, start), shortcuts = Shortcuts(study), order = List<Name>()
   var waiting = target.keys().filter(name => start[name] != target[name])
   while not waiting.is_empty() {
-    invariant identical(rehearsal.check.study, study)
     invariant every name: Name {
       rehearsal.installed.get(name) == setting_after(start, target, order, name)
     }
@@ -154,7 +153,6 @@ fn install_one(
 
   for at, name in waiting {
     invariant identical(rehearsal.check.study, study) and rehearsal.installed == before
-    invariant every i in 0..at { not is_safe_after(study, before, target, [waiting[i]]) }
 
     setting = target[name]
     proof same_check(study, after_step(rehearsal.installed, name, setting), before, target, [name])

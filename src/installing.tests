@@ -4,8 +4,8 @@ import server/scenarios { Reply, TestClient, kill, start }
 import ./samples { chain_of, chain_study, flat, just, pair, pair_study, stepped }
 import ./scene {
   accept_plan, accept_settings, add_feeder, commission, expect_field, expect_field_failing,
-  expect_progress, expect_refused, expect_safe, expect_unsafe, look_at, new_change, read_relay,
-  remove_feeder, send_plan, send_reading, send_study, short_margin, with_server,
+  expect_progress, expect_refused, expect_safe, expect_unsafe, look_at, new_change, of_steps,
+  read_relay, remove_feeder, send_plan, send_reading, send_study, short_margin, with_server,
 }
 
 test "an accepted order is unsafe for as long as a reading makes it so" with scenarios {
@@ -53,7 +53,7 @@ test "a superseded plan isn't shown as unsafe" with scenarios {
 fn slow_the_chain() -> (TestClient, Reply) {
   sam = commission(chain_of(flat(200), flat(500), flat(800)), chain_study()).senior
   plan = accept_settings(sam, chain_of(flat(500), flat(800), flat(1100)))
-  expect List.filled_by(3, at => plan.text_at("steps.{at}.relay")) == ["grid", "incomer", "feeder"]
+  expect of_steps(plan, "relay") == `"grid" "incomer" "feeder"`
   (sam, plan)
 }
 

@@ -5,8 +5,7 @@ Engineers propose changes separately. The service merges them, checks that the n
 trips first, and finds an order of installing them that's safe at every step. A senior engineer
 accepts that order, and a technician installs it.
 
-If you're installing an order now, go to [Instructions for
-technicians](#instructions-for-technicians).
+To install an order, see [Instructions for technicians](#instructions-for-technicians).
 
 ## Terms
 
@@ -222,8 +221,9 @@ tests.
   reading is the one that was sent, and a plan has the changes that were asked for. An undo puts
   back just what its original edited and the acceptance altered.
 - A merge makes every edit and changes nothing else, and it's refused exactly when there's a
-  conflict. A new plan never replaces a value that's newer than its change's base revision. An
-  ordinary change's edit counts as newer than every earlier revision, until an undo takes it back.
+  conflict. A new plan never replaces a value that's newer than its change's base revision. A value
+  that an ordinary change altered counts as newer than every earlier revision, until an undo takes
+  it back.
 - The search gives up only if a relay is unread, `via` has an unknown one, or a leg has no safe
   order. No relay has two steps in a leg, each step alters its relay, and its `from` is what the
   readings and the earlier steps leave there.
@@ -232,13 +232,15 @@ tests.
   it's never `accepted` while a remaining step would fail the check, or while the field has moved to
   settings that fail it. `steps_left` is 0 only when every relay with a step is read at its planned
   setting.
-- The field report's `findings` are exactly the comparisons that fail whatever the unread relays are
-  set to. Its `suspected` are the further ones that fail if those are as the last accepted plan
-  found them, leaving out any that a study has added since. Each relay's status is true.
+- The field report's `findings` are exactly the comparisons that each fail whatever the unread
+  relays are set to. Its `suspected` are the further ones that fail if those are as the last
+  accepted plan found them, leaving out any that a study has added since. Each relay's status is
+  true.
 
 ### Also proved of every route, and checked on every write
 - Only a senior adds a revision. A relay's setting differs from one revision to the next only by an
-  up-to-date plan, which is its base revision with just its changes made.
+  up-to-date plan, which is its base revision with just its changes made. But a study needs no plan
+  to remove a relay, or to add it again with another setting.
 - A change is marked `accepted` exactly when a revision is added for a plan that has it.
 - A study takes away a relay's backup only if the revision records that the senior named the relay.
 - An undo edits only what an accepted change edited. Proposing one alters neither the book, the
